@@ -1,0 +1,18 @@
+// Short ways to write reports in tests.
+import ./report { Name, Report }
+
+pub fn minute(number: Int) -> Moment { Moment.epoch() + 1m * number }
+
+// Each letter of `results` is a test, which passed if it's a capital. So "Ab" passes a and fails b.
+// "!" is a failed build, and "" is an arrival.
+pub fn report_of(student: Name, at_minute: Int, results: Str) -> Report {
+  var report = Report { at: minute(at_minute), student }
+  if results == "" { return Report { ..report, kind: :arrived } }
+  if results == "!" { return Report { ..report, kind: :no_build } }
+  for letter in results.chars {
+    name: Name = "{letter.lower_ascii()}"
+    if letter is 'A'..='Z' { report.passed.push(name) } else { report.failed.push(name) }
+  }
+
+  report
+}

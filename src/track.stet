@@ -1,0 +1,97 @@
+// One student's results over time.
+import ./report { Name, Report }
+
+// What one submission did. If several of these fit, it's the first.
+pub type Step = progress | broke | regained | no_build | unchanged
+
+pub type Track {
+  pub readonly seat: Text? = none,
+  // Each of these times starts at the student's first report, and never goes back.
+  pub readonly last_seen: Moment,
+  pub readonly last_submission: Moment,
+  pub readonly last_progress: Moment,
+  // The submissions since the last progress.
+  pub readonly tries: Size = 0,
+  pub readonly ever_passed: Set<Name> = Set(),
+  // The tests that failed when they last ran, with those of the latest run first.
+  pub readonly failing: Set<Name> = Set(),
+  // How often each test has gone from passing to failing, in and since the last progress.
+  pub readonly breaks: Map<Name, Int> = Map(),
+  pub readonly steps: List<Step> = [],
+}
+  claim @last_progress <= @last_submission <= @last_seen
+
+pub fn Track.new(at: Moment) -> Track {
+  Track { last_seen: at, last_submission: at, last_progress: at }
+}
+
+pub fn Track.is_passing(self, name: Name) -> Bool {
+  @ever_passed.has(name) and not @failing.has(name)
+}
+
+pub fn Track.passing_count(self) -> Int { @ever_passed.count(name => not @failing.has(name)) }
+
+pub spec fn passes_something_new(track: Track, report: Report) -> Bool {
+  report.kind is :tested and any name in report.passed { not track.ever_passed.has(name) }
+}
+
+pub fn Track.record(edit self, report: Report) {
+  // **A first pass is progress,** whatever else the submission broke.
+  claim if passes_something_new(old self, report) {
+    @last_progress >= report.at and @last_progress == @last_seen and @tries == 0
+  }
+
+  // **Nothing else is,** so regaining a test isn't.
+  claim if not passes_something_new(old self, report) {
+    @last_progress == old @last_progress
+      and @tries == old @tries + if report.kind is :arrived { 0 } else { 1 }
+  }
+
+  // A pass is never forgotten, so it can't be a first pass twice, and none is made up.
+  claim every name: Name {
+    @ever_passed.has(name)
+      == ((old @ever_passed).has(name) or (report.kind is :tested and report.passed.has(name)))
+  }
+
+  claim @last_seen == max(old @last_seen, report.at)
+
+  @last_seen = max(@last_seen, report.at)
+  if report.seat is not none { @seat = report.seat }
+  match report.kind {
+    :arrived => {}
+    :no_build => @add_step(:no_build)
+    :tested => @record_run(report.passed, report.failed)
+  }
+}
+
+fn Track.record_run(edit self, passed: [Name], failed: [Name]) {
+  broken = Set.of(failed).filter(name => @is_passing(name))
+  step: Step = if passed.any(name => not @ever_passed.has(name)) {
+    :progress
+  } else if not broken.is_empty() {
+    :broke
+  } else if passed.any(name => @failing.has(name)) {
+    :regained
+  } else {
+    :unchanged
+  }
+
+  @add_step(step)
+  for name in broken { @breaks.increment(name) }
+  @ever_passed.extend(passed)
+
+  // A test that wasn't run keeps its last result.
+  @failing = Set.of(failed).union(@failing.difference(Set.of(passed)))
+}
+
+fn Track.add_step(edit self, step: Step) {
+  @steps.push(step)
+  @last_submission = @last_seen
+  if step is :progress {
+    @last_progress = @last_seen
+    @tries = 0
+    @breaks.clear()
+  } else {
+    @tries += 1
+  }
+}
