@@ -1,5 +1,6 @@
 // Short ways to write reports in tests.
 import ./report { Name, Report }
+import ./track { Track }
 
 pub fn minute(number: Int) -> Moment { Moment.epoch() + 1m * number }
 
@@ -15,4 +16,11 @@ pub fn report_of(student: Name, at_minute: Int, results: Str) -> Report {
   }
 
   report
+}
+
+// The student arrives at minute 0, and submits once a minute.
+pub fn track_of(submissions: [Str]) -> Track {
+  var track = Track.new(minute(0))
+  for index, results in submissions { track.record(report_of("ann", index + 1, results)) }
+  track
 }

@@ -20,6 +20,7 @@ pub type Track {
   pub readonly steps: List<Step> = [],
 }
   claim @last_progress <= @last_submission <= @last_seen
+  claim every _, count in @breaks { count <= @tries + 1 }
 
 pub fn Track.new(at: Moment) -> Track {
   Track { last_seen: at, last_submission: at, last_progress: at }
@@ -77,7 +78,14 @@ fn Track.record_run(edit self, passed: [Name], failed: [Name]) {
   }
 
   @add_step(step)
-  for name in broken { @breaks.increment(name) }
+  for name in broken {
+    invariant every other, count in @breaks {
+      count <= @tries + if _rest.has(other) { 0 } else { 1 }
+    }
+
+    @breaks.increment(name)
+  }
+
   @ever_passed.extend(passed)
 
   // A test that wasn't run keeps its last result.
@@ -85,6 +93,8 @@ fn Track.record_run(edit self, passed: [Name], failed: [Name]) {
 }
 
 fn Track.add_step(edit self, step: Step) {
+  claim every _, count in @breaks { count <= @tries }
+
   @steps.push(step)
   @last_submission = @last_seen
   if step is :progress {

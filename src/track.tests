@@ -1,11 +1,4 @@
-import ./samples { minute, report_of }
-
-// The student arrives at minute 0, and submits once a minute.
-fn track_of(submissions: [Str]) -> Track {
-  var track = Track.new(minute(0))
-  for index, results in submissions { track.record(report_of("ann", index + 1, results)) }
-  track
-}
+import ./samples { minute, report_of, track_of }
 
 test "a first pass is progress, even if it breaks everything else" {
   track = track_of(["ABc", "ABc", "abC"])

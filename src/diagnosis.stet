@@ -1,0 +1,65 @@
+// Tells steady progress from being stuck, and names what's in the way.
+import ./report { Name }
+import ./track { Track }
+
+const circling_breaks = 2
+const stall_tries = 3
+const stall_time = 10m
+const patience = 15m
+
+pub table Condition | is_stuck: Bool {
+  steady            | false
+  finished          | false
+  circling          | true
+  stalled           | true
+  silent            | true
+}
+
+// Students with equal obstacles have the same difficulty.
+pub type Obstacle = keeps_breaking(Name) | cannot_pass(Name) | cannot_build
+
+// `lab_tests` is every test that anyone in the lab has run.
+pub fn condition(track: Track, lab_tests: Set<Name>, now: Moment) -> Condition {
+  // **Nobody is overlooked** after a quarter of an hour without progress, however they spent it.
+  claim if now - track.last_progress >= 15m { result.is_stuck or result is :finished }
+  claim if result is :finished {
+    lab_tests.size > 0
+      and every name in lab_tests { track.ever_passed.has(name) and not track.failing.has(name) }
+  }
+
+  // Nobody is called stuck while their latest submission is recent progress.
+  claim if track.tries == 0 and now - track.last_progress < 15m { not result.is_stuck }
+
+  without_progress = now - track.last_progress
+  if has_finished(track, lab_tests) { return :finished }
+  if now - track.last_submission >= patience { return :silent }
+  if test_that_keeps_breaking(track) is not none { return :circling }
+  if track.tries >= stall_tries and without_progress >= stall_time { return :stalled }
+  if without_progress >= patience { return :stalled }
+  :steady
+}
+
+pub fn obstacle(track: Track) -> Obstacle? {
+  if test_that_keeps_breaking(track) is some(name) { return :keeps_breaking(name) }
+  if cannot_build(track) { return :cannot_build }
+  if track.failing.is_empty() { none } else { :cannot_pass(track.failing.key_at(0)) }
+}
+
+fn has_finished(track: Track, lab_tests: Set<Name>) -> Bool {
+  not lab_tests.is_empty()
+    and not cannot_build(track)
+    and lab_tests.all(name => track.is_passing(name))
+}
+
+fn cannot_build(track: Track) -> Bool { track.steps.last() == :no_build }
+
+// When two tests take turns to break, this keeps to the one that was passed first, so that students
+// at different points of the same circle get the same answer.
+fn test_that_keeps_breaking(track: Track) -> Name? {
+  if track.failing.is_empty() { return none }
+  for name in track.ever_passed {
+    if track.breaks.get(name) is some(count) and count >= circling_breaks { return name }
+  }
+
+  none
+}

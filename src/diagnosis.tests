@@ -1,0 +1,105 @@
+import ./samples { minute, report_of, track_of }
+
+// The lab's tests are a, b and c.
+fn condition_at(at_minute: Int, submissions: [Str]) -> Condition {
+  condition(track_of(submissions), Set.of<Name>(["a", "b", "c"]), minute(at_minute))
+}
+
+test "three tries and ten minutes without progress are a stall" {
+  expect condition_at(10, ["Abc", "Abc", "Abc", "Abc"]) == :steady
+  expect condition_at(11, ["Abc", "Abc", "Abc", "Abc"]) == :stalled
+  expect condition_at(11, ["Abc", "Abc", "Abc"]) == :steady
+}
+
+test "so is one try in a quarter of an hour" {
+  expect condition_at(15, ["Abc", "Abc"]) == :steady
+  expect condition_at(16, ["Abc", "Abc"]) == :stalled
+}
+
+test "a quarter of an hour with no submission is a silence" {
+  expect condition_at(15, ["Abc"]) == :steady and condition_at(16, ["Abc"]) == :silent
+  expect condition_at(14, []) == :steady and condition_at(15, []) == :silent
+}
+
+test "breaking the same test twice is going in circles" {
+  expect condition_at(5, ["Abc", "aBc", "Abc"]) == :steady
+  expect condition_at(5, ["Abc", "aBc", "Abc", "aBc"]) == :circling
+  expect condition_at(5, ["Abc", "abc", "Abc", "abc", "Abc"]) == :circling
+}
+
+test "a first pass ends the circle, and so does getting everything to pass" {
+  expect condition_at(6, ["Abc", "aBc", "Abc", "aBc", "abC"]) == :steady
+  expect condition_at(6, ["Ab", "aB", "Ab", "aB", "AB"]) == :steady
+}
+
+test "a student who passes all of the lab's tests may be silent for as long as they like" {
+  expect condition_at(500, ["ABC"]) == :finished
+  expect condition_at(500, ["AB"]) == :silent
+  expect condition_at(500, ["ABC", "!"]) == :silent
+  expect condition(track_of([]), Set(), minute(500)) == :silent
+}
+
+test "the obstacle is the first test that the latest run failed" {
+  expect obstacle(track_of(["abc", "Abc"])) == :cannot_pass("b")
+  expect obstacle(track_of(["Abc", "!"])) == :cannot_build
+  expect obstacle(track_of([])) is none and obstacle(track_of(["A"])) is none
+}
+
+test "students at different points of one circle have the same obstacle" {
+  circle = ["Ab", "aB", "Ab", "aB", "Ab", "aB"]
+  expect obstacle(track_of(circle[..each(4..=6)])) == :keeps_breaking("a")
+}
+
+type Outcome = passes | fails_it | skips
+type Gap = Int where 0 <= it <= 16
+data Submission { minutes_later: Gap, a: Outcome, b: Outcome, builds: Bool }
+
+fn Submission.results(self) -> Text {
+  var letters = ""
+  for (outcome, pass, failure) in [(@a, "A", "a"), (@b, "B", "b")] {
+    if outcome is :passes { letters.add(pass) }
+    if outcome is :fails_it { letters.add(failure) }
+  }
+
+  if @builds and letters != "" { letters } else { "!" }
+}
+
+// Works the condition out from the whole history, in a lab whose tests are a and b.
+fn model(history: [(Int, Text)], now: Int) -> Condition {
+  latest_pass = [("A", "a"), ("B", "b")].map(((pass, failure)) => {
+    history.last_where(((_, run)) => run.contains(pass) or run.contains(failure))?.1.contains(pass)
+  })
+
+  progress =
+    ["A", "B"].filter_map(pass => history.find_where(((_, run)) => run.contains(pass))).max()
+  progress_at = if progress is some(index) { history[index].0 } else { 0 }
+  tries = history.size - 1 - (progress else -1)
+
+  var is_circling = false
+  for (pass, failure) in [("A", "a"), ("B", "b")] {
+    var was_passing = false, breaks = 0
+    for index, (_, run) in history {
+      if run.contains(failure) and was_passing and index >= (progress else 0) { breaks += 1 }
+      if run.contains(pass) or run.contains(failure) { was_passing = run.contains(pass) }
+    }
+
+    if breaks >= 2 and latest_pass.has(false) { is_circling = true }
+  }
+
+  (last_at, last_run) = history.last() else (0, "")
+  if latest_pass == [true, true] and last_run != "!" { return :finished }
+  if now - last_at >= 15 { return :silent }
+  if is_circling { return :circling }
+  if now - progress_at >= if tries >= 3 { 10 } else { 15 } { :stalled } else { :steady }
+}
+
+test "the condition agrees with a model" (submissions: List<Submission>, wait: Gap) {
+  var track = Track.new(minute(0)), history = List<(Int, Text)>(), now = 0
+  for submission in submissions {
+    now += submission.minutes_later
+    track.record(report_of("ann", now, submission.results()))
+    history.push((now, submission.results()))
+    expect condition(track, Set.of<Name>(["a", "b"]), minute(now + wait))
+      == model(history, now + wait)
+  }
+}
