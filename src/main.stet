@@ -6,7 +6,7 @@ import io
 import screen_io { ScreenIo }
 import terminal
 import extra/term_ui as ui
-import ./report { Report }
+import ./lab { Lab }
 import ./view
 
 // Shows who is stuck in the lab whose results are in the folder LAB.
@@ -16,17 +16,17 @@ Options is cli.Cli { folder as "LAB" }
 
 // How long the program has to finish after a signal such as SIGTERM.
 const time_to_stop = 5s
+const refresh_interval = 500ms
 
-fn read_reports(folder: Path) -> List<Report> {
-  var reports = List<Report>()
-  io.open("{folder}/results.jsonl").each_line(line => reports.push(report.parse(line)))
-  reports
+fn show(edit lab: Lab) {
+  if ui.every("refresh", refresh_interval) { lab.refresh() }
+  view.show(lab.results.roster, lab.warnings(), Clock.now())
 }
 
 // Takes over the terminal, runs the view until it ends, and then puts the terminal back.
-fn run_on_screen(reports: [Report]) -> ui.Ending {
+fn run_on_screen(edit lab: Lab) -> ui.Ending {
   (ending, received) = terminal.full_screen(time_to_stop, screen => with ScreenIo = screen.io() {
-    ui.run_without_undo((edit provider) => with ui.View = edit provider { view.show(reports) })
+    ui.run_without_undo((edit provider) => with ui.View = edit provider { show(edit lab) })
   })
 
   // If a signal stopped the program, it exits by that signal once main has returned.
@@ -36,8 +36,9 @@ fn run_on_screen(reports: [Report]) -> ui.Ending {
 
 fn main() -> u8 {
   options = cli.read<Options>("stuck") catch e { return cli.report(e) }
-  reports = read_reports(options.folder.path()) catch e { return io.report(1, "stuck: {e}") }
-  ending = run_on_screen(reports) catch e {
+  var lab = Lab.new(options.folder.path())
+  lab.refresh()
+  ending = run_on_screen(edit lab) catch e {
     return io.report(1, "stuck: can't use the terminal: {e}")
   }
 

@@ -1,6 +1,11 @@
 // These tests run the real main on a simulated machine, where waiting takes no time.
+import json
 import extra/tui
-import server/scenarios { HostProcess, becomes_true, run_command, start_command, write_file }
+import server/scenarios {
+  HostProcess, becomes_true, read_file, remove_file, run_command, start_command, wait, write_file,
+}
+import ./report { Name, Report }
+import ./samples { report_of }
 
 const results_path = "lab/results.jsonl"
 
@@ -24,13 +29,33 @@ fn open_board() -> HostProcess {
   board
 }
 
-test "the board shows the checker's results until q is pressed" with scenarios {
+// Acts as the checker does.
+fn submit(student: Name, results: Str, ago: Duration = 0s) {
+  line = json.encode(Report { ..report_of(student, 0, results), at: Clock.now() - ago })
+  write_file(results_path, ((read_file(results_path) else "").bytes) + line + "\n")
+}
+
+test "the board follows the checker and the clock until q is pressed" with scenarios {
   in_lab(() => {
-    write_file(results_path, `{"at":"2020-01-01T10:00:00Z","student":"ann","passed":["a"]}` + "\n")
     board = open_board()
-    expect shows(board, "ann passed 1")
+    submit("ann", "Ab", ago: 14m)
+    expect shows(board, "ann is steady")
+    wait(1m)
+    expect shows(board, "ann is silent")
     board.type_text("q")
     expect board.wait_for_exit(1s) == 0
+  })
+}
+
+test "the board says what's wrong with the results, until it's put right" with scenarios {
+  in_lab(() => {
+    remove_file(results_path)
+    board = open_board()
+    expect shows(board, "Can't read lab/results.jsonl: no such file")
+    write_file(results_path, "oops\n")
+    submit("ann", "A", ago: -1h)
+    expect shows(board, "Skipped 1 line") and shows(board, "Holding back 1 report")
+    expect not screen(board).contains("Can't read")
   })
 }
 

@@ -1,0 +1,49 @@
+// Follows the file that the practice checker adds its reports to.
+import io
+import ./line_count { LineCount }
+import ./report
+import ./roster { Roster }
+
+pub const name = "results.jsonl"
+
+pub type ResultsFile {
+  pub readonly roster: Roster = Roster.new(),
+  pub readonly lines: LineCount = LineCount.new(),
+  // The start of the file, as far as the roster goes. It tells a file that has grown from one that
+  // was edited or replaced.
+  taken: List<u8> = [],
+  stat: io.Stat? = none,
+}
+
+pub fn ResultsFile.new() -> ResultsFile { ResultsFile {} }
+
+pub fn ResultsFile.refresh(edit self, folder: Path, now: Moment) {
+  @roster.catch_up(now)
+  file = io.open("{folder}/{name}")
+  stat = file.stat()
+  if @stat == stat { return }
+
+  var contents = List<u8>()
+  file.read_with(piece => contents.extend(piece))
+  @take_in(contents, now)
+  @stat = stat
+}
+
+fn ResultsFile.take_in(edit self, contents: [u8], now: Moment) {
+  if not contents.starts_with(@taken) { self = ResultsFile {} }
+  while contents[@taken.size..].cut('\n') is (line, some(_)) {
+    @add_line(line, now) catch problem { @lines.skip("{problem}") }
+    @lines.next_line()
+    @taken.extend(line)
+    @taken.push('\n')
+  }
+
+  // If the last line has no end and can't be read, the checker may still be writing it.
+  unended = contents[@taken.size..]
+  @add_line(unended, now) catch _ { return }
+  @taken.extend(unended)
+}
+
+fn ResultsFile.add_line(edit self, line: [u8], now: Moment) {
+  if not line.trim().is_empty() { @roster.add(report.parse(line), now) }
+}
