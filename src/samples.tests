@@ -1,4 +1,5 @@
-// Short ways to write reports in tests.
+// Short ways to write reports and actions in tests.
+import ./desk { Action, Desk, Entry }
 import ./report { Name, Report }
 import ./track { Track }
 
@@ -23,4 +24,8 @@ pub fn track_of(submissions: [Str]) -> Track {
   var track = Track.new(minute(0))
   for index, results in submissions { track.record(report_of("ann", index + 1, results)) }
   track
+}
+
+pub fn act(edit desk: Desk, assistant: Name, action: Action, at_minute: Int = 0) {
+  desk.apply(Entry { at: minute(at_minute), assistant, action })
 }

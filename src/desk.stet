@@ -1,0 +1,98 @@
+// What the assistants have done, which all of their boards share.
+import ./report { Name }
+
+// An assistant's visit to one student or to a group.
+pub data Visit { assistant: Name, since: Moment }
+
+pub type Action = start(List<Name>) | end(Visit)
+
+pub data Entry { at: Moment, assistant: Name, action: Action }
+
+pub type Refusal =
+  | nobody_to_visit
+  | already_visiting
+  | being_helped(student: Name, assistant: Name)
+  | visit_is_over
+
+pub Refusal is Shown {
+  fn text(self) -> Text {
+    match self {
+      :nobody_to_visit => "There's nobody to visit"
+      :already_visiting => "Finish the visit that you're on first"
+      :being_helped(student, assistant) => "{assistant} is already helping {student}"
+      :visit_is_over => "That visit is already over"
+    }
+  }
+}
+
+pub type Desk {
+  // By student, so that nobody can be in two visits.
+  pub readonly visits: Map<Name, Visit> = Map(),
+  // When each student's latest visit ended.
+  pub readonly last_helped: Map<Name, Moment> = Map(),
+}
+
+pub fn Desk.new() -> Desk { Desk {} }
+
+pub fn Desk.visit_by(self, assistant: Name) -> Visit? {
+  claim (result is none) == every _, visit in @visits { visit.assistant != assistant }
+
+  for _, visit in @visits {
+    if visit.assistant == assistant { return visit }
+  }
+
+  none
+}
+
+pub fn Desk.students_in(self, visit: Visit) -> List<Name> {
+  @visits.filter((_, each) => each == visit).keys()
+}
+
+// This is the only way to change a Desk.
+pub fn Desk.apply(edit self, entry: Entry) {
+  claim if fails { identical(self, old self) }
+
+  // **One assistant.** A student stays with their assistant until that very visit is ended.
+  claim every student, visit in old @visits {
+    @visits.get(student) == visit or (entry.action == :end(visit) and not @visits.has(student))
+  }
+
+  match entry.action {
+    :start(students) => @start(Visit { assistant: entry.assistant, since: entry.at }, students)
+    :end(visit) => @end(visit, entry.at)
+  }
+}
+
+spec fn is_free(desk: Desk, assistant: Name, students: [Name]) -> Bool {
+  (every _, visit in desk.visits { visit.assistant != assistant })
+    and (every student in students { not desk.visits.has(student) })
+}
+
+fn Desk.start(edit self, visit: Visit, students: [Name]) {
+  claim succeeds == (students.size > 0 and is_free(old self, visit.assistant, students))
+  claim if fails { identical(self, old self) }
+  claim if succeeds {
+    every student: Name {
+      @visits.get(student) == if students.has(student) { visit } else { (old @visits).get(student) }
+    }
+  }
+
+  if @visit_by(visit.assistant) is not none { fail Refusal.already_visiting }
+  if students.is_empty() { fail Refusal.nobody_to_visit }
+  for student in students {
+    if @visits.get(student) is some(other) { fail Refusal.being_helped(student, other.assistant) }
+  }
+
+  for student in students { @visits[student] = visit }
+}
+
+fn Desk.end(edit self, visit: Visit, now: Moment) {
+  claim if fails { identical(self, old self) }
+  claim every student, each in old @visits {
+    @visits.get(student) == if each == visit { none } else { each }
+  }
+
+  if not @visits.any((_, each) => each == visit) { fail Refusal.visit_is_over }
+  for student in @students_in(visit) { @last_helped[student] = now }
+  @visits.retain((_, each) => each != visit)
+}

@@ -1,0 +1,35 @@
+import ./samples { act, minute }
+
+const kims_visit = Visit { assistant: "kim", since: Moment.epoch() }
+
+test "a student who's being helped can't be taken, alone or in a group" {
+  var desk = Desk.new()
+  act(edit desk, "kim", :start(["ann"]))
+  expect act(edit desk, "lee", :start(["ann"])) fails Refusal.being_helped("ann", "kim")
+  expect act(edit desk, "lee", :start(["bo", "ann"])) fails Refusal.being_helped("ann", "kim")
+  expect desk.visits.keys() == ["ann"]
+}
+
+test "an assistant makes one visit at a time" {
+  var desk = Desk.new()
+  expect act(edit desk, "kim", :start([])) fails Refusal.nobody_to_visit
+  act(edit desk, "kim", :start(["ann"]))
+  expect act(edit desk, "kim", :start(["bo"])) fails Refusal.already_visiting
+}
+
+test "ending a visit frees its whole group, and nobody else" {
+  var desk = Desk.new()
+  act(edit desk, "kim", :start(["ann", "bo"]))
+  act(edit desk, "lee", :start(["cy"]))
+  act(edit desk, "kim", :end(kims_visit), at_minute: 4)
+  expect desk.visits.keys() == ["cy"] and desk.visit_by("kim") is none
+  expect desk.last_helped == Map.of_pairs([("ann", minute(4)), ("bo", minute(4))])
+}
+
+test "ending a visit too late doesn't end that assistant's next one" {
+  var desk = Desk.new()
+  act(edit desk, "kim", :start(["ann"]))
+  act(edit desk, "kim", :end(kims_visit), at_minute: 1)
+  act(edit desk, "kim", :start(["bo"]), at_minute: 2)
+  expect act(edit desk, "lee", :end(kims_visit), at_minute: 3) fails Refusal.visit_is_over
+}
