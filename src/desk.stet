@@ -1,10 +1,11 @@
 // What the assistants have done, which all of their boards share.
+import ./hands { Hands, keeps_turns, max_passes, has_waited_through }
 import ./report { Name }
 
 // An assistant's visit to one student or to a group.
 pub data Visit { assistant: Name, since: Moment }
 
-pub type Action = start(List<Name>) | end(Visit)
+pub type Action = start(List<Name>) | end(Visit) | raise_hand(Name) | lower_hand(Name)
 
 pub data Entry { at: Moment, assistant: Name, action: Action }
 
@@ -13,6 +14,7 @@ pub type Refusal =
   | already_visiting
   | being_helped(student: Name, assistant: Name)
   | visit_is_over
+  | hand_is_due(Name)
 
 pub Refusal is Shown {
   fn text(self) -> Text {
@@ -21,6 +23,7 @@ pub Refusal is Shown {
       :already_visiting => "Finish the visit that you're on first"
       :being_helped(student, assistant) => "{assistant} is already helping {student}"
       :visit_is_over => "That visit is already over"
+      :hand_is_due(student) => "{student}'s hand has been passed over {max_passes} times already"
     }
   }
 }
@@ -30,6 +33,7 @@ pub type Desk {
   pub readonly visits: Map<Name, Visit> = Map(),
   // When each student's latest visit ended.
   pub readonly last_helped: Map<Name, Moment> = Map(),
+  pub readonly hands: Hands = Hands.new(),
 }
 
 pub fn Desk.new() -> Desk { Desk {} }
@@ -57,9 +61,23 @@ pub fn Desk.apply(edit self, entry: Entry) {
     @visits.get(student) == visit or (entry.action == :end(visit) and not @visits.has(student))
   }
 
+  // **A hand stays up,** in its place, until it's answered or lowered, and each pass is counted.
+  claim every student, hand in old @hands.raised {
+    if succeeds and entry.action is :start(students) {
+      students.has(student) or has_waited_through(old @hands, @hands, student, students)
+    } else {
+      entry.action == :lower_hand(student) or @hands.raised.get(student) == hand
+    }
+  }
+
   match entry.action {
     :start(students) => @start(Visit { assistant: entry.assistant, since: entry.at }, students)
     :end(visit) => @end(visit, entry.at)
+    :raise_hand(student) => {
+      @refuse_if_helped(student)
+      @hands.raise(student, entry.at)
+    }
+    :lower_hand(student) => @hands.lower(student)
   }
 }
 
@@ -69,7 +87,10 @@ spec fn is_free(desk: Desk, assistant: Name, students: [Name]) -> Bool {
 }
 
 fn Desk.start(edit self, visit: Visit, students: [Name]) {
-  claim succeeds == (students.size > 0 and is_free(old self, visit.assistant, students))
+  claim succeeds
+    == (students.size > 0
+      and is_free(old self, visit.assistant, students)
+      and keeps_turns(old @hands, students))
   claim if fails { identical(self, old self) }
   claim if succeeds {
     every student: Name {
@@ -77,12 +98,16 @@ fn Desk.start(edit self, visit: Visit, students: [Name]) {
     }
   }
 
-  if @visit_by(visit.assistant) is not none { fail Refusal.already_visiting }
-  if students.is_empty() { fail Refusal.nobody_to_visit }
-  for student in students {
-    if @visits.get(student) is some(other) { fail Refusal.being_helped(student, other.assistant) }
+  claim if succeeds {
+    every student, _ in old @hands.raised {
+      students.has(student) or has_waited_through(old @hands, @hands, student, students)
+    }
   }
 
+  if @visit_by(visit.assistant) is not none { fail Refusal.already_visiting }
+  if students.is_empty() { fail Refusal.nobody_to_visit }
+  for student in students { @refuse_if_helped(student) }
+  @hands.answer(students) catch due { fail Refusal.hand_is_due(due.student) }
   for student in students { @visits[student] = visit }
 }
 
@@ -95,4 +120,8 @@ fn Desk.end(edit self, visit: Visit, now: Moment) {
   if not @visits.any((_, each) => each == visit) { fail Refusal.visit_is_over }
   for student in @students_in(visit) { @last_helped[student] = now }
   @visits.retain((_, each) => each != visit)
+}
+
+fn Desk.refuse_if_helped(self, student: Name) {
+  if @visits.get(student) is some(visit) { fail Refusal.being_helped(student, visit.assistant) }
 }

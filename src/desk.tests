@@ -33,3 +33,21 @@ test "ending a visit too late doesn't end that assistant's next one" {
   act(edit desk, "kim", :start(["bo"]), at_minute: 2)
   expect act(edit desk, "lee", :end(kims_visit), at_minute: 3) fails Refusal.visit_is_over
 }
+
+test "passes add up across assistants" {
+  var desk = Desk.new()
+  act(edit desk, "kim", :raise_hand("ann"))
+  act(edit desk, "kim", :start(["bo"]))
+  act(edit desk, "lee", :start(["cy"]))
+  expect act(edit desk, "max", :start(["di"])) fails Refusal.hand_is_due("ann")
+  act(edit desk, "max", :lower_hand("ann"))
+  act(edit desk, "max", :start(["di"]))
+}
+
+test "a visit lowers the hand, which can't go up again until the visit is over" {
+  var desk = Desk.new()
+  act(edit desk, "kim", :raise_hand("ann"))
+  act(edit desk, "kim", :start(["ann"]))
+  expect act(edit desk, "lee", :raise_hand("ann")) fails Refusal.being_helped("ann", "kim")
+  expect desk.hands.raised.is_empty()
+}
