@@ -35,6 +35,8 @@ pub type Desk {
   pub readonly last_helped: Map<Name, Moment> = Map(),
   pub readonly hands: Hands = Hands.new(),
 }
+  // Otherwise that hand could fall due, and nobody could answer it.
+  claim every student, _ in @visits { not @hands.raised.has(student) }
 
 pub fn Desk.new() -> Desk { Desk {} }
 

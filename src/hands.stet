@@ -18,7 +18,9 @@ pub data HandIsDue { student: Name }
 pub fn Hands.new() -> Hands { Hands {} }
 
 pub fn Hands.raise(edit self, student: Name, now: Moment) {
-  claim @raised.has(student)
+  claim every other: Name {
+    @raised.has(other) == (other == student or (old @raised).has(other))
+  }
 
   // Raising a hand again changes nothing, and a new hand goes behind all the others.
   claim every other, hand in old @raised {
@@ -61,6 +63,7 @@ pub spec fn has_waited_through(before: Hands, after: Hands, student: Name, other
 pub fn Hands.answer(edit self, students: [Name]) {
   claim succeeds == keeps_turns(old self, students)
   claim if fails { identical(self, old self) }
+  claim every student, _ in @raised { (old @raised).has(student) }
 
   claim if succeeds {
     every student, _ in old @raised {

@@ -1,6 +1,7 @@
 // Short ways to write reports and actions in tests.
 import ./desk { Action, Desk, Entry }
 import ./report { Name, Report }
+import ./roster { Roster }
 import ./track { Track }
 
 pub fn minute(number: Int) -> Moment { Moment.epoch() + 1m * number }
@@ -28,4 +29,17 @@ pub fn track_of(submissions: [Str]) -> Track {
 
 pub fn act(edit desk: Desk, assistant: Name, action: Action, at_minute: Int = 0) {
   desk.apply(Entry { at: minute(at_minute), assistant, action })
+}
+
+// Each student arrives at minute 0, and submits once a minute.
+pub fn roster_of(students: [(Name, Str)]) -> Roster {
+  var roster = Roster.new()
+  for (student, submissions) in students {
+    roster.add(report_of(student, 0, ""), minute(0))
+    for index, results in submissions.words().list() {
+      roster.add(report_of(student, index + 1, results), minute(index + 1))
+    }
+  }
+
+  roster
 }

@@ -1,0 +1,144 @@
+// Puts the checker's results and the desk together, to say whom to visit next.
+import ./desk { Desk, Visit }
+import ./diagnosis { Condition, Obstacle }
+import ./hands { Hand, keeps_turns }
+import ./report { Name }
+import ./roster { Roster }
+
+// After a visit, a student gets this long to try the advice.
+const time_to_try = 5m
+
+// A new hand is as pressing as a silence of this length.
+const hand_head_start = 20m
+
+pub type Standing = waiting | being_helped(Visit) | just_helped | fine
+
+pub data Row {
+  student: Name,
+  standing: Standing,
+  // These two are none for a student whom the checker hasn't seen.
+  condition: Condition?,
+  obstacle: Obstacle?,
+  hand: Hand?,
+  // How long they've gone without progress or help, plus a head start for the worse signs.
+  need: Duration,
+}
+
+pub fn Row.is_stuck(self) -> Bool { @condition is some(condition) and condition.is_stuck }
+
+// `queue` has the students to visit, in order, and `others` has everyone else.
+pub data Board { queue: List<Row>, others: List<Row> }
+
+pub fn Board.of(roster: Roster, desk: Desk, now: Moment) -> Board {
+  // **A student who's being helped isn't offered.**
+  claim every row in result.queue { not desk.visits.has(row.student) }
+
+  // Every hand is offered, and so is everyone who's stuck and hasn't just had a visit.
+  claim every student, _ in desk.hands.raised { result.queue.any(row => row.student == student) }
+  claim every student, track in roster.tracks {
+    if diagnosis.condition(track, roster.tests, now).is_stuck
+        and is_unattended(desk, student, now) {
+      result.queue.any(row => row.student == student)
+    }
+  }
+
+  // The first offer never passes over a hand once too often.
+  claim if result.queue.size > 0 { keeps_turns(desk.hands, [result.queue[0].student]) }
+
+  rows = all_rows(roster, desk, now)
+  queue = queue_from(rows)
+  var others = rows.filter(row => row.standing is not :waiting)
+  others.sort_by(row => (place_among_others(row), row.student[..]))
+  Board { queue, others }
+}
+
+spec fn is_unattended(desk: Desk, student: Name, now: Moment) -> Bool {
+  not desk.visits.has(student)
+    and (not desk.last_helped.has(student) or now - desk.last_helped[student] >= 5m)
+}
+
+fn queue_from(rows: [Row]) -> List<Row> {
+  claim every row in result { rows.has(row) and row.standing is :waiting }
+  claim every row in rows {
+    if row.standing is :waiting { result.has(row) }
+  }
+
+  claim every row in result { due_turn(result[0]) <= due_turn(row) }
+
+  var queue = rows.filter(row => row.standing is :waiting)
+  queue.sort_by(row => (-row.need, row.student[..]))
+  queue.sort_by(row => due_turn(row))
+  queue
+}
+
+// Hands that can't be passed over again go first, in the order that they were raised.
+fn due_turn(row: Row) -> Int {
+  if row.hand is some(hand) and hand.is_due() { hand.turn } else { Int.max_value() }
+}
+
+fn place_among_others(row: Row) -> Int {
+  match row.standing {
+    :waiting | :being_helped(_) => 0
+    :just_helped => 1
+    :fine => if row.condition == :finished { 3 } else { 2 }
+  }
+}
+
+// Whether the row has its student's hand, and is waiting when it has to be.
+spec fn is_faithful(row: Row, roster: Roster, desk: Desk, now: Moment) -> Bool {
+  is_stuck = roster.tracks.get(row.student) is some(track)
+    and diagnosis.condition(track, roster.tests, now).is_stuck
+  row.hand == desk.hands.raised.get(row.student)
+    and if row.standing is :waiting {
+      not desk.visits.has(row.student)
+    } else {
+      row.hand is none and not (is_stuck and is_unattended(desk, row.student, now))
+    }
+}
+
+fn all_rows(roster: Roster, desk: Desk, now: Moment) -> List<Row> {
+  claim every row in result { is_faithful(row, roster, desk, now) }
+  claim every student, _ in roster.tracks { result.any(row => row.student == student) }
+  claim every student, _ in desk.hands.raised { result.any(row => row.student == student) }
+
+  var students = Set.of(roster.tracks.keys())
+  students.extend(desk.hands.raised.keys())
+  students.extend(desk.visits.keys())
+  students.keys().map(student => row_for(student, roster, desk, now))
+}
+
+fn row_for(student: Name, roster: Roster, desk: Desk, now: Moment) -> Row {
+  claim result.student == student and is_faithful(result, roster, desk, now)
+
+  hand = desk.hands.raised.get(student)
+  last_helped = desk.last_helped.get(student)
+  var row = Row { student, standing: :fine, condition: none, obstacle: none, hand, need: 0s }
+  if roster.tracks.get(student) is some(track) {
+    condition = diagnosis.condition(track, roster.tests, now)
+    row.condition = condition
+    row.obstacle = diagnosis.obstacle(track)
+    since = if last_helped is some(at) { max(at, track.last_progress) } else { track.last_progress }
+    if condition.is_stuck { row.need = now - since + head_start(condition) }
+  }
+
+  if hand is some(raised) {
+    row.need = max(row.need, hand_head_start) + (now - raised.raised_at)
+  }
+
+  if desk.visits.get(student) is some(visit) {
+    row.standing = :being_helped(visit)
+  } else if hand is not none {
+    row.standing = :waiting
+  } else if row.is_stuck() {
+    is_trying = last_helped is some(at) and (now - at).abs() < time_to_try
+    row.standing = if is_trying { :just_helped } else { :waiting }
+  }
+
+  row
+}
+
+table head_start(condition: Condition) -> Duration {
+  :circling                       => 10m
+  :stalled                        => 5m
+  :silent or :steady or :finished => 0s
+}

@@ -1,0 +1,93 @@
+import ./samples { act, minute, report_of, roster_of }
+
+const circle = "Ab aB Ab aB"
+const stall = "Ab Ab Ab Ab"
+
+fn queue_at(at_minute: Int, roster: Roster, desk: Desk) -> List<Name> {
+  Board.of(roster, desk, minute(at_minute)).queue.map(row => row.student)
+}
+
+test "a circle comes before a stall, and that before a silence, and the rest aren't offered" {
+  roster = roster_of([("ann", ""), ("bo", stall), ("cy", circle), ("di", "AB"), ("ed", "a a A")])
+  board = Board.of(roster, Desk.new(), minute(15))
+  expect board.queue.map(row => row.student) == ["cy", "bo", "ann"]
+  expect board.others.map(row => row.student) == ["ed", "di"]
+}
+
+test "a long silence comes before a new circle" {
+  var roster = roster_of([("ann", "")])
+  for results in circle.words() { roster.add(report_of("bo", 30, results), minute(30)) }
+  expect queue_at(30, roster, Desk.new()) == ["ann", "bo"]
+}
+
+test "a student leaves the queue during a visit, and returns five minutes after it" {
+  roster = roster_of([("ann", "")])
+  var desk = Desk.new()
+  act(edit desk, "kim", :start(["ann"]), at_minute: 20)
+  expect queue_at(90, roster, desk).is_empty()
+  act(edit desk, "kim", :end(desk.visits["ann"]), at_minute: 90)
+  expect queue_at(94, roster, desk).is_empty() and queue_at(95, roster, desk) == ["ann"]
+}
+
+test "a visit that ended by a clock far in the future doesn't hide a student" {
+  var desk = Desk.new()
+  act(edit desk, "kim", :start(["ann"]))
+  act(edit desk, "kim", :end(desk.visits["ann"]), at_minute: 1_000_000)
+  expect queue_at(20, roster_of([("ann", "")]), desk) == ["ann"]
+}
+
+test "a hand is offered even if the student has finished, or has never submitted" {
+  var desk = Desk.new()
+  act(edit desk, "kim", :raise_hand("zoe"), at_minute: 1)
+  act(edit desk, "kim", :raise_hand("ann"), at_minute: 2)
+  expect queue_at(3, roster_of([("ann", "A")]), desk) == ["zoe", "ann"]
+}
+
+test "greater needs go ahead of a hand twice, and no more" {
+  roster = roster_of([("bo", ""), ("cy", ""), ("di", "")])
+  var desk = Desk.new(), visited = List<Name>()
+  act(edit desk, "kim", :raise_hand("ann"), at_minute: 60)
+  for assistant in ["kim", "lee", "max", "ned"] {
+    next = queue_at(60, roster, desk)[0]
+    act(edit desk, assistant, :start([next]), at_minute: 60)
+    visited.push(next)
+  }
+
+  expect visited == ["bo", "cy", "ann", "di"]
+}
+
+type Student = ann | bo | cy | di | zoe
+type Assistant = kim | lee | max
+type Move = raise(Student) | visit(Assistant, Student) | finish(Assistant) | wait
+
+test "whatever is done, each student is listed once, and the first can be visited" (
+  moves: List<Move>,
+) {
+  roster = roster_of([("ann", ""), ("bo", stall), ("cy", circle), ("di", "AB")])
+  var desk = Desk.new(), now = 10
+  for move in moves {
+    {
+      match move {
+        :raise(student) => act(edit desk, "kim", :raise_hand(student.name), now)
+        :visit(assistant, student) => act(edit desk, assistant.name, :start([student.name]), now)
+        :finish(assistant) => if desk.visit_by(assistant.name) is some(visit) {
+          act(edit desk, assistant.name, :end(visit), now)
+        }
+        :wait => now += 4
+      }
+    } catch _ {
+      continue
+    }
+
+    board = Board.of(roster, desk, minute(now))
+    queue = board.queue.map(row => row.student)
+    listed = queue + board.others.map(row => row.student)
+    expect listed.filter(student => student != "zoe").sorted() == ["ann", "bo", "cy", "di"]
+    expect desk.hands.raised.keys().all(student => queue.has(student))
+    if queue.first() is some(next) {
+      var trial = copy desk
+      act(edit trial, "ned", :start([next]), now)
+      expect trial.visits.has(next)
+    }
+  }
+}
