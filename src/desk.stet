@@ -1,4 +1,5 @@
 // What the assistants have done, which all of their boards share.
+import json { Json }
 import ./hands { Hands, keeps_turns, max_passes, has_waited_through }
 import ./report { Name }
 
@@ -8,6 +9,7 @@ pub data Visit { assistant: Name, since: Moment }
 pub type Action = start(List<Name>) | end(Visit) | raise_hand(Name) | lower_hand(Name)
 
 pub data Entry { at: Moment, assistant: Name, action: Action }
+pub Entry is Json { is_saved = true }
 
 pub type Refusal =
   | nobody_to_visit
