@@ -1,23 +1,39 @@
 // The lab's folder, and what was last read from it.
+import ./desk_file { DeskFile }
 import ./results_file { ResultsFile }
 
 pub type Lab {
   folder: Path,
   pub readonly results: ResultsFile = ResultsFile.new(),
+  pub readonly visits: DeskFile = DeskFile.new(),
   results_error: Text? = none,
+  visits_error: Text? = none,
 }
 
-pub fn Lab.new(folder: Path) -> Lab { Lab { folder } }
+// Fails if the desk can't be opened, as when the folder's name is mistyped.
+pub fn Lab.open(folder: Path) -> Lab {
+  var lab = Lab { folder }
+  lab.visits.refresh(folder)
+  lab.refresh()
+  lab
+}
 
 // The lab goes on whatever happens to its files, so a failure only becomes a warning.
 pub fn Lab.refresh(edit self) {
   @results_error = none
   @results.refresh(@folder, Clock.now()) catch e { @results_error = "Can't read {e.unquoted()}" }
+  @visits_error = none
+  @visits.refresh(@folder) catch e { @visits_error = "Can't read {e.unquoted()}" }
 }
 
 pub fn Lab.warnings(self) -> List<Text> {
   var warnings = List<Text>()
-  for warning in [@results_error, @results.lines.warning(results_file.name)] {
+  for warning in [
+    @visits_error,
+    @results_error,
+    @visits.lines.warning(desk_file.name),
+    @results.lines.warning(results_file.name),
+  ] {
     if warning is some(text) { warnings.push(text) }
   }
 

@@ -1,4 +1,4 @@
-// stuck LAB
+// stuck LAB --as NAME
 //
 // A teaching assistant's board. LAB is the folder where the practice checker writes its results.
 import cli
@@ -7,26 +7,41 @@ import screen_io { ScreenIo }
 import terminal
 import extra/term_ui as ui
 import ./lab { Lab }
-import ./view
+import ./report { Name }
+import ./view { Cursor, Scene }
 
 // Shows who is stuck in the lab whose results are in the folder LAB.
-data Options { folder: cli.File }
+data Options {
+  folder: cli.File,
+  assistant: Name,  // your name, which no other assistant may use
+}
 
-Options is cli.Cli { folder as "LAB" }
+Options is cli.Cli { folder as "LAB", assistant as "--as NAME" }
 
 // How long the program has to finish after a signal such as SIGTERM.
 const time_to_stop = 5s
 const refresh_interval = 500ms
 
-fn show(edit lab: Lab) {
+fn show(edit lab: Lab, edit cursor: Cursor, assistant: Name) {
   if ui.every("refresh", refresh_interval) { lab.refresh() }
-  view.show(lab.results.roster, lab.warnings(), Clock.now())
+  scene = Scene {
+    assistant,
+    roster: lab.results.roster,
+    desk: lab.visits.desk,
+    warnings: lab.warnings(),
+    now: Clock.now(),
+  }
+
+  view.show(edit cursor, scene)
 }
 
 // Takes over the terminal, runs the view until it ends, and then puts the terminal back.
-fn run_on_screen(edit lab: Lab) -> ui.Ending {
+fn run_on_screen(edit lab: Lab, assistant: Name) -> ui.Ending {
+  var cursor = Cursor {}
   (ending, received) = terminal.full_screen(time_to_stop, screen => with ScreenIo = screen.io() {
-    ui.run_without_undo((edit provider) => with ui.View = edit provider { show(edit lab) })
+    ui.run_without_undo((edit provider) => with ui.View = edit provider {
+      show(edit lab, edit cursor, assistant)
+    })
   })
 
   // If a signal stopped the program, it exits by that signal once main has returned.
@@ -36,9 +51,8 @@ fn run_on_screen(edit lab: Lab) -> ui.Ending {
 
 fn main() -> u8 {
   options = cli.read<Options>("stuck") catch e { return cli.report(e) }
-  var lab = Lab.new(options.folder.path())
-  lab.refresh()
-  ending = run_on_screen(edit lab) catch e {
+  var lab = Lab.open(options.folder.path()) catch e { return io.report(1, "stuck: {e}") }
+  ending = run_on_screen(edit lab, options.assistant) catch e {
     return io.report(1, "stuck: can't use the terminal: {e}")
   }
 

@@ -23,8 +23,8 @@ fn shows(board: HostProcess, text: Str) -> Bool {
   becomes_true(3s, () => screen(board).contains(text))
 }
 
-fn open_board() -> HostProcess {
-  board = start_command("lab", has_terminal: true)
+fn open_board(assistant: Str = "kim") -> HostProcess {
+  board = start_command("lab --as {assistant}", has_terminal: true)
   expect shows(board, "quit")
   board
 }
@@ -39,9 +39,9 @@ test "the board follows the checker and the clock until q is pressed" with scena
   in_lab(() => {
     board = open_board()
     submit("ann", "Ab", ago: 14m)
-    expect shows(board, "ann is steady")
+    expect shows(board, "steady")
     wait(1m)
-    expect shows(board, "ann is silent")
+    expect shows(board, "Nothing submitted for 15 min")
     board.type_text("q")
     expect board.wait_for_exit(1s) == 0
   })
@@ -69,7 +69,15 @@ test "Ctrl-C isn't a success" with scenarios {
 
 test "it says so if there's no terminal" with scenarios {
   in_lab(() => {
-    result = run_command("lab")
+    result = run_command("lab --as kim")
     expect result.exit_code == 1 and result.stderr.contains("can't use the terminal")
+  })
+}
+
+test "it needs a name, and a folder that exists" with scenarios {
+  in_lab(() => {
+    expect run_command("lab").exit_code == 2
+    result = run_command("lba --as kim")
+    expect result.exit_code == 1 and result.stderr.contains("no such file or folder")
   })
 }

@@ -1,19 +1,126 @@
-// What the screen shows, and what each key does.
+// What the screen shows.
 import extra/term_ui as ui
-import extra/tui { Style }
-import ./diagnosis
+import extra/tui { Color, Run, Style }
+import ./board { Board, Row }
+import ./desk { Desk }
+import ./report { Name }
 import ./roster { Roster }
+import ./track { Step }
+import ./wording
 
-pub fn show(roster: Roster, warnings: [Text], now: Moment) {
-  ui.panel(
-    "Students",
-    height: :fill,
-    () => ui.scroll_list("students", roster.tracks.size, index => {
-      condition = diagnosis.condition(roster.tracks.value_at(index), roster.tests, now)
-      ui.label("{roster.tracks.key_at(index)} is {condition}")
-    }),
-  )
-  for warning in warnings { ui.label(warning, style: Style { color: :yellow }) }
+// All that one assistant's screen is drawn from.
+pub data Scene {
+  assistant: Name,
+  roster: read Roster,
+  desk: read Desk,
+  warnings: List<Text>,
+  now: Moment,
+}
+
+pub data Cursor {
+  // A name and not a position, since the rows move. None stays at the top row.
+  selected: Name? = none,
+}
+
+const bold = Style { bold: true }
+const dim = Style { dim: true }
+const recent_steps = 10
+
+table Column | title: Str | width: ui.Length {
+  student    | "Student"  | :weighted(2)
+  seat       | "Seat"     | :fixed(4)
+  hand       | "Hand"     | :fixed(4)
+  status     | "Status"   | :fixed(11)
+  tests      | "Tests"    | :at_most(9)
+  recent     | "Recent"   | :fixed(recent_steps)
+  difficulty | "Obstacle" | :weighted(4)
+}
+
+table mark(step: Step) -> (Str, Color) {
+  :progress  => ("+", :green)
+  :broke     => ("x", :red)
+  :regained  => ("o", :yellow)
+  :no_build  => ("!", :magenta)
+  :unchanged => (".", :usual)
+}
+
+pub fn show(edit cursor: Cursor, scene: Scene) {
+  board = Board.of(scene.roster, scene.desk, scene.now)
+  rows = board.queue + board.others
+  heading(scene, rows)
+  next_visit(scene, board)
+  student_table(edit cursor, scene, rows)
+  for warning in scene.warnings { ui.label(warning, style: Style { color: :yellow }) }
   if ui.is_pressed(:char('q'), help: "quit") { ui.quit() }
   ui.key_help()
+}
+
+fn heading(scene: Scene, rows: [Row]) {
+  counts = [
+    rows.size.with_noun("student", "students"),
+    "{rows.count(row => row.is_stuck())} stuck",
+    scene.desk.hands.raised.size.with_noun("hand", "hands"),
+    "{scene.desk.visits.size} being helped",
+  ]
+  ui.row(gap: 2, () => {
+    ui.label("{scene.assistant}'s board", style: bold, width: :fill)
+    ui.label(counts.join(" · "))
+  })
+}
+
+fn next_visit(scene: Scene, board: Board) {
+  ui.panel("Visit next", height: :fixed(4), padding: (1, 0), () => {
+    row = board.queue.first() else return ui.label("Nobody is waiting for a visit.", style: dim)
+    ui.label(wording.name_and_seat(scene.roster, row.student), style: bold)
+    ui.label(wording.reasons(row, scene.roster, scene.now))
+  })
+}
+
+fn student_table(edit cursor: Cursor, scene: Scene, rows: [Row]) {
+  columns = Column.all.map(column => ui.TableColumn { title: column.title, width: column.width })
+  shown = rows.find_where(row => cursor.selected == row.student) else 0
+  chosen = ui.table_list("students", columns, rows.size, shown, (index, column) => {
+    ui.styled_text(cell(scene, rows[index], Column.all[column]), wraps: false)
+  })
+
+  if chosen != shown { cursor.selected = rows[chosen].student }
+}
+
+fn cell(scene: Scene, row: Row, column: Column) -> List<Run> {
+  track = scene.roster.tracks.get(row.student)
+  text: Text = match column {
+    :student => row.student
+    :seat => track?.seat else ""
+    :hand => if row.hand is some(hand) {
+      if hand.is_due() { "DUE" } else { "up" }
+    } else {
+      ""
+    }
+    :status => wording.status(row)
+    :tests => "{track?.passing_count() else 0}/{scene.roster.tests.size}"
+    :recent => return if track is some(known) { marks(known.steps) } else { [] }
+    :difficulty => row.obstacle.map(obstacle => wording.difficulty(obstacle)) else ""
+  }
+
+  [Run { text, style: style_of(row, column) }]
+}
+
+fn marks(steps: [Step]) -> List<Run> {
+  steps.last_items(recent_steps).map(step => {
+    (text, color) = mark(step)
+    Run { text, style: Style { color } }
+  })
+}
+
+fn style_of(row: Row, column: Column) -> Style {
+  if column is :hand { return Style { color: :cyan, bold: true } }
+  if column is not :status { return Style { dim: row.standing is not :waiting } }
+  if row.standing is :being_helped(_) | :just_helped { return Style { color: :cyan } }
+  match row.condition {
+    some(:circling) => Style { color: :red }
+    some(:stalled) => Style { color: :yellow }
+    some(:silent) => Style { color: :magenta }
+    some(:steady) | some(:finished) => Style { color: :green }
+    none => dim
+  }
 }

@@ -1,0 +1,66 @@
+// A Session runs the view with no terminal.
+import ./samples { act, minute, report_of, roster_of }
+
+const down = "\x1b[B"
+
+// Kim's board, 20 minutes into a lab.
+type Rig {
+  roster: Roster,
+  desk: Desk = Desk.new(),
+  cursor: Cursor = Cursor {},
+  session: ui.Session = ui.Session.new((80, 24)),
+}
+
+fn Rig.new() -> Rig {
+  Rig { roster: roster_of([("ann", "Ab aB Ab aB a a"), ("bo", "Ab"), ("cy", "AB"), ("di", "")]) }
+}
+
+fn Rig.press(edit self, keys: Str) -> tui.Frame {
+  scene = Scene { assistant: "kim", roster: @roster, desk: @desk, warnings: [], now: minute(20) }
+  @session.send_keys(keys)
+  @session.render((edit provider) => with ui.View = edit provider { show(edit @cursor, scene) })
+}
+
+// The screen's lines, with single spaces between their words.
+fn Rig.lines(edit self) -> List<Text> {
+  @press("").text().lines().map(line => line.words().list().join(" "))
+}
+
+fn Rig.selected(edit self) -> Text { ui.highlighted_text(@press("")).words().first() else "" }
+
+test "the screen says whom to visit and why, and lists everyone" {
+  var rig = Rig.new()
+  lines = rig.lines()
+  expect lines[0] == "kim's board 4 students · 3 stuck · 0 hands · 0 being helped"
+  expect lines[2..4]
+    == ["│ ann │", "│ Going in circles, 4 tries in 18 min. Obstacle: a keeps breaking. │"]
+  expect lines[6..10] == [
+    "ann circling 1/2 ++xx.. a keeps breaking",
+    "di silent 0/2",
+    "bo silent 1/2 + b fails",
+    "cy finished 2/2 +",
+  ]
+}
+
+test "a hand shows how often it has been passed over" {
+  var rig = Rig.new()
+  act(edit rig.desk, "lee", :raise_hand("cy"), at_minute: 17)
+  act(edit rig.desk, "lee", :start(["ann"]))
+  act(edit rig.desk, "max", :start(["bo"]))
+  expect rig.lines().has("│ Hand up for 3 min, passed over 2 of 2 times. Passes every test. │")
+  expect rig.lines().has("cy DUE finished 2/2 +") and rig.lines().has("bo with max 1/2 + b fails")
+}
+
+test "the selection stays on its student when the rows move" {
+  var rig = Rig.new()
+  _ = rig.press(down)
+  expect rig.selected() == "di"
+  rig.roster.add(report_of("di", 20, "Ab"), minute(20))
+  expect rig.selected() == "di" and rig.lines()[8].starts_with("di")
+}
+
+test "a screen of any size can be drawn" (columns: u8, rows: u8, is_empty: Bool) {
+  var rig = if is_empty { Rig { roster: Roster.new() } } else { Rig.new() }
+  rig.session.resize((Int(columns), Int(rows)))
+  _ = rig.press(down)
+}

@@ -1,0 +1,57 @@
+// The board's findings, in words.
+import ./board { Row }
+import ./diagnosis { Condition, Obstacle }
+import ./hands { max_passes }
+import ./report { Name }
+import ./roster { Roster }
+import ./track { Track }
+
+// A time that another board recorded can be a little ahead of this one's clock.
+pub fn minutes(time: Duration) -> Text { "{max(time, 0s) / 1m} min" }
+
+pub fn name_and_seat(roster: Roster, student: Name) -> Text {
+  if roster.tracks.get(student)?.seat is some(seat) { "{student} ({seat})" } else { student }
+}
+
+pub fn difficulty(obstacle: Obstacle) -> Text {
+  match obstacle {
+    :keeps_breaking(name) => "{name} keeps breaking"
+    :cannot_pass(name) => "{name} fails"
+    :cannot_build => "code doesn't build"
+  }
+}
+
+pub fn status(row: Row) -> Text {
+  match row.standing {
+    :being_helped(visit) => "with {visit.assistant}"
+    :just_helped => "just helped"
+    :waiting | :fine => if row.condition is some(condition) { condition.name } else { "no results" }
+  }
+}
+
+// Why this student should have a visit.
+pub fn reasons(row: Row, roster: Roster, now: Moment) -> Text {
+  var sentences = List<Text>()
+  if row.hand is some(hand) {
+    passes = if hand.passes > 0 { ", passed over {hand.passes} of {max_passes} times" } else { "" }
+    sentences.push("Hand up for {minutes(now - hand.raised_at)}{passes}.")
+  }
+
+  if row.condition is some(condition) {
+    sentences.push(finding(condition, roster.tracks[row.student], now))
+  }
+
+  if row.obstacle is some(obstacle) { sentences.push("Obstacle: {difficulty(obstacle)}.") }
+  sentences.join(" ")
+}
+
+fn finding(condition: Condition, track: Track, now: Moment) -> Text {
+  effort = "{track.tries.with_noun("try", "tries")} in {minutes(now - track.last_progress)}"
+  match condition {
+    :steady => "Not stuck so far."
+    :finished => "Passes every test."
+    :circling => "Going in circles, {effort}."
+    :stalled => "Nothing new from {effort}."
+    :silent => "Nothing submitted for {minutes(now - track.last_submission)}."
+  }
+}
