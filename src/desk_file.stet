@@ -7,8 +7,10 @@ import ./report { Name }
 
 pub const name = "visits.jsonl"
 
-// The screen is frozen while it waits for another board's turn, which is normally a few ms.
-const lock_wait = 1s
+// The screen is frozen while it waits for another board's turn, which is normally a few ms. A
+// refresh has to give up well before the next one is due, or no key would ever be read.
+const wait_to_refresh = 200ms
+const wait_to_act = 2s
 
 pub type DeskFile {
   pub readonly desk: Desk = Desk.new(),
@@ -18,9 +20,16 @@ pub type DeskFile {
   bookmark: io.Bookmark? = none,
 }
 
-pub fn DeskFile.new() -> DeskFile { DeskFile {} }
+// Boards that start together may have to wait for each other's first turns.
+pub fn DeskFile.open(folder: Path) -> DeskFile {
+  var file = DeskFile {}
+  file.bookmark = file.take_turn(folder, wait_to_act).into_bookmark()
+  file
+}
 
-pub fn DeskFile.refresh(edit self, folder: Path) { @bookmark = @take_turn(folder).into_bookmark() }
+pub fn DeskFile.refresh(edit self, folder: Path) {
+  @bookmark = @take_turn(folder, wait_to_refresh).into_bookmark()
+}
 
 // Other boards are locked out from before `choose` sees the desk until its action is on the disk,
 // so two assistants who press a key at the same moment act one after the other.
@@ -30,7 +39,7 @@ pub fn DeskFile.act(
   assistant: Name,
   choose: fn(Desk) -> Action fails Refusal,
 ) {
-  var log = @take_turn(folder)
+  var log = @take_turn(folder, wait_to_act)
   entry = Entry { at: Clock.now(), assistant, action: choose(@desk) }
   var changed = copy @desk
   changed.apply(entry)
@@ -45,8 +54,8 @@ pub fn DeskFile.act(
 }
 
 // Locks the log, and reads what other boards have added to it.
-fn DeskFile.take_turn(edit self, folder: Path) -> io.Appender {
-  log = io.open_appender("{folder}/{name}", @bookmark.take(), wait: lock_wait)
+fn DeskFile.take_turn(edit self, folder: Path, wait: Duration) -> io.Appender {
+  log = io.open_appender("{folder}/{name}", @bookmark.take(), wait: wait)
   if log.change is :same { return log }
 
   var added = List<u8>()

@@ -16,11 +16,7 @@ fn DeskFile.visit(edit self, assistant: Name, student: Name) {
   @act("lab", assistant, _ => :start([student]))
 }
 
-fn read_afresh() -> DeskFile {
-  var file = DeskFile.new()
-  file.refresh("lab")
-  file
-}
+fn read_afresh() -> DeskFile { DeskFile.open("lab") }
 
 test "a board that hasn't refreshed still can't take another's student" {
   var kims = read_afresh(), lees = read_afresh()
@@ -61,7 +57,7 @@ test "an action that can't be saved doesn't happen" {
 test "when three boards reach for one student, at most one gets them, whatever fails" {
   assistants: List<Name> = ["kim", "lee", "max"]
   winners = simulate(() => tasks.map(assistants, assistant => {
-    var file = DeskFile.new()
+    var file = DeskFile {}
     file.visit(assistant, "ann") catch _ { return false }
     true
   }))

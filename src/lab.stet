@@ -1,19 +1,20 @@
 // The lab's folder, and what was last read from it.
 import ./desk_file { DeskFile }
+import ./report { Name }
+import ./request { Request }
 import ./results_file { ResultsFile }
 
 pub type Lab {
   folder: Path,
   pub readonly results: ResultsFile = ResultsFile.new(),
-  pub readonly visits: DeskFile = DeskFile.new(),
+  pub readonly visits: DeskFile,
   results_error: Text? = none,
   visits_error: Text? = none,
 }
 
 // Fails if the desk can't be opened, as when the folder's name is mistyped.
 pub fn Lab.open(folder: Path) -> Lab {
-  var lab = Lab { folder }
-  lab.visits.refresh(folder)
+  var lab = Lab { folder, visits: DeskFile.open(folder) }
   lab.refresh()
   lab
 }
@@ -24,6 +25,16 @@ pub fn Lab.refresh(edit self) {
   @results.refresh(@folder, Clock.now()) catch e { @results_error = "Can't read {e.unquoted()}" }
   @visits_error = none
   @visits.refresh(@folder) catch e { @visits_error = "Can't read {e.unquoted()}" }
+}
+
+pub fn Lab.is_desk_current(self) -> Bool { @visits_error is none }
+
+pub fn Lab.perform(edit self, assistant: Name, request: Request) {
+  @visits.act(
+    @folder,
+    assistant,
+    desk => request.action(assistant, @results.roster, desk, Clock.now()),
+  )
 }
 
 pub fn Lab.warnings(self) -> List<Text> {

@@ -6,9 +6,11 @@ import io
 import screen_io { ScreenIo }
 import terminal
 import extra/term_ui as ui
+import ./controls { Cursor }
+import ./desk { Refusal }
 import ./lab { Lab }
 import ./report { Name }
-import ./view { Cursor, Scene }
+import ./view { Scene }
 
 // Shows who is stuck in the lab whose results are in the folder LAB.
 data Options {
@@ -28,11 +30,21 @@ fn show(edit lab: Lab, edit cursor: Cursor, assistant: Name) {
     assistant,
     roster: lab.results.roster,
     desk: lab.visits.desk,
+    is_desk_current: lab.is_desk_current(),
     warnings: lab.warnings(),
     now: Clock.now(),
   }
 
   view.show(edit cursor, scene)
+
+  request = cursor.request.take() else return
+  cursor.notice = none
+  lab.perform(assistant, request) catch e {
+    cursor.notice = match e {
+      Refusal(refusal) => "{refusal}"
+      io.Error(problem) => "Not saved: {problem.unquoted()}"
+    }
+  }
 }
 
 // Takes over the terminal, runs the view until it ends, and then puts the terminal back.

@@ -2,7 +2,8 @@
 import json
 import extra/tui
 import server/scenarios {
-  HostProcess, becomes_true, read_file, remove_file, run_command, start_command, wait, write_file,
+  HostProcess, becomes_true, main_host, read_file, remove_file, run_command, set_disk_fault,
+  start_command, wait, write_file,
 }
 import ./report { Name, Report }
 import ./samples { report_of }
@@ -79,5 +80,113 @@ test "it needs a name, and a folder that exists" with scenarios {
     expect run_command("lab").exit_code == 2
     result = run_command("lba --as kim")
     expect result.exit_code == 1 and result.stderr.contains("no such file or folder")
+  })
+}
+
+// Waits for the first line in the panel at the top, which is the offer or the assistant's own
+// visit.
+fn features(board: HostProcess, title: Str, student: Str) -> Bool {
+  becomes_true(3s, () => {
+    lines = screen(board).lines().map(line => line.trim())
+    lines.find_where(line => line.contains(title)) is some(at)
+      and lines[at + 1].starts_with("│ {student} ")
+  })
+}
+
+fn offers(board: HostProcess, student: Str) -> Bool { features(board, "Visit next", student) }
+fn is_helping(board: HostProcess, student: Str) -> Bool { features(board, "been helping", student) }
+
+// The first of these has been silent for longest.
+fn silent_students(students: [Name]) {
+  for index, student in students { submit(student, "", ago: 2h - 1m * index) }
+}
+
+test "a student whom one assistant takes is no longer offered to the other" with scenarios {
+  in_lab(() => {
+    silent_students(["ann", "bo"])
+    kim = open_board("kim")
+    lee = open_board("lee")
+    expect offers(kim, "ann") and offers(lee, "ann")
+    kim.type_text("n")
+    expect is_helping(kim, "ann") and offers(lee, "bo") and shows(lee, "with kim")
+    kim.type_text("d")
+    expect offers(kim, "bo") and shows(lee, "just helped")
+  })
+}
+
+test "assistants who ask for the next student at once get different ones" with scenarios {
+  in_lab(() => {
+    students: List<Name> = ["ann", "bo", "cy"]
+    silent_students(students)
+    boards = ["kim", "lee", "max"].map(assistant => open_board(assistant))
+    for board in boards { board.type_text("n") }
+    for student in students {
+      expect boards.count(board => is_helping(board, student)) == 1
+    }
+  })
+}
+
+test "of two who choose one student at once, the second is told who has them" with scenarios {
+  in_lab(() => {
+    silent_students(["ann"])
+    boards = ["kim", "lee"].map(assistant => open_board(assistant))
+    for board in boards { board.type_text("\r") }
+    expect boards.count(board => is_helping(board, "ann")) == 1
+    expect boards.count(board => screen(board).contains("is already helping ann")) == 1
+  })
+}
+
+test "after two passes, nobody can be visited before the hand" with scenarios {
+  in_lab(() => {
+    silent_students(["ann", "bo", "cy"])
+    submit("zoe", "Ab")
+    kim = open_board()
+    kim.type_text("\x1b[Fhndnd")
+    expect offers(kim, "zoe")
+    kim.type_text("\x1b[B\r")
+    expect shows(kim, "zoe's hand has been passed over 2 times")
+    kim.type_text("n")
+    expect is_helping(kim, "zoe")
+  })
+}
+
+test "a visit outlasts its board" with scenarios {
+  in_lab(() => {
+    silent_students(["ann"])
+    first = open_board()
+    first.type_text("n")
+    expect is_helping(first, "ann")
+    first.signal(:kill)
+    expect is_helping(open_board(), "ann")
+  })
+}
+
+test "a visit that can't be saved doesn't start, and the board says so" with scenarios {
+  in_lab(() => {
+    silent_students(["ann"])
+    kim = open_board()
+    set_disk_fault(:error)
+    kim.type_text("n")
+    expect shows(kim, "Not saved") and offers(kim, "ann")
+    set_disk_fault(:ok)
+    kim.type_text("n")
+    expect is_helping(kim, "ann")
+  })
+}
+
+test "while another program keeps the log locked, the board offers nobody, and can quit"
+    with scenarios {
+  in_lab(() => {
+    silent_students(["ann"])
+    kim = open_board("kim")
+    lee = open_board("lee")
+    main_host().run_function(() => {
+      _lock = io.lock("lab/visits.jsonl")
+      expect shows(kim, "Can't tell who is being helped")
+      lee.type_text("q")
+      expect lee.wait_for_exit(5s) == 0
+    })
+
+    expect offers(kim, "ann")
   })
 }

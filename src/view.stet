@@ -2,7 +2,8 @@
 import extra/term_ui as ui
 import extra/tui { Color, Run, Style }
 import ./board { Board, Row }
-import ./desk { Desk }
+import ./controls { Cursor }
+import ./desk { Desk, Visit }
 import ./report { Name }
 import ./roster { Roster }
 import ./track { Step }
@@ -13,18 +14,16 @@ pub data Scene {
   assistant: Name,
   roster: read Roster,
   desk: read Desk,
+  // False while the other assistants' actions can't be read.
+  is_desk_current: Bool = true,
   warnings: List<Text>,
   now: Moment,
-}
-
-pub data Cursor {
-  // A name and not a position, since the rows move. None stays at the top row.
-  selected: Name? = none,
 }
 
 const bold = Style { bold: true }
 const dim = Style { dim: true }
 const recent_steps = 10
+const notice_time = 6s
 
 table Column | title: Str | width: ui.Length {
   student    | "Student"  | :weighted(2)
@@ -48,11 +47,30 @@ pub fn show(edit cursor: Cursor, scene: Scene) {
   board = Board.of(scene.roster, scene.desk, scene.now)
   rows = board.queue + board.others
   heading(scene, rows)
-  next_visit(scene, board)
-  student_table(edit cursor, scene, rows)
+  own_visit = scene.desk.visit_by(scene.assistant)
+  if own_visit is some(visit) {
+    current_visit(scene, visit, rows)
+  } else {
+    next_visit(scene, board)
+  }
+
+  selected = student_table(edit cursor, scene, rows)
   for warning in scene.warnings { ui.label(warning, style: Style { color: :yellow }) }
+  notice_line(edit cursor)
+
+  is_visiting = own_visit is not none
+  controls.visit_keys(edit cursor, is_visiting)
+  if rows.get(selected) is some(row) { controls.student_keys(edit cursor, row, is_visiting) }
   if ui.is_pressed(:char('q'), help: "quit") { ui.quit() }
   ui.key_help()
+}
+
+fn notice_line(edit cursor: Cursor) {
+  notice = cursor.notice else return
+  ui.label(notice, style: Style { color: :red, bold: true })
+
+  // The timer is named after the notice, so a new one gets its full time.
+  if ui.after(notice, notice_time) { cursor.notice = none }
 }
 
 fn heading(scene: Scene, rows: [Row]) {
@@ -70,13 +88,36 @@ fn heading(scene: Scene, rows: [Row]) {
 
 fn next_visit(scene: Scene, board: Board) {
   ui.panel("Visit next", height: :fixed(4), padding: (1, 0), () => {
+    if not scene.is_desk_current {
+      return ui.label("Can't tell who is being helped.", style: dim)
+    }
+
     row = board.queue.first() else return ui.label("Nobody is waiting for a visit.", style: dim)
     ui.label(wording.name_and_seat(scene.roster, row.student), style: bold)
     ui.label(wording.reasons(row, scene.roster, scene.now))
   })
 }
 
-fn student_table(edit cursor: Cursor, scene: Scene, rows: [Row]) {
+fn current_visit(scene: Scene, visit: Visit, rows: [Row]) {
+  members = rows.filter(row => row.standing == :being_helped(visit))
+  title = "You've been helping for {wording.minutes(scene.now - visit.since)}"
+  ui.panel(
+    title,
+    height: :at_most(8),
+    padding: (1, 0),
+    border_style: Style { color: :green },
+    () => {
+      ui.text(
+        members.map(row => wording.name_and_seat(scene.roster, row.student)).join(", "),
+        style: bold,
+      )
+      ui.label(wording.reasons(members[0], scene.roster, scene.now))
+    },
+  )
+}
+
+// Returns the position of the selected row.
+fn student_table(edit cursor: Cursor, scene: Scene, rows: [Row]) -> Size {
   columns = Column.all.map(column => ui.TableColumn { title: column.title, width: column.width })
   shown = rows.find_where(row => cursor.selected == row.student) else 0
   chosen = ui.table_list("students", columns, rows.size, shown, (index, column) => {
@@ -84,6 +125,7 @@ fn student_table(edit cursor: Cursor, scene: Scene, rows: [Row]) {
   })
 
   if chosen != shown { cursor.selected = rows[chosen].student }
+  chosen
 }
 
 fn cell(scene: Scene, row: Row, column: Column) -> List<Run> {

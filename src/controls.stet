@@ -1,0 +1,37 @@
+// What each key does. Only the keys that make sense now are listened for, or listed in the help.
+import extra/term_ui as ui
+import ./board { Row }
+import ./report { Name }
+import ./request { Request }
+
+pub data Cursor {
+  // A name and not a position, since the rows move. None stays at the top row.
+  selected: Name? = none,
+  // Why the last request came to nothing.
+  notice: Text? = none,
+  // What the last key asked for, until the program takes it.
+  request: Request? = none,
+}
+
+pub fn visit_keys(edit cursor: Cursor, is_visiting: Bool) {
+  if is_visiting {
+    if ui.is_pressed(:char('d'), help: "done") { cursor.request = :finish }
+  } else if ui.is_pressed(:char('n'), help: "visit next") {
+    cursor.request = :visit_next
+  }
+}
+
+// The keys that act on the selected student.
+pub fn student_keys(edit cursor: Cursor, row: Row, is_visiting: Bool) {
+  if row.standing is :being_helped(_) { return }
+  student = row.student
+  if not is_visiting and ui.is_pressed(:enter, help: "visit") {
+    cursor.request = :act(:start([student]))
+  }
+
+  is_up = row.hand is not none
+  if ui.is_pressed(:char('h'), help: if is_up { "hand down" } else { "hand up" }) {
+    cursor.selected = student
+    cursor.request = :act(if is_up { :lower_hand(student) } else { :raise_hand(student) })
+  }
+}
