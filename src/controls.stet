@@ -1,6 +1,7 @@
 // What each key does. Only the keys that make sense now are listened for, or listed in the help.
 import extra/term_ui as ui
 import ./board { Row }
+import ./groups
 import ./report { Name }
 import ./request { Request }
 
@@ -22,11 +23,18 @@ pub fn visit_keys(edit cursor: Cursor, is_visiting: Bool) {
 }
 
 // The keys that act on the selected student.
-pub fn student_keys(edit cursor: Cursor, row: Row, is_visiting: Bool) {
+pub fn student_keys(edit cursor: Cursor, row: Row, queue: [Row], is_visiting: Bool) {
   if row.standing is :being_helped(_) { return }
   student = row.student
   if not is_visiting and ui.is_pressed(:enter, help: "visit") {
     cursor.request = :act(:start([student]))
+  }
+
+  if not is_visiting and row.standing is :waiting and row.obstacle is some(obstacle) {
+    group = groups.sharing(queue, obstacle)
+    if group.students.size >= 2 and ui.is_pressed(:char('g'), help: "group") {
+      cursor.request = :act(:start(group.students))
+    }
   }
 
   is_up = row.hand is not none

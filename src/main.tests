@@ -190,3 +190,19 @@ test "while another program keeps the log locked, the board offers nobody, and c
     expect offers(kim, "ann")
   })
 }
+
+test "g visits everyone who's waiting with the selected student's obstacle" with scenarios {
+  in_lab(() => {
+    for student in ["ann", "bo", "cy"] { submit(student, "Ab", ago: 1h) }
+    submit("di", "ab", ago: 20m)
+    kim = open_board("kim")
+    lee = open_board("lee")
+    expect shows(kim, "b fails (3): ann, bo, cy")
+    lee.type_text("n")
+    expect shows(kim, "b fails (2): bo, cy")
+    kim.type_text("g")
+    expect is_helping(kim, "bo, cy")
+    lee.type_text("d")
+    expect offers(lee, "di") and not screen(lee).contains("Help together")
+  })
+}

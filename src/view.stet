@@ -4,6 +4,7 @@ import extra/tui { Color, Run, Style }
 import ./board { Board, Row }
 import ./controls { Cursor }
 import ./desk { Desk, Visit }
+import ./groups
 import ./report { Name }
 import ./roster { Roster }
 import ./track { Step }
@@ -55,12 +56,16 @@ pub fn show(edit cursor: Cursor, scene: Scene) {
   }
 
   selected = student_table(edit cursor, scene, rows)
+  group_list(scene, board)
   for warning in scene.warnings { ui.label(warning, style: Style { color: :yellow }) }
   notice_line(edit cursor)
 
   is_visiting = own_visit is not none
   controls.visit_keys(edit cursor, is_visiting)
-  if rows.get(selected) is some(row) { controls.student_keys(edit cursor, row, is_visiting) }
+  if rows.get(selected) is some(row) {
+    controls.student_keys(edit cursor, row, board.queue, is_visiting)
+  }
+
   if ui.is_pressed(:char('q'), help: "quit") { ui.quit() }
   ui.key_help()
 }
@@ -112,6 +117,28 @@ fn current_visit(scene: Scene, visit: Visit, rows: [Row]) {
         style: bold,
       )
       ui.label(wording.reasons(members[0], scene.roster, scene.now))
+    },
+  )
+}
+
+fn group_list(scene: Scene, board: Board) {
+  found = groups.among(board.queue)
+  if found.is_empty() or not scene.is_desk_current { return }
+  ui.panel(
+    "Help together",
+    height: :at_most(6),
+    padding: (1, 0),
+    () => for group in found {
+      ui.styled_text(
+        [
+          Run {
+            text: "{wording.difficulty(group.obstacle)} ({group.students.size}): ",
+            style: bold,
+          },
+          Run { text: group.students.join(", ") },
+        ],
+        wraps: false,
+      )
     },
   )
 }
