@@ -1,6 +1,7 @@
 // What each key does. Only the keys that make sense now are listened for, or listed in the help.
 import extra/term_ui as ui
 import ./board { Row }
+import ./diagnosis { Obstacle }
 import ./groups
 import ./report { Name }
 import ./request { Request }
@@ -20,6 +21,10 @@ pub fn visit_keys(edit cursor: Cursor, is_visiting: Bool) {
   } else if ui.is_pressed(:char('n'), help: "visit next") {
     cursor.request = :visit_next
   }
+}
+
+pub fn room_key(edit cursor: Cursor, topic: Obstacle) {
+  if ui.is_pressed(:char('e')) { cursor.request = :act(:explain(topic)) }
 }
 
 // The keys that act on the selected student.

@@ -1,12 +1,18 @@
 // What the assistants have done, which all of their boards share.
 import json { Json }
+import ./diagnosis { Obstacle }
 import ./hands { Hands, keeps_turns, max_passes, has_waited_through }
 import ./report { Name }
 
 // An assistant's visit to one student or to a group.
 pub data Visit { assistant: Name, since: Moment }
 
-pub type Action = start(List<Name>) | end(Visit) | raise_hand(Name) | lower_hand(Name)
+pub type Action =
+  | start(List<Name>)
+  | end(Visit)
+  | raise_hand(Name)
+  | lower_hand(Name)
+  | explain(Obstacle)
 
 pub data Entry { at: Moment, assistant: Name, action: Action }
 pub Entry is Json { is_saved = true }
@@ -36,6 +42,8 @@ pub type Desk {
   // When each student's latest visit ended.
   pub readonly last_helped: Map<Name, Moment> = Map(),
   pub readonly hands: Hands = Hands.new(),
+  // When each obstacle was last explained to the whole room.
+  pub readonly explained: Map<Obstacle, Moment> = Map(),
 }
   // Otherwise that hand could fall due, and nobody could answer it.
   claim every student, _ in @visits { not @hands.raised.has(student) }
@@ -82,6 +90,7 @@ pub fn Desk.apply(edit self, entry: Entry) {
       @hands.raise(student, entry.at)
     }
     :lower_hand(student) => @hands.lower(student)
+    :explain(obstacle) => @explained[obstacle] = entry.at
   }
 }
 

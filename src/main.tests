@@ -206,3 +206,15 @@ test "g visits everyone who's waiting with the selected student's obstacle" with
     expect offers(lee, "di") and not screen(lee).contains("Help together")
   })
 }
+
+test "once one assistant has explained an obstacle, no board asks for it" with scenarios {
+  in_lab(() => {
+    for student in ["ann", "bo", "cy", "di"] { submit(student, "!", ago: 1h) }
+    kim = open_board("kim")
+    lee = open_board("lee")
+    expect shows(lee, "Explain to the room: code doesn't build for 4 students")
+    kim.type_text("e")
+    expect becomes_true(1s, () => not screen(lee).contains("Explain"))
+    expect offers(lee, "ann")
+  })
+}

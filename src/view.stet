@@ -6,6 +6,7 @@ import ./controls { Cursor }
 import ./desk { Desk, Visit }
 import ./groups
 import ./report { Name }
+import ./room
 import ./roster { Roster }
 import ./track { Step }
 import ./wording
@@ -48,6 +49,7 @@ pub fn show(edit cursor: Cursor, scene: Scene) {
   board = Board.of(scene.roster, scene.desk, scene.now)
   rows = board.queue + board.others
   heading(scene, rows)
+  room_banner(edit cursor, scene, rows)
   own_visit = scene.desk.visit_by(scene.assistant)
   if own_visit is some(visit) {
     current_visit(scene, visit, rows)
@@ -89,6 +91,18 @@ fn heading(scene: Scene, rows: [Row]) {
     ui.label("{scene.assistant}'s board", style: bold, width: :fill)
     ui.label(counts.join(" · "))
   })
+}
+
+fn room_banner(edit cursor: Cursor, scene: Scene, rows: [Row]) {
+  topic = room.topic(rows, scene.desk.explained, scene.now) else return
+  ui.row(gap: 1, padding: (1, 0), style: Style { color: :black, background: :yellow }, () => {
+    advice =
+      "Explain to the room: {wording.difficulty(topic.obstacle)} for {topic.students.size} students"
+    ui.label(advice, width: :fill)
+    ui.label("e explained")
+  })
+
+  controls.room_key(edit cursor, topic.obstacle)
 }
 
 fn next_visit(scene: Scene, board: Board) {

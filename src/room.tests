@@ -1,0 +1,40 @@
+import ./board { Board }
+import ./desk { Desk }
+import ./report { Name }
+import ./samples { act, minute, roster_of }
+
+// Each pair is a number of students, and what each of them submitted as the lab began.
+fn topic_at(at_minute: Int, crowds: [(Int, Str)], desk: Desk = Desk.new()) -> Obstacle? {
+  var students = List<(Name, Str)>()
+  for (count, submissions) in crowds {
+    for _ in 0..count { students.push(("s{students.size}", submissions)) }
+  }
+
+  board = Board.of(roster_of(students), desk, minute(at_minute))
+  topic(board.queue + board.others, desk.explained, minute(at_minute))?.obstacle
+}
+
+test "it takes four stuck students" {
+  expect topic_at(30, [(3, "Ab")]) is none and topic_at(30, [(4, "Ab")]) == :cannot_pass("b")
+  expect topic_at(2, [(40, "Ab")]) is none
+}
+
+test "they have to be a quarter of those who haven't finished" {
+  expect topic_at(30, [(4, "Ab"), (12, ""), (50, "AB")]) == :cannot_pass("b")
+  expect topic_at(30, [(4, "Ab"), (13, "")]) is none
+}
+
+test "the most common obstacle goes first, and gets ten minutes once it's explained" {
+  crowds: List<(Int, Str)> = [(4, "!"), (5, "Ab")]
+  var desk = Desk.new()
+  expect topic_at(30, crowds, desk) == :cannot_pass("b")
+  act(edit desk, "kim", :explain(:cannot_pass("b")), at_minute: 30)
+  expect topic_at(39, crowds, desk) == :cannot_build
+  expect topic_at(40, crowds, desk) == :cannot_pass("b")
+}
+
+test "visiting some of them doesn't make the obstacle less common" {
+  var desk = Desk.new()
+  act(edit desk, "kim", :start(["s0"]))
+  expect topic_at(30, [(4, "Ab")], desk) == :cannot_pass("b")
+}
