@@ -4,6 +4,7 @@ import ./diagnosis { Condition, Obstacle }
 import ./hands { Hand, keeps_turns }
 import ./report { Name }
 import ./roster { Roster }
+import ./track { Track }
 
 // After a visit, a student gets this long to try the advice.
 const time_to_try = 5m
@@ -11,7 +12,7 @@ const time_to_try = 5m
 // A new hand is as pressing as a silence of this length.
 const hand_head_start = 20m
 
-pub type Standing = waiting | being_helped(Visit) | just_helped | fine
+pub type Standing = waiting | being_helped(Visit) | just_helped | fine | left
 
 pub data Row {
   student: Name,
@@ -24,7 +25,9 @@ pub data Row {
   need: Duration,
 }
 
-pub fn Row.is_stuck(self) -> Bool { @condition is some(condition) and condition.is_stuck }
+pub fn Row.is_stuck(self) -> Bool {
+  @standing is not :left and @condition is some(condition) and condition.is_stuck
+}
 
 // `queue` has the students to visit, in order, and `others` has everyone else.
 pub data Board { queue: List<Row>, others: List<Row> }
@@ -33,11 +36,12 @@ pub fn Board.of(roster: Roster, desk: Desk, now: Moment) -> Board {
   // **A student who's being helped isn't offered.**
   claim every row in result.queue { not desk.visits.has(row.student) }
 
-  // Every hand is offered, and so is everyone who's stuck and hasn't just had a visit.
+  // Every hand is offered, and so is everyone who's stuck, unless they've just had a visit or
+  // have left.
   claim every student, _ in desk.hands.raised { result.queue.any(row => row.student == student) }
   claim every student, track in roster.tracks {
     if diagnosis.condition(track, roster.tests, now).is_stuck
-        and is_unattended(desk, student, now) {
+        and is_unattended(desk, student, track, now) {
       result.queue.any(row => row.student == student)
     }
   }
@@ -52,9 +56,10 @@ pub fn Board.of(roster: Roster, desk: Desk, now: Moment) -> Board {
   Board { queue, others }
 }
 
-spec fn is_unattended(desk: Desk, student: Name, now: Moment) -> Bool {
+spec fn is_unattended(desk: Desk, student: Name, track: Track, now: Moment) -> Bool {
   not desk.visits.has(student)
     and (not desk.last_helped.has(student) or now - desk.last_helped[student] >= 5m)
+    and (not desk.departures.has(student) or track.last_seen > desk.departures[student])
 }
 
 fn queue_from(rows: [Row]) -> List<Row> {
@@ -81,18 +86,20 @@ fn place_among_others(row: Row) -> Int {
     :waiting | :being_helped(_) => 0
     :just_helped => 1
     :fine => if row.condition == :finished { 3 } else { 2 }
+    :left => 4
   }
 }
 
 // Whether the row has its student's hand, and is waiting when it has to be.
 spec fn is_faithful(row: Row, roster: Roster, desk: Desk, now: Moment) -> Bool {
-  is_stuck = roster.tracks.get(row.student) is some(track)
+  needs_visit = roster.tracks.get(row.student) is some(track)
     and diagnosis.condition(track, roster.tests, now).is_stuck
+    and is_unattended(desk, row.student, track, now)
   row.hand == desk.hands.raised.get(row.student)
     and if row.standing is :waiting {
       not desk.visits.has(row.student)
     } else {
-      row.hand is none and not (is_stuck and is_unattended(desk, row.student, now))
+      row.hand is none and not needs_visit
     }
 }
 
@@ -129,12 +136,20 @@ fn row_for(student: Name, roster: Roster, desk: Desk, now: Moment) -> Row {
     row.standing = :being_helped(visit)
   } else if hand is not none {
     row.standing = :waiting
+  } else if has_left(student, roster, desk) {
+    row.standing = :left
   } else if row.is_stuck() {
     is_trying = last_helped is some(at) and (now - at).abs() < time_to_try
     row.standing = if is_trying { :just_helped } else { :waiting }
   }
 
   row
+}
+
+fn has_left(student: Name, roster: Roster, desk: Desk) -> Bool {
+  desk.departures.get(student) is some(last_seen)
+    and roster.tracks.get(student) is some(track)
+    and track.last_seen <= last_seen
 }
 
 table head_start(condition: Condition) -> Duration {

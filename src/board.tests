@@ -1,3 +1,4 @@
+import ./desk { Action, Departure }
 import ./samples { act, minute, report_of, roster_of }
 
 const circle = "Ab aB Ab aB"
@@ -54,6 +55,26 @@ test "greater needs go ahead of a hand twice, and no more" {
   }
 
   expect visited == ["bo", "cy", "ann", "di"]
+}
+
+test "a student who has left isn't offered until there's a sign of them" {
+  var roster = roster_of([("ann", "a")]), desk = Desk.new()
+  act(
+    edit desk,
+    "kim",
+    :mark_left(Departure { student: "ann", last_seen: minute(1) }),
+    at_minute: 20,
+  )
+  expect queue_at(30, roster, desk).is_empty()
+  match each("report", "key", "hand") {
+    "report" => roster.add(report_of("ann", 30, "a"), minute(30))
+    "key" => act(edit desk, "kim", :mark_back("ann"))
+    else => for action in [Action.raise_hand("ann"), :lower_hand("ann")] {
+      act(edit desk, "kim", action)
+    }
+  }
+
+  expect queue_at(30, roster, desk) == ["ann"]
 }
 
 type Student = ann | bo | cy | di | zoe

@@ -1,6 +1,7 @@
 // What each key does. Only the keys that make sense now are listened for, or listed in the help.
 import extra/term_ui as ui
 import ./board { Row }
+import ./desk { Departure }
 import ./diagnosis { Obstacle }
 import ./groups
 import ./report { Name }
@@ -31,7 +32,7 @@ pub fn room_key(edit cursor: Cursor, topic: Obstacle) {
 pub fn student_keys(edit cursor: Cursor, row: Row, queue: [Row], is_visiting: Bool) {
   if row.standing is :being_helped(_) { return }
   student = row.student
-  if not is_visiting and ui.is_pressed(:enter, help: "visit") {
+  if not is_visiting and row.standing is not :left and ui.is_pressed(:enter, help: "visit") {
     cursor.request = :act(:start([student]))
   }
 
@@ -46,5 +47,17 @@ pub fn student_keys(edit cursor: Cursor, row: Row, queue: [Row], is_visiting: Bo
   if ui.is_pressed(:char('h'), help: if is_up { "hand down" } else { "hand up" }) {
     cursor.selected = student
     cursor.request = :act(if is_up { :lower_hand(student) } else { :raise_hand(student) })
+  }
+}
+
+pub fn departure_key(edit cursor: Cursor, row: Row, last_seen: Moment) {
+  if row.standing is :being_helped(_) or row.hand is not none { return }
+  student = row.student
+  has_left = row.standing is :left
+  if ui.is_pressed(:char('x'), help: if has_left { "came back" } else { "left" }) {
+    cursor.selected = student
+    cursor.request = :act(
+      if has_left { :mark_back(student) } else { :mark_left(Departure { student, last_seen }) }
+    )
   }
 }

@@ -7,12 +7,17 @@ import ./report { Name }
 // An assistant's visit to one student or to a group.
 pub data Visit { assistant: Name, since: Moment }
 
+// It stands until the checker has a report on the student that's later than `last_seen`.
+pub data Departure { student: Name, last_seen: Moment }
+
 pub type Action =
   | start(List<Name>)
   | end(Visit)
   | raise_hand(Name)
   | lower_hand(Name)
   | explain(Obstacle)
+  | mark_left(Departure)
+  | mark_back(Name)
 
 pub data Entry { at: Moment, assistant: Name, action: Action }
 pub Entry is Json { is_saved = true }
@@ -44,6 +49,8 @@ pub type Desk {
   pub readonly hands: Hands = Hands.new(),
   // When each obstacle was last explained to the whole room.
   pub readonly explained: Map<Obstacle, Moment> = Map(),
+  // The `last_seen` of each student who was marked as having left.
+  pub readonly departures: Map<Name, Moment> = Map(),
 }
   // Otherwise that hand could fall due, and nobody could answer it.
   claim every student, _ in @visits { not @hands.raised.has(student) }
@@ -88,9 +95,12 @@ pub fn Desk.apply(edit self, entry: Entry) {
     :raise_hand(student) => {
       @refuse_if_helped(student)
       @hands.raise(student, entry.at)
+      @departures.swap_remove(student)
     }
     :lower_hand(student) => @hands.lower(student)
     :explain(obstacle) => @explained[obstacle] = entry.at
+    :mark_left(departure) => @departures[departure.student] = departure.last_seen
+    :mark_back(student) => @departures.swap_remove(student)
   }
 }
 

@@ -218,3 +218,14 @@ test "once one assistant has explained an obstacle, no board asks for it" with s
     expect offers(lee, "ann")
   })
 }
+
+test "x marks a student as having left, and again as back" with scenarios {
+  in_lab(() => {
+    silent_students(["ann", "bo"])
+    kim = open_board()
+    kim.type_text("x")
+    expect offers(kim, "bo") and shows(kim, "1 student · 1 stuck")
+    kim.type_text("x")
+    expect offers(kim, "ann")
+  })
+}

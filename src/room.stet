@@ -13,7 +13,7 @@ const time_to_try = 10m
 
 // Students who are being helped count too, since they show how common the obstacle is.
 pub fn topic(rows: [Row], explained: Map<Obstacle, Moment>, now: Moment) -> Group? {
-  working = rows.count(row => row.condition != :finished)
+  working = rows.count(row => row.condition != :finished and row.standing is not :left)
   struggling = rows.filter(row => row.is_stuck() or row.hand is not none)
   common = groups.among(struggling).filter(group => {
     is_trying = explained.get(group.obstacle) is some(at) and (now - at).abs() < time_to_try

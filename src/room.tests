@@ -1,5 +1,5 @@
 import ./board { Board }
-import ./desk { Desk }
+import ./desk { Departure, Desk }
 import ./report { Name }
 import ./samples { act, minute, roster_of }
 
@@ -37,4 +37,11 @@ test "visiting some of them doesn't make the obstacle less common" {
   var desk = Desk.new()
   act(edit desk, "kim", :start(["s0"]))
   expect topic_at(30, [(4, "Ab")], desk) == :cannot_pass("b")
+}
+
+test "a student who has left counts neither as stuck nor as working" {
+  var desk = Desk.new()
+  act(edit desk, "kim", :mark_left(Departure { student: "s0", last_seen: minute(1) }))
+  expect topic_at(30, [(4, "Ab")], desk) is none
+  expect topic_at(30, [(13, ""), (4, "Ab")], desk) == :cannot_pass("b")
 }

@@ -66,6 +66,9 @@ pub fn show(edit cursor: Cursor, scene: Scene) {
   controls.visit_keys(edit cursor, is_visiting)
   if rows.get(selected) is some(row) {
     controls.student_keys(edit cursor, row, board.queue, is_visiting)
+    if scene.roster.tracks.get(row.student) is some(track) {
+      controls.departure_key(edit cursor, row, track.last_seen)
+    }
   }
 
   if ui.is_pressed(:char('q'), help: "quit") { ui.quit() }
@@ -82,7 +85,7 @@ fn notice_line(edit cursor: Cursor) {
 
 fn heading(scene: Scene, rows: [Row]) {
   counts = [
-    rows.size.with_noun("student", "students"),
+    rows.count(row => row.standing is not :left).with_noun("student", "students"),
     "{rows.count(row => row.is_stuck())} stuck",
     scene.desk.hands.raised.size.with_noun("hand", "hands"),
     "{scene.desk.visits.size} being helped",
@@ -199,6 +202,7 @@ fn style_of(row: Row, column: Column) -> Style {
   if column is :hand { return Style { color: :cyan, bold: true } }
   if column is not :status { return Style { dim: row.standing is not :waiting } }
   if row.standing is :being_helped(_) | :just_helped { return Style { color: :cyan } }
+  if row.standing is :left { return dim }
   match row.condition {
     some(:circling) => Style { color: :red }
     some(:stalled) => Style { color: :yellow }

@@ -25,6 +25,7 @@ pub fn status(row: Row) -> Text {
   match row.standing {
     :being_helped(visit) => "with {visit.assistant}"
     :just_helped => "just helped"
+    :left => "left"
     :waiting | :fine => if row.condition is some(condition) { condition.name } else { "no results" }
   }
 }
