@@ -1,7 +1,7 @@
 // What each key does. Only the keys that make sense now are listened for, or listed in the help.
 import extra/term_ui as ui
 import ./board { Row }
-import ./desk { Departure }
+import ./desk { Departure, Visit }
 import ./diagnosis { Obstacle }
 import ./groups
 import ./report { Name }
@@ -10,6 +10,10 @@ import ./request { Request }
 pub data Cursor {
   // A name and not a position, since the rows move. None stays at the top row.
   selected: Name? = none,
+  // What's typed in the search dialog, while that's open.
+  query: Text? = none,
+  // The visit that the assistant is being asked whether to end.
+  releasing: Visit? = none,
   // Why the last request came to nothing.
   notice: Text? = none,
   // What the last key asked for, until the program takes it.
@@ -30,7 +34,11 @@ pub fn room_key(edit cursor: Cursor, topic: Obstacle) {
 
 // The keys that act on the selected student.
 pub fn student_keys(edit cursor: Cursor, row: Row, queue: [Row], is_visiting: Bool) {
-  if row.standing is :being_helped(_) { return }
+  if row.standing is :being_helped(visit) {
+    if ui.is_pressed(:char('r'), help: "release") { cursor.releasing = visit }
+    return
+  }
+
   student = row.student
   if not is_visiting and row.standing is not :left and ui.is_pressed(:enter, help: "visit") {
     cursor.request = :act(:start([student]))

@@ -4,6 +4,7 @@ import extra/tui { Color, Run, Style }
 import ./board { Board, Row }
 import ./controls { Cursor }
 import ./desk { Desk, Visit }
+import ./dialogs
 import ./groups
 import ./report { Name }
 import ./room
@@ -71,8 +72,11 @@ pub fn show(edit cursor: Cursor, scene: Scene) {
     }
   }
 
+  if ui.is_pressed(:char('/'), help: "find") { cursor.query = "" }
   if ui.is_pressed(:char('q'), help: "quit") { ui.quit() }
   ui.key_help()
+  dialogs.find_student(edit cursor, rows, scene.roster)
+  dialogs.confirm_release(edit cursor, scene.desk)
 }
 
 fn notice_line(edit cursor: Cursor) {

@@ -64,3 +64,39 @@ test "a screen of any size can be drawn" (columns: u8, rows: u8, is_empty: Bool)
   rig.session.resize((Int(columns), Int(rows)))
   _ = rig.press(down)
 }
+
+test "a search selects its student, and its letters aren't taken as keys" {
+  var rig = Rig.new()
+  _ = rig.press("/di\r")
+  expect rig.selected() == "di" and rig.cursor.query is none and rig.cursor.request is none
+}
+
+test "Tab gives a hand to a new name, but makes no twin of a known one" {
+  var rig = Rig.new()
+  _ = rig.press("/ANN\t")
+  expect rig.cursor.request is none
+  _ = rig.press("e \t")
+  expect rig.cursor.request == :act(:raise_hand("ANNe"))
+}
+
+test "another assistant's student can only be released, and only after y" {
+  var rig = Rig.new()
+  act(edit rig.desk, "lee", :start(["ann"]))
+  _ = rig.press("/ann\r\rghxr")
+  expect rig.cursor.request is none and rig.press("").text().contains("End lee's visit?")
+  _ = rig.press("y")
+  expect rig.cursor.request == :act(:end(rig.desk.visits["ann"]))
+}
+
+test "no key asks for a student who's being helped" (choices: List<u8>) {
+  var rig = Rig.new()
+  for student in ["ed", "flo"] { rig.roster.add(report_of(student, 1, "Ab"), minute(1)) }
+  act(edit rig.desk, "lee", :start(["bo"]))
+  _ = rig.press("")
+  for choice in choices.first_items(40) {
+    events = rig.session.active_events()
+    rig.session.send_event(events[choice % events.size])
+    _ = rig.press("")
+    if rig.cursor.request is some(:act(:start(students))) { expect not students.has("bo") }
+  }
+}

@@ -1,0 +1,60 @@
+// The questions that open over the board.
+import unicode
+import extra/term_ui as ui
+import ./board { Row }
+import ./controls { Cursor }
+import ./desk { Desk }
+import ./report { Name }
+import ./roster { Roster }
+import ./search
+import ./wording
+
+// A hand can go up before the checker has heard of its student, so any name can be given one.
+pub fn find_student(edit cursor: Cursor, rows: [Row], roster: Roster) {
+  edit query = cursor.query else return
+  var is_closing = false
+  ui.dialog("find", "Find a name or a seat", () => {
+    is_entered = ui.text_input("query", edit query)
+    typed = unicode.trim(query)
+    found = search.best_match(typed, rows, roster)
+    ui.label(if found is some(student) { wording.name_and_seat(roster, student) } else { "" })
+    if is_entered and found is not none {
+      cursor.selected = found
+      is_closing = true
+    }
+
+    if Name.of(typed) is some(student)
+        and search.is_new(student, rows)
+        and ui.is_pressed(:tab, help: "add with a hand up") {
+      cursor.selected = student
+      cursor.request = :act(:raise_hand(student))
+      is_closing = true
+    }
+
+    if ui.is_pressed(:escape, help: "cancel") { is_closing = true }
+    ui.key_help()
+  })
+
+  if is_closing { cursor.query = none }
+}
+
+// An assistant who goes home without finishing a visit would otherwise keep its students for good.
+pub fn confirm_release(edit cursor: Cursor, desk: Desk) {
+  visit = cursor.releasing else return
+  students = desk.students_in(visit)
+  if students.is_empty() {  // It ended while the question was open.
+    cursor.releasing = none
+    return
+  }
+
+  ui.dialog("release", "End {visit.assistant}'s visit?", () => {
+    ui.text("Do this only if {visit.assistant} is no longer with {students.join(", ")}.")
+    if ui.is_pressed(:char('y'), help: "end it") {
+      cursor.request = :act(:end(visit))
+      cursor.releasing = none
+    }
+
+    if ui.is_pressed(:escape, help: "cancel") { cursor.releasing = none }
+    ui.key_help()
+  })
+}
