@@ -1,4 +1,4 @@
-// stuck LAB --as NAME
+// stuck LAB --as NAME [--sample]
 //
 // A teaching assistant's board. LAB is the folder where the practice checker writes its results.
 import cli
@@ -10,12 +10,15 @@ import ./controls { Cursor }
 import ./desk { Refusal }
 import ./lab { Lab }
 import ./report { Name }
+import ./results_file
+import ./sample_lab
 import ./view { Scene }
 
 // Shows who is stuck in the lab whose results are in the folder LAB.
 data Options {
   folder: cli.File,
   assistant: Name,  // your name, which no other assistant may use
+  sample: Bool,     // first fill LAB with a made-up class, unless it has results already
 }
 
 Options is cli.Cli { folder as "LAB", assistant as "--as NAME" }
@@ -47,6 +50,18 @@ fn show(edit lab: Lab, edit cursor: Cursor, assistant: Name) {
   }
 }
 
+fn open_lab(folder: Path, wants_sample: Bool) -> Lab {
+  if wants_sample {
+    io.make_folders(folder)
+    io.save_new(
+      "{folder}/{results_file.name}",
+      sample_lab.results(Clock.now()),
+    ) catch io.Error { reason: :exists, .. } {}
+  }
+
+  Lab.open(folder)
+}
+
 // Takes over the terminal, runs the view until it ends, and then puts the terminal back.
 fn run_on_screen(edit lab: Lab, assistant: Name) -> ui.Ending {
   var cursor = Cursor {}
@@ -63,7 +78,10 @@ fn run_on_screen(edit lab: Lab, assistant: Name) -> ui.Ending {
 
 fn main() -> u8 {
   options = cli.read<Options>("stuck") catch e { return cli.report(e) }
-  var lab = Lab.open(options.folder.path()) catch e { return io.report(1, "stuck: {e}") }
+  var lab = open_lab(options.folder.path(), options.sample) catch e {
+    return io.report(1, "stuck: {e}")
+  }
+
   ending = run_on_screen(edit lab, options.assistant) catch e {
     return io.report(1, "stuck: can't use the terminal: {e}")
   }

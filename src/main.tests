@@ -229,3 +229,11 @@ test "x marks a student as having left, and again as back" with scenarios {
     expect offers(kim, "ann")
   })
 }
+
+test "--sample makes a lab, but never replaces results" with scenarios {
+  in_lab(() => {
+    expect shows(start_command("new --as kim --sample", has_terminal: true), "24 students")
+    silent_students(["ann"])
+    expect shows(start_command("lab --as kim --sample", has_terminal: true), "1 student ")
+  })
+}
