@@ -14,6 +14,8 @@ pub data Cursor {
   query: Text? = none,
   // The visit that the assistant is being asked whether to end.
   releasing: Visit? = none,
+  // The student whose details are open.
+  inspecting: Name? = none,
   // Why the last request came to nothing.
   notice: Text? = none,
   // What the last key asked for, until the program takes it.
@@ -34,6 +36,7 @@ pub fn room_key(edit cursor: Cursor, topic: Obstacle) {
 
 // The keys that act on the selected student.
 pub fn student_keys(edit cursor: Cursor, row: Row, queue: [Row], is_visiting: Bool) {
+  if ui.is_pressed(:char('i'), help: "info") { cursor.inspecting = row.student }
   if row.standing is :being_helped(visit) {
     if ui.is_pressed(:char('r'), help: "release") { cursor.releasing = visit }
     return

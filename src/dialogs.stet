@@ -1,12 +1,15 @@
 // The questions that open over the board.
 import unicode
 import extra/term_ui as ui
+import extra/tui { Style }
 import ./board { Row }
 import ./controls { Cursor }
 import ./desk { Desk }
+import ./marks
 import ./report { Name }
 import ./roster { Roster }
 import ./search
+import ./track { Track }
 import ./wording
 
 // A hand can go up before the checker has heard of its student, so any name can be given one.
@@ -36,6 +39,41 @@ pub fn find_student(edit cursor: Cursor, rows: [Row], roster: Roster) {
   })
 
   if is_closing { cursor.query = none }
+}
+
+pub fn details(edit cursor: Cursor, rows: [Row], roster: Roster, now: Moment) {
+  row = rows.first_where(each => cursor.inspecting == each.student) else {
+    cursor.inspecting = none
+    return
+  }
+
+  ui.dialog(
+    "details",
+    wording.name_and_seat(roster, row.student),
+    width: :percent(90),
+    gap: 1,
+    () => {
+      ui.text(wording.reasons(row, roster, now))
+      if roster.tracks.get(row.student) is some(track) { history(track) }
+      if ui.is_pressed(:escape, help: "close") { cursor.inspecting = none }
+      ui.key_help()
+    },
+  )
+}
+
+fn history(track: Track) {
+  ui.column(() => {
+    ui.styled_text(marks.of(track.steps))
+    ui.text(marks.legend(), style: Style { dim: true })
+  })
+
+  ui.column(() => {
+    for name, count in track.breaks {
+      ui.text("{name} broke {count.with_noun("time", "times")} lately.")
+    }
+
+    if not track.failing.is_empty() { ui.text("Failing: {track.failing.keys().join(", ")}") }
+  })
 }
 
 // An assistant who goes home without finishing a visit would otherwise keep its students for good.

@@ -1,15 +1,15 @@
 // What the screen shows.
 import extra/term_ui as ui
-import extra/tui { Color, Run, Style }
+import extra/tui { Run, Style }
 import ./board { Board, Row }
 import ./controls { Cursor }
 import ./desk { Desk, Visit }
 import ./dialogs
 import ./groups
+import ./marks
 import ./report { Name }
 import ./room
 import ./roster { Roster }
-import ./track { Step }
 import ./wording
 
 // All that one assistant's screen is drawn from.
@@ -36,14 +36,6 @@ table Column | title: Str | width: ui.Length {
   tests      | "Tests"    | :at_most(9)
   recent     | "Recent"   | :fixed(recent_steps)
   difficulty | "Obstacle" | :weighted(4)
-}
-
-table mark(step: Step) -> (Str, Color) {
-  :progress  => ("+", :green)
-  :broke     => ("x", :red)
-  :regained  => ("o", :yellow)
-  :no_build  => ("!", :magenta)
-  :unchanged => (".", :usual)
 }
 
 pub fn show(edit cursor: Cursor, scene: Scene) {
@@ -76,6 +68,7 @@ pub fn show(edit cursor: Cursor, scene: Scene) {
   if ui.is_pressed(:char('q'), help: "quit") { ui.quit() }
   ui.key_help()
   dialogs.find_student(edit cursor, rows, scene.roster)
+  dialogs.details(edit cursor, rows, scene.roster, scene.now)
   dialogs.confirm_release(edit cursor, scene.desk)
 }
 
@@ -137,7 +130,13 @@ fn current_visit(scene: Scene, visit: Visit, rows: [Row]) {
         members.map(row => wording.name_and_seat(scene.roster, row.student)).join(", "),
         style: bold,
       )
-      ui.label(wording.reasons(members[0], scene.roster, scene.now))
+      ui.label(
+        if members is [only] {
+          wording.reasons(only, scene.roster, scene.now)
+        } else {
+          wording.difficulties(members)
+        }
+      )
     },
   )
 }
@@ -188,18 +187,15 @@ fn cell(scene: Scene, row: Row, column: Column) -> List<Run> {
     }
     :status => wording.status(row)
     :tests => "{track?.passing_count() else 0}/{scene.roster.tests.size}"
-    :recent => return if track is some(known) { marks(known.steps) } else { [] }
+    :recent => return if track is some(known) {
+      marks.of(known.steps.last_items(recent_steps))
+    } else {
+      []
+    }
     :difficulty => row.obstacle.map(obstacle => wording.difficulty(obstacle)) else ""
   }
 
   [Run { text, style: style_of(row, column) }]
-}
-
-fn marks(steps: [Step]) -> List<Run> {
-  steps.last_items(recent_steps).map(step => {
-    (text, color) = mark(step)
-    Run { text, style: Style { color } }
-  })
 }
 
 fn style_of(row: Row, column: Column) -> Style {

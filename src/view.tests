@@ -100,3 +100,21 @@ test "no key asks for a student who's being helped" (choices: List<u8>) {
     if rig.cursor.request is some(:act(:start(students))) { expect not students.has("bo") }
   }
 }
+
+test "i shows a student's history until Esc" {
+  var rig = Rig.new()
+  text = rig.press("i").text()
+  for part in ["a broke 2 times lately.", "b broke 1 time lately.", "Failing: a", "+ first pass"] {
+    expect text.contains(part)
+  }
+
+  expect not rig.press("\x1b").text().contains("Failing")
+}
+
+test "a group's visit shows what they have in common" {
+  var rig = Rig.new()
+  rig.roster.add(report_of("ed", 1, "Ab"), minute(1))
+  act(edit rig.desk, "kim", :start(["bo", "ed"]), at_minute: 18)
+  expect rig.lines()[1].contains("helping for 2 min")
+  expect rig.lines()[2..4] == ["│ bo, ed │", "│ b fails │"]
+}

@@ -21,6 +21,12 @@ pub fn difficulty(obstacle: Obstacle) -> Text {
   }
 }
 
+// A group's obstacles can drift apart during its visit.
+pub fn difficulties(rows: [Row]) -> Text {
+  obstacles = Set.of(rows.filter_map(row => row.obstacle))
+  obstacles.map(obstacle => difficulty(obstacle)).join(", ")
+}
+
 pub fn status(row: Row) -> Text {
   match row.standing {
     :being_helped(visit) => "with {visit.assistant}"
