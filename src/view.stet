@@ -26,6 +26,7 @@ pub data Scene {
 const bold = Style { bold: true }
 const dim = Style { dim: true }
 const recent_steps = 10
+const min_height_for_groups = 11
 const notice_time = 6s
 
 table Column | title: Str | width: ui.Length {
@@ -50,8 +51,12 @@ pub fn show(edit cursor: Cursor, scene: Scene) {
     next_visit(scene, board)
   }
 
-  selected = student_table(edit cursor, scene, rows)
-  group_list(scene, board)
+  var selected: Size = 0
+  ui.with_size((_, height) => {
+    selected = student_table(edit cursor, scene, rows)
+    if height >= min_height_for_groups { group_list(scene, board) }
+  })
+
   for warning in scene.warnings { ui.label(warning, style: Style { color: :yellow }) }
   notice_line(edit cursor)
 

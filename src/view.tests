@@ -118,3 +118,11 @@ test "a group's visit shows what they have in common" {
   expect rig.lines()[1].contains("helping for 2 min")
   expect rig.lines()[2..4] == ["│ bo, ed │", "│ b fails │"]
 }
+
+test "on a short screen, the groups give way to the students" {
+  var rig = Rig.new()
+  rig.roster.add(report_of("ed", 1, "Ab"), minute(1))
+  expect rig.press("").text().contains("Help together")
+  rig.session.resize((80, 12))
+  expect rig.lines().has("ed silent 1/2 + b fails")
+}
