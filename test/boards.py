@@ -1,0 +1,81 @@
+#!/usr/bin/env python3
+"""Runs six copies of the built program, $PROGRAM, on pseudo-terminals, in a very large lab."""
+import fcntl
+import json
+import os
+import pty
+import struct
+import subprocess
+import termios
+import threading
+import time
+from datetime import datetime, timedelta, timezone
+
+STUDENTS, SUBMISSIONS, TESTS = 1000, 50, 30
+ASSISTANTS, VISITS_EACH = 6, 10
+
+
+def wait_until(condition, what):
+    deadline = time.monotonic() + 45
+    while not condition():
+        assert time.monotonic() < deadline, f"gave up waiting for {what}"
+        time.sleep(0.02)
+
+
+class Board:
+    def __init__(self, assistant):
+        self.keyboard, terminal = pty.openpty()
+        fcntl.ioctl(terminal, termios.TIOCSWINSZ, struct.pack("4H", 24, 100, 0, 0))
+        command = [os.environ["PROGRAM"], "lab", "--as", assistant]
+        self.process = subprocess.Popen(command, stdin=terminal, stdout=terminal)
+        os.close(terminal)
+        self.output = b""
+        threading.Thread(target=self.read_output, daemon=True).start()
+
+    def read_output(self):
+        try:
+            while piece := os.read(self.keyboard, 65536):
+                self.output += piece
+        except OSError:
+            pass  # On Linux, this is how a read says that the program has closed the terminal.
+
+    def wait_for(self, text):
+        wait_until(lambda: text.encode() in self.output, text)
+
+
+def result(student, passed, minutes_ago):
+    names = [f"test_{number}" for number in range(TESTS)]
+    at = datetime.now(timezone.utc) - timedelta(minutes=minutes_ago)
+    fields = {"at": at.isoformat(), "student": student, "passed": names[:passed], "failed": names[passed:]}
+    return json.dumps(fields) + "\n"
+
+
+os.mkdir("lab")
+with open("lab/results.jsonl", "w") as results:
+    for age in range(SUBMISSIONS, 0, -1):
+        results.writelines(result(f"s{number}", number % TESTS, age) for number in range(STUDENTS))
+
+boards = [Board(f"assistant{number}") for number in range(ASSISTANTS)]
+try:
+    for board in boards:
+        board.wait_for(f"{STUDENTS} stuck")
+
+    with open("lab/results.jsonl", "a") as results:
+        results.write(result("latecomer", 0, 120))
+    for board in boards:
+        board.wait_for("latecomer")
+
+    # Everyone takes the next student and finishes with them, as fast as the boards can go.
+    for board in boards:
+        os.write(board.keyboard, b"nd" * VISITS_EACH + b"q")
+    for board in boards:
+        assert board.process.wait(45) == 0
+finally:
+    for board in boards:
+        board.process.kill()
+
+with open("lab/visits.jsonl") as log:
+    actions = [json.loads(line)["action"] for line in log]
+visited = [student for action in actions for student in action.get("start", [])]
+assert len(visited) == len(set(visited)) == ASSISTANTS * VISITS_EACH, visited
+assert len(actions) == 2 * len(visited) and visited[0] == "latecomer", actions
