@@ -5,7 +5,10 @@
   of JSON for each result, so the course's checker needs a small hook that writes those.
 - **How often may a hand be passed over?** SPEC.md says only that the number is fixed. It's 2.
 - **Does waiting for an earlier hand count as being passed over?** It doesn't here, since no limit
-  could hold once more hands were up than it allows.
+  could hold once more hands were up than it allows. That goes for a visit to an earlier hand's whole
+  group too.
+- **Who records a raised hand?** An assistant does, with a key. Students have no way to.
+- **Are the times and sizes right?** Those in README.md and below are guesses, untried in a real lab.
 
 ## Rules that must always hold
 1. When I pass a test for the first time, that counts as progress, whatever else I broke.
@@ -13,3 +16,26 @@
 3. While an assistant is helping me, no other assistant is offered me, or can take me.
 4. My raised hand is passed over at most twice, and stays up until I'm visited or it's lowered.
 5. If I'm stuck, the board says so, even if I never ask and never submit again.
+
+## Other rules
+- Names of students, assistants and tests are compared exactly. Only the search ignores case.
+- A test that a submission doesn't name keeps its last result. A failed build breaks no test.
+- A test that's broken by the submission that made progress counts toward the next circle.
+- Results count in the order of the file. One with an earlier time than the student's last counts as
+  of that last time. One dated in the future is held back until then, with a warning.
+- A student's obstacle is a test that keeps breaking, or else a failed build, or else the first test
+  that's still failing, taking the latest run first.
+- The queue goes by the time since progress or the last visit, plus 10 minutes for circling and 5 for
+  a stall. A hand counts as at least 20 minutes, plus the time that it has been up. Ties go by name.
+- After a visit, a student isn't offered for 5 minutes, unless their hand goes up.
+- An assistant makes one visit at a time. A hand can't go up during its student's visit.
+- `n` takes whoever is next when it's pressed, who may not be the one that the screen last showed.
+- A student who was marked as having left is back at their next report or raised hand.
+- The room is owed an explanation when at least 4 students, and a quarter of those who haven't
+  finished or left, are stuck or have a hand up with one obstacle. Once it's explained, that obstacle
+  isn't brought up for 10 minutes. An explanation isn't a visit, so it changes no hand and no queue.
+- The board rereads its files twice a second. It skips a line that it can't use, with a warning.
+- While visits.jsonl can't be read, the board names nobody to visit next, and no groups. An action
+  that can't be saved doesn't happen.
+- The exit code is 0 after `q`, 130 after Ctrl-C, 2 for a wrong command line, and 1 if the folder or
+  the terminal can't be used.
