@@ -22,7 +22,8 @@
 - A test that a submission doesn't name keeps its last result. A failed build breaks no test.
 - A test that's broken by the submission that made progress counts toward the next circle.
 - Results count in the order of the file. One with an earlier time than the student's last counts as
-  of that last time. One dated in the future is held back until then, with a warning.
+  of that last time. One dated in the future is held back until then, with a warning, and then takes
+  its place in that order. The student's later results count meanwhile.
 - A student's obstacle is a test that keeps breaking, or else a failed build, or else the first test
   that's still failing, taking the latest run first.
 - The queue goes by the time since progress or the last visit, plus 10 minutes for circling and 5 for

@@ -48,9 +48,9 @@ pub fn Lab.warnings(self) -> List<Text> {
     if warning is some(text) { warnings.push(text) }
   }
 
-  upcoming = @results.roster.upcoming.size
-  if upcoming > 0 {
-    warnings.push("Holding back {upcoming.with_noun("report", "reports")} dated in the future")
+  held_back = @results.roster.held_back_count()
+  if held_back > 0 {
+    warnings.push("Holding back {held_back.with_noun("report", "reports")} dated in the future")
   }
 
   warnings

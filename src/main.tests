@@ -60,6 +60,20 @@ test "the board says what's wrong with the results, until it's put right" with s
   })
 }
 
+test "a board that held a report back agrees with one that opened later" with scenarios {
+  in_lab(() => {
+    submit("ann", "Ab", ago: -2s)
+    submit("ann", "aB", ago: 1m)
+    kim = open_board("kim")
+    expect shows(kim, "Holding back 1 report")
+    wait(3s)
+    for board in [kim, open_board("lee")] {
+      expect shows(board, "++") and shows(board, "a fails")
+      expect not screen(board).contains("Holding back")
+    }
+  })
+}
+
 test "Ctrl-C isn't a success" with scenarios {
   in_lab(() => {
     board = open_board()

@@ -15,5 +15,66 @@ test "a report from the future waits for its time, and holds up no other" {
   expect roster.tracks.is_empty()
 
   roster.catch_up(minute(6))
-  expect roster.tracks.keys() == ["bo"] and roster.upcoming.size == 1
+  expect roster.tracks.keys() == ["bo"] and roster.held_back_count() == 1
+}
+
+test "a report that was held back takes its place in the order of the file" {
+  var roster = Roster.new()
+  roster.add(report_of("ann", 7, "Ab"), minute(5))
+  roster.add(report_of("ann", 4, "aB"), minute(5))
+  roster.catch_up(minute(8))
+  expect roster.tracks["ann"].failing.keys() == ["a"]
+  expect roster.tracks["ann"].steps == [:progress, :progress]
+}
+
+test "a line with the wrong year doesn't hide its student, or their progress" {
+  var roster = Roster.new()
+  roster.add(report_of("ann", 1_000_000, "ab"), minute(5))
+  roster.add(report_of("ann", 4, "Ab"), minute(5))
+  expect roster.tracks["ann"].last_progress == minute(4)
+
+  roster.add(report_of("ann", 6, "AB"), minute(5))
+  roster.catch_up(minute(6))
+  expect roster.tracks["ann"].steps == [:progress, :progress]
+  expect roster.tracks["ann"].last_progress == minute(6)
+}
+
+type Student = ann | bo
+type Minute = Int where 0 <= it <= 6
+type Event = submit(Student, Minute, Results) | wait
+
+table Results | letters: Str {
+  arrival     | ""
+  no_build    | "!"
+  first       | "Ab"
+  second      | "aB"
+  other       | "Cd"
+}
+
+test "however long it has been open, it has the due reports in the order of the file" (
+  events: List<Event>,
+) {
+  var roster = Roster.new(), file = List<Report>(), now = minute(0)
+  for event in events {
+    match event {
+      :submit(student, at_minute, results) => {
+        report = report_of(student.name, at_minute, results.letters)
+        roster.add(report, now)
+        file.push(report)
+      }
+      :wait => {
+        now += 1m
+        roster.catch_up(now)
+      }
+    }
+
+    due = file.filter(report => report.at <= now)
+    var tracks = Map<Name, Track>()
+    for report in due {
+      tracks.get_or_insert(report.student, Track.new(report.at)).record(report)
+    }
+
+    expect roster.tracks == tracks and roster.held_back_count() == file.size - due.size
+    expect roster.tests == Set.of(due.flat_map(report => report.passed + report.failed))
+  }
 }
