@@ -16,6 +16,7 @@
 3. While an assistant is helping me, no other assistant is offered me, or can take me.
 4. My raised hand is passed over at most twice, and stays up until I'm visited or it's lowered.
 5. If I'm stuck, the board says so, even if I never ask and never submit again.
+6. Boards that have read the same files at the same time agree, whenever each was opened.
 
 ## Other rules
 - Names of students, assistants and tests are compared exactly. Only the search ignores case.

@@ -2,8 +2,8 @@
 import json
 import extra/tui
 import server/scenarios {
-  HostProcess, becomes_true, main_host, read_file, remove_file, run_command, set_disk_fault,
-  start_command, wait, write_file,
+  HostProcess, becomes_true, main_host, move_clock, read_file, remove_file, run_command,
+  set_disk_fault, start_command, wait, write_file,
 }
 import ./report { Name, Report }
 import ./samples { report_of }
@@ -71,6 +71,16 @@ test "a board that held a report back agrees with one that opened later" with sc
       expect shows(board, "++") and shows(board, "a fails")
       expect not screen(board).contains("Holding back")
     }
+  })
+}
+
+test "a board whose clock is set back says that it's holding reports back" with scenarios {
+  in_lab(() => {
+    submit("ann", "Ab")
+    kim = open_board()
+    expect shows(kim, "steady")
+    move_clock(-1h)
+    expect shows(kim, "Holding back 1 report") and not screen(kim).contains("steady")
   })
 }
 

@@ -21,7 +21,7 @@ pub fn ResultsFile.refresh(edit self, folder: Path, now: Moment) {
   @roster.catch_up(now)
   file = io.open("{folder}/{name}")
   stat = file.stat()
-  if @stat == stat { return }
+  if @stat == stat and now >= @roster.now { return }
 
   var contents = List<u8>()
   file.read_with(piece => contents.extend(piece))
@@ -29,8 +29,19 @@ pub fn ResultsFile.refresh(edit self, folder: Path, now: Moment) {
   @stat = stat
 }
 
+// Whether a board that opened now would make the same of the part that's been taken.
+fn ResultsFile.still_stands(self, contents: [u8], now: Moment) -> Bool {
+  if now < @roster.now or not contents.starts_with(@taken) { return false }
+  if @taken.is_empty() or @taken.ends_with("\n") { return true }
+
+  // The last line was read before it had an end, so nothing may have been added to it.
+  (rest_of_line, _) = contents[@taken.size..].cut('\n')
+  rest_of_line.trim().is_empty()
+}
+
 fn ResultsFile.take_in(edit self, contents: [u8], now: Moment) {
-  if not contents.starts_with(@taken) { self = ResultsFile {} }
+  if not @still_stands(contents, now) { self = ResultsFile {} }
+  @roster.catch_up(now)
   while contents[@taken.size..].cut('\n') is (line, some(_)) {
     @add_line(line, now) catch problem { @lines.skip("{problem}") }
     @lines.next_line()
@@ -45,5 +56,5 @@ fn ResultsFile.take_in(edit self, contents: [u8], now: Moment) {
 }
 
 fn ResultsFile.add_line(edit self, line: [u8], now: Moment) {
-  if not line.trim().is_empty() { @roster.add(report.parse(line), now) }
+  if not line.trim().is_empty() { @roster.add(report.parse(line.trim_end()), now) }
 }

@@ -37,3 +37,56 @@ test "a damaged line costs no other line" (position: u8, byte: u8) {
   file.take_in(concat([line("bo", "A"), damaged, "\n", line("cy", "A")]), minute(5))
   expect file.roster.tracks.has("bo") and file.roster.tracks.has("cy")
 }
+
+test "a last line that was read without its newline is skipped if more is added to it" {
+  first = line("ann", "A").trim()
+  file = after_reading([first, first + line("bo", "A") + line("cy", "A")])
+  expect file.roster.tracks.keys() == ["cy"]
+  expect (file.lines.warning(name) else "").starts_with("Skipped 1 line of results.jsonl; line 1: ")
+}
+
+test "a report is held back again if the clock is set back to before it" {
+  var file = ResultsFile.new()
+  file.take_in(line("ann", "A"), minute(5))
+  file.take_in(line("ann", "A"), minute(0))
+  expect file.roster.tracks.is_empty() and file.roster.held_back_count() == 1
+}
+
+type Student = ann | bo
+type Minute = Int where 0 <= it <= 3
+
+type Change =
+  | report(Student, Minute, passes_a: Bool, has_newline: Bool)
+  | newline
+  | space
+  | junk
+  | cut(u8)
+  | set_clock(Minute)
+
+test "a board that stays open agrees with a new one, whatever happens to the file and the clock" (
+  changes: List<Change>,
+) {
+  var open = ResultsFile.new(), contents = "", now = minute(0)
+  for change in changes.first_items(30) {
+    match change {
+      :report(student, at_minute, passes_a, has_newline) => {
+        contents.add(
+          json.encode(report_of(student.name, at_minute, if passes_a { "Ab" } else { "aB" }))
+        )
+        if has_newline { contents.add("\n") }
+      }
+      :newline => contents.add("\n")
+      :space => contents.add(" \x0c\r")
+      :junk => contents.add("oops")
+      :cut(count) => contents.truncate(max(contents.size - count, 0))
+      :set_clock(at_minute) => now = minute(at_minute)
+    }
+
+    var fresh = ResultsFile.new()
+    fresh.take_in(contents, now)
+    open.take_in(contents, now)
+    expect open.roster.tracks == fresh.roster.tracks and open.roster.tests == fresh.roster.tests
+    expect open.roster.held_back_count() == fresh.roster.held_back_count()
+    expect open.lines.warning(name) == fresh.lines.warning(name)
+  }
+}
