@@ -23,6 +23,9 @@ pub type Track {
   claim every _, count in @breaks { count <= @tries + 1 }
 
 pub fn Track.new(at: Moment) -> Track {
+  claim result.last_progress == at and result.last_seen == at and result.tries == 0
+  claim result.ever_passed.is_empty() and result.failing.is_empty() and result.breaks.is_empty()
+
   Track { last_seen: at, last_submission: at, last_progress: at }
 }
 
@@ -35,6 +38,8 @@ pub fn Track.passing_count(self) -> Int { @ever_passed.count(name => not @failin
 pub spec fn passes_something_new(track: Track, report: Report) -> Bool {
   report.kind is :tested and any name in report.passed { not track.ever_passed.has(name) }
 }
+
+pub spec fn times_broken(track: Track, name: Name) -> Int { track.breaks.get(name) else 0 }
 
 pub fn Track.record(edit self, report: Report) {
   // **A first pass is progress,** whatever else the submission broke.
@@ -52,6 +57,35 @@ pub fn Track.record(edit self, report: Report) {
   claim every name: Name {
     @ever_passed.has(name)
       == ((old @ever_passed).has(name) or (report.kind is :tested and report.passed.has(name)))
+  }
+
+  // A test keeps its result until it's run again.
+  claim every name: Name {
+    @failing.has(name)
+      == if report.kind is :tested {
+        report.failed.has(name) or ((old @failing).has(name) and not report.passed.has(name))
+      } else {
+        (old @failing).has(name)
+      }
+  }
+
+  // Every break is counted, and only progress clears the count.
+  claim every name: Name {
+    kept = if passes_something_new(old self, report) { 0 } else { times_broken(old self, name) }
+    was_passing = (old @ever_passed).has(name) and not (old @failing).has(name)
+    is_broken = was_passing and report.kind is :tested and report.failed.has(name)
+    times_broken(self, name) == kept + if is_broken { 1 } else { 0 }
+  }
+
+  // Signing in isn't a submission, so it ends no silence. Each submission leaves one mark.
+  claim if report.kind is :arrived {
+    @last_submission == old @last_submission and @steps == old @steps
+  } else {
+    @last_submission == @last_seen
+      and @steps.last() is some(step)
+      and @steps == old @steps + [step]
+      and (step is :progress) == passes_something_new(old self, report)
+      and (step is :no_build) == (report.kind is :no_build)
   }
 
   claim @last_seen == max(old @last_seen, report.at)
@@ -78,7 +112,13 @@ fn Track.record_run(edit self, passed: [Name], failed: [Name]) {
   }
 
   @add_step(step)
+  spec before = self
   for name in broken {
+    invariant every other: Name {
+      is_counted = broken.has(other) and not _rest.has(other)
+      times_broken(self, other) == times_broken(before, other) + if is_counted { 1 } else { 0 }
+    }
+
     invariant every other, count in @breaks {
       count <= @tries + if _rest.has(other) { 0 } else { 1 }
     }
