@@ -1,7 +1,7 @@
 // What the assistants have done, which all of their boards share.
 import json { Json }
 import ./diagnosis { Obstacle }
-import ./hands { Hands, keeps_turns, max_passes, has_waited_through }
+import ./hands { Hands, keeps_turns, max_passes, has_waited_through, is_new_hand }
 import ./report { Name }
 
 // An assistant's visit to one student or to a group.
@@ -55,10 +55,23 @@ pub type Desk {
   // Otherwise that hand could fall due, and nobody could answer it.
   claim every student, _ in @visits { not @hands.raised.has(student) }
 
-pub fn Desk.new() -> Desk { Desk {} }
+  // An assistant makes one visit at a time.
+  claim every _, visit in @visits {
+    every _, other in @visits { other.assistant != visit.assistant or other == visit }
+  }
+
+pub fn Desk.new() -> Desk {
+  claim result.visits.is_empty() and result.last_helped.is_empty() and result.departures.is_empty()
+  claim result.hands.raised.is_empty() and result.explained.is_empty()
+
+  Desk {}
+}
 
 pub fn Desk.visit_by(self, assistant: Name) -> Visit? {
   claim (result is none) == every _, visit in @visits { visit.assistant != assistant }
+  claim if result is some(found) {
+    found.assistant == assistant and any _, visit in @visits { visit == found }
+  }
 
   for _, visit in @visits {
     if visit.assistant == assistant { return visit }
@@ -68,11 +81,14 @@ pub fn Desk.visit_by(self, assistant: Name) -> Visit? {
 }
 
 pub fn Desk.students_in(self, visit: Visit) -> List<Name> {
+  claim every student: Name { result.has(student) == (@visits.get(student) == visit) }
+
   @visits.filter((_, each) => each == visit).keys()
 }
 
 // This is the only way to change a Desk.
 pub fn Desk.apply(edit self, entry: Entry) {
+  claim succeeds == allows(old self, entry.assistant, entry.action)
   claim if fails { identical(self, old self) }
 
   // **One assistant.** A student stays with their assistant until that very visit is ended.
@@ -89,6 +105,48 @@ pub fn Desk.apply(edit self, entry: Entry) {
     }
   }
 
+  // **Raising a hand puts it up,** with no passes, behind those that are up. Nothing else does.
+  claim every student: Name {
+    if (old @hands.raised).has(student) {
+      entry.action != :lower_hand(student) or not @hands.raised.has(student)
+    } else if succeeds and entry.action == :raise_hand(student) {
+      is_new_hand(old @hands, @hands, student, entry.at)
+    } else {
+      not @hands.raised.has(student)
+    }
+  }
+
+  // Each of the next three keeps a stuck student out of the queue, so only one action may set it.
+  claim every student: Name {
+    was = (old @visits).get(student)
+    @visits.get(student) == match entry.action {
+      :start(students) if succeeds and students.has(student) => Visit {
+        assistant: entry.assistant,
+        since: entry.at,
+      }
+      :end(visit) if was == visit => none
+      else => was
+    }
+  }
+
+  claim every student: Name {
+    is_ended = entry.action is :end(visit) and (old @visits).get(student) == visit
+    @last_helped.get(student) == if is_ended { entry.at } else { (old @last_helped).get(student) }
+  }
+
+  claim every student: Name {
+    @departures.get(student) == match entry.action {
+      :mark_left(departure) if departure.student == student => departure.last_seen
+      :mark_back(named) | :raise_hand(named) if succeeds and named == student => none
+      else => (old @departures).get(student)
+    }
+  }
+
+  claim every obstacle: Obstacle {
+    @explained.get(obstacle)
+      == if entry.action == :explain(obstacle) { entry.at } else { (old @explained).get(obstacle) }
+  }
+
   match entry.action {
     :start(students) => @start(Visit { assistant: entry.assistant, since: entry.at }, students)
     :end(visit) => @end(visit, entry.at)
@@ -101,6 +159,16 @@ pub fn Desk.apply(edit self, entry: Entry) {
     :explain(obstacle) => @explained[obstacle] = entry.at
     :mark_left(departure) => @departures[departure.student] = departure.last_seen
     :mark_back(student) => @departures.swap_remove(student)
+  }
+}
+
+pub spec fn allows(desk: Desk, assistant: Name, action: Action) -> Bool {
+  match action {
+    :start(students) =>
+      students.size > 0 and is_free(desk, assistant, students) and keeps_turns(desk.hands, students)
+    :end(visit) => any _, each in desk.visits { each == visit }
+    :raise_hand(student) => not desk.visits.has(student)
+    :lower_hand(_) | :explain(_) | :mark_left(_) | :mark_back(_) => true
   }
 }
 
@@ -127,6 +195,8 @@ fn Desk.start(edit self, visit: Visit, students: [Name]) {
     }
   }
 
+  claim every student, _ in @hands.raised { (old @hands.raised).has(student) }
+
   if @visit_by(visit.assistant) is not none { fail Refusal.already_visiting }
   if students.is_empty() { fail Refusal.nobody_to_visit }
   for student in students { @refuse_if_helped(student) }
@@ -140,8 +210,22 @@ fn Desk.end(edit self, visit: Visit, now: Moment) {
     @visits.get(student) == if each == visit { none } else { each }
   }
 
+  claim every student: Name {
+    @last_helped.get(student)
+      == if (old @visits).get(student) == visit { now } else { (old @last_helped).get(student) }
+  }
+
   if not @visits.any((_, each) => each == visit) { fail Refusal.visit_is_over }
-  for student in @students_in(visit) { @last_helped[student] = now }
+  students = @students_in(visit)
+  for index, student in students {
+    invariant every other: Name {
+      @last_helped.get(other)
+        == if students[..index].has(other) { now } else { (old @last_helped).get(other) }
+    }
+
+    @last_helped[student] = now
+  }
+
   @visits.retain((_, each) => each != visit)
 }
 

@@ -17,6 +17,13 @@ pub data HandIsDue { student: Name }
 
 pub fn Hands.new() -> Hands { Hands {} }
 
+pub spec fn is_new_hand(before: Hands, after: Hands, student: Name, now: Moment) -> Bool {
+  after.raised.get(student) is some(hand)
+    and hand.passes == 0
+    and hand.raised_at == now
+    and every _, earlier in before.raised { earlier.turn < hand.turn }
+}
+
 pub fn Hands.raise(edit self, student: Name, now: Moment) {
   claim every other: Name {
     @raised.has(other) == (other == student or (old @raised).has(other))
@@ -26,6 +33,8 @@ pub fn Hands.raise(edit self, student: Name, now: Moment) {
   claim every other, hand in old @raised {
     @raised.get(other) == hand and ((old @raised).has(student) or hand.turn < @raised[student].turn)
   }
+
+  claim (old @raised).has(student) or is_new_hand(old self, self, student, now)
 
   if @raised.has(student) { return }
   @raised[student] = Hand { turn: @next_turn, raised_at: now }
@@ -56,6 +65,7 @@ pub spec fn has_waited_through(before: Hands, after: Hands, student: Name, other
   before.raised.get(student) is some(was)
     and after.raised.get(student) is some(hand)
     and hand.turn == was.turn
+    and hand.raised_at == was.raised_at
     and hand.passes == was.passes + if passes_over(before, others, was) { 1 } else { 0 }
 }
 
@@ -82,6 +92,7 @@ pub fn Hands.answer(edit self, students: [Name]) {
       if @raised.get(other) is some(was) and not _rest.has(other) and not students.has(other) {
         waiting.get(other) is some(kept)
           and kept.turn == was.turn
+          and kept.raised_at == was.raised_at
           and kept.passes == was.passes + if was.turn < first_answered { 1 } else { 0 }
           and (was.passes < 2 or was.turn >= first_answered)
       } else {
