@@ -46,6 +46,26 @@ pub fn Board.of(roster: Roster, desk: Desk, now: Moment) -> Board {
     }
   }
 
+  // Nobody else is offered, and nobody twice.
+  claim every row in result.queue { needs_visit(row.student, roster, desk, now) }
+  claim has_no_repeats(result.queue)
+
+  // Every student has a row, which says what their results and the desk do.
+  claim every student, _ in roster.tracks {
+    result.queue.any(row => row.student == student)
+      or result.others.any(row => row.student == student)
+  }
+
+  claim every row in result.queue { is_faithful(row, roster, desk, now) }
+  claim every row in result.others {
+    is_faithful(row, roster, desk, now) and row.standing is not :waiting
+  }
+
+  // The queue is in order of need, apart from the hands that are due.
+  claim every i in 0..result.queue.size {
+    every j in 0..i { is_in_order(result.queue[j], result.queue[i]) }
+  }
+
   // The first offer never passes over a hand once too often.
   claim if result.queue.size > 0 { keeps_turns(desk.hands, [result.queue[0].student]) }
 
@@ -56,9 +76,31 @@ pub fn Board.of(roster: Roster, desk: Desk, now: Moment) -> Board {
   Board { queue, others }
 }
 
+pub spec fn needs_visit(student: Name, roster: Roster, desk: Desk, now: Moment) -> Bool {
+  desk.hands.raised.has(student)
+    or (roster.tracks.get(student) is some(track)
+      and diagnosis.condition(track, roster.tests, now).is_stuck
+      and is_unattended(desk, student, track, now))
+}
+
+spec fn has_no_repeats(rows: [Row]) -> Bool {
+  every i in 0..rows.size {
+    every j in 0..i { rows[j].student != rows[i].student }
+  }
+}
+
+// Hands that are due go first, as they were raised, and then the greatest need.
+spec fn is_in_order(earlier: Row, later: Row) -> Bool {
+  if later.hand is some(hand) and hand.passes >= 2 {
+    earlier.hand is some(first) and first.passes >= 2 and first.turn <= hand.turn
+  } else {
+    (earlier.hand is some(first) and first.passes >= 2) or earlier.need >= later.need
+  }
+}
+
 spec fn is_unattended(desk: Desk, student: Name, track: Track, now: Moment) -> Bool {
   not desk.visits.has(student)
-    and (not desk.last_helped.has(student) or now - desk.last_helped[student] >= 5m)
+    and (not desk.last_helped.has(student) or (now - desk.last_helped[student]).abs() >= 5m)
     and (not desk.departures.has(student) or track.last_seen > desk.departures[student])
 }
 
@@ -69,6 +111,11 @@ fn queue_from(rows: [Row]) -> List<Row> {
   }
 
   claim every row in result { due_turn(result[0]) <= due_turn(row) }
+  claim every i in 0..result.size {
+    every j in 0..i { is_in_order(result[j], result[i]) }
+  }
+
+  claim if has_no_repeats(rows) { has_no_repeats(result) }
 
   var queue = rows.filter(row => row.standing is :waiting)
   queue.sort_by(row => (-row.need, row.student[..]))
@@ -90,23 +137,37 @@ fn place_among_others(row: Row) -> Int {
   }
 }
 
-// Whether the row has its student's hand, and is waiting when it has to be.
+// Whether the row has its student's status, obstacle and hand, and the standing that they give.
 spec fn is_faithful(row: Row, roster: Roster, desk: Desk, now: Moment) -> Bool {
-  needs_visit = roster.tracks.get(row.student) is some(track)
-    and diagnosis.condition(track, roster.tests, now).is_stuck
-    and is_unattended(desk, row.student, track, now)
-  row.hand == desk.hands.raised.get(row.student)
-    and if row.standing is :waiting {
-      not desk.visits.has(row.student)
-    } else {
-      row.hand is none and not needs_visit
-    }
+  has_findings = if roster.tracks.get(row.student) is some(track) {
+    row.condition == diagnosis.condition(track, roster.tests, now)
+      and row.obstacle == diagnosis.obstacle(track)
+  } else {
+    row.condition is none and row.obstacle is none
+  }
+
+  has_standing = match row.standing {
+    :being_helped(visit) => desk.visits.get(row.student) == visit
+    :left => desk.departures.get(row.student) is some(last_seen)
+      and roster.tracks.get(row.student) is some(track)
+      and track.last_seen <= last_seen
+    :just_helped => desk.last_helped.get(row.student) is some(at) and (now - at).abs() < 5m
+    :fine => row.condition is none or row.condition is some(:steady | :finished)
+    :waiting => true
+  }
+
+  has_findings
+    and has_standing
+    and (row.standing is :being_helped(_)) == desk.visits.has(row.student)
+    and row.hand == desk.hands.raised.get(row.student)
+    and (row.standing is :waiting) == needs_visit(row.student, roster, desk, now)
 }
 
 fn all_rows(roster: Roster, desk: Desk, now: Moment) -> List<Row> {
   claim every row in result { is_faithful(row, roster, desk, now) }
   claim every student, _ in roster.tracks { result.any(row => row.student == student) }
   claim every student, _ in desk.hands.raised { result.any(row => row.student == student) }
+  claim has_no_repeats(result)
 
   var students = Set.of(roster.tracks.keys())
   students.extend(desk.hands.raised.keys())

@@ -112,3 +112,42 @@ test "whatever is done, each student is listed once, and the first can be visite
     }
   }
 }
+
+fn need_at(at_minute: Int, submissions: Str, desk: Desk = Desk.new()) -> Duration {
+  Board.of(roster_of([("ann", submissions)]), desk, minute(at_minute)).queue[0].need
+}
+
+test "need is the time since progress, plus ten minutes for a circle and five for a stall" {
+  expect need_at(16, "Ab") == 15m
+  expect need_at(12, stall) == 11m + 5m and need_at(12, circle) == 10m + 10m
+}
+
+test "after a visit, need counts from its end, or from later progress" {
+  var desk = Desk.new()
+  act(edit desk, "kim", :start(["ann"]))
+  act(edit desk, "kim", :end(desk.visits["ann"]), at_minute: 2)
+  expect need_at(30, "Ab", desk) == 28m and need_at(30, "ab ab Ab", desk) == 27m
+}
+
+test "a hand counts as at least twenty minutes, plus the time that it has been up" {
+  var desk = Desk.new()
+  act(edit desk, "kim", :raise_hand("ann"), at_minute: 2)
+  expect need_at(5, "Ab", desk) == 20m + 3m and need_at(31, "Ab", desk) == 30m + 29m
+}
+
+test "equal needs go by name, whoever came first" {
+  expect queue_at(20, roster_of([("cy", ""), ("ann", ""), ("bo", "")]), Desk.new())
+    == ["ann", "bo", "cy"]
+}
+
+test "a report that's dated before a student left doesn't bring them back" {
+  var roster = roster_of([("ann", "a a")]), desk = Desk.new()
+  act(
+    edit desk,
+    "kim",
+    :mark_left(Departure { student: "ann", last_seen: minute(2) }),
+    at_minute: 20,
+  )
+  roster.add(report_of("ann", 1, "a"), minute(30))
+  expect Board.of(roster, desk, minute(30)).others[0].standing == :left
+}
