@@ -1,6 +1,6 @@
 // What an assistant asks for with a key.
-import ./board { Board }
-import ./desk { Action, Desk, Refusal }
+import ./board { Board, needs_visit }
+import ./desk { Action, Desk, Refusal, allows }
 import ./report { Name }
 import ./roster { Roster }
 
@@ -9,6 +9,33 @@ pub type Request = visit_next | finish | act(Action)
 // The screen may be a moment behind the other boards, so who's next is settled here, against the
 // desk as it is now.
 pub fn Request.action(self, assistant: Name, roster: Roster, desk: Desk, now: Moment) -> Action {
+  // **`n` finds somebody whenever anyone is waiting,** and it's the first in the queue.
+  claim if self is :visit_next {
+    succeeds == any student: Name { needs_visit(student, roster, desk, now) }
+  }
+
+  claim if self is :visit_next and succeeds {
+    Board.of(roster, desk, now).queue.first() is some(first)
+      and result is :start(students)
+      and students == [first.student]
+  }
+
+  // **The desk never refuses that visit** to an assistant who's free.
+  claim if self is :visit_next and succeeds and desk.visit_by(assistant) is none {
+    allows(desk, assistant, result)
+  }
+
+  // `d` ends the assistant's own visit, whenever they have one.
+  claim if self is :finish {
+    succeeds == any _, visit in desk.visits { visit.assistant == assistant }
+  }
+
+  claim if self is :finish and succeeds {
+    result is :end(visit) and visit.assistant == assistant and allows(desk, assistant, result)
+  }
+
+  claim if self is :act(action) { succeeds and result == action }
+
   match self {
     :visit_next => {
       board = Board.of(roster, desk, now)
