@@ -1,6 +1,6 @@
 // Tells steady progress from being stuck, and names what's in the way.
 import ./report { Name }
-import ./track { Track }
+import ./track { Track, times_broken }
 
 const circling_breaks = 2
 const stall_tries = 3
@@ -14,6 +14,8 @@ pub table Condition | is_stuck: Bool {
   stalled           | true
   silent            | true
 }
+
+claim every each: Condition { each.is_stuck == (each is :circling | :stalled | :silent) }
 
 // Students with equal obstacles have the same difficulty.
 pub type Obstacle = keeps_breaking(Name) | cannot_pass(Name) | cannot_build
@@ -30,6 +32,22 @@ pub fn condition(track: Track, lab_tests: Set<Name>, now: Moment) -> Condition {
   // Nobody is called stuck while their latest submission is recent progress.
   claim if track.tries == 0 and now - track.last_progress < 15m { not result.is_stuck }
 
+  // The status is the first that fits, as in README.md's table.
+  claim (result is :finished) == passes_everything(track, lab_tests)
+  claim if not passes_everything(track, lab_tests) {
+    waited = now - track.last_progress
+    result
+      == if now - track.last_submission >= 15m {
+        Condition.silent
+      } else if is_in_a_circle(track) {
+        :circling
+      } else if waited >= 15m or (waited >= 10m and track.tries >= 3) {
+        :stalled
+      } else {
+        :steady
+      }
+  }
+
   without_progress = now - track.last_progress
   if has_finished(track, lab_tests) { return :finished }
   if now - track.last_submission >= patience { return :silent }
@@ -40,9 +58,28 @@ pub fn condition(track: Track, lab_tests: Set<Name>, now: Moment) -> Condition {
 }
 
 pub fn obstacle(track: Track) -> Obstacle? {
+  // **Whoever has something wrong has an obstacle,** and it's something that is wrong for them.
+  claim (result is none) == (track.failing.is_empty() and builds(track))
+  claim (result is some(:keeps_breaking(_))) == is_in_a_circle(track)
+  claim if result is some(:keeps_breaking(name)) { times_broken(track, name) >= 2 }
+  claim (result == :cannot_build) == (not builds(track) and not is_in_a_circle(track))
+  claim if result is some(:cannot_pass(name)) { track.failing.keys().first() == name }
+
   if test_that_keeps_breaking(track) is some(name) { return :keeps_breaking(name) }
   if cannot_build(track) { return :cannot_build }
   if track.failing.is_empty() { none } else { :cannot_pass(track.failing.key_at(0)) }
+}
+
+spec fn builds(track: Track) -> Bool { track.steps.last() is not some(:no_build) }
+
+spec fn passes_everything(track: Track, lab_tests: Set<Name>) -> Bool {
+  lab_tests.size > 0
+    and builds(track)
+    and every name in lab_tests { track.ever_passed.has(name) and not track.failing.has(name) }
+}
+
+spec fn is_in_a_circle(track: Track) -> Bool {
+  track.failing.size > 0 and any _, count in track.breaks { count >= 2 }
 }
 
 fn has_finished(track: Track, lab_tests: Set<Name>) -> Bool {

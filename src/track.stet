@@ -21,6 +21,7 @@ pub type Track {
 }
   claim @last_progress <= @last_submission <= @last_seen
   claim every _, count in @breaks { count <= @tries + 1 }
+  claim every name, _ in @breaks { @ever_passed.has(name) }
 
 pub fn Track.new(at: Moment) -> Track {
   claim result.last_progress == at and result.last_seen == at and result.tries == 0
@@ -67,6 +68,10 @@ pub fn Track.record(edit self, report: Report) {
       } else {
         (old @failing).has(name)
       }
+  }
+
+  claim if report.kind is :tested and report.failed.first() is some(name) {
+    @failing.key_at(0) == name
   }
 
   // Every break is counted, and only progress clears the count.
