@@ -12,6 +12,9 @@ pub const name = "visits.jsonl"
 const wait_to_refresh = 200ms
 const wait_to_act = 2s
 
+// The other boards read back just what one has done.
+claim every entry: Entry { json.try_decode<Entry>(json.encode(entry)) == entry }
+
 pub type DeskFile {
   pub readonly desk: Desk = Desk.new(),
   pub readonly lines: LineCount = LineCount.new(),
@@ -39,6 +42,15 @@ pub fn DeskFile.act(
   assistant: Name,
   choose: fn(Desk) -> Action fails Refusal,
 ) {
+  // **Only what the desk has accepted is written,** and it's on the disk if this succeeds.
+  claim before io.Appender.add(_, line) {
+    last Desk.apply(_, accepted) returned _ and line == json.encode(accepted) + "\n"
+  }
+
+  claim if succeeds { io.Appender.add.calls.size == 1 }
+  claim after io.Appender.add(_, _) returned _ { io.Appender.sync called }
+  claim if succeeds { io.Appender.sync returned _ }
+
   var log = @take_turn(folder, wait_to_act)
   entry = Entry { at: Clock.now(), assistant, action: choose(@desk) }
   var changed = copy @desk

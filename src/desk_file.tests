@@ -69,3 +69,74 @@ test "when three boards reach for one student, at most one gets them, whatever f
     expect read_afresh().desk.visits["ann"].assistant == assistants[index]
   }
 }
+
+test "with a sound disk, exactly one of them gets the student, and the others are told who" {
+  assistants: List<Name> = ["kim", "lee", "max"]
+  helpers = simulate(only: [], () => tasks.map(assistants, assistant => {
+    var file = DeskFile {}
+    file.visit(assistant, "ann") catch Refusal.being_helped(_, helper) { return helper }
+    assistant
+  }))
+
+  expect helpers.all(helper => helper == read_afresh().desk.visits["ann"].assistant)
+}
+
+test "whichever call of the disk fails, every board sees the action just if it succeeded" {
+  var kims = read_afresh(), lees = read_afresh()
+  lees.visit("lee", "bo")
+  calls_that_work = each(0..=20)
+  Fs.failing_calls = [calls_that_work]
+  var has_succeeded = true
+  kims.visit("kim", "ann") catch io.Error { .. } { has_succeeded = false }
+  expect kims.desk.visits.has("ann") == has_succeeded
+  expect has_succeeded or calls_that_work < 20  // Otherwise some later call is never tried.
+
+  Fs.failing_calls = []
+  kims.refresh("lab")
+  lees.refresh("lab")
+  expect kims.desk.visits.has("ann") == has_succeeded and lees.desk == kims.desk
+  Disk.restart(each(0..3))
+  expect read_afresh().desk == kims.desk
+}
+
+type Assistant = kim | lee | max
+type Student = ann | bo
+
+type Event =
+  | act(Assistant, Action)
+  | visit(Assistant, Student)
+  | finish(Assistant)
+  | refresh(Assistant)
+  | tear_a_line
+
+test "boards that take turns keep the same desk as one with no file" (events: List<Event>) {
+  sim.set_max_delay(0ms)  // The model has to get the same time as the board.
+  var boards = Assistant.all.map(_ => read_afresh()), model = Desk.new()
+  for event in events.first_items(12) {
+    _ = tasks.sleep(1001us)
+    (assistant, action) = match event {
+      :act(assistant, action) => (assistant, action)
+      :visit(assistant, student) => (assistant, Action.start([student.name]))
+      :finish(assistant) => (assistant, Action.end(model.visit_by(assistant.name) else continue))
+      :refresh(assistant) => {
+        boards[Int(assistant)].refresh("lab")
+        expect boards[Int(assistant)].desk == model
+        continue
+      }
+      :tear_a_line => {
+        Fs.files[path].extend(`{"at":"20`)
+        continue
+      }
+    }
+
+    var refusal: Refusal? = none, expected: Refusal? = none
+    boards[Int(assistant)].act("lab", assistant.name, _ => action) catch Refusal(e) { refusal = e }
+    model.apply(Entry { at: Clock.now(), assistant: assistant.name, action }) catch e {
+      expected = e
+    }
+
+    expect refusal == expected and boards[Int(assistant)].desk == model
+  }
+
+  expect read_afresh().desk == model and read_afresh().lines.warning(name) is none
+}
