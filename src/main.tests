@@ -261,3 +261,56 @@ test "--sample makes a lab, but never replaces results" with scenarios {
     expect shows(start_command("lab --as kim --sample", has_terminal: true), "1 student ")
   })
 }
+
+test "while the log can't be read, the board names no groups" with scenarios {
+  in_lab(() => {
+    for student in ["ann", "bo"] { submit(student, "Ab", ago: 1h) }
+    kim = open_board()
+    expect shows(kim, "Help together")
+    main_host().run_function(() => {
+      _lock = io.lock("lab/visits.jsonl")
+      expect shows(kim, "Can't tell who is being helped")
+      expect not screen(kim).contains("Help together")
+    })
+
+    expect shows(kim, "Help together")
+  })
+}
+
+test "on the screen, a first pass ends a stall, and a regained test doesn't" with scenarios {
+  in_lab(() => {
+    submit("ann", "Abc", ago: 20m)
+    submit("ann", "abc", ago: 10m)
+    kim = open_board()
+    submit("ann", "Abc")
+    expect shows(kim, "+xo") and shows(kim, "stalled") and offers(kim, "ann")
+    submit("ann", "aBc")
+    expect shows(kim, "+xo+") and shows(kim, "steady") and shows(kim, "Nobody is waiting")
+  })
+}
+
+test "n says for a few seconds that nobody is waiting" with scenarios {
+  in_lab(() => {
+    kim = open_board()
+    kim.type_text("n")
+    expect shows(kim, "There's nobody to visit")
+    wait(7s)
+    expect not screen(kim).contains("There's nobody to visit")
+  })
+}
+
+test "a hand's passes add up across boards, and outlast them" with scenarios {
+  in_lab(() => {
+    silent_students(["ann", "bo", "cy"])
+    first = open_board("kim")
+    first.type_text("/zoe\tn")
+    expect is_helping(first, "ann")
+    first.signal(:kill)
+
+    boards = ["lee", "max"].map(assistant => open_board(assistant))
+    for board in boards { board.type_text("n") }
+    for student in ["bo", "zoe"] {
+      expect boards.count(board => is_helping(board, student)) == 1
+    }
+  })
+}

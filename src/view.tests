@@ -126,3 +126,41 @@ test "on a short screen, the groups give way to the students" {
   rig.session.resize((80, 12))
   expect rig.lines().has("ed silent 1/2 + b fails")
 }
+
+test "h raises the selected student's hand, and then lowers it" {
+  var rig = Rig.new()
+  _ = rig.press("/cy\rh")
+  expect rig.cursor.request == :act(:raise_hand("cy"))
+  act(edit rig.desk, "kim", :raise_hand("cy"), at_minute: 20)
+  _ = rig.press("h")
+  expect rig.cursor.request == :act(:lower_hand("cy"))
+}
+
+test "a hand is shown and offered before the checker has heard of its student" {
+  var rig = Rig { roster: roster_of([("ann", "AB")]) }
+  act(edit rig.desk, "lee", :raise_hand("zoe"), at_minute: 18)
+  expect rig.lines()[2..4] == ["│ zoe │", "│ Hand up for 2 min. │"]
+  expect rig.lines().has("zoe up no results 0/2")
+}
+
+test "a stall is named on the screen, with its reason" {
+  var rig = Rig { roster: roster_of([("ann", "Ab Ab Ab Ab Ab Ab")]) }
+  expect rig.lines()[3] == "│ Nothing new from 5 tries in 19 min. Obstacle: b fails. │"
+  expect rig.lines().has("ann stalled 1/2 +..... b fails")
+}
+
+test "a release is dropped at Esc, or once its visit is over" {
+  var rig = Rig.new()
+  act(edit rig.desk, "lee", :start(["ann"]))
+  expect rig.press("/ann\rr").text().contains("End lee's visit?")
+  if each(true, false) {
+    _ = rig.press("\x1b")
+  } else {
+    act(edit rig.desk, "lee", :end(rig.desk.visits["ann"]), at_minute: 19)
+    act(edit rig.desk, "lee", :start(["ann"]), at_minute: 19)
+  }
+
+  expect not rig.press("").text().contains("End lee's visit?")
+  _ = rig.press("y")
+  expect rig.cursor.request is none
+}
