@@ -52,6 +52,8 @@ def result(student, passed, minutes_ago):
 
 os.mkdir("lab")
 with open("lab/results.jsonl", "w") as results:
+    # Each tenth student's first line has the wrong year, which mustn't hide their later ones.
+    results.writelines(result(f"s{number}", TESTS, -10**6) for number in range(0, STUDENTS, 10))
     for age in range(SUBMISSIONS, 0, -1):
         results.writelines(result(f"s{number}", number % TESTS, age) for number in range(STUDENTS))
 
@@ -59,6 +61,7 @@ boards = [Board(f"assistant{number}") for number in range(ASSISTANTS)]
 try:
     for board in boards:
         board.wait_for(f"{STUDENTS} stuck")
+        board.wait_for(f"Holding back {STUDENTS // 10} reports")
 
     with open("lab/results.jsonl", "a") as results:
         results.write(result("latecomer", 0, 120))
