@@ -151,3 +151,14 @@ test "a report that's dated before a student left doesn't bring them back" {
   roster.add(report_of("ann", 1, "a"), minute(30))
   expect Board.of(roster, desk, minute(30)).others[0].standing == :left
 }
+
+test "those who aren't waiting are listed by how soon they may be" {
+  roster = roster_of([("ann", ""), ("bo", "AB"), ("cy", "a a a a a a A"), ("di", ""), ("ed", "")])
+  var desk = Desk.new()
+  act(edit desk, "kim", :mark_left(Departure { student: "ann", last_seen: minute(0) }))
+  act(edit desk, "kim", :start(["di"]))
+  act(edit desk, "kim", :end(desk.visits["di"]), at_minute: 19)
+  act(edit desk, "kim", :start(["ed"]), at_minute: 19)
+  expect Board.of(roster, desk, minute(20)).others.map(row => row.student)
+    == ["ed", "di", "cy", "bo", "ann"]
+}

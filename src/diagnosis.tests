@@ -50,6 +50,10 @@ test "students at different points of one circle have the same obstacle" {
   expect obstacle(track_of(circle[..each(4..=6)])) == :keeps_breaking("a")
 }
 
+test "of two tests that keep breaking, the obstacle is the one that was passed first" {
+  expect obstacle(track_of(["AB", "Ab", "aB", "Ab", "aB"])) == :keeps_breaking("a")
+}
+
 type Outcome = passes | fails_it | skips
 type Gap = Int where 0 <= it <= 16
 data Submission { minutes_later: Gap, a: Outcome, b: Outcome, builds: Bool }

@@ -314,3 +314,27 @@ test "a hand's passes add up across boards, and outlast them" with scenarios {
     }
   })
 }
+
+test "a student who was marked as having left is back at their next report" with scenarios {
+  in_lab(() => {
+    submit("ann", "Ab", ago: 1h)
+    submit("ann", "Ab", ago: 20m)
+    kim = open_board()
+    kim.type_text("x")
+    expect shows(kim, "Nobody is waiting")
+    submit("ann", "Ab", ago: 19m)
+    expect offers(kim, "ann")
+  })
+}
+
+test "the board says what's wrong with the log of visits" with scenarios {
+  in_lab(() => {
+    write_file("lab/visits.jsonl", "oops\n")
+    kim = open_board()
+    expect shows(kim, "Skipped 1 line of visits.jsonl")
+    main_host().run_function(() => {
+      _lock = io.lock("lab/visits.jsonl")
+      expect shows(kim, "Can't read lab/visits.jsonl")
+    })
+  })
+}

@@ -164,3 +164,17 @@ test "a release is dropped at Esc, or once its visit is over" {
   _ = rig.press("y")
   expect rig.cursor.request is none
 }
+
+test "x can't mark a student as gone while their hand is up" {
+  var rig = Rig.new()
+  act(edit rig.desk, "lee", :raise_hand("bo"), at_minute: 20)
+  _ = rig.press("/bo\rx")
+  expect rig.cursor.request is none
+}
+
+test "the banner counts the students who are being helped" {
+  var rig = Rig.new()
+  for student in ["ed", "flo", "gus"] { rig.roster.add(report_of(student, 1, "Ab"), minute(1)) }
+  act(edit rig.desk, "lee", :start(["bo"]))
+  expect rig.press("").text().contains("Explain to the room: b fails for 4 students")
+}
