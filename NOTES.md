@@ -8,6 +8,10 @@
   could hold once more hands were up than it allows. That goes for a visit to an earlier hand's whole
   group too.
 - **Who records a raised hand?** An assistant does, with a key. Students have no way to.
+- **Should a report that's dated in the future hold up its student's later ones?** It doesn't, since
+  one wrong year would hide them for the whole lab. So their history can change when it comes due.
+- **Does a late report bring back a student who has left?** Only if it's dated after their last one.
+  Any other counts as of a time before they left.
 - **Are the times and sizes right?** Those in README.md and below are guesses, untried in a real lab.
 
 ## Rules that must always hold
@@ -24,7 +28,8 @@
 - A test that's broken by the submission that made progress counts toward the next circle.
 - Results count in the order of the file. One with an earlier time than the student's last counts as
   of that last time. One dated in the future is held back until then, with a warning, and then takes
-  its place in that order. The student's later results count meanwhile.
+  its place in that order. The student's later results count meanwhile. If the board's clock is set
+  back, the reports that are then in the future are held back again.
 - A student's obstacle is a test that keeps breaking, or else a failed build, or else the first test
   that's still failing, taking the latest run first.
 - The queue goes by the time since progress or the last visit, plus 10 minutes for circling and 5 for

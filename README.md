@@ -50,20 +50,49 @@ DUE, and no board will start a visit that passes it over again.
 | q | Quit. Your visit goes on, and is there when you come back |
 
 ## What's proved
+The proofs start at the reports and actions that a board has read, and stop short of its screen and
+keys. They don't rule out a crash, such as running out of memory.
+
+**Results**
+- Each report whose time has come is recorded once, in order, for its own student and no other. So two
+  boards with the same reports and the same time have the same results, whenever each was opened.
 - Recording a first pass always counts as progress. Recording anything else, such as a test that was
-  regained, never does.
-- After 15 minutes without progress, a student is called stuck, unless they pass every test. They
-  aren't called stuck if their latest submission was progress and came within that time.
-- Given the visits that a board has read, its queue has nobody who's being helped. It has every
-  raised hand, and every stuck student who isn't being helped, hasn't just been, and hasn't left.
-- A student stays with one assistant until that visit is ended, and a second can't take them.
-- A hand stays up until it's answered or lowered. Every visit that answers neither it nor an earlier
-  hand is counted against it, and there are never more than two. The first student in the queue never
-  needs a third.
-- A group's students all come from the list that it was made from, and have the same obstacle.
+  regained, never does. A test keeps its result until it's run again, and every break is counted.
+- A student's status is the one that the table above gives. So after 15 minutes without progress
+  they're called stuck, unless they've finished, and they aren't if their latest submission was
+  progress and came within that time.
+- A student has an obstacle just when a test is failing or their code doesn't build. It's a test that
+  keeps breaking, or else the build, or else the first failing test.
+
+**Visits and hands**
+- A student stays with one assistant until that visit is ended, and a second can't take them. An
+  assistant makes one visit at a time.
+- Raising a hand puts it up, unless its student is being helped, and it stays up until it's answered
+  or lowered. Every visit that answers neither it nor an earlier hand is counted against it, and there
+  are never more than two.
+- Only starting a visit makes a student count as being helped, only ending it as just helped, and only
+  marking them as gone as having left.
+- An action is written to the log only after it's been accepted, and has been synced to the disk
+  before it's called done. Its JSON reads back as the same action.
+
+**Advice**
+- The queue has every raised hand, and every stuck student who isn't being helped, hasn't just been,
+  and hasn't left. It has nobody else, and nobody twice. Hands that are due come first, in the order
+  that they were raised, and then the greatest need.
+- Everyone whose results have been recorded has a row, with their own status, obstacle and hand.
+- Whenever somebody is waiting, the request that `n` makes chooses the first in the queue, and no
+  rule refuses that visit to an assistant who's free. That of `d` ends the assistant's own visit.
+- Among the students that are being grouped, each obstacle that two or more share has one group, with
+  all of them and nobody else.
+- An explanation to the room is advised just when an obstacle meets the rule in NOTES.md, and it's for
+  the most common one that does.
 
 ## What's only tested
-Reading the two files, and passing each result to the right student. The locking that keeps boards in
-step, which is tested with several at once, and with failing disks. Which kind of stuck a student is,
-against a plain model. Obstacles, the rest of the queue's order, the advice to explain to the room, the
-screen and the keys. test/boards.py runs six built boards on 50,000 results from 1,000 students.
+- Reading the two files and passing their lines on. A board that stays open is compared with a new one
+  while the results grow or are cut and the clock moves, and the log with a desk that has no file.
+- The locking that keeps boards in step, with several at once, and with a failure at each call of the
+  disk. It hasn't been tried on a network file system.
+- How great each need is, ties in the queue, the order of the groups and of the other rows, and which
+  of two tests that keep breaking is named.
+- The screen, its warnings and the keys, including which students it passes on to be grouped.
+- test/boards.py runs six built boards on 50,000 results from 1,000 students.
