@@ -338,3 +338,11 @@ test "the board says what's wrong with the log of visits" with scenarios {
     })
   })
 }
+
+test "a checker that leaves out its newlines doesn't look like an empty lab" with scenarios {
+  in_lab(() => {
+    silent_students(["ann", "bo"])
+    write_file(results_path, (read_file(results_path) else "").replace("\n", ""))
+    expect shows(open_board(), "The last line of results.jsonl has no newline")
+  })
+}
