@@ -1,0 +1,48 @@
+import json
+import system { FakeDisk }
+import ./desk { Entry }
+import ./samples { minute, report_of }
+
+with Fs, Disk, FileInfo, FileControl = FakeDisk.new()
+
+type Input = results | visits
+type Change = record | newline | space | junk | cut(u8)
+
+// Each record is about a student of its own.
+fn Input.record(self, student: Name) -> List<u8> {
+  match self {
+    :results => json.encode(report_of(student, 0, "Ab")).into_bytes()
+    :visits => json.encode(Entry { at: minute(0), assistant: "kim", action: :raise_hand(student) })
+      .into_bytes()
+  }
+}
+
+// The checker may leave a blank line, but a board never does.
+fn Input.line_count(self, contents: [u8]) -> Int {
+  pieces = contents.split('\n').list()
+  blank_lines = pieces[..pieces.size - 1].count(piece => piece.trim().is_empty())
+  pieces.count(piece => not piece.trim().is_empty()) + if self is :visits { blank_lines } else { 0 }
+}
+
+test "a file has a warning just when one of its lines isn't counted" (
+  input: Input,
+  changes: List<Change>,
+) {
+  Fs.files["lab/results.jsonl"] = []
+  var lab = Lab.open("lab"), contents = List<u8>()
+  for index, change in changes.first_items(20) {
+    match change {
+      :record => contents.extend(input.record("s{index}"))
+      :newline => contents.push('\n')
+      :space => contents.push(' ')
+      :junk => contents.extend("oops")
+      :cut(count) => contents.truncate(max(contents.size - count, 0))
+    }
+
+    Fs.files["lab/{input.name}.jsonl"] = contents
+    lab.refresh()
+    counted = lab.results.roster.tracks.size + lab.visits.desk.hands.raised.size
+    expect lab.warnings().any(text => text.contains(input.name))
+      == (counted < input.line_count(contents))
+  }
+}
