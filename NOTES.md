@@ -42,6 +42,8 @@
   finished or left, are stuck or have a hand up with one obstacle. Once it's explained, that obstacle
   isn't brought up for 10 minutes. An explanation isn't a visit, so it changes no hand and no queue.
 - The board rereads its files twice a second. It skips a line that it can't use, with a warning.
+- A last line with no newline counts only if it's a whole report. Otherwise there's a warning, until
+  the checker ends it or, in visits.jsonl, the next action removes it.
 - While visits.jsonl can't be read, the board names nobody to visit next, and no groups. An action
   that can't be saved doesn't happen.
 - The exit code is 0 after `q`, 130 after Ctrl-C, 2 for a wrong command line, and 1 if the folder or

@@ -81,5 +81,6 @@ fn DeskFile.take_turn(edit self, folder: Path, wait: Duration) -> io.Appender {
     rest = after
   }
 
+  @lines.stop_at(rest)
   log
 }

@@ -34,7 +34,7 @@ test "half a line that a crash left is dropped" {
   Fs.files[path].extend(`{"at":"20`)
   file.visit("lee", "bo")
   expect read_afresh().desk.visits.keys() == ["ann", "bo"]
-  expect read_afresh().lines.warning(name) is none
+  expect read_afresh().lines.warning(name) is none and file.lines.loose_end_warning(name) is none
 }
 
 test "a line that's damaged or breaks a rule is skipped, with a warning" {

@@ -43,7 +43,9 @@ pub fn Lab.warnings(self) -> List<Text> {
     @visits_error,
     @results_error,
     @visits.lines.warning(desk_file.name),
+    @visits.lines.loose_end_warning(desk_file.name),
     @results.lines.warning(results_file.name),
+    @results.lines.loose_end_warning(results_file.name),
   ] {
     if warning is some(text) { warnings.push(text) }
   }

@@ -51,8 +51,12 @@ fn ResultsFile.take_in(edit self, contents: [u8], now: Moment) {
 
   // If the last line has no end and can't be read, the checker may still be writing it.
   unended = contents[@taken.size..]
-  @add_line(unended, now) catch _ { return }
-  @taken.extend(unended)
+  {
+    @add_line(unended, now)
+    @taken.extend(unended)
+  } catch _ {}
+
+  @lines.stop_at(contents[@taken.size..])
 }
 
 fn ResultsFile.add_line(edit self, line: [u8], now: Moment) {
