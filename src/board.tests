@@ -162,3 +162,17 @@ test "those who aren't waiting are listed by how soon they may be" {
   expect Board.of(roster, desk, minute(20)).others.map(row => row.student)
     == ["ed", "di", "cy", "bo", "ann"]
 }
+
+test "a visit that ended by a clock far in the future doesn't send a student to the back" {
+  var roster = roster_of([("ann", "")]), desk = Desk.new()
+  roster.add(report_of("bo", 45, ""), minute(45))
+  act(edit desk, "kim", :start(["ann"]))
+  act(edit desk, "kim", :end(desk.visits["ann"]), at_minute: 1_000_000)
+  expect queue_at(60, roster, desk) == ["ann", "bo"]
+}
+
+test "a hand that was raised by a clock that's ahead still counts as twenty minutes" {
+  var desk = Desk.new()
+  act(edit desk, "kim", :raise_hand("zoe"), at_minute: 75)
+  expect queue_at(15, roster_of([("ann", "")]), desk) == ["zoe", "ann"]
+}
