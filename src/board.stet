@@ -66,6 +66,9 @@ pub fn Board.of(roster: Roster, desk: Desk, now: Moment) -> Board {
     every j in 0..i { is_in_order(result.queue[j], result.queue[i]) }
   }
 
+  // **Nobody's wait is made light of,** whatever the other boards' clocks said.
+  claim every row in result.queue { counts_the_wait(row, roster, desk, now) }
+
   // The first offer never passes over a hand once too often.
   claim if result.queue.size > 0 { keeps_turns(desk.hands, [result.queue[0].student]) }
 
@@ -96,6 +99,25 @@ spec fn is_in_order(earlier: Row, later: Row) -> Bool {
   } else {
     (earlier.hand is some(first) and first.passes >= 2) or earlier.need >= later.need
   }
+}
+
+// A hand's need is at least 20 minutes more than it has been up. A stuck student's is at least the
+// time since their progress, or since a visit that's really in the past.
+spec fn counts_the_wait(row: Row, roster: Roster, desk: Desk, now: Moment) -> Bool {
+  counts_hand = if row.hand is some(hand) {
+    row.need >= 20m and row.need >= 20m + (now - hand.raised_at)
+  } else {
+    true
+  }
+
+  counts_being_stuck = if row.condition is some(:circling | :stalled | :silent) {
+    (roster.tracks.get(row.student) is some(track) and row.need >= now - track.last_progress)
+      or (desk.last_helped.get(row.student) is some(at) and at <= now and row.need >= now - at)
+  } else {
+    true
+  }
+
+  counts_hand and counts_being_stuck
 }
 
 spec fn is_unattended(desk: Desk, student: Name, track: Track, now: Moment) -> Bool {
@@ -165,6 +187,7 @@ spec fn is_faithful(row: Row, roster: Roster, desk: Desk, now: Moment) -> Bool {
 
 fn all_rows(roster: Roster, desk: Desk, now: Moment) -> List<Row> {
   claim every row in result { is_faithful(row, roster, desk, now) }
+  claim every row in result { counts_the_wait(row, roster, desk, now) }
   claim every student, _ in roster.tracks { result.any(row => row.student == student) }
   claim every student, _ in desk.hands.raised { result.any(row => row.student == student) }
   claim has_no_repeats(result)
@@ -177,6 +200,7 @@ fn all_rows(roster: Roster, desk: Desk, now: Moment) -> List<Row> {
 
 fn row_for(student: Name, roster: Roster, desk: Desk, now: Moment) -> Row {
   claim result.student == student and is_faithful(result, roster, desk, now)
+  claim counts_the_wait(result, roster, desk, now)
 
   hand = desk.hands.raised.get(student)
   last_helped = desk.last_helped.get(student)
