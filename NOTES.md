@@ -34,6 +34,7 @@
   that's still failing, taking the latest run first.
 - The queue goes by the time since progress or the last visit, plus 10 minutes for circling and 5 for
   a stall. A hand counts as at least 20 minutes, plus the time that it has been up. Ties go by name.
+  A visit or a hand that's dated in the future, by another board's clock, takes nothing off that.
 - After a visit, a student isn't offered for 5 minutes, unless their hand goes up.
 - An assistant makes one visit at a time. A hand can't go up during its student's visit.
 - `n` takes whoever is next when it's pressed, who may not be the one that the screen last showed.

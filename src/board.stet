@@ -209,12 +209,15 @@ fn row_for(student: Name, roster: Roster, desk: Desk, now: Moment) -> Row {
     condition = diagnosis.condition(track, roster.tests, now)
     row.condition = condition
     row.obstacle = diagnosis.obstacle(track)
-    since = if last_helped is some(at) { max(at, track.last_progress) } else { track.last_progress }
+
+    // Another board's clock may be ahead, and a time that hasn't come yet shortens no wait.
+    var since = track.last_progress
+    if last_helped is some(at) and since < at <= now { since = at }
     if condition.is_stuck { row.need = now - since + head_start(condition) }
   }
 
   if hand is some(raised) {
-    row.need = max(row.need, hand_head_start) + (now - raised.raised_at)
+    row.need = max(row.need, hand_head_start) + max(now - raised.raised_at, 0s)
   }
 
   if desk.visits.get(student) is some(visit) {
