@@ -346,3 +346,18 @@ test "a checker that leaves out its newlines doesn't look like an empty lab" wit
     expect shows(open_board(), "The last line of results.jsonl has no newline")
   })
 }
+
+test "x on a board that hasn't seen a hand go up doesn't hide its student" with scenarios {
+  in_lab(() => {
+    silent_students(["ann"])
+    kim = open_board("kim")
+    lee = open_board("lee")
+    lee.type_text("h")
+    kim.type_text("x")
+    expect shows(kim, "1 hand")
+    lee.type_text("nd")
+    expect shows(kim, "just helped")
+    wait(5m)
+    expect offers(kim, "ann")
+  })
+}
