@@ -55,6 +55,11 @@ pub type Desk {
   // Otherwise that hand could fall due, and nobody could answer it.
   claim every student, _ in @visits { not @hands.raised.has(student) }
 
+  // Nobody who's asking for help or getting it is marked as gone, which would hide them afterward.
+  claim every student, _ in @departures {
+    not @hands.raised.has(student) and not @visits.has(student)
+  }
+
   // An assistant makes one visit at a time.
   claim every _, visit in @visits {
     every _, other in @visits { other.assistant != visit.assistant or other == visit }
