@@ -38,7 +38,8 @@
 - After a visit, a student isn't offered for 5 minutes, unless their hand goes up.
 - An assistant makes one visit at a time. A hand can't go up during its student's visit.
 - `n` takes whoever is next when it's pressed, who may not be the one that the screen last showed.
-- A student who was marked as having left is back at their next report or raised hand.
+- A student who was marked as having left is back at their next report, raised hand or visit. Nobody
+  can be marked so while their hand is up or they're being helped.
 - The room is owed an explanation when at least 4 students, and a quarter of those who haven't
   finished or left, are stuck or have a hand up with one obstacle. Once it's explained, that obstacle
   isn't brought up for 10 minutes. An explanation isn't a visit, so it changes no hand and no queue.

@@ -28,6 +28,7 @@ pub type Refusal =
   | being_helped(student: Name, assistant: Name)
   | visit_is_over
   | hand_is_due(Name)
+  | hand_is_up(Name)
 
 pub Refusal is Shown {
   fn text(self) -> Text {
@@ -37,6 +38,7 @@ pub Refusal is Shown {
       :being_helped(student, assistant) => "{assistant} is already helping {student}"
       :visit_is_over => "That visit is already over"
       :hand_is_due(student) => "{student}'s hand has been passed over {max_passes} times already"
+      :hand_is_up(student) => "{student}'s hand is up"
     }
   }
 }
@@ -141,8 +143,9 @@ pub fn Desk.apply(edit self, entry: Entry) {
 
   claim every student: Name {
     @departures.get(student) == match entry.action {
-      :mark_left(departure) if departure.student == student => departure.last_seen
+      :mark_left(departure) if succeeds and departure.student == student => departure.last_seen
       :mark_back(named) | :raise_hand(named) if succeeds and named == student => none
+      :start(students) if succeeds and students.has(student) => none
       else => (old @departures).get(student)
     }
   }
@@ -162,7 +165,11 @@ pub fn Desk.apply(edit self, entry: Entry) {
     }
     :lower_hand(student) => @hands.lower(student)
     :explain(obstacle) => @explained[obstacle] = entry.at
-    :mark_left(departure) => @departures[departure.student] = departure.last_seen
+    :mark_left(Departure { student, last_seen }) => {
+      @refuse_if_helped(student)
+      if @hands.raised.has(student) { fail Refusal.hand_is_up(student) }
+      @departures[student] = last_seen
+    }
     :mark_back(student) => @departures.swap_remove(student)
   }
 }
@@ -173,7 +180,9 @@ pub spec fn allows(desk: Desk, assistant: Name, action: Action) -> Bool {
       students.size > 0 and is_free(desk, assistant, students) and keeps_turns(desk.hands, students)
     :end(visit) => any _, each in desk.visits { each == visit }
     :raise_hand(student) => not desk.visits.has(student)
-    :lower_hand(_) | :explain(_) | :mark_left(_) | :mark_back(_) => true
+    :mark_left(departure) =>
+      not desk.visits.has(departure.student) and not desk.hands.raised.has(departure.student)
+    :lower_hand(_) | :explain(_) | :mark_back(_) => true
   }
 }
 
@@ -201,12 +210,19 @@ fn Desk.start(edit self, visit: Visit, students: [Name]) {
   }
 
   claim every student, _ in @hands.raised { (old @hands.raised).has(student) }
+  claim if succeeds {
+    every student: Name {
+      @departures.get(student)
+        == if students.has(student) { none } else { (old @departures).get(student) }
+    }
+  }
 
   if @visit_by(visit.assistant) is not none { fail Refusal.already_visiting }
   if students.is_empty() { fail Refusal.nobody_to_visit }
   for student in students { @refuse_if_helped(student) }
   @hands.answer(students) catch due { fail Refusal.hand_is_due(due.student) }
   for student in students { @visits[student] = visit }
+  @departures.retain((student, _) => not students.has(student))
 }
 
 fn Desk.end(edit self, visit: Visit, now: Moment) {

@@ -51,3 +51,16 @@ test "a visit lowers the hand, which can't go up again until the visit is over" 
   expect act(edit desk, "lee", :raise_hand("ann")) fails Refusal.being_helped("ann", "kim")
   expect desk.hands.raised.is_empty()
 }
+
+test "a student can't be marked as gone with a hand up or in a visit, and a visit brings them back" {
+  var desk = Desk.new()
+  has_gone = Action.mark_left(Departure { student: "ann", last_seen: minute(0) })
+  act(edit desk, "kim", :raise_hand("ann"))
+  expect act(edit desk, "lee", has_gone) fails Refusal.hand_is_up("ann")
+  act(edit desk, "kim", :start(["ann"]))
+  expect act(edit desk, "lee", has_gone) fails Refusal.being_helped("ann", "kim")
+  act(edit desk, "kim", :end(kims_visit))
+  act(edit desk, "lee", has_gone)
+  act(edit desk, "kim", :start(["ann"]))
+  expect desk.departures.is_empty()
+}
