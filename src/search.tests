@@ -1,7 +1,7 @@
 import ./board { Board }
-import ./desk { Desk }
+import ./desk { Departure, Desk }
 import ./report { Report }
-import ./samples { minute, report_of, roster_of }
+import ./samples { act, minute, report_of, roster_of }
 
 fn find(query: Str) -> Name? {
   var roster = roster_of([("Joanna", ""), ("anna", ""), ("Ann", ""), ("ann", ""), ("Émile", "")])
@@ -17,3 +17,11 @@ test "a name is found by any part, in any case, and the closest wins" {
 test "a seat finds its student" { expect find("b4") == "bo" }
 
 test "nothing else finds anyone" { expect find("zoe") is none and find("") is none }
+
+test "a seat finds the student who's in it, and not one who has left it" {
+  var roster = Roster.new(), desk = Desk.new()
+  roster.add(Report { ..report_of("ann", 0, ""), seat: "B4" }, minute(0))
+  act(edit desk, "kim", :mark_left(Departure { student: "ann", last_seen: minute(0) }))
+  roster.add(Report { ..report_of("zoe", 5, ""), seat: "B4" }, minute(5))
+  expect best_match("b4", Board.of(roster, desk, minute(5)).others, roster) == "zoe"
+}
