@@ -25,3 +25,31 @@ test "a seat finds the student who's in it, and not one who has left it" {
   roster.add(Report { ..report_of("zoe", 5, ""), seat: "B4" }, minute(5))
   expect best_match("b4", Board.of(roster, desk, minute(5)).others, roster) == "zoe"
 }
+
+type Student = ann | cy | zoe
+type Seat = b4 | c1
+type Move = sit(Student, Seat) | leave(Student)
+
+test "a seat finds whoever last used it and hasn't moved or left" (moves: List<Move>) {
+  var roster = Roster.new(), desk = Desk.new(), present = List<(Student, Seat)>()
+  for index, move in moves.first_items(12) {
+    match move {
+      :sit(student, seat) => {
+        roster.add(Report { ..report_of(student.name, index, ""), seat: seat.name }, minute(index))
+        present.retain(((other, _)) => other != student)
+        present.push((student, seat))
+      }
+      :leave(student) => {
+        last_seen = roster.tracks.get(student.name)?.last_seen else continue
+        act(edit desk, "kim", :mark_left(Departure { student: student.name, last_seen }))
+        present.retain(((other, _)) => other != student)
+      }
+    }
+
+    rows = Board.of(roster, desk, minute(index)).others
+    for seat in Seat.all {
+      (student, _) = present.last_where(((_, taken)) => taken == seat) else continue
+      expect best_match(seat.name, rows, roster) == student.name
+    }
+  }
+}
