@@ -24,6 +24,8 @@
 
 ## Other rules
 - Names of students, assistants and tests are compared exactly. Only the search ignores case.
+- A search for a seat that several students have used finds the one who was seen last, and one who has
+  left only if they all have.
 - A test that a submission doesn't name keeps its last result. A failed build breaks no test.
 - A test that's broken by the submission that made progress counts toward the next circle.
 - Results count in the order of the file. One with an earlier time than the student's last counts as

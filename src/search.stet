@@ -4,23 +4,33 @@ import ./board { Row }
 import ./report { Name }
 import ./roster { Roster }
 
-// A whole name or seat beats the start of a name, and that beats the middle of one.
+// The best is a whole name, then a seat, then the start of a name, and then the middle of one.
 pub fn best_match(query: Str, rows: [Row], roster: Roster) -> Name? {
   if rows.any(row => row.student == query) { return Name.of(query) }
   wanted = unicode.name_key(query)
   if wanted.is_empty() { return none }
 
-  matches = rows.filter_map(row => {
-    name = unicode.name_key(row.student)
-    seat = roster.tracks.get(row.student)?.seat
-    if name == wanted or (seat is some(label) and unicode.name_key(label) == wanted) {
-      return (0, row.student)
-    }
+  closest = rows
+    .filter_map(row => {
+      name = unicode.name_key(row.student)
+      if name == wanted { return (0, row.student) }
+      name.find_bytes(wanted).map(position => (1 + position, row.student))
+    })
+    .min()
 
-    name.find_bytes(wanted).map(position => (1 + position, row.student))
+  if closest is some((0, student)) { return student }
+  occupant(wanted, rows, roster) else closest?.1
+}
+
+// A student keeps their seat on the board after they've gone, so several may have the same one.
+fn occupant(seat_key: Str, rows: [Row], roster: Roster) -> Name? {
+  candidates = rows.filter_map(row => {
+    track = try roster.tracks.get(row.student)
+    if unicode.name_key(try track.seat) != seat_key { return none }
+    (row.standing is not :left, track.last_seen, row.student)
   })
 
-  matches.min()?.1
+  candidates.max()?.2
 }
 
 pub fn is_new(name: Name, rows: [Row]) -> Bool {
