@@ -140,3 +140,25 @@ test "boards that take turns keep the same desk as one with no file" (events: Li
 
   expect read_afresh().desk == model and read_afresh().lines.warning(name) is none
 }
+
+// These lines are as the built program writes them.
+const real_log: List<Text> = [
+  `{"at":"2027-01-09T10:00:01.319467Z","assistant":"kim","action":{"raise_hand":"ann"}}`,
+  `{"at":"2027-01-09T10:00:02.334904Z","assistant":"kim","action":{"raise_hand":"bo"}}`,
+  `{"at":"2027-01-09T10:00:03.344724Z","assistant":"lee","action":{"lower_hand":"bo"}}`,
+  `{"at":"2027-01-09T10:00:04.495731Z","assistant":"lee","action":{"start":["bo","cy"]}}`,
+  `{"at":"2027-01-09T10:00:05.589418Z","assistant":"lee","action":{"end":{"assistant":"lee","since":"2027-01-09T10:00:04.495731Z"}}}`,
+  `{"at":"2027-01-09T10:00:06.363414Z","assistant":"kim","action":{"explain":{"cannot_pass":"pop"}}}`,
+  `{"at":"2027-01-09T10:00:07.405499Z","assistant":"kim","action":{"mark_left":{"student":"di","last_seen":"2027-01-09T09:30:29.303961Z"}}}`,
+  `{"at":"2027-01-09T10:00:08.608636Z","assistant":"kim","action":{"mark_left":{"student":"ed","last_seen":"2027-01-09T09:31:29.303961Z"}}}`,
+  `{"at":"2027-01-09T10:00:09.067459Z","assistant":"lee","action":{"mark_back":"di"}}`,
+]
+
+test "a real log with every kind of action is read" {
+  Fs.files[path] = concat([real_log.join("\n"), "\n"])
+  file = read_afresh()
+  expect file.lines.warning(name) is none and file.desk.visits.is_empty()
+  expect file.desk.hands.raised.map((student, hand) => (student, hand.passes)) == [("ann", 1)]
+  expect file.desk.last_helped.keys() == ["bo", "cy"] and file.desk.departures.keys() == ["ed"]
+  expect file.desk.explained.keys() == [:cannot_pass("pop")]
+}

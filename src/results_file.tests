@@ -90,3 +90,16 @@ test "a board that stays open agrees with a new one, whatever happens to the fil
     expect open.lines.warning(name) == fresh.lines.warning(name)
   }
 }
+
+test "README's sample is read, even with a byte-order mark and CR LF" {
+  lines = [
+    `{"at":"2027-01-08T10:00:00Z","student":"Ann","seat":"B4","kind":"arrived"}`,
+    `{"at":"2027-01-08T10:04:30Z","student":"Ann","kind":"no_build"}`,
+    `{"at":"2027-01-08T10:06:10Z","student":"Ann","passed":["push"],"failed":["pop","merge"]}`,
+  ]
+  var file = ResultsFile.new()
+  file.take_in(each("", "\u{feff}") + lines.join(each("\n", "\r\n")), minute(30_000_000))
+  ann = file.roster.tracks["Ann"]
+  expect ann.seat == "B4" and ann.steps == [:no_build, :progress]
+  expect ann.failing.keys() == ["pop", "merge"] and file.lines.warning(name) is none
+}
