@@ -3,16 +3,38 @@
 ## Open questions
 - **What does the practice checker write?** SPEC.md doesn't say. The board reads a file with a line
   of JSON for each result, so the course's checker needs a small hook that writes those.
+- **Does the checker name every test of the lab, in one order?** The board assumes so. If it names only
+  the exercise that was submitted, students who pass the first and never submit the second are
+  "finished" until somebody does, and one stray test makes all who've finished look stuck. If the
+  order varies, students who fail the same tests aren't grouped. The alternative is to give the board
+  a list of the lab's tests.
+- **When is a circle over?** Only at a first pass, or when nothing fails. So a student who has got a
+  and b to pass together, and now fails only c, is still grouped under "a keeps breaking". It could
+  end once all that they've ever passed is passing, but a test that breaks every other run would then
+  come and go as an obstacle.
+- **Are two students in the same circle one group?** If a and b take turns to break, each gets the one
+  that they passed first, so those who began with b aren't grouped with those who began with a. A
+  list of the lab's tests would give them one order.
 - **How often may a hand be passed over?** SPEC.md says only that the number is fixed. It's 2.
 - **Does waiting for an earlier hand count as being passed over?** It doesn't here, since no limit
   could hold once more hands were up than it allows. That goes for a visit to an earlier hand's whole
   group too.
-- **Who records a raised hand?** An assistant does, with a key. Students have no way to.
+- **Who records a raised hand?** An assistant does, with a key. Students have no way to. `h`
+  both raises and lowers, so a second assistant who sees the same hand can lower it by mistake, and a
+  name that's added by `/` is a separate student if the checker later spells it another way.
+- **Should a second board be refused a name that's in use?** It isn't, so one assistant can have two
+  terminals. But two people who give one name are both shown its visit as their own.
+- **Does a visit that's ended by `r` count as help?** It does, even if its assistant never came. The
+  student isn't offered for 5 minutes, their wait starts again, and their hand stays down.
 - **Should a report that's dated in the future hold up its student's later ones?** It doesn't, since
   one wrong year would hide them for the whole lab. So their history can change when it comes due.
+  Their later reports then count as of its time, so one who has been stuck for 40 minutes can be
+  "steady" for the next 15, which is an exception to rule 5. Counting each report at its own time would
+  mend that, but then a first pass that's dated too early wouldn't end a stall.
 - **Does a late report bring back a student who has left?** Only if it's dated after their last one.
   Any other counts as of a time before they left.
 - **Are the times and sizes right?** Those in README.md and below are guesses, untried in a real lab.
+  A student who's circling or stalled and then falls silent loses their head start in the queue.
 
 ## Rules that must always hold
 1. When I pass a test for the first time, that counts as progress, whatever else I broke.
@@ -48,6 +70,8 @@
 - The board rereads its files twice a second. It skips a line that it can't use, with a warning.
 - A last line with no newline counts only if it's a whole report. Otherwise there's a warning, until
   the checker ends it or, in visits.jsonl, the next action removes it.
+- While results.jsonl can't be read, a board keeps what it last read, with a warning. If either file
+  is emptied, or visits.jsonl is removed, the boards forget what was in it.
 - While visits.jsonl can't be read, the board names nobody to visit next, and no groups. An action
   that can't be saved doesn't happen.
 - The exit code is 0 after `q`, 130 after Ctrl-C, 2 for a wrong command line, and 1 if the folder or

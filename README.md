@@ -20,7 +20,9 @@ The checker adds a line to results.jsonl in that folder whenever a student signs
     {"at":"2027-01-08T10:04:30Z","student":"Ann","kind":"no_build"}
     {"at":"2027-01-08T10:06:10Z","student":"Ann","passed":["push"],"failed":["pop","merge"]}
 
-Seats and arrivals are optional, but it takes an arrival to notice someone who never submits.
+Seats and arrivals are optional, but it takes an arrival to notice someone who never submits. End each
+line with a newline, and name all of the lab's tests in each result, always in the same order.
+results.jsonl can't be a link to a file outside the folder.
 
 ## What it shows
 Progress is passing a test for the first time. A student's status is the first of these that fits.
@@ -34,8 +36,9 @@ Progress is passing a test for the first time. A student's status is the first o
 | steady | None of those |
 
 Silent, circling and stalled students are stuck. They're offered for a visit, as is anyone whose hand
-is up. The longest without progress goes first, but a hand that has been passed over twice is marked
-DUE, and no board will start a visit that passes it over again.
+is up. The longest without progress or help goes first, with a head start for a hand, a circle or a
+stall. But a hand that has been passed over twice is marked DUE, and no board will start a visit that
+passes it over again.
 
 | Key | What it does |
 |-|-|
@@ -60,7 +63,8 @@ keys. They don't rule out a crash, such as running out of memory.
   regained, never does. A test keeps its result until it's run again, and every break is counted.
 - A student's status is the one that the table above gives. So after 15 minutes without progress
   they're called stuck, unless they've finished, and they aren't if their latest submission was
-  progress and came within that time.
+  progress and came within that time. Those times are the reports' own, except that a report never
+  counts as earlier than its student's one before (see NOTES.md on reports dated in the future).
 - A student has an obstacle just when a test is failing or their code doesn't build. It's a test that
   keeps breaking, or else the build, or else the first failing test.
 
@@ -71,7 +75,7 @@ keys. They don't rule out a crash, such as running out of memory.
   or lowered. Every visit that answers neither it nor an earlier hand is counted against it, and there
   are never more than two.
 - Only starting a visit makes a student count as being helped, only ending it as just helped, and only
-  marking them as gone as having left.
+  marking them as gone as having left. Nobody whose hand is up or who's being helped has that mark.
 - An action is written to the log only after it's been accepted, and has been synced to the disk
   before it's called done. Its JSON reads back as the same action.
 
@@ -79,6 +83,9 @@ keys. They don't rule out a crash, such as running out of memory.
 - The queue has every raised hand, and every stuck student who isn't being helped, hasn't just been,
   and hasn't left. It has nobody else, and nobody twice. Hands that are due come first, in the order
   that they were raised, and then the greatest need.
+- In the queue, a hand's need is at least 20 minutes plus the time that it has been up. A stuck
+  student's is at least the time since their progress or their last visit, and a visit that's dated in
+  the future doesn't lower it.
 - Everyone whose results have been recorded has a row, with their own status, obstacle and hand.
 - Whenever somebody is waiting, the request that `n` makes chooses the first in the queue, and no
   rule refuses that visit to an assistant who's free. That of `d` ends the assistant's own visit.
@@ -90,9 +97,11 @@ keys. They don't rule out a crash, such as running out of memory.
 ## What's only tested
 - Reading the two files and passing their lines on. A board that stays open is compared with a new one
   while the results grow or are cut and the clock moves, and the log with a desk that has no file.
-- The locking that keeps boards in step, with several at once, and with a failure at each call of the
-  disk. It hasn't been tried on a network file system.
-- How great each need is, ties in the queue, the order of the groups and of the other rows, and which
-  of two tests that keep breaking is named.
-- The screen, its warnings and the keys, including which students it passes on to be grouped.
+  A line that isn't counted has a warning.
+- The locking that has each action judged against the latest log, with several boards at once, and with
+  a failure at each call of the disk. It hasn't been tried on a network file system.
+- The exact size of each need, ties in the queue, the order of the groups and of the other rows, which
+  of two tests that keep breaking is named, and the order of failing tests after the latest run's first.
+- The screen, its warnings, the search and the keys, including which students it passes on to be
+  grouped.
 - test/boards.py runs six built boards on 50,000 results from 1,000 students.
