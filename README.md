@@ -84,8 +84,8 @@ keys. They don't rule out a crash, such as running out of memory.
   and hasn't left. It has nobody else, and nobody twice. Hands that are due come first, in the order
   that they were raised, and then the greatest need.
 - In the queue, a hand's need is at least 20 minutes plus the time that it has been up. A stuck
-  student's is at least the time since their progress or their last visit, and a visit that's dated in
-  the future doesn't lower it.
+  student's is at least the time since their progress, or since their last visit if that isn't dated
+  in the future.
 - Everyone whose results have been recorded has a row, with their own status, obstacle and hand.
 - Whenever somebody is waiting, the request that `n` makes chooses the first in the queue, and no
   rule refuses that visit to an assistant who's free. That of `d` ends the assistant's own visit.
