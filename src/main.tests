@@ -361,3 +361,32 @@ test "x on a board that hasn't seen a hand go up doesn't hide its student" with 
     expect offers(kim, "ann")
   })
 }
+
+// The student's line in the table, with single spaces between its words.
+fn row_of(board: HostProcess, student: Str) -> Text {
+  lines = screen(board).lines().map(line => line.words().list().join(" "))
+  lines.first_where(line => line.starts_with("{student} ")) else ""
+}
+
+fn lists(board: HostProcess, student: Str, cells: Str) -> Bool {
+  becomes_true(3s, () => row_of(board, student) == "{student} {cells}")
+}
+
+test "a hand that two assistants raise is up since the first, until l lowers it" with scenarios {
+  in_lab(() => {
+    submit("Ann", "Abc", ago: 2m)
+    kim = open_board("Kim")
+    lee = open_board("Lee")
+    kim.type_text("h")
+    wait(1s)
+    lee.type_text("h")
+    wait(59.7s)  // That's over a minute since Kim's press, but not since Lee's.
+    for board in [kim, lee] {
+      expect lists(board, "Ann", "up steady 1/3 + b fails")
+      expect screen(board).contains("Hand up for 1 min.")
+    }
+
+    lee.type_text("l")
+    for board in [kim, lee] { expect lists(board, "Ann", "steady 1/3 + b fails") }
+  })
+}
