@@ -178,3 +178,47 @@ test "the banner counts the students who are being helped" {
   act(edit rig.desk, "lee", :start(["bo"]))
   expect rig.press("").text().contains("Explain to the room: b fails for 4 students")
 }
+
+table Key | typed: Str {
+  raise   | "h"
+  lower   | "l"
+  next    | "n"
+  done    | "d"
+  visit   | "\r"
+  group   | "g"
+  leave   | "x"
+  release | "ry"
+  explain | "e"
+  find    | "/bo\r"
+  add     | "/zoe\t\x1b"
+  up      | "\x1b[A"
+  down    | "\x1b[B"
+}
+
+// Presses the key, and does what it asks for, unless that's refused.
+fn Rig.perform(edit self, key: Key) {
+  _ = @press(key.typed)
+  request = @cursor.request.take() else return
+  act(edit @desk, "kim", request.action("kim", @roster, @desk, minute(20)), 20) catch _ {}
+}
+
+test "whatever keys are pressed, a hand comes down just at l or a visit" (keys: List<Key>) {
+  var rig = Rig.new()
+  for student in ["ann", "cy"] {
+    act(edit rig.desk, "lee", :raise_hand(student), at_minute: 19)
+  }
+
+  for key in keys.first_items(12) {
+    selected = rig.selected()
+    before = rig.desk.hands.raised
+    rig.perform(key)
+    for student, was in before {
+      hand = rig.desk.hands.raised.get(student)
+      if (key is :lower and student == selected) or rig.desk.visits.has(student) {
+        expect hand is none
+      } else {
+        expect hand?.turn == was.turn and hand?.raised_at == was.raised_at
+      }
+    }
+  }
+}
