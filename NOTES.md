@@ -19,8 +19,7 @@
 - **Does waiting for an earlier hand count as being passed over?** It doesn't here, since no limit
   could hold once more hands were up than it allows. That goes for a visit to an earlier hand's whole
   group too.
-- **Who records a raised hand?** An assistant does, with a key. Students have no way to. `h`
-  both raises and lowers, so a second assistant who sees the same hand can lower it by mistake, and a
+- **Who records a raised hand?** An assistant does, with a key. Students have no way to. A
   name that's added by `/` is a separate student if the checker later spells it another way.
 - **Should a second board be refused a name that's in use?** It isn't, so one assistant can have two
   terminals. But two people who give one name are both shown its visit as their own.
@@ -40,7 +39,8 @@
 1. When I pass a test for the first time, that counts as progress, whatever else I broke.
 2. When I only get back a test that I've passed before, that doesn't count as progress.
 3. While an assistant is helping me, no other assistant is offered me, or can take me.
-4. My raised hand is passed over at most twice, and stays up until I'm visited or it's lowered.
+4. My raised hand is passed over at most twice, and comes down only when a visit to me starts or
+   somebody lowers it on purpose.
 5. If I'm stuck, the board says so, even if I never ask and never submit again.
 6. Boards that have read the same files at the same time agree, whenever each was opened.
 

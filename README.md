@@ -45,7 +45,7 @@ passes it over again.
 | n, d | Visit the next student. Finish your visit |
 | Up, Down, / | Select a student. / finds a name or a seat, and can add a student who has a hand up |
 | Enter, g | Visit the selected student, or everyone who's waiting with their obstacle |
-| h | Raise or lower their hand |
+| h, l | Raise their hand, which changes nothing if it's up. Lower it |
 | i | Show their history, and what the marks under Recent mean |
 | x | Mark them as having left, or as back |
 | r | End their visit, if its assistant has gone |

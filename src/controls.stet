@@ -54,10 +54,16 @@ pub fn student_keys(edit cursor: Cursor, row: Row, queue: [Row], is_visiting: Bo
     }
   }
 
+  // Another board may have just lowered a hand that this one shows, so h is always listened for.
   is_up = row.hand is not none
-  if ui.is_pressed(:char('h'), help: if is_up { "hand down" } else { "hand up" }) {
+  if ui.is_pressed(:char('h'), help: if is_up { "" } else { "hand up" }) {
     cursor.selected = student
-    cursor.request = :act(if is_up { :lower_hand(student) } else { :raise_hand(student) })
+    cursor.request = :act(:raise_hand(student))
+  }
+
+  if is_up and ui.is_pressed(:char('l'), help: "hand down") {
+    cursor.selected = student
+    cursor.request = :act(:lower_hand(student))
   }
 }
 

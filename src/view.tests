@@ -127,12 +127,14 @@ test "on a short screen, the groups give way to the students" {
   expect rig.lines().has("ed silent 1/2 + b fails")
 }
 
-test "h raises the selected student's hand, and then lowers it" {
+test "h only raises the selected student's hand, and l lowers it" {
   var rig = Rig.new()
   _ = rig.press("/cy\rh")
   expect rig.cursor.request == :act(:raise_hand("cy"))
   act(edit rig.desk, "kim", :raise_hand("cy"), at_minute: 20)
-  _ = rig.press("h")
+  expect rig.press("h").text().contains("l hand down")
+  expect rig.cursor.request == :act(:raise_hand("cy"))
+  _ = rig.press("l")
   expect rig.cursor.request == :act(:lower_hand("cy"))
 }
 
