@@ -390,3 +390,33 @@ test "a hand that two assistants raise is up since the first, until l lowers it"
     for board in [kim, lee] { expect lists(board, "Ann", "steady 1/3 + b fails") }
   })
 }
+
+test "a visit that's ended by r isn't help, even if it's one's own" with scenarios {
+  in_lab(() => {
+    submit("Ann", "Abc", ago: 40m)
+    submit("Bob", "Abc", ago: 20m)
+    kim = open_board("Kim")
+    lee = open_board("Lee")
+    kim.type_text("n")
+    expect is_helping(kim, "Ann") and shows(lee, "with Kim")
+    [lee, kim][each(0, 1)].type_text("/Ann\rry")
+    for board in [kim, lee, open_board("Max")] {
+      expect lists(board, "Ann", "silent 1/3 + b fails") and offers(board, "Ann")
+    }
+  })
+}
+
+test "r gives a hand back, in its place and with its passes" with scenarios {
+  in_lab(() => {
+    for student in ["Ann", "Bob", "Cy"] { submit(student, "Abc", ago: 2m) }
+    kim = open_board("Kim")
+    kim.type_text("/Ann\rh/Bob\rh/Cy\r\rd/Ann\r\r")
+    expect is_helping(kim, "Ann")
+    kim.type_text("ry")
+    expect offers(kim, "Ann") and shows(kim, "passed over 1 of 2 times")
+    expect lists(kim, "Bob", "up steady 1/3 + b fails")
+    kim.type_text("/Cy\r\rd")
+    for student in ["Ann", "Bob"] { expect lists(kim, student, "DUE steady 1/3 + b fails") }
+    expect offers(kim, "Ann")
+  })
+}
