@@ -1,4 +1,5 @@
 // A Session runs the view with no terminal.
+import ./desk { Action }
 import ./samples { act, minute, report_of, roster_of }
 
 const down = "\x1b[B"
@@ -223,4 +224,45 @@ test "whatever keys are pressed, a hand comes down just at l or a visit" (keys: 
       }
     }
   }
+}
+
+type Student = ann | bo | cy | di
+type Assistant = kim | lee
+type Move = raise(Student) | lower(Student) | visit(Assistant, Student, Student) | finish(Assistant)
+
+fn Desk.make(edit self, move: Move, at_minute: Int) {
+  (assistant, action) = match move {
+    :raise(student) => (Assistant.kim, Action.raise_hand(student.name))
+    :lower(student) => (Assistant.kim, Action.lower_hand(student.name))
+    :visit(assistant, first, second) => (assistant, Action.start([first.name, second.name]))
+    :finish(assistant) => (assistant, Action.end(@visit_by(assistant.name) else return))
+  }
+
+  act(edit self, assistant.name, action, at_minute) catch _ {}
+}
+
+test "whatever came before, r puts its students' rows back as they were, and no other" (
+  moves: List<Move>,
+) {
+  var rig = Rig.new(), before_visit = Map<Name, Row>()
+  for index, move in moves.first_items(18) {
+    for student, row in rig.rows() {
+      if not rig.desk.visits.has(student) { before_visit[student] = row }
+    }
+
+    rig.desk.make(move, at_minute: index)
+  }
+
+  var expected = rig.rows()
+  visit = rig.desk.visit_by(each("kim", "lee")) else return
+  students = rig.desk.students_in(visit)
+  for student in students { expected[student] = before_visit[student] }
+  _ = rig.press("/{students[0]}\r")
+  rig.perform(:release)
+  expect rig.rows() == expected
+}
+
+fn Rig.rows(self) -> Map<Name, Row> {
+  board = Board.of(@roster, @desk, minute(20))
+  Map.of(board.queue + board.others, row => (row.student, row))
 }
