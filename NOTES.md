@@ -23,8 +23,6 @@
   name that's added by `/` is a separate student if the checker later spells it another way.
 - **Should a second board be refused a name that's in use?** It isn't, so one assistant can have two
   terminals. But two people who give one name are both shown its visit as their own.
-- **Does a visit that's ended by `r` count as help?** It does, even if its assistant never came. The
-  student isn't offered for 5 minutes, their wait starts again, and their hand stays down.
 - **Should a report that's dated in the future hold up its student's later ones?** It doesn't, since
   one wrong year would hide them for the whole lab. So their history can change when it comes due.
   Their later reports then count as of its time, so one who has been stuck for 40 minutes can be
@@ -39,8 +37,8 @@
 1. When I pass a test for the first time, that counts as progress, whatever else I broke.
 2. When I only get back a test that I've passed before, that doesn't count as progress.
 3. While an assistant is helping me, no other assistant is offered me, or can take me.
-4. My raised hand is passed over at most twice, and comes down only when a visit to me starts or
-   somebody lowers it on purpose.
+4. My hand comes down only when a visit to me starts or somebody lowers it on purpose. If that visit
+   is called off, I get it back, and I'm still passed over at most twice in all.
 5. If I'm stuck, the board says so, even if I never ask and never submit again.
 6. Boards that have read the same files at the same time agree, whenever each was opened.
 
@@ -60,6 +58,9 @@
   a stall. A hand counts as at least 20 minutes, plus the time that it has been up. Ties go by name.
   A visit or a hand that's dated in the future, by another board's clock, takes nothing off that.
 - After a visit, a student isn't offered for 5 minutes, unless their hand goes up.
+- A visit that's ended by `r`, even one's own, is called off. Its students' wait and rest are as if it
+  had never started. A hand that it took down goes back up, with the time, place and passes that it had
+  then, so visits that began meanwhile cost it nothing. The passes that it cost other hands stand.
 - An assistant makes one visit at a time. A hand can't go up during its student's visit.
 - `n` takes whoever is next when it's pressed, who may not be the one that the screen last showed.
 - A student who was marked as having left is back at their next report, raised hand or visit. Nobody

@@ -48,7 +48,7 @@ passes it over again.
 | h, l | Raise their hand, which changes nothing if it's up. Lower it |
 | i | Show their history, and what the marks under Recent mean |
 | x | Mark them as having left, or as back |
-| r | End their visit, if its assistant has gone |
+| r | Call off their visit, as when its assistant never came. It isn't help, and any hand goes back up |
 | e | Say that you've explained the obstacle in the banner to the room |
 | q | Quit. Your visit goes on, and is there when you come back |
 

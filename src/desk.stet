@@ -1,7 +1,7 @@
 // What the assistants have done, which all of their boards share.
 import json { Json }
 import ./diagnosis { Obstacle }
-import ./hands { Hands, keeps_turns, max_passes, has_waited_through, is_new_hand }
+import ./hands { Hands, keeps_turns, max_passes, has_taken_down, has_waited_through, is_new_hand }
 import ./report { Name }
 
 // An assistant's visit to one student or to a group.
@@ -13,6 +13,7 @@ pub data Departure { student: Name, last_seen: Moment }
 pub type Action =
   | start(List<Name>)
   | end(Visit)
+  | call_off(Visit)  // It ends the visit too, but isn't help.
   | raise_hand(Name)
   | lower_hand(Name)
   | explain(Obstacle)
@@ -46,7 +47,7 @@ pub Refusal is Shown {
 pub type Desk {
   // By student, so that nobody can be in two visits.
   pub readonly visits: Map<Name, Visit> = Map(),
-  // When each student's latest visit ended.
+  // When each student's latest visit ended, of those that weren't called off.
   pub readonly last_helped: Map<Name, Moment> = Map(),
   pub readonly hands: Hands = Hands.new(),
   // When each obstacle was last explained to the whole room.
@@ -100,7 +101,7 @@ pub fn Desk.apply(edit self, entry: Entry) {
 
   // **One assistant.** A student stays with their assistant until that very visit is ended.
   claim every student, visit in old @visits {
-    @visits.get(student) == visit or (entry.action == :end(visit) and not @visits.has(student))
+    @visits.get(student) == visit or (closes(entry.action, visit) and not @visits.has(student))
   }
 
   // **A hand stays up,** in its place, until it's answered or lowered, and each pass is counted.
@@ -112,15 +113,24 @@ pub fn Desk.apply(edit self, entry: Entry) {
     }
   }
 
-  // **Raising a hand puts it up,** with no passes, behind those that are up. Nothing else does.
+  // **Raising a hand puts it up,** with no passes, behind those that are up. Otherwise a hand
+  // goes up only as **a visit that's called off gives back the one that it took down.**
   claim every student: Name {
     if (old @hands.raised).has(student) {
       entry.action != :lower_hand(student) or not @hands.raised.has(student)
     } else if succeeds and entry.action == :raise_hand(student) {
       is_new_hand(old @hands, @hands, student, entry.at)
+    } else if entry.action is :call_off(visit) and (old @visits).get(student) == visit {
+      @hands.raised.get(student) == (old @hands.taken_down).get(student)
     } else {
       not @hands.raised.has(student)
     }
+  }
+
+  claim if succeeds and entry.action is :start(students) {
+    has_taken_down(old @hands, @hands, students)
+  } else {
+    @hands.taken_down == old @hands.taken_down
   }
 
   // Each of the next three keeps a stuck student out of the queue, so only one action may set it.
@@ -131,7 +141,7 @@ pub fn Desk.apply(edit self, entry: Entry) {
         assistant: entry.assistant,
         since: entry.at,
       }
-      :end(visit) if was == visit => none
+      :end(visit) | :call_off(visit) if was == visit => none
       else => was
     }
   }
@@ -158,6 +168,7 @@ pub fn Desk.apply(edit self, entry: Entry) {
   match entry.action {
     :start(students) => @start(Visit { assistant: entry.assistant, since: entry.at }, students)
     :end(visit) => @end(visit, entry.at)
+    :call_off(visit) => @hands.restore(@close(visit))
     :raise_hand(student) => {
       @refuse_if_helped(student)
       @hands.raise(student, entry.at)
@@ -178,12 +189,16 @@ pub spec fn allows(desk: Desk, assistant: Name, action: Action) -> Bool {
   match action {
     :start(students) =>
       students.size > 0 and is_free(desk, assistant, students) and keeps_turns(desk.hands, students)
-    :end(visit) => any _, each in desk.visits { each == visit }
+    :end(visit) | :call_off(visit) => any _, each in desk.visits { each == visit }
     :raise_hand(student) => not desk.visits.has(student)
     :mark_left(departure) =>
       not desk.visits.has(departure.student) and not desk.hands.raised.has(departure.student)
     :lower_hand(_) | :explain(_) | :mark_back(_) => true
   }
+}
+
+spec fn closes(action: Action, visit: Visit) -> Bool {
+  action == :end(visit) or action == :call_off(visit)
 }
 
 spec fn is_free(desk: Desk, assistant: Name, students: [Name]) -> Bool {
@@ -210,6 +225,7 @@ fn Desk.start(edit self, visit: Visit, students: [Name]) {
   }
 
   claim every student, _ in @hands.raised { (old @hands.raised).has(student) }
+  claim if succeeds { has_taken_down(old @hands, @hands, students) }
   claim if succeeds {
     every student: Name {
       @departures.get(student)
@@ -236,8 +252,7 @@ fn Desk.end(edit self, visit: Visit, now: Moment) {
       == if (old @visits).get(student) == visit { now } else { (old @last_helped).get(student) }
   }
 
-  if not @visits.any((_, each) => each == visit) { fail Refusal.visit_is_over }
-  students = @students_in(visit)
+  students = @close(visit)
   for index, student in students {
     invariant every other: Name {
       @last_helped.get(other)
@@ -246,8 +261,14 @@ fn Desk.end(edit self, visit: Visit, now: Moment) {
 
     @last_helped[student] = now
   }
+}
 
+// Frees the visit's assistant and its students, and returns those.
+fn Desk.close(edit self, visit: Visit) -> List<Name> {
+  if not @visits.any((_, each) => each == visit) { fail Refusal.visit_is_over }
+  students = @students_in(visit)
   @visits.retain((_, each) => each != visit)
+  students
 }
 
 fn Desk.refuse_if_helped(self, student: Name) {

@@ -34,6 +34,37 @@ test "ending a visit too late doesn't end that assistant's next one" {
   expect act(edit desk, "lee", :end(kims_visit), at_minute: 3) fails Refusal.visit_is_over
 }
 
+test "a visit that's called off keeps the passes that it cost, and is over for d and r alike" {
+  var desk = Desk.new()
+  for student in ["ann", "bo"] { act(edit desk, "kim", :raise_hand(student)) }
+  act(edit desk, "kim", :start(["bo"]))
+  act(edit desk, "lee", :call_off(kims_visit))
+  expect desk.hands.raised["ann"].passes == 1 and desk.hands.raised["bo"].passes == 0
+  expect act(edit desk, "kim", :end(kims_visit)) fails Refusal.visit_is_over
+  expect act(edit desk, "max", :call_off(kims_visit)) fails Refusal.visit_is_over
+}
+
+test "a hand that was due is still due when it's given back" {
+  var desk = Desk.new()
+  act(edit desk, "kim", :raise_hand("ann"))
+  for (assistant, student) in [("lee", "bo"), ("max", "cy"), ("kim", "ann")] {
+    act(edit desk, assistant, :start([student]))
+  }
+
+  act(edit desk, "lee", :call_off(kims_visit))
+  expect act(edit desk, "kim", :start(["di"])) fails Refusal.hand_is_due("ann")
+}
+
+test "a hand that an earlier visit answered isn't given back" {
+  var desk = Desk.new()
+  for action in [Action.raise_hand("ann"), :start(["ann"]), :end(kims_visit), :start(["ann"])] {
+    act(edit desk, "kim", action)
+  }
+
+  act(edit desk, "lee", :call_off(kims_visit), at_minute: 9)
+  expect desk.hands.raised.is_empty() and desk.last_helped["ann"] == minute(0)
+}
+
 test "passes add up across assistants" {
   var desk = Desk.new()
   act(edit desk, "kim", :raise_hand("ann"))

@@ -152,6 +152,8 @@ const real_log: List<Text> = [
   `{"at":"2027-01-09T10:00:07.405499Z","assistant":"kim","action":{"mark_left":{"student":"di","last_seen":"2027-01-09T09:30:29.303961Z"}}}`,
   `{"at":"2027-01-09T10:00:08.608636Z","assistant":"kim","action":{"mark_left":{"student":"ed","last_seen":"2027-01-09T09:31:29.303961Z"}}}`,
   `{"at":"2027-01-09T10:00:09.067459Z","assistant":"lee","action":{"mark_back":"di"}}`,
+  `{"at":"2027-01-09T10:00:10.218305Z","assistant":"kim","action":{"start":["ann"]}}`,
+  `{"at":"2027-01-09T10:00:11.730114Z","assistant":"lee","action":{"call_off":{"assistant":"kim","since":"2027-01-09T10:00:10.218305Z"}}}`,
 ]
 
 test "a real log with every kind of action is read" {
@@ -161,4 +163,11 @@ test "a real log with every kind of action is read" {
   expect file.desk.hands.raised.map((student, hand) => (student, hand.passes)) == [("ann", 1)]
   expect file.desk.last_helped.keys() == ["bo", "cy"] and file.desk.departures.keys() == ["ed"]
   expect file.desk.explained.keys() == [:cannot_pass("pop")]
+}
+
+test "a visit that another assistant ended in an older log still counts as help" {
+  Fs.files[path] =
+    concat([real_log[0] + "\n", real_log[9] + "\n", real_log[10].replace("call_off", "end") + "\n"])
+  desk = read_afresh().desk
+  expect desk.last_helped.keys() == ["ann"] and desk.hands.raised.is_empty()
 }

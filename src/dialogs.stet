@@ -87,8 +87,9 @@ pub fn confirm_release(edit cursor: Cursor, desk: Desk) {
 
   ui.dialog("release", "End {visit.assistant}'s visit?", () => {
     ui.text("Do this only if {visit.assistant} is no longer with {students.join(", ")}.")
+    ui.text("It won't count as help.")
     if ui.is_pressed(:char('y'), help: "end it") {
-      cursor.request = :act(:end(visit))
+      cursor.request = :act(:call_off(visit))
       cursor.releasing = none
     }
 

@@ -8,10 +8,16 @@ pub data Hand { turn: Size, raised_at: Moment, passes: Size = 0 }
 
 pub fn Hand.is_due(self) -> Bool { @passes >= max_passes }
 
-pub type Hands { pub readonly raised: Map<Name, Hand> = Map(), next_turn: Size = 0 }
+pub type Hands {
+  pub readonly raised: Map<Name, Hand> = Map(),
+  // The hand that each student's latest visit took down, if it took one, in case it's called off.
+  pub readonly taken_down: Map<Name, Hand> = Map(),
+  next_turn: Size = 0,
+}
   // **No hand is passed over more than twice.**
   claim every _, hand in @raised { hand.passes <= 2 }
   claim every _, hand in @raised { hand.turn < @next_turn }
+  claim every _, hand in @taken_down { hand.passes <= 2 and hand.turn < @next_turn }
 
 pub data HandIsDue { student: Name }
 
@@ -49,6 +55,22 @@ pub fn Hands.lower(edit self, student: Name) {
   @raised.swap_remove(student)
 }
 
+// Puts back the hands that a visit to these students took down.
+pub fn Hands.restore(edit self, students: [Name]) {
+  claim every student: Name {
+    @raised.get(student)
+      == if students.has(student) and @taken_down.has(student) {
+        @taken_down.get(student)
+      } else {
+        (old @raised).get(student)
+      }
+  }
+
+  for student in students {
+    if @taken_down.get(student) is some(hand) { @raised[student] = hand }
+  }
+}
+
 // A visit passes over a hand unless it answers that hand or an earlier one.
 spec fn passes_over(hands: Hands, students: [Name], hand: Hand) -> Bool {
   every student in students {
@@ -69,6 +91,18 @@ pub spec fn has_waited_through(before: Hands, after: Hands, student: Name, other
     and hand.passes == was.passes + if passes_over(before, others, was) { 1 } else { 0 }
 }
 
+// These students' hands are kept just as they were, and nothing is left from their earlier visits.
+pub spec fn has_taken_down(before: Hands, after: Hands, students: [Name]) -> Bool {
+  every student: Name {
+    after.taken_down.get(student)
+      == if students.has(student) {
+        before.raised.get(student)
+      } else {
+        before.taken_down.get(student)
+      }
+  }
+}
+
 // Accounts for a visit to these students, unless it would pass over a hand once too often.
 pub fn Hands.answer(edit self, students: [Name]) {
   claim succeeds == keeps_turns(old self, students)
@@ -84,6 +118,8 @@ pub fn Hands.answer(edit self, students: [Name]) {
       }
     }
   }
+
+  claim if succeeds { has_taken_down(old self, self, students) }
 
   first_answered = @first_turn_among(students)
   var waiting = Map<Name, Hand>()
@@ -106,7 +142,22 @@ pub fn Hands.answer(edit self, students: [Name]) {
     waiting[student] = if is_passed_over { Hand { ..hand, passes: hand.passes + 1 } } else { hand }
   }
 
+  @remember(students)
   @raised = waiting
+}
+
+fn Hands.remember(edit self, students: [Name]) {
+  claim has_taken_down(old self, self, students)
+
+  for index, student in students {
+    invariant has_taken_down(old self, self, students[..index])
+
+    if @raised.get(student) is some(hand) {
+      @taken_down[student] = hand
+    } else {
+      @taken_down.swap_remove(student)
+    }
+  }
 }
 
 // If none of them has a hand up, it's a turn that comes after everyone's.

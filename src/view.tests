@@ -86,7 +86,7 @@ test "another assistant's student can only be released, and only after y" {
   _ = rig.press("/ann\r\rghxr")
   expect rig.cursor.request is none and rig.press("").text().contains("End lee's visit?")
   _ = rig.press("y")
-  expect rig.cursor.request == :act(:end(rig.desk.visits["ann"]))
+  expect rig.cursor.request == :act(:call_off(rig.desk.visits["ann"]))
 }
 
 test "no key asks for a student who's being helped" (choices: List<u8>) {
