@@ -420,3 +420,21 @@ test "r gives a hand back, in its place and with its passes" with scenarios {
     expect offers(kim, "Ann")
   })
 }
+
+test "two runs that regain everything end a circle, which isn't progress" with scenarios {
+  in_lab(() => {
+    for index, results in ["Abc", "aBc", "Abc", "aBc", "ABc"] {
+      submit("Ann", results, ago: 9m - 1m * index)
+    }
+
+    kim = open_board()
+    expect lists(kim, "Ann", "circling 2/3 ++xxo a keeps breaking")
+    submit("Ann", "!", ago: 4m)
+    submit("Ann", "ABc", ago: 3m)
+    expect lists(kim, "Ann", "steady 2/3 ++xxo!. c fails")
+    submit("Ann", "aBc", ago: 2m)
+    expect lists(kim, "Ann", "steady 1/3 ++xxo!.x a fails")
+    wait(2m)
+    expect shows(kim, "Nothing new from 6 tries in 10 min")
+  })
+}
