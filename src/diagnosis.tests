@@ -68,6 +68,26 @@ fn Submission.results(self) -> Text {
   if @builds and letters != "" { letters } else { "!" }
 }
 
+// The tests that were broken twice, from the run at `progress` on, since a circle last ended.
+fn keeps_breaking(history: [(Int, Text)], progress: Int) -> List<Name> {
+  var is_passing = Map<Name, Bool>(), breaks = Map<Name, Int>(), clean_runs = 0
+  for index, (_, run) in history {
+    if run == "!" { continue }
+    report = report_of("ann", 0, run)
+    for name in report.passed { is_passing[name] = true }
+    for name in report.failed.filter(name => is_passing.get(name) == true) {
+      is_passing[name] = false
+      if index >= progress { breaks.increment(name) }
+    }
+
+    is_mending = breaks.any((_, count) => count >= 2) and not is_passing.values().has(false)
+    clean_runs = if is_mending { clean_runs + 1 } else { 0 }
+    if clean_runs == 2 { breaks.clear() }
+  }
+
+  breaks.filter((_, count) => count >= 2).keys()
+}
+
 // Works the condition out from the whole history, in a lab whose tests are a and b.
 fn model(history: [(Int, Text)], now: Int) -> Condition {
   latest_pass = [("A", "a"), ("B", "b")].map(((pass, failure)) => {
@@ -79,17 +99,7 @@ fn model(history: [(Int, Text)], now: Int) -> Condition {
   progress_at = if progress is some(index) { history[index].0 } else { 0 }
   tries = history.size - 1 - (progress else -1)
 
-  var is_circling = false
-  for (pass, failure) in [("A", "a"), ("B", "b")] {
-    var was_passing = false, breaks = 0
-    for index, (_, run) in history {
-      if run.contains(failure) and was_passing and index >= (progress else 0) { breaks += 1 }
-      if run.contains(pass) or run.contains(failure) { was_passing = run.contains(pass) }
-    }
-
-    if breaks >= 2 and latest_pass.has(false) { is_circling = true }
-  }
-
+  is_circling = latest_pass.has(false) and not keeps_breaking(history, progress else 0).is_empty()
   (last_at, last_run) = history.last() else (0, "")
   if latest_pass == [true, true] and last_run != "!" { return :finished }
   if now - last_at >= 15 { return :silent }
@@ -105,5 +115,26 @@ test "the condition agrees with a model" (submissions: List<Submission>, wait: G
     history.push((now, submission.results()))
     expect condition(track, Set.of<Name>(["a", "b"]), minute(now + wait))
       == model(history, now + wait)
+  }
+}
+
+table Run  | results: Str {
+  only_a   | "Abc"
+  only_b   | "aBc"
+  both     | "ABc"
+  neither  | "abc"
+  just_c   | "c"
+  no_build | "!"
+}
+
+// Each starts with one of a and b broken once, so that most runs get to a circle.
+test "circles begin and end as in the model" (runs: List<Run>, is_a_first: Bool) {
+  var submissions: List<Str> = if is_a_first { ["Abc", "aBc"] } else { ["aBc", "Abc"] }
+  for run in runs.first_items(20) {
+    submissions.push(run.results)
+    track = track_of(submissions)
+    broken = keeps_breaking(submissions.map(results => (0, Text(results))), 1)
+    expect (obstacle(track) is some(:keeps_breaking(_))) == not broken.is_empty()
+    expect track.last_progress == minute(2) and track.tries == submissions.size - 2
   }
 }

@@ -42,6 +42,14 @@ pub spec fn passes_something_new(track: Track, report: Report) -> Bool {
 
 pub spec fn times_broken(track: Track, name: Name) -> Int { track.breaks.get(name) else 0 }
 
+// Only a run changes what's failing, so `before` is as the run before this one left it.
+spec fn ends_a_circle(before: Track, report: Report, after: Track) -> Bool {
+  report.kind is :tested
+    and (any _, count in before.breaks { count >= 2 })
+    and (every name in before.ever_passed { not before.failing.has(name) })
+    and (every name in after.ever_passed { not after.failing.has(name) })
+}
+
 pub fn Track.record(edit self, report: Report) {
   // **A first pass is progress,** whatever else the submission broke.
   claim if passes_something_new(old self, report) {
@@ -74,9 +82,10 @@ pub fn Track.record(edit self, report: Report) {
     @failing.key_at(0) == name
   }
 
-  // Every break is counted, and only progress clears the count.
+  // Every break is counted, and only progress or the end of a circle clears the count.
   claim every name: Name {
-    kept = if passes_something_new(old self, report) { 0 } else { times_broken(old self, name) }
+    is_cleared = passes_something_new(old self, report) or ends_a_circle(old self, report, self)
+    kept = if is_cleared { 0 } else { times_broken(old self, name) }
     was_passing = (old @ever_passed).has(name) and not (old @failing).has(name)
     is_broken = was_passing and report.kind is :tested and report.failed.has(name)
     times_broken(self, name) == kept + if is_broken { 1 } else { 0 }
