@@ -8,10 +8,6 @@
   "finished" until somebody does, and one stray test makes all who've finished look stuck. If the
   order varies, students who fail the same tests aren't grouped. The alternative is to give the board
   a list of the lab's tests.
-- **When is a circle over?** Only at a first pass, or when nothing fails. So a student who has got a
-  and b to pass together, and now fails only c, is still grouped under "a keeps breaking". It could
-  end once all that they've ever passed is passing, but a test that breaks every other run would then
-  come and go as an obstacle.
 - **Are two students in the same circle one group?** If a and b take turns to break, each gets the one
   that they passed first, so those who began with b aren't grouped with those who began with a. A
   list of the lab's tests would give them one order.

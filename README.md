@@ -31,9 +31,13 @@ Progress is passing a test for the first time. A student's status is the first o
 |-|-|
 | finished | Their code builds, and passes every test that anyone in the lab has run |
 | silent | No submission for 15 minutes |
-| circling | They've broken the same test twice since their last progress, and something still fails |
+| circling | They've broken the same test twice since their last progress or circle, and something still fails |
 | stalled | No progress for 15 minutes, or for 10 minutes and 3 submissions |
 | steady | None of those |
+
+Once a test has been broken twice, two runs in a row that leave passing every test that the student has
+ever passed end the circle, and their breaks count from none again. That isn't progress. A failed
+build isn't a run, and doesn't interrupt the two.
 
 Silent, circling and stalled students are stuck. They're offered for a visit, as is anyone whose hand
 is up. The longest without progress or help goes first, with a head start for a hand, a circle or a

@@ -1,8 +1,7 @@
 // Tells steady progress from being stuck, and names what's in the way.
 import ./report { Name }
-import ./track { Track, times_broken }
+import ./track { Track, circling_breaks, times_broken }
 
-const circling_breaks = 2
 const stall_tries = 3
 const stall_time = 10m
 const patience = 15m

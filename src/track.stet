@@ -1,6 +1,9 @@
 // One student's results over time.
 import ./report { Name, Report }
 
+// A test that has been broken this often keeps breaking.
+pub const circling_breaks = 2
+
 // What one submission did. If several of these fit, it's the first.
 pub type Step = progress | broke | regained | no_build | unchanged
 
@@ -15,7 +18,8 @@ pub type Track {
   pub readonly ever_passed: Set<Name> = Set(),
   // The tests that failed when they last ran, with those of the latest run first.
   pub readonly failing: Set<Name> = Set(),
-  // How often each test has gone from passing to failing, in and since the last progress.
+  // How often each test has gone from passing to failing, in and since the last progress, or
+  // since a circle ended.
   pub readonly breaks: Map<Name, Int> = Map(),
   pub readonly steps: List<Step> = [],
 }
@@ -109,9 +113,16 @@ pub fn Track.record(edit self, report: Report) {
   match report.kind {
     :arrived => {}
     :no_build => @add_step(:no_build)
-    :tested => @record_run(report.passed, report.failed)
+    :tested => {
+      is_mending = @breaks.any((_, count) => count >= circling_breaks) and @has_regained_all()
+      @record_run(report.passed, report.failed)
+      if is_mending and @has_regained_all() { @breaks.clear() }
+    }
   }
 }
+
+// Two runs in a row that leave this true end a circle.
+fn Track.has_regained_all(self) -> Bool { @ever_passed.all(name => not @failing.has(name)) }
 
 fn Track.record_run(edit self, passed: [Name], failed: [Name]) {
   broken = Set.of(failed).filter(name => @is_passing(name))

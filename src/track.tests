@@ -33,6 +33,12 @@ test "breaks are counted from the last progress" {
   expect track_of(["Ab", "ab", "Ab", "aB"]).breaks == Map.of_pairs([("a", 1)])
 }
 
+test "two runs that leave everything passing clear a circle's breaks, but not a single break" {
+  expect track_of(["Ab", "ab", "Ab", "ab", "Ab", "", "!", "Ab"]).breaks.is_empty()
+  expect track_of(["Ab", "ab", "Ab", "ab", "Ab", "", "!"]).breaks["a"] == 2
+  expect track_of(["Ab", "ab", "Ab", "Ab", "Ab", "ab"]).breaks["a"] == 2
+}
+
 test "a result that comes late counts, and doesn't turn the clock back" {
   var track = track_of(["ab", "ab", "ab"])
   track.record(report_of("ann", 1, "Ab"))
