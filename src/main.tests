@@ -438,3 +438,14 @@ test "two runs that regain everything end a circle, which isn't progress" with s
     expect shows(kim, "Nothing new from 6 tries in 10 min")
   })
 }
+
+test "students who began one circle with different tests are grouped" with scenarios {
+  in_lab(() => {
+    for index in 0..5 {
+      submit("Bob", ["Abc", "aBc"][index % 2], ago: 7m - 1m * index)
+      submit("Cy", ["aBc", "Abc"][index % 2], ago: 7m - 1m * index)
+    }
+
+    expect shows(open_board(), "a keeps breaking (2): Bob, Cy")
+  })
+}
