@@ -61,6 +61,12 @@ pub fn obstacle(track: Track) -> Obstacle? {
   claim (result is none) == (track.failing.is_empty() and builds(track))
   claim (result is some(:keeps_breaking(_))) == is_in_a_circle(track)
   claim if result is some(:keeps_breaking(name)) { times_broken(track, name) >= 2 }
+
+  // It's the first by name, so students with the same such tests are grouped, however they began.
+  claim if result is some(:keeps_breaking(name)) {
+    every other, count in track.breaks { count < 2 or name <= other }
+  }
+
   claim (result == :cannot_build) == (not builds(track) and not is_in_a_circle(track))
   claim if result is some(:cannot_pass(name)) { track.failing.keys().first() == name }
 
