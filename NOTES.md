@@ -8,9 +8,6 @@
   "finished" until somebody does, and one stray test makes all who've finished look stuck. If the
   order varies, students who fail the same tests aren't grouped. The alternative is to give the board
   a list of the lab's tests.
-- **Are two students in the same circle one group?** If a and b take turns to break, each gets the one
-  that they passed first, so those who began with b aren't grouped with those who began with a. A
-  list of the lab's tests would give them one order.
 - **How often may a hand be passed over?** SPEC.md says only that the number is fixed. It's 2.
 - **Does waiting for an earlier hand count as being passed over?** It doesn't here, since no limit
   could hold once more hands were up than it allows. That goes for a visit to an earlier hand's whole
@@ -49,7 +46,8 @@
   its place in that order. The student's later results count meanwhile. If the board's clock is set
   back, the reports that are then in the future are held back again.
 - A student's obstacle is a test that keeps breaking, or else a failed build, or else the first test
-  that's still failing, taking the latest run first.
+  that's still failing, taking the latest run first. Of several that keep breaking, it's the first by
+  name. Names of tests and of students are ordered by code point, so Z is before a, and t10 before t2.
 - The queue goes by the time since progress or the last visit, plus 10 minutes for circling and 5 for
   a stall. A hand counts as at least 20 minutes, plus the time that it has been up. Ties go by name.
   A visit or a hand that's dated in the future, by another board's clock, takes nothing off that.

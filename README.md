@@ -69,8 +69,8 @@ keys. They don't rule out a crash, such as running out of memory.
   they're called stuck, unless they've finished, and they aren't if their latest submission was
   progress and came within that time. Those times are the reports' own, except that a report never
   counts as earlier than its student's one before (see NOTES.md on reports dated in the future).
-- A student has an obstacle just when a test is failing or their code doesn't build. It's a test that
-  keeps breaking, or else the build, or else the first failing test.
+- A student has an obstacle just when a test is failing or their code doesn't build. It's the first
+  by name of the tests that keep breaking, or else the build, or else the first failing test.
 
 **Visits and hands**
 - A student stays with one assistant until that visit is ended, and a second can't take them. An
@@ -104,8 +104,8 @@ keys. They don't rule out a crash, such as running out of memory.
   A line that isn't counted has a warning.
 - The locking that has each action judged against the latest log, with several boards at once, and with
   a failure at each call of the disk. It hasn't been tried on a network file system.
-- The exact size of each need, ties in the queue, the order of the groups and of the other rows, which
-  of two tests that keep breaking is named, and the order of failing tests after the latest run's first.
+- The exact size of each need, ties in the queue, the order of the groups and of the other rows, and
+  the order of failing tests after the latest run's first.
 - The screen, its warnings, the search and the keys, including which students it passes on to be
   grouped.
 - test/boards.py runs six built boards on 50,000 results from 1,000 students.

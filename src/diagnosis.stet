@@ -95,13 +95,9 @@ fn has_finished(track: Track, lab_tests: Set<Name>) -> Bool {
 
 fn cannot_build(track: Track) -> Bool { track.steps.last() == :no_build }
 
-// When two tests take turns to break, this keeps to the one that was passed first, so that students
-// at different points of the same circle get the same answer.
+// When tests take turns to break, this keeps to the first by name, so that students at different
+// points of the same circle get the same answer.
 fn test_that_keeps_breaking(track: Track) -> Name? {
   if track.failing.is_empty() { return none }
-  for name in track.ever_passed {
-    if track.breaks.get(name) is some(count) and count >= circling_breaks { return name }
-  }
-
-  none
+  track.breaks.filter((_, count) => count >= circling_breaks).keys().min()
 }

@@ -50,8 +50,8 @@ test "students at different points of one circle have the same obstacle" {
   expect obstacle(track_of(circle[..each(4..=6)])) == :keeps_breaking("a")
 }
 
-test "of two tests that keep breaking, the obstacle is the one that was passed first" {
-  expect obstacle(track_of(["AB", "Ab", "aB", "Ab", "aB"])) == :keeps_breaking("a")
+test "of two tests that keep breaking, the obstacle is the first by name" {
+  expect obstacle(track_of([each("AB", "BA"), "Ab", "aB", "Ab", "aB"])) == :keeps_breaking("a")
 }
 
 type Outcome = passes | fails_it | skips
@@ -135,6 +135,7 @@ test "circles begin and end as in the model" (runs: List<Run>, is_a_first: Bool)
     track = track_of(submissions)
     broken = keeps_breaking(submissions.map(results => (0, Text(results))), 1)
     expect (obstacle(track) is some(:keeps_breaking(_))) == not broken.is_empty()
+    if broken.min() is some(name) { expect obstacle(track) == :keeps_breaking(name) }
     expect track.last_progress == minute(2) and track.tries == submissions.size - 2
   }
 }
