@@ -449,3 +449,27 @@ test "students who began one circle with different tests are grouped" with scena
     expect shows(open_board(), "a keeps breaking (2): Bob, Cy")
   })
 }
+
+test "a misdated arrival that comes due doesn't hide a silence" with scenarios {
+  in_lab(() => {
+    submit("Ann", "", ago: 50m)
+    submit("Ann", "", ago: -5s)
+    submit("Ann", "Abc", ago: 40m)
+    kim = open_board("Kim")
+    expect shows(kim, "Holding back 1 report") and shows(kim, "Nothing submitted for 40 min")
+    wait(6s)
+    for board in [kim, open_board("Lee")] {
+      expect lists(board, "Ann", "silent 1/3 + b fails")
+      expect shows(board, "Nothing submitted for 40 min") and not screen(board).contains("Holding")
+    }
+  })
+}
+
+test "a report that's written late counts before those that are dated after it" with scenarios {
+  in_lab(() => {
+    submit("Ann", "ABc", ago: 2m)
+    kim = open_board("Kim")
+    submit("Ann", "Abc", ago: 3m)
+    for board in [kim, open_board("Lee")] { expect lists(board, "Ann", "steady 2/3 ++ c fails") }
+  })
+}
