@@ -1,3 +1,4 @@
+import random
 import ./samples { minute, report_of }
 
 test "each student has a track, and the lab's tests are all that anyone ran" {
@@ -51,7 +52,7 @@ table Results | letters: Str {
   other       | "Cd"
 }
 
-test "however long it has been open, it has the due reports in the order of the file" (
+test "however long it has been open, it has the due reports by date, and ties as in the file" (
   events: List<Event>,
 ) {
   var roster = Roster.new(), file = List<Report>(), now = minute(0)
@@ -70,11 +71,30 @@ test "however long it has been open, it has the due reports in the order of the 
 
     due = file.filter(report => report.at <= now)
     var tracks = Map<Name, Track>()
-    for report in due {
-      tracks.get_or_insert(report.student, Track.new(report.at)).record(report)
+    for at in 0..=6 {
+      for report in due.filter(report => report.at == minute(at)) {
+        tracks.get_or_insert(report.student, Track.new(report.at)).record(report)
+      }
     }
 
     expect roster.tracks == tracks and roster.held_back_count() == file.size - due.size
     expect roster.tests == Set.of(due.flat_map(report => report.passed + report.failed))
   }
+}
+
+fn read_at(now: Minute, file: [Report]) -> Roster {
+  var roster = Roster.new()
+  for report in file { roster.add(report, minute(now)) }
+  roster
+}
+
+test "where a line stands changes nothing, unless its student has another of that date" (
+  lines: Map<(Student, Minute), Results>,
+  seed: u64,
+  now: Minute,
+) {
+  file = lines.map(((student, at), results) => report_of(student.name, at, results.letters))
+  var shuffled = copy file, rng = random.new(seed)
+  rng.shuffle(edit shuffled)
+  expect read_at(now, shuffled).tracks == read_at(now, file).tracks
 }
