@@ -16,11 +16,6 @@
   name that's added by `/` is a separate student if the checker later spells it another way.
 - **Should a second board be refused a name that's in use?** It isn't, so one assistant can have two
   terminals. But two people who give one name are both shown its visit as their own.
-- **Should a report that's dated in the future hold up its student's later ones?** It doesn't, since
-  one wrong year would hide them for the whole lab. So their history can change when it comes due.
-  Their later reports then count as of its time, so one who has been stuck for 40 minutes can be
-  "steady" for the next 15, which is an exception to rule 5. Counting each report at its own time would
-  mend that, but then a first pass that's dated too early wouldn't end a stall.
 - **Does a late report bring back a student who has left?** Only if it's dated after their last one.
   Any other counts as of a time before they left.
 - **Are the times and sizes right?** Those in README.md and below are guesses, untried in a real lab.
@@ -34,6 +29,8 @@
    is called off, I get it back, and I'm still passed over at most twice in all.
 5. If I'm stuck, the board says so, even if I never ask and never submit again.
 6. Boards that have read the same files at the same time agree, whenever each was opened.
+7. Where a line stands in the file doesn't change my status, unless it has the same date as another of
+   mine.
 
 ## Other rules
 - Names of students, assistants and tests are compared exactly. Only the search ignores case.
@@ -41,10 +38,9 @@
   left only if they all have.
 - A test that a submission doesn't name keeps its last result. A failed build breaks no test.
 - A test that's broken by the submission that made progress counts toward the next circle.
-- Results count in the order of the file. One with an earlier time than the student's last counts as
-  of that last time. One dated in the future is held back until then, with a warning, and then takes
-  its place in that order. The student's later results count meanwhile. If the board's clock is set
-  back, the reports that are then in the future are held back again.
+- A report that's dated in the future is held back until then, with a warning. The student's others
+  count meanwhile. If the board's clock is set back, those that are then in the future are held back
+  again.
 - A student's obstacle is a test that keeps breaking, or else a failed build, or else the first test
   that's still failing, taking the latest run first. Of several that keep breaking, it's the first by
   name. Names of tests and of students are ordered by code point, so Z is before a, and t10 before t2.

@@ -24,6 +24,14 @@ Seats and arrivals are optional, but it takes an arrival to notice someone who n
 line with a newline, and name all of the lab's tests in each result, always in the same order.
 results.jsonl can't be a link to a file outside the folder.
 
+The board believes the checker's dates. A student's reports count in the order of their dates, each at
+its own time, and equal dates go in the order of the file. So keep the checker's clock right:
+- A report that's dated too early counts before results that it really followed. Its student can look
+  stuck when they aren't, or be shown as failing a test that they've since passed.
+- One that's dated too late is held back, with a warning, while that date is in the future. Then it
+  counts as new. If it's a submission, it replaces the results that really followed it and ends a
+  silence, and a first pass can make a stuck student "steady" for 15 minutes. An arrival does neither.
+
 ## What it shows
 Progress is passing a test for the first time. A student's status is the first of these that fits.
 
@@ -61,14 +69,15 @@ The proofs start at the reports and actions that a board has read, and stop shor
 keys. They don't rule out a crash, such as running out of memory.
 
 **Results**
-- Each report whose time has come is recorded once, in order, for its own student and no other. So two
-  boards with the same reports and the same time have the same results, whenever each was opened.
+- Each report whose time has come is recorded once, for its own student and no other, in the order of
+  the dates and then of the file. So two boards with the same reports and the same time have the same
+  results, whenever each was opened. Where a line stands changes none of a student's results, unless
+  two different reports of theirs have one date.
 - Recording a first pass always counts as progress. Recording anything else, such as a test that was
   regained, never does. A test keeps its result until it's run again, and every break is counted.
 - A student's status is the one that the table above gives. So after 15 minutes without progress
   they're called stuck, unless they've finished, and they aren't if their latest submission was
-  progress and came within that time. Those times are the reports' own, except that a report never
-  counts as earlier than its student's one before (see NOTES.md on reports dated in the future).
+  progress and came within that time. Those times are the reports' own.
 - A student has an obstacle just when a test is failing or their code doesn't build. It's the first
   by name of the tests that keep breaking, or else the build, or else the first failing test.
 

@@ -17,7 +17,7 @@ test "a circle comes before a stall, and that before a silence, and the rest are
 
 test "a long silence comes before a new circle" {
   var roster = roster_of([("ann", "")])
-  for results in circle.words() { roster.add(report_of("bo", 30, results), minute(30)) }
+  for results in circle.words() { roster.add([report_of("bo", 30, results)], minute(30)) }
   expect queue_at(30, roster, Desk.new()) == ["ann", "bo"]
 }
 
@@ -67,7 +67,7 @@ test "a student who has left isn't offered until there's a sign of them" {
   )
   expect queue_at(30, roster, desk).is_empty()
   match each("report", "key", "hand") {
-    "report" => roster.add(report_of("ann", 30, "a"), minute(30))
+    "report" => roster.add([report_of("ann", 30, "a")], minute(30))
     "key" => act(edit desk, "kim", :mark_back("ann"))
     else => for action in [Action.raise_hand("ann"), :lower_hand("ann")] {
       act(edit desk, "kim", action)
@@ -148,7 +148,7 @@ test "a report that's dated before a student left doesn't bring them back" {
     :mark_left(Departure { student: "ann", last_seen: minute(2) }),
     at_minute: 20,
   )
-  roster.add(report_of("ann", 1, "a"), minute(30))
+  roster.add([report_of("ann", 1, "a")], minute(30))
   expect Board.of(roster, desk, minute(30)).others[0].standing == :left
 }
 
@@ -165,7 +165,7 @@ test "those who aren't waiting are listed by how soon they may be" {
 
 test "a visit that ended by a clock far in the future doesn't send a student to the back" {
   var roster = roster_of([("ann", "")]), desk = Desk.new()
-  roster.add(report_of("bo", 45, ""), minute(45))
+  roster.add([report_of("bo", 45, "")], minute(45))
   act(edit desk, "kim", :start(["ann"]))
   act(edit desk, "kim", :end(desk.visits["ann"]), at_minute: 1_000_000)
   expect queue_at(60, roster, desk) == ["ann", "bo"]

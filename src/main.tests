@@ -68,7 +68,7 @@ test "a board that held a report back agrees with one that opened later" with sc
     expect shows(kim, "Holding back 1 report")
     wait(3s)
     for board in [kim, open_board("lee")] {
-      expect shows(board, "++") and shows(board, "a fails")
+      expect shows(board, "++") and shows(board, "b fails")
       expect not screen(board).contains("Holding back")
     }
   })

@@ -1,7 +1,7 @@
 // Follows the file that the practice checker adds its reports to.
 import io
 import ./line_count { LineCount }
-import ./report
+import ./report { Report }
 import ./roster { Roster }
 
 pub const name = "results.jsonl"
@@ -41,9 +41,9 @@ fn ResultsFile.still_stands(self, contents: [u8], now: Moment) -> Bool {
 
 fn ResultsFile.take_in(edit self, contents: [u8], now: Moment) {
   if not @still_stands(contents, now) { self = ResultsFile {} }
-  @roster.catch_up(now)
+  var reports = List<Report>()
   while contents[@taken.size..].cut('\n') is (line, some(_)) {
-    @add_line(line, now) catch problem { @lines.skip("{problem}") }
+    read_line(line, edit reports) catch problem { @lines.skip("{problem}") }
     @lines.next_line()
     @taken.extend(line)
     @taken.push('\n')
@@ -52,13 +52,14 @@ fn ResultsFile.take_in(edit self, contents: [u8], now: Moment) {
   // If the last line has no end and can't be read, the checker may still be writing it.
   unended = contents[@taken.size..]
   {
-    @add_line(unended, now)
+    read_line(unended, edit reports)
     @taken.extend(unended)
   } catch _ {}
 
   @lines.stop_at(contents[@taken.size..])
+  @roster.add(reports, now)
 }
 
-fn ResultsFile.add_line(edit self, line: [u8], now: Moment) {
-  if not line.trim().is_empty() { @roster.add(report.parse(line.trim_end()), now) }
+fn read_line(line: [u8], edit reports: List<Report>) {
+  if not line.trim().is_empty() { reports.push(report.parse(line.trim_end())) }
 }

@@ -1,40 +1,46 @@
 import random
-import ./samples { minute, report_of }
+import ./samples { minute, report_of, roster_of }
 
 test "each student has a track, and the lab's tests are all that anyone ran" {
   var roster = Roster.new()
-  roster.add(report_of("ann", 1, "Ab"), minute(5))
-  roster.add(report_of("bo", 2, "ac"), minute(5))
+  roster.add([report_of("ann", 1, "Ab")], minute(5))
+  roster.add([report_of("bo", 2, "ac")], minute(5))
   expect roster.tracks["ann"].steps == [:progress] and roster.tracks["bo"].steps == [:unchanged]
   expect roster.tests.keys() == ["a", "b", "c"]
 }
 
 test "a report from the future waits for its time, and holds up no other" {
   var roster = Roster.new()
-  roster.add(report_of("ann", 1_000_000, "A"), minute(5))
-  roster.add(report_of("bo", 6, "A"), minute(5))
+  roster.add([report_of("ann", 1_000_000, "A")], minute(5))
+  roster.add([report_of("bo", 6, "A")], minute(5))
   expect roster.tracks.is_empty()
 
   roster.catch_up(minute(6))
   expect roster.tracks.keys() == ["bo"] and roster.held_back_count() == 1
 }
 
-test "a report that was held back takes its place in the order of the file" {
+test "a report that was held back takes its place by its date" {
   var roster = Roster.new()
-  roster.add(report_of("ann", 7, "Ab"), minute(5))
-  roster.add(report_of("ann", 4, "aB"), minute(5))
+  roster.add([report_of("ann", 7, "Ab"), report_of("ann", 4, "aB")], minute(5))
   roster.catch_up(minute(8))
-  expect roster.tracks["ann"].failing.keys() == ["a"]
+  expect roster.tracks["ann"].failing.keys() == ["b"]
   expect roster.tracks["ann"].steps == [:progress, :progress]
+}
+
+test "a first pass that's written late counts at its own time" {
+  var roster = roster_of([("ann", "ab ab ab")])
+  roster.add([report_of("ann", 1, "Ab")], minute(5))
+  expect roster.tracks["ann"].steps == [:unchanged, :progress, :broke, :unchanged]
+  expect roster.tracks["ann"].last_progress == minute(1) and roster.tracks["ann"].tries == 2
 }
 
 test "a line with the wrong year doesn't hide its student, or their progress" {
   var roster = Roster.new()
-  roster.add(report_of("ann", 1_000_000, "ab"), minute(5))
-  roster.add(report_of("ann", 4, "Ab"), minute(5))
+  roster.add([report_of("ann", 1_000_000, "ab")], minute(5))
+  roster.add([report_of("ann", 4, "Ab")], minute(5))
   expect roster.tracks["ann"].last_progress == minute(4)
 
-  roster.add(report_of("ann", 6, "AB"), minute(5))
+  roster.add([report_of("ann", 6, "AB")], minute(5))
   roster.catch_up(minute(6))
   expect roster.tracks["ann"].steps == [:progress, :progress]
   expect roster.tracks["ann"].last_progress == minute(6)
@@ -60,7 +66,7 @@ test "however long it has been open, it has the due reports by date, and ties as
     match event {
       :submit(student, at_minute, results) => {
         report = report_of(student.name, at_minute, results.letters)
-        roster.add(report, now)
+        roster.add([report], now)
         file.push(report)
       }
       :wait => {
@@ -84,7 +90,7 @@ test "however long it has been open, it has the due reports by date, and ties as
 
 fn read_at(now: Minute, file: [Report]) -> Roster {
   var roster = Roster.new()
-  for report in file { roster.add(report, minute(now)) }
+  roster.add(file, minute(now))
   roster
 }
 

@@ -8,7 +8,7 @@ import ./roster { Roster }
 test "the sample opens with something of everything" {
   now = Moment.epoch()
   var roster = Roster.new()
-  for line in results(now).lines() { roster.add(report.parse(line), now) }
+  for line in results(now).lines() { roster.add([report.parse(line)], now) }
   board = Board.of(roster, Desk.new(), now)
   rows = board.queue + board.others
   for condition in Condition.all { expect rows.any(row => row.condition == condition) }

@@ -35,9 +35,9 @@ pub fn act(edit desk: Desk, assistant: Name, action: Action, at_minute: Int = 0)
 pub fn roster_of(students: [(Name, Str)]) -> Roster {
   var roster = Roster.new()
   for (student, submissions) in students {
-    roster.add(report_of(student, 0, ""), minute(0))
+    roster.add([report_of(student, 0, "")], minute(0))
     for index, results in submissions.words().list() {
-      roster.add(report_of(student, index + 1, results), minute(index + 1))
+      roster.add([report_of(student, index + 1, results)], minute(index + 1))
     }
   }
 

@@ -5,7 +5,7 @@ import ./samples { act, minute, report_of, roster_of }
 
 fn find(query: Str) -> Name? {
   var roster = roster_of([("Joanna", ""), ("anna", ""), ("Ann", ""), ("ann", ""), ("Émile", "")])
-  roster.add(Report { ..report_of("bo", 0, ""), seat: "B4" }, minute(0))
+  roster.add([Report { ..report_of("bo", 0, ""), seat: "B4" }], minute(0))
   best_match(query, Board.of(roster, Desk.new(), minute(0)).others, roster)
 }
 
@@ -20,9 +20,9 @@ test "nothing else finds anyone" { expect find("zoe") is none and find("") is no
 
 test "a seat finds the student who's in it, and not one who has left it" {
   var roster = Roster.new(), desk = Desk.new()
-  roster.add(Report { ..report_of("ann", 0, ""), seat: "B4" }, minute(0))
+  roster.add([Report { ..report_of("ann", 0, ""), seat: "B4" }], minute(0))
   act(edit desk, "kim", :mark_left(Departure { student: "ann", last_seen: minute(0) }))
-  roster.add(Report { ..report_of("zoe", 5, ""), seat: "B4" }, minute(5))
+  roster.add([Report { ..report_of("zoe", 5, ""), seat: "B4" }], minute(5))
   expect best_match("b4", Board.of(roster, desk, minute(5)).others, roster) == "zoe"
 }
 
@@ -35,7 +35,10 @@ test "a seat finds whoever last used it and hasn't moved or left" (moves: List<M
   for index, move in moves.first_items(12) {
     match move {
       :sit(student, seat) => {
-        roster.add(Report { ..report_of(student.name, index, ""), seat: seat.name }, minute(index))
+        roster.add(
+          [Report { ..report_of(student.name, index, ""), seat: seat.name }],
+          minute(index),
+        )
         present.retain(((other, _)) => other != student)
         present.push((student, seat))
       }

@@ -55,10 +55,10 @@ spec fn ends_a_circle(before: Track, report: Report, after: Track) -> Bool {
 }
 
 pub fn Track.record(edit self, report: Report) {
+  require report.at >= @last_seen
+
   // **A first pass is progress,** whatever else the submission broke.
-  claim if passes_something_new(old self, report) {
-    @last_progress >= report.at and @last_progress == @last_seen and @tries == 0
-  }
+  claim if passes_something_new(old self, report) { @last_progress == report.at and @tries == 0 }
 
   // **Nothing else is,** so regaining a test isn't.
   claim if not passes_something_new(old self, report) {
@@ -106,9 +106,9 @@ pub fn Track.record(edit self, report: Report) {
       and (step is :no_build) == (report.kind is :no_build)
   }
 
-  claim @last_seen == max(old @last_seen, report.at)
+  claim @last_seen == report.at
 
-  @last_seen = max(@last_seen, report.at)
+  @last_seen = report.at
   if report.seat is not none { @seat = report.seat }
   match report.kind {
     :arrived => {}

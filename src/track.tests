@@ -39,12 +39,6 @@ test "two runs that leave everything passing clear a circle's breaks, but not a 
   expect track_of(["Ab", "ab", "Ab", "Ab", "Ab", "ab"]).breaks["a"] == 2
 }
 
-test "a result that comes late counts, and doesn't turn the clock back" {
-  var track = track_of(["ab", "ab", "ab"])
-  track.record(report_of("ann", 1, "Ab"))
-  expect track.last_progress == minute(3) and track.tries == 0
-}
-
 test "a seat is kept until another is given" {
   var track = Track.new(minute(0))
   track.record(Report { ..report_of("ann", 0, ""), seat: "B4" })

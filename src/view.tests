@@ -56,7 +56,7 @@ test "the selection stays on its student when the rows move" {
   var rig = Rig.new()
   _ = rig.press(down)
   expect rig.selected() == "di"
-  rig.roster.add(report_of("di", 20, "Ab"), minute(20))
+  rig.roster.add([report_of("di", 20, "Ab")], minute(20))
   expect rig.selected() == "di" and rig.lines()[8].starts_with("di")
 }
 
@@ -91,7 +91,7 @@ test "another assistant's student can only be released, and only after y" {
 
 test "no key asks for a student who's being helped" (choices: List<u8>) {
   var rig = Rig.new()
-  for student in ["ed", "flo"] { rig.roster.add(report_of(student, 1, "Ab"), minute(1)) }
+  for student in ["ed", "flo"] { rig.roster.add([report_of(student, 1, "Ab")], minute(1)) }
   act(edit rig.desk, "lee", :start(["bo"]))
   _ = rig.press("")
   for choice in choices.first_items(40) {
@@ -114,7 +114,7 @@ test "i shows a student's history until Esc" {
 
 test "a group's visit shows what they have in common" {
   var rig = Rig.new()
-  rig.roster.add(report_of("ed", 1, "Ab"), minute(1))
+  rig.roster.add([report_of("ed", 1, "Ab")], minute(1))
   act(edit rig.desk, "kim", :start(["bo", "ed"]), at_minute: 18)
   expect rig.lines()[1].contains("helping for 2 min")
   expect rig.lines()[2..4] == ["│ bo, ed │", "│ b fails │"]
@@ -122,7 +122,7 @@ test "a group's visit shows what they have in common" {
 
 test "on a short screen, the groups give way to the students" {
   var rig = Rig.new()
-  rig.roster.add(report_of("ed", 1, "Ab"), minute(1))
+  rig.roster.add([report_of("ed", 1, "Ab")], minute(1))
   expect rig.press("").text().contains("Help together")
   rig.session.resize((80, 12))
   expect rig.lines().has("ed silent 1/2 + b fails")
@@ -177,7 +177,7 @@ test "x can't mark a student as gone while their hand is up" {
 
 test "the banner counts the students who are being helped" {
   var rig = Rig.new()
-  for student in ["ed", "flo", "gus"] { rig.roster.add(report_of(student, 1, "Ab"), minute(1)) }
+  for student in ["ed", "flo", "gus"] { rig.roster.add([report_of(student, 1, "Ab")], minute(1)) }
   act(edit rig.desk, "lee", :start(["bo"]))
   expect rig.press("").text().contains("Explain to the room: b fails for 4 students")
 }

@@ -54,7 +54,8 @@ os.mkdir("lab")
 with open("lab/results.jsonl", "w") as results:
     # Each tenth student's first line has the wrong year, which mustn't hide their later ones.
     results.writelines(result(f"s{number}", TESTS, -10**6) for number in range(0, STUDENTS, 10))
-    for age in range(SUBMISSIONS, 0, -1):
+    # The newest come first, so every line is dated before its student's one above.
+    for age in range(1, SUBMISSIONS + 1):
         results.writelines(result(f"s{number}", number % TESTS, age) for number in range(STUDENTS))
 
 boards = [Board(f"assistant{number}") for number in range(ASSISTANTS)]
