@@ -473,3 +473,16 @@ test "a report that's written late counts before those that are dated after it" 
     for board in [kim, open_board("Lee")] { expect lists(board, "Ann", "steady 2/3 ++ c fails") }
   })
 }
+
+test "a report that's dated before a student's last brings them back" with scenarios {
+  in_lab(() => {
+    submit("Ann", "Abc", ago: 20m)
+    kim = open_board("Kim")
+    kim.type_text("x")
+    expect lists(kim, "Ann", "left 1/3 + b fails")
+    submit("Ann", "Abc", ago: 21m)
+    for board in [kim, open_board("Lee")] {
+      expect lists(board, "Ann", "silent 1/3 +. b fails") and offers(board, "Ann")
+    }
+  })
+}
