@@ -266,3 +266,44 @@ fn Rig.rows(self) -> Map<Name, Row> {
   board = Board.of(@roster, @desk, minute(20))
   Map.of(board.queue + board.others, row => (row.student, row))
 }
+
+type Minute = Int where 0 <= it <= 4
+data Line { at: Minute, passes: Bool }
+type Change = add(Line) | remove(u8) | reverse_file | set_clock(Minute)
+
+fn anns_roster(file: [Line], now: Minute) -> Roster {
+  var roster = Roster.new()
+  roster.add(
+    file.map(line => report_of("ann", line.at, if line.passes { "Ab" } else { "ab" })),
+    minute(now),
+  )
+  roster
+}
+
+test "after x, a student is back just while a report counts that didn't then" (
+  lines: List<Line>,
+  marked_at: Minute,
+  changes: List<Change>,
+) {
+  var file = [Line { at: 0, passes: true }] + lines.first_items(6), now = marked_at
+  var rig = Rig { roster: anns_roster(file, now) }
+  counted = file.filter(line => line.at <= now)
+  rig.perform(:leave)
+  expect rig.rows()["ann"].standing == :left
+  for change in changes.first_items(12) {
+    match change {
+      :add(line) => file.push(line)
+      :remove(index) => if not file.is_empty() { _ = file.remove(index % file.size) }
+      :reverse_file => file.reverse()
+      :set_clock(at) => now = at
+    }
+
+    var is_back = false, unmatched = copy counted
+    for line in file.filter(line => line.at <= now) {
+      if unmatched.find(line) is some(index) { _ = unmatched.remove(index) } else { is_back = true }
+    }
+
+    rig.roster = anns_roster(file, now)
+    if rig.rows().get("ann") is some(row) { expect (row.standing is not :left) == is_back }
+  }
+}
