@@ -16,8 +16,6 @@
   name that's added by `/` is a separate student if the checker later spells it another way.
 - **Should a second board be refused a name that's in use?** It isn't, so one assistant can have two
   terminals. But two people who give one name are both shown its visit as their own.
-- **Does a late report bring back a student who has left?** Only if it's dated after their last one.
-  Any other counts as of a time before they left.
 - **Are the times and sizes right?** Those in README.md and below are guesses, untried in a real lab.
   A student who's circling or stalled and then falls silent loses their head start in the queue.
 
@@ -53,8 +51,12 @@
   then, so visits that began meanwhile cost it nothing. The passes that it cost other hands stand.
 - An assistant makes one visit at a time. A hand can't go up during its student's visit.
 - `n` takes whoever is next when it's pressed, who may not be the one that the screen last showed.
-- A student who was marked as having left is back at their next report, raised hand or visit. Nobody
-  can be marked so while their hand is up or they're being helped.
+- A student who was marked as having left is back once any report of theirs counts that the marking
+  board hadn't counted, whatever its date. A line that's edited or repeated is a new report, and one
+  that's only moved or removed isn't. A mark that an older version wrote stands until a report that's
+  dated after their last.
+- They're also back at a raised hand or a visit, even one that's called off. Nobody can be marked as
+  having left while their hand is up or they're being helped.
 - The room is owed an explanation when at least 4 students, and a quarter of those who haven't
   finished or left, are stuck or have a hand up with one obstacle. Once it's explained, that obstacle
   isn't brought up for 10 minutes. An explanation isn't a visit, so it changes no hand and no queue.

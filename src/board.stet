@@ -1,5 +1,5 @@
 // Puts the checker's results and the desk together, to say whom to visit next.
-import ./desk { Desk, Visit }
+import ./desk { Departure, Desk, Visit }
 import ./diagnosis { Condition, Obstacle }
 import ./hands { Hand, keeps_turns }
 import ./report { Name }
@@ -123,7 +123,13 @@ spec fn counts_the_wait(row: Row, roster: Roster, desk: Desk, now: Moment) -> Bo
 spec fn is_unattended(desk: Desk, student: Name, track: Track, now: Moment) -> Bool {
   not desk.visits.has(student)
     and (not desk.last_helped.has(student) or (now - desk.last_helped[student]).abs() >= 5m)
-    and (not desk.departures.has(student) or track.last_seen > desk.departures[student])
+    and (not desk.departures.has(student) or is_back(desk.departures[student], track))
+}
+
+// Some report counts that didn't at the mark. For an older log's mark, it has to be a later one.
+spec fn is_back(departure: Departure, track: Track) -> Bool {
+  before = departure.counted else return track.last_seen > departure.last_seen
+  any print, count in track.counted { count > (before.get(print) else 0) }
 }
 
 fn queue_from(rows: [Row]) -> List<Row> {
@@ -170,9 +176,9 @@ spec fn is_faithful(row: Row, roster: Roster, desk: Desk, now: Moment) -> Bool {
 
   has_standing = match row.standing {
     :being_helped(visit) => desk.visits.get(row.student) == visit
-    :left => desk.departures.get(row.student) is some(last_seen)
+    :left => desk.departures.get(row.student) is some(departure)
       and roster.tracks.get(row.student) is some(track)
-      and track.last_seen <= last_seen
+      and not is_back(departure, track)
     :just_helped => desk.last_helped.get(row.student) is some(at) and (now - at).abs() < 5m
     :fine => row.condition is none or row.condition is some(:steady | :finished)
     :waiting => true
@@ -235,9 +241,10 @@ fn row_for(student: Name, roster: Roster, desk: Desk, now: Moment) -> Row {
 }
 
 fn has_left(student: Name, roster: Roster, desk: Desk) -> Bool {
-  desk.departures.get(student) is some(last_seen)
-    and roster.tracks.get(student) is some(track)
-    and track.last_seen <= last_seen
+  departure = desk.departures.get(student) else return false
+  track = roster.tracks.get(student) else return false
+  counted = departure.counted else return track.last_seen <= departure.last_seen
+  track.counted.all((print, count) => count <= (counted.get(print) else 0))
 }
 
 table head_start(condition: Condition) -> Duration {

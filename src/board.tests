@@ -59,12 +59,9 @@ test "greater needs go ahead of a hand twice, and no more" {
 
 test "a student who has left isn't offered until there's a sign of them" {
   var roster = roster_of([("ann", "a")]), desk = Desk.new()
-  act(
-    edit desk,
-    "kim",
-    :mark_left(Departure { student: "ann", last_seen: minute(1) }),
-    at_minute: 20,
-  )
+  older = Departure { student: "ann", last_seen: minute(1) }
+  departure = each(older, Departure.of("ann", roster.tracks["ann"]))
+  act(edit desk, "kim", :mark_left(departure), at_minute: 20)
   expect queue_at(30, roster, desk).is_empty()
   match each("report", "key", "hand") {
     "report" => roster.add([report_of("ann", 30, "a")], minute(30))
@@ -140,7 +137,7 @@ test "equal needs go by name, whoever came first" {
     == ["ann", "bo", "cy"]
 }
 
-test "a report that's dated before a student left doesn't bring them back" {
+test "in an older log, a report that's dated before a student left doesn't bring them back" {
   var roster = roster_of([("ann", "a a")]), desk = Desk.new()
   act(
     edit desk,

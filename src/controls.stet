@@ -6,6 +6,7 @@ import ./diagnosis { Obstacle }
 import ./groups
 import ./report { Name }
 import ./request { Request }
+import ./track { Track }
 
 pub data Cursor {
   // A name and not a position, since the rows move. None stays at the top row.
@@ -67,14 +68,13 @@ pub fn student_keys(edit cursor: Cursor, row: Row, queue: [Row], is_visiting: Bo
   }
 }
 
-pub fn departure_key(edit cursor: Cursor, row: Row, last_seen: Moment) {
+pub fn departure_key(edit cursor: Cursor, row: Row, track: Track) {
   if row.standing is :being_helped(_) or row.hand is not none { return }
   student = row.student
   has_left = row.standing is :left
   if ui.is_pressed(:char('x'), help: if has_left { "came back" } else { "left" }) {
     cursor.selected = student
-    cursor.request = :act(
-      if has_left { :mark_back(student) } else { :mark_left(Departure { student, last_seen }) }
-    )
+    cursor.request =
+      :act(if has_left { :mark_back(student) } else { :mark_left(Departure.of(student, track)) })
   }
 }

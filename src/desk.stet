@@ -3,12 +3,20 @@ import json { Json }
 import ./diagnosis { Obstacle }
 import ./hands { Hands, keeps_turns, max_passes, has_taken_down, has_waited_through, is_new_hand }
 import ./report { Name }
+import ./track { Track }
 
 // An assistant's visit to one student or to a group.
 pub data Visit { assistant: Name, since: Moment }
 
-// It stands until the checker has a report on the student that's later than `last_seen`.
-pub data Departure { student: Name, last_seen: Moment }
+// It stands until a report on the student counts that isn't among those `counted`. An older log
+// doesn't have those, and its marks stand until a report that's later than `last_seen`.
+pub data Departure { student: Name, last_seen: Moment, counted: Map<Text, Int>? = none }
+
+pub fn Departure.of(student: Name, track: Track) -> Departure {
+  claim result.student == student and result.counted == track.counted
+
+  Departure { student, last_seen: track.last_seen, counted: track.counted }
+}
 
 pub type Action =
   | start(List<Name>)
@@ -52,8 +60,8 @@ pub type Desk {
   pub readonly hands: Hands = Hands.new(),
   // When each obstacle was last explained to the whole room.
   pub readonly explained: Map<Obstacle, Moment> = Map(),
-  // The `last_seen` of each student who was marked as having left.
-  pub readonly departures: Map<Name, Moment> = Map(),
+  // The latest mark of each student who was marked as having left.
+  pub readonly departures: Map<Name, Departure> = Map(),
 }
   // Otherwise that hand could fall due, and nobody could answer it.
   claim every student, _ in @visits { not @hands.raised.has(student) }
@@ -153,7 +161,7 @@ pub fn Desk.apply(edit self, entry: Entry) {
 
   claim every student: Name {
     @departures.get(student) == match entry.action {
-      :mark_left(departure) if succeeds and departure.student == student => departure.last_seen
+      :mark_left(departure) if succeeds and departure.student == student => departure
       :mark_back(named) | :raise_hand(named) if succeeds and named == student => none
       :start(students) if succeeds and students.has(student) => none
       else => (old @departures).get(student)
@@ -176,10 +184,11 @@ pub fn Desk.apply(edit self, entry: Entry) {
     }
     :lower_hand(student) => @hands.lower(student)
     :explain(obstacle) => @explained[obstacle] = entry.at
-    :mark_left(Departure { student, last_seen }) => {
+    :mark_left(departure) => {
+      student = departure.student
       @refuse_if_helped(student)
       if @hands.raised.has(student) { fail Refusal.hand_is_up(student) }
-      @departures[student] = last_seen
+      @departures[student] = departure
     }
     :mark_back(student) => @departures.swap_remove(student)
   }

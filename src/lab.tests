@@ -1,6 +1,8 @@
 import json
 import system { FakeDisk }
-import ./desk { Entry }
+import ./board { Board }
+import ./desk { Desk, Entry }
+import ./roster { Roster }
 import ./samples { minute, report_of }
 
 with Fs, Disk, FileInfo, FileControl = FakeDisk.new()
@@ -45,4 +47,18 @@ test "a file has a warning just when one of its lines isn't counted" (
     expect lab.warnings().any(text => text.contains(input.name))
       == (counted < input.line_count(contents))
   }
+}
+
+// These lines are as the built program read and wrote them, so they pin the fingerprints.
+test "a real mark stands for the reports that it counted, and for no others" {
+  arrival = `{"at":"2027-01-08T10:00:00Z","student":"Ann","seat":"B4","kind":"arrived"}`
+  run = `{"at":"2027-01-08T10:06:10Z","student":"Ann","passed":["push"],"failed":["pop","merge"]}`
+  mark = `{"at":"2027-01-09T03:13:42.256274Z","assistant":"kim","action":{"mark_left":{"student":"Ann","last_seen":"2027-01-08T10:06:10.000Z","counted":{"8f4d2a0fc081c4bc":1,"1e47ee6875be2351":1}}}}`
+  entry = json.decode<Entry>(mark)
+  var desk = Desk.new(), roster = Roster.new()
+  desk.apply(entry)
+  roster.add([report.parse(run), report.parse(arrival)], entry.at)
+  expect Board.of(roster, desk, entry.at).others[0].standing == :left
+  roster.add([report.parse(arrival)], entry.at)
+  expect Board.of(roster, desk, entry.at).queue[0].student == "Ann"
 }

@@ -1,5 +1,6 @@
 // What the practice checker says about one student at one moment. Each report is a line of JSON.
 import json { Json }
+import xxh
 
 // A student, an assistant or a test.
 pub type Name = Text where not it.is_blank(), "can't be blank"
@@ -19,6 +20,10 @@ pub data Report {
 }
 
 pub Report is Json
+
+// Tells this report from others, wherever its line stands. Fingerprints are saved in visits.jsonl,
+// so a change to them would bring back every student who's marked as having left.
+pub fn Report.fingerprint(self) -> Text { xxh.xxh64(json.encode(self)).hex(16) }
 
 pub type Unreadable = not_json(Text) | no_tests | unexpected_tests | passed_and_failed(Name)
 

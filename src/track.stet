@@ -22,6 +22,8 @@ pub type Track {
   // since a circle ended.
   pub readonly breaks: Map<Name, Int> = Map(),
   pub readonly steps: List<Step> = [],
+  // How many of the reports had each fingerprint.
+  pub readonly counted: Map<Text, Int> = Map(),
 }
   claim @last_progress <= @last_submission <= @last_seen
   claim every _, count in @breaks { count <= @tries + 1 }
@@ -30,6 +32,7 @@ pub type Track {
 pub fn Track.new(at: Moment) -> Track {
   claim result.last_progress == at and result.last_seen == at and result.tries == 0
   claim result.ever_passed.is_empty() and result.failing.is_empty() and result.breaks.is_empty()
+  claim result.counted.is_empty()
 
   Track { last_seen: at, last_submission: at, last_progress: at }
 }
@@ -108,6 +111,13 @@ pub fn Track.record(edit self, report: Report) {
 
   claim @last_seen == report.at
 
+  // Every report is counted, even an arrival or the twin of another.
+  claim every print: Text {
+    (@counted.get(print) else 0)
+      == ((old @counted).get(print) else 0) + if print == report.fingerprint() { 1 } else { 0 }
+  }
+
+  @counted.get_or_insert(report.fingerprint(), 0) += 1
   @last_seen = report.at
   if report.seat is not none { @seat = report.seat }
   match report.kind {
@@ -116,13 +126,19 @@ pub fn Track.record(edit self, report: Report) {
     :tested => {
       is_mending = @breaks.any((_, count) => count >= circling_breaks) and @has_regained_all()
       @record_run(report.passed, report.failed)
-      if is_mending and @has_regained_all() { @breaks.clear() }
+      is_over = is_mending and @has_regained_all()
+      prove is_over == ends_a_circle(old self, report, self)
+      if is_over { @breaks.clear() }
     }
   }
 }
 
 // Two runs in a row that leave this true end a circle.
-fn Track.has_regained_all(self) -> Bool { @ever_passed.all(name => not @failing.has(name)) }
+fn Track.has_regained_all(self) -> Bool {
+  claim result == every name in @ever_passed { not @failing.has(name) }
+
+  @ever_passed.all(name => not @failing.has(name))
+}
 
 fn Track.record_run(edit self, passed: [Name], failed: [Name]) {
   broken = Set.of(failed).filter(name => @is_passing(name))
@@ -137,11 +153,25 @@ fn Track.record_run(edit self, passed: [Name], failed: [Name]) {
   }
 
   @add_step(step)
-  spec before = self
+  @count_breaks(broken)
+  @ever_passed.extend(passed)
+
+  // A test that wasn't run keeps its last result.
+  @failing = Set.of(failed).union(@failing.difference(Set.of(passed)))
+}
+
+fn Track.count_breaks(edit self, broken: Set<Name>) {
+  proved require every _, count in @breaks { count <= @tries }
+  proved require every name in broken { @ever_passed.has(name) }
+
+  claim every name: Name {
+    times_broken(self, name) == times_broken(old self, name) + if broken.has(name) { 1 } else { 0 }
+  }
+
   for name in broken {
     invariant every other: Name {
       is_counted = broken.has(other) and not _rest.has(other)
-      times_broken(self, other) == times_broken(before, other) + if is_counted { 1 } else { 0 }
+      times_broken(self, other) == times_broken(old self, other) + if is_counted { 1 } else { 0 }
     }
 
     invariant every other, count in @breaks {
@@ -150,11 +180,6 @@ fn Track.record_run(edit self, passed: [Name], failed: [Name]) {
 
     @breaks.increment(name)
   }
-
-  @ever_passed.extend(passed)
-
-  // A test that wasn't run keeps its last result.
-  @failing = Set.of(failed).union(@failing.difference(Set.of(passed)))
 }
 
 fn Track.add_step(edit self, step: Step) {

@@ -65,7 +65,7 @@ pub fn show(edit cursor: Cursor, scene: Scene) {
   if rows.get(selected) is some(row) {
     controls.student_keys(edit cursor, row, board.queue, is_visiting)
     if scene.roster.tracks.get(row.student) is some(track) {
-      controls.departure_key(edit cursor, row, track.last_seen)
+      controls.departure_key(edit cursor, row, track)
     }
   }
 
