@@ -1,5 +1,6 @@
 // A Session runs the view with no terminal.
 import ./desk { Action }
+import ./report { Report }
 import ./samples { act, minute, report_of, roster_of }
 
 const down = "\x1b[B"
@@ -306,4 +307,14 @@ test "after x, a student is back just while a report counts that didn't then" (
     rig.roster = anns_roster(file, now)
     if rig.rows().get("ann") is some(row) { expect (row.standing is not :left) == is_back }
   }
+}
+
+test "at 80 columns, two seats in one room can be told apart" {
+  var rig = Rig.new()
+  for (student, seat) in [("ann", "lab2-07"), ("bo", "lab2-31")] {
+    rig.roster.add([Report { ..report_of(student, 10, ""), seat }], minute(10))
+  }
+
+  expect rig.lines().has("ann lab2-07 circling 1/2 ++xx.. a keeps breaking")
+  expect rig.lines().has("bo lab2-31 silent 1/2 + b fails")
 }
