@@ -318,3 +318,28 @@ test "at 80 columns, two seats in one room can be told apart" {
   expect rig.lines().has("ann lab2-07 circling 1/2 ++xx.. a keeps breaking")
   expect rig.lines().has("bo lab2-31 silent 1/2 + b fails")
 }
+
+table Letter | text: Str {
+  plain      | "b"
+  digit      | "7"
+  accented   | "e\u{301}"
+  wide       | "室"
+}
+
+test "any seat of up to 10 characters is shown whole, however long the other cells are" (
+  letters: List<Letter>,
+  extra_columns: u8,
+) {
+  seat = letters.first_items(10).map(letter => letter.text).join("")
+  var rig = Rig.new()
+  long: Name = "z{"x".repeat(90)}"
+  rig.roster.add(
+    [
+      Report { ..report_of("cy", 10, ""), seat },
+      Report { ..report_of(long, 10, "a"), seat: long, failed: [long] },
+    ],
+    minute(10),
+  )
+  rig.session.resize((80 + each(0, Int(extra_columns)), 24))
+  expect rig.lines().any(line => line.starts_with("cy {seat}"))
+}
