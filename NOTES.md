@@ -60,6 +60,7 @@
 - The room is owed an explanation when at least 4 students, and a quarter of those who haven't
   finished or left, are stuck or have a hand up with one obstacle. Once it's explained, that obstacle
   isn't brought up for 10 minutes. An explanation isn't a visit, so it changes no hand and no queue.
+- The table shows a seat of up to 10 characters whole, at 80 columns too, and may cut a longer one.
 - The board rereads its files twice a second. It skips a line that it can't use, with a warning.
 - A last line with no newline counts only if it's a whole report. Otherwise there's a warning, until
   the checker ends it or, in visits.jsonl, the next action removes it.

@@ -31,8 +31,8 @@ fn open_board(assistant: Str = "kim") -> HostProcess {
 }
 
 // Acts as the checker does.
-fn submit(student: Name, results: Str, ago: Duration = 0s) {
-  line = json.encode(Report { ..report_of(student, 0, results), at: Clock.now() - ago })
+fn submit(student: Name, results: Str, ago: Duration = 0s, seat: Text? = none) {
+  line = json.encode(Report { ..report_of(student, 0, results), at: Clock.now() - ago, seat })
   write_file(results_path, ((read_file(results_path) else "").bytes) + line + "\n")
 }
 
@@ -476,13 +476,13 @@ test "a report that's written late counts before those that are dated after it" 
 
 test "a report that's dated before a student's last brings them back" with scenarios {
   in_lab(() => {
-    submit("Ann", "Abc", ago: 20m)
+    submit("Ann", "Abc", ago: 20m, seat: "lab2-07")
     kim = open_board("Kim")
     kim.type_text("x")
-    expect lists(kim, "Ann", "left 1/3 + b fails")
+    expect lists(kim, "Ann", "lab2-07 left 1/3 + b fails")
     submit("Ann", "Abc", ago: 21m)
     for board in [kim, open_board("Lee")] {
-      expect lists(board, "Ann", "silent 1/3 +. b fails") and offers(board, "Ann")
+      expect lists(board, "Ann", "lab2-07 silent 1/3 +. b fails") and offers(board, "Ann")
     }
   })
 }

@@ -1,4 +1,5 @@
 // What the screen shows.
+import unicode
 import extra/term_ui as ui
 import extra/tui { Run, Style }
 import ./board { Board, Row }
@@ -26,17 +27,41 @@ pub data Scene {
 const bold = Style { bold: true }
 const dim = Style { dim: true }
 const recent_steps = 10
+const seat_characters = 10
 const min_height_for_groups = 11
 const notice_time = 6s
 
-table Column | title: Str | width: ui.Length {
-  student    | "Student"  | :weighted(2)
-  seat       | "Seat"     | :fixed(4)
-  hand       | "Hand"     | :fixed(4)
-  status     | "Status"   | :fixed(11)
-  tests      | "Tests"    | :at_most(9)
-  recent     | "Recent"   | :fixed(recent_steps)
-  difficulty | "Obstacle" | :weighted(4)
+table Column | title: Str {
+  student    | "Student"
+  seat       | "Seat"
+  hand       | "Hand"
+  status     | "Status"
+  tests      | "Tests"
+  recent     | "Recent"
+  difficulty | "Obstacle"
+}
+
+fn Column.width(self, roster: Roster) -> ui.Length {
+  match self {
+    :student => :weighted(2)
+    :seat => :fixed(seat_width(roster))
+    :hand => :fixed(4)
+    :status => :fixed(11)
+    :tests => :at_most(9)
+    :recent => :fixed(recent_steps)
+    :difficulty => :weighted(4)
+  }
+}
+
+// It's measured since a character may take two cells, and short seats leave their room to the rest.
+fn seat_width(roster: Roster) -> Size {
+  var width: Size = Column.seat.title.size
+  for _, track in roster.tracks {
+    seat = track.seat else continue
+    width = max(width, tui.display_width(unicode.first_graphemes(seat, seat_characters)))
+  }
+
+  width
 }
 
 pub fn show(edit cursor: Cursor, scene: Scene) {
@@ -170,7 +195,11 @@ fn group_list(scene: Scene, board: Board) {
 
 // Returns the position of the selected row.
 fn student_table(edit cursor: Cursor, scene: Scene, rows: [Row]) -> Size {
-  columns = Column.all.map(column => ui.TableColumn { title: column.title, width: column.width })
+  columns = Column.all.map(column => ui.TableColumn {
+    title: column.title,
+    width: column.width(scene.roster),
+  })
+
   shown = rows.find_where(row => cursor.selected == row.student) else 0
   chosen = ui.table_list("students", columns, rows.size, shown, (index, column) => {
     ui.styled_text(cell(scene, rows[index], Column.all[column]), wraps: false)
