@@ -1,23 +1,7 @@
 # Notes
 
 ## Open questions
-- **What does the practice checker write?** SPEC.md doesn't say. The board reads a file with a line
-  of JSON for each result, so the course's checker needs a small hook that writes those.
-- **Does the checker name every test of the lab, in one order?** The board assumes so. If it names only
-  the exercise that was submitted, students who pass the first and never submit the second are
-  "finished" until somebody does, and one stray test makes all who've finished look stuck. If the
-  order varies, students who fail the same tests aren't grouped. The alternative is to give the board
-  a list of the lab's tests.
-- **How often may a hand be passed over?** SPEC.md says only that the number is fixed. It's 2.
-- **Does waiting for an earlier hand count as being passed over?** It doesn't here, since no limit
-  could hold once more hands were up than it allows. That goes for a visit to an earlier hand's whole
-  group too.
-- **Who records a raised hand?** An assistant does, with a key. Students have no way to. A
-  name that's added by `/` is a separate student if the checker later spells it another way.
-- **Should a second board be refused a name that's in use?** It isn't, so one assistant can have two
-  terminals. But two people who give one name are both shown its visit as their own.
-- **Are the times and sizes right?** Those in README.md and below are guesses, untried in a real lab.
-  A student who's circling or stalled and then falls silent loses their head start in the queue.
+None.
 
 ## Rules that must always hold
 1. When I pass a test for the first time, that counts as progress, whatever else I broke.
@@ -31,7 +15,16 @@
    mine.
 
 ## Other rules
-- Names of students, assistants and tests are compared exactly. Only the search ignores case.
+- The checker writes a line of JSON for each result, as README.md shows, so it needs a small hook. Each
+  result names every test of the lab, in one order, and the board has no other list of them.
+- A hand may be passed over twice. Waiting for an earlier hand isn't a pass, nor is a visit to that
+  hand's whole group.
+- Only assistants record hands, with a key. Students have no way to.
+- Names of students, assistants and tests are compared exactly. Only the search ignores case. So a name
+  that's added by `/` is a separate student if the checker later spells it another way.
+- Two boards may share a name, and are then one assistant, with one visit.
+- The times and sizes are those in README.md and below. A student who's circling or stalled and then
+  falls silent loses their head start in the queue.
 - A search for a seat that several students have used finds the one who was seen last, and one who has
   left only if they all have.
 - A test that a submission doesn't name keeps its last result. A failed build breaks no test.
@@ -49,6 +42,7 @@
 - A visit that's ended by `r`, even one's own, is called off. Its students' wait and rest are as if it
   had never started. A hand that it took down goes back up, with the time, place and passes that it had
   then, so visits that began meanwhile cost it nothing. The passes that it cost other hands stand.
+  An `r` that an older version wrote still counts as help.
 - An assistant makes one visit at a time. A hand can't go up during its student's visit.
 - `n` takes whoever is next when it's pressed, who may not be the one that the screen last showed.
 - A student who was marked as having left is back once any report of theirs counts that the marking

@@ -10,9 +10,14 @@ Build it with `stet build`, and try it on a made-up class:
 Run `tmp/main tmp/demo --as lee` in another terminal to be a second assistant.
 
 ## In a real lab
-Make a new folder for each session, and have each assistant open it under a name of their own. The
-boards keep their visits there, in visits.jsonl, and take turns by locking it. So every assistant has
-to be able to write that file. With separate accounts, use a folder of a common group, and `umask 002`.
+Make a new folder for each session, and have each assistant open it. **Choose a name that no other
+assistant is using.** Two boards may share one, so that you can have two terminals, but then both show
+its visit as their own.
+
+The boards keep their visits in that folder, in visits.jsonl, and take turns by locking it. So every
+assistant has to be able to write that file. With separate accounts, use a folder of a common group, and
+`umask 002`. Everyone should run the same version, since an older one skips the actions that it doesn't
+know.
 
 The checker adds a line to results.jsonl in that folder whenever a student signs in or submits:
 
@@ -74,7 +79,8 @@ keys. They don't rule out a crash, such as running out of memory.
   results, whenever each was opened. Where a line stands changes none of a student's results, unless
   two different reports of theirs have one date.
 - Recording a first pass always counts as progress. Recording anything else, such as a test that was
-  regained, never does. A test keeps its result until it's run again, and every break is counted.
+  regained, never does. A test keeps its result until it's run again. Every break is counted, and the
+  counts are cleared just by progress or by the end of a circle.
 - A student's status is the one that the table above gives. So after 15 minutes without progress
   they're called stuck, unless they've finished, and they aren't if their latest submission was
   progress and came within that time. Those times are the reports' own.
@@ -82,13 +88,18 @@ keys. They don't rule out a crash, such as running out of memory.
   by name of the tests that keep breaking, or else the build, or else the first failing test.
 
 **Visits and hands**
-- A student stays with one assistant until that visit is ended, and a second can't take them. An
-  assistant makes one visit at a time.
-- Raising a hand puts it up, unless its student is being helped, and it stays up until it's answered
-  or lowered. Every visit that answers neither it nor an earlier hand is counted against it, and there
-  are never more than two.
-- Only starting a visit makes a student count as being helped, only ending it as just helped, and only
-  marking them as gone as having left. Nobody whose hand is up or who's being helped has that mark.
+- A student stays with one assistant until that visit is finished or called off, and a second can't
+  take them. An assistant makes one visit at a time.
+- Raising a hand puts it up, unless its student is being helped, and changes nothing about one that's
+  up. It stays up until it's answered or lowered. While it's up, every visit that answers neither it nor
+  an earlier hand is counted against it, and there are never more than two.
+- Calling a visit off gives back just the hands that it took down, with the time, place and passes that
+  they had then. It changes no other hand, and nobody's time of last help.
+- Only starting a visit makes a student count as being helped, only finishing it as just helped, and
+  only marking them as gone as having left. Nobody whose hand is up or who's being helped has that mark.
+- A student is shown as having left only while their mark covers the fingerprint of every report that's
+  been recorded for them, twins included. For a mark that an older version wrote, it's while none is
+  dated after their last. That different reports have different 64-bit fingerprints isn't proved.
 - An action is written to the log only after it's been accepted, and has been synced to the disk
   before it's called done. Its JSON reads back as the same action.
 
@@ -115,6 +126,6 @@ keys. They don't rule out a crash, such as running out of memory.
   a failure at each call of the disk. It hasn't been tried on a network file system.
 - The exact size of each need, ties in the queue, the order of the groups and of the other rows, and
   the order of failing tests after the latest run's first.
-- The screen, its warnings, the search and the keys, including which students it passes on to be
-  grouped.
+- The screen, its warnings, the search and the keys. That includes which students it passes on to be
+  grouped, that only `l` asks to lower a hand, that `r` calls a visit off, and which reports `x` counts.
 - test/boards.py runs six built boards on 50,000 results from 1,000 students.
