@@ -13,31 +13,43 @@ None.
 6. Boards that have read the same files at the same time agree, whenever each was opened.
 7. Where a line stands in the file doesn't change my status, unless it has the same date as another of
    mine.
+8. With a plan, nothing that another student submits changes my status, my count of tests or my obstacle.
+9. If I'm on the class list, I'm on the board, exactly once.
+10. A plan that can't be used changes no row, and nothing in the queue, the groups or the banner.
 
 ## Other rules
-- The checker writes a line of JSON for each result, as README.md shows, so it needs a small hook. Each
-  result names every test of the lab, in one order, and the board has no other list of them.
+- The checker writes a line of JSON for each result, as README.md shows, so it needs a small hook. With no
+  plan, each result names every test of the lab, in one order, and the board has no other list of them.
 - A hand may be passed over twice. Waiting for an earlier hand isn't a pass, nor is a visit to that
   hand's whole group.
 - Only assistants record hands, with a key. Students have no way to.
 - Names of students, assistants and tests are compared exactly. Only the search ignores case. So a name
-  that's added by `/` is a separate student if the checker later spells it another way.
+  that's added by `/`, or is on the class list, is a separate student if the checker spells it another way.
 - Two boards may share a name, and are then one assistant, with one visit.
 - The times and sizes are those in README.md and below. A student who's circling or stalled and then
   falls silent loses their head start in the queue.
 - A search for a seat that several students have used finds the one who was seen last, and one who has
-  left only if they all have.
+  left only if they all have. A listed seat counts as used, and a student with no results comes after
+  those who've been seen.
 - A test that a submission doesn't name keeps its last result. A failed build breaks no test.
 - A test that's broken by the submission that made progress counts toward the next circle.
 - A report that's dated in the future is held back until then, with a warning. The student's others
   count meanwhile. If the board's clock is set back, those that are then in the future are held back
   again.
-- A student's obstacle is a test that keeps breaking, or else a failed build, or else the first test
-  that's still failing, taking the latest run first. Of several that keep breaking, it's the first by
-  name. Names of tests and of students are ordered by code point, so Z is before a, and t10 before t2.
+- A student's obstacle is a test that keeps breaking, or else a failed build, or else their next
+  test. With no plan, that's the first test that's still failing, taking the latest run first. Of several
+  that keep breaking, it's the first by name. Names of tests and of students are ordered by code point,
+  so Z is before a, and t10 before t2.
+- With a plan, the next test is the first listed test that the latest run failed, or else the first
+  required one that isn't passing. "First" is in the plan's order: the required tests as written, and then
+  the optional ones. A failed build or an arrival isn't a run. "enq fails" and "enq not tried" are
+  different obstacles, and a student who has finished can still have one.
 - The queue goes by the time since progress or the last visit, plus 10 minutes for circling and 5 for
   a stall. A hand counts as at least 20 minutes, plus the time that it has been up. Ties go by name.
   A visit or a hand that's dated in the future, by another board's clock, takes nothing off that.
+- A listed student with no counted report isn't stuck, and has no next test or obstacle. From 15 minutes
+  after the start they're offered after everyone else, by name, even once they've had a visit. A hand
+  gives them its usual place.
 - After a visit, a student isn't offered for 5 minutes, unless their hand goes up.
 - A visit that's ended by `r`, even one's own, is called off. Its students' wait and rest are as if it
   had never started. A hand that it took down goes back up, with the time, place and passes that it had
@@ -54,12 +66,22 @@ None.
 - The room is owed an explanation when at least 4 students, and a quarter of those who haven't
   finished or left, are stuck or have a hand up with one obstacle. Once it's explained, that obstacle
   isn't brought up for 10 minutes. An explanation isn't a visit, so it changes no hand and no queue.
+  A student with no results counts toward the quarter only while their hand is up or they're being helped.
+- The overview leaves out anyone who has left. It counts a student as stuck just when the heading does,
+  so during a visit too. A student who has finished is on an optional exercise if their latest run failed
+  one of its tests.
 - The table shows a seat of up to 10 characters whole, at 80 columns too, and may cut a longer one.
 - The board rereads its files twice a second. It skips a line that it can't use, with a warning.
 - A last line with no newline counts only if it's a whole report. Otherwise there's a warning, until
   the checker ends it or, in visits.jsonl, the next action removes it.
 - While results.jsonl can't be read, a board keeps what it last read, with a warning. If either file
   is emptied, or visits.jsonl is removed, the boards forget what was in it.
+- A plan that's missing is no plan, and has no warning. One that can't be read or has a mistake is
+  ignored whole, with a warning, and the board doesn't keep the one before. No change to the plan changes
+  a hand, a visit or a "left" mark.
+- In a plan, a null "starts", "students" or "seat" is as if it were left out. Even an empty "students"
+  needs "starts". Students may share a seat.
+- `--sample` writes a plan only along with its results, and never replaces one.
 - While visits.jsonl can't be read, the board names nobody to visit next, and no groups. An action
   that can't be saved doesn't happen.
 - The exit code is 0 after `q`, 130 after Ctrl-C, 2 for a wrong command line, and 1 if the folder or
