@@ -1,0 +1,85 @@
+// What the instructor says the lab is: its exercises, and who should be there.
+import json { Json }
+import ./report { Name }
+
+pub data Exercise { name: Name, tests: List<Name>, optional: Bool = false }
+pub data Student { name: Name, seat: Text? = none }
+
+// A plan as it's written in its file, which may have mistakes.
+pub data Draft {
+  exercises: List<Exercise>,
+  starts: Moment? = none,
+  students: List<Student>? = none,
+}
+
+pub Draft is Json
+
+pub type Plan {
+  pub readonly exercises: List<Exercise>,
+  pub readonly required: Set<Name>,
+  // Every listed test: the required ones as written, and then the optional ones.
+  pub readonly order: List<Name>,
+  pub readonly starts: Moment?,
+  pub readonly students: Map<Name, Student>,
+}
+
+pub type Mistake =
+  | wrong_form(Text)
+  | no_tests(exercise: Name)
+  | nothing_required
+  | no_start
+  | exercise_twice(Name)
+  | test_twice(Name)
+  | student_twice(Name)
+
+pub Mistake is Shown {
+  fn text(self) -> Text {
+    match self {
+      :wrong_form(problem) => problem
+      :no_tests(exercise) => "the exercise {exercise} has no tests"
+      :nothing_required => "it has no required exercise"
+      :no_start => `"students" needs "starts"`
+      :exercise_twice(name) => "the exercise {name} is listed twice"
+      :test_twice(name) => "the test {name} is listed twice"
+      :student_twice(name) => "the student {name} is listed twice"
+    }
+  }
+}
+
+pub fn Plan.parse(contents: [u8]) -> Plan {
+  Plan.of(json.decode_strict<Draft>(contents) catch e { fail Mistake.wrong_form("{e}") })
+}
+
+pub fn Plan.of(draft: Draft) -> Plan {
+  exercises = draft.exercises
+  students = draft.students else []
+  required = exercises.filter(each => not each.optional).flat_map(each => each.tests)
+  order = required + exercises.filter(each => each.optional).flat_map(each => each.tests)
+
+  if exercises.first_where(each => each.tests.is_empty()) is some(empty) {
+    fail Mistake.no_tests(empty.name)
+  }
+
+  if required.is_empty() { fail Mistake.nothing_required }
+  if draft.students is not none and draft.starts is none { fail Mistake.no_start }
+  if repeated(exercises.map(each => each.name)) is some(name) { fail Mistake.exercise_twice(name) }
+  if repeated(order) is some(name) { fail Mistake.test_twice(name) }
+  if repeated(students.map(each => each.name)) is some(name) { fail Mistake.student_twice(name) }
+
+  Plan {
+    exercises,
+    required: Set.of(required),
+    order,
+    starts: draft.starts,
+    students: Map.of(students, student => (student.name, student)),
+  }
+}
+
+fn repeated(names: [Name]) -> Name? {
+  var seen = Set<Name>()
+  for name in names {
+    if not seen.add(name) { return name }
+  }
+
+  none
+}
