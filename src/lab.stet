@@ -1,5 +1,6 @@
 // The lab's folder, and what was last read from it.
 import ./desk_file { DeskFile }
+import ./plan_file { PlanFile }
 import ./report { Name }
 import ./request { Request }
 import ./results_file { ResultsFile }
@@ -8,6 +9,7 @@ pub type Lab {
   folder: Path,
   pub readonly results: ResultsFile = ResultsFile.new(),
   pub readonly visits: DeskFile,
+  pub readonly plan_file: PlanFile = PlanFile.new(),
   results_error: Text? = none,
   visits_error: Text? = none,
 }
@@ -21,6 +23,7 @@ pub fn Lab.open(folder: Path) -> Lab {
 
 // The lab goes on whatever happens to its files, so a failure only becomes a warning.
 pub fn Lab.refresh(edit self) {
+  @plan_file = PlanFile.read(@folder)
   @results_error = none
   @results.refresh(@folder, Clock.now()) catch e { @results_error = "Can't read {e.unquoted()}" }
   @visits_error = none
@@ -46,6 +49,7 @@ pub fn Lab.warnings(self) -> List<Text> {
     @visits.lines.loose_end_warning(desk_file.name),
     @results.lines.warning(results_file.name),
     @results.lines.loose_end_warning(results_file.name),
+    @plan_file.warning(@results.roster.tests),
   ] {
     if warning is some(text) { warnings.push(text) }
   }

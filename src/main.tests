@@ -9,6 +9,7 @@ import ./report { Name, Report }
 import ./samples { report_of }
 
 const results_path = "lab/results.jsonl"
+const plan_path = "lab/plan.json"
 
 fn in_lab(scene: fn()) {
   scenarios.run(main, autostart: false, files: [(results_path, "")], scene)
@@ -32,8 +33,11 @@ fn open_board(assistant: Str = "kim") -> HostProcess {
 
 // Acts as the checker does.
 fn submit(student: Name, results: Str, ago: Duration = 0s, seat: Text? = none) {
-  line = json.encode(Report { ..report_of(student, 0, results), at: Clock.now() - ago, seat })
-  write_file(results_path, ((read_file(results_path) else "").bytes) + line + "\n")
+  add_line(Report { ..report_of(student, 0, results), at: Clock.now() - ago, seat })
+}
+
+fn add_line(report: Report) {
+  write_file(results_path, ((read_file(results_path) else "").bytes) + json.encode(report) + "\n")
 }
 
 test "the board follows the checker and the clock until q is pressed" with scenarios {
@@ -484,5 +488,36 @@ test "a report that's dated before a student's last brings them back" with scena
     for board in [kim, open_board("Lee")] {
       expect lists(board, "Ann", "lab2-07 silent 1/3 +. b fails") and offers(board, "Ann")
     }
+  })
+}
+
+const stack = `{"name": "stack", "tests": ["push", "pop"]}`
+const queue = `{"name": "queue", "tests": ["enq", "deq"]}`
+const bonus = `{"name": "bonus", "tests": ["big"], "optional": true}`
+
+fn write_plan(exercises: [Str] = [stack, queue, bonus]) {
+  write_file(plan_path, "\{\"exercises\": [{exercises.join(", ")}]}")
+}
+
+fn run_tests(student: Name, passed: List<Name>, failed: List<Name> = [], ago: Duration = 0s) {
+  add_line(Report { at: Clock.now() - ago, student, passed, failed })
+}
+
+test "within a second, the board warns of unlisted tests, or of a plan that it can't use"
+    with scenarios {
+  in_lab(() => {
+    run_tests("Ann", ["push", "scratch"])
+    run_tests("Ann", ["held_back"], ago: -1h)
+    kim = open_board()
+    expect not screen(kim).contains("plan")
+    write_plan()
+    wait(1s)
+    expect screen(kim).contains("1 test isn't in the plan: scratch")
+    write_plan([stack, bonus.replace("optional", "extra")])
+    wait(1s)
+    expect screen(kim).contains("Ignoring plan.json: exercises[1].extra isn't allowed here")
+    remove_file(plan_path)
+    wait(1s)
+    expect not screen(kim).contains("plan")
   })
 }

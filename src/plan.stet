@@ -47,7 +47,12 @@ pub Mistake is Shown {
 }
 
 pub fn Plan.parse(contents: [u8]) -> Plan {
-  Plan.of(json.decode_strict<Draft>(contents) catch e { fail Mistake.wrong_form("{e}") })
+  // The error's own text is longer, and doesn't name an unknown field.
+  draft = json.parse(contents).root().decode_strict<Draft>() catch e {
+    fail Mistake.wrong_form("{if e.path.is_empty() { "it" } else { e.path }} {e.reason}")
+  }
+
+  Plan.of(draft)
 }
 
 pub fn Plan.of(draft: Draft) -> Plan {

@@ -53,8 +53,9 @@ test "no name may be blank" {
 }
 
 test "an unknown field is named, wherever it is" {
-  field = each("optional", "students", "seat")
-  expect mistake(field, "{field}x").contains("{field}x")
+  expect mistake("students", "extra") == "extra isn't allowed here"
+  expect mistake("optional", "extra") == "exercises[1].extra isn't allowed here"
+  expect mistake("seat", "extra") == "students[0].extra isn't allowed here"
 }
 
 test "anything of another form is refused" {
