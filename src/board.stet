@@ -2,6 +2,7 @@
 import ./desk { Departure, Desk, Visit }
 import ./diagnosis { Condition, Obstacle }
 import ./hands { Hand, keeps_turns }
+import ./plan { Plan }
 import ./report { Name }
 import ./roster { Roster }
 import ./track { Track }
@@ -29,10 +30,21 @@ pub fn Row.is_stuck(self) -> Bool {
   @standing is not :left and @condition is some(condition) and condition.is_stuck
 }
 
+// With no plan, the board has to guess the lab's tests from what has been run.
+fn tests_to_pass(roster: Roster, plan: Plan?) -> read Set<Name> {
+  if plan is some(given) { given.required } else { roster.tests }
+}
+
+// How many of the tests that it takes to finish the student is passing, and how many there are.
+pub fn score(student: Name, roster: Roster, plan: Plan?) -> (Int, Int) {
+  tests = tests_to_pass(roster, plan)
+  (roster.tracks.get(student)?.passing_count(tests) else 0, tests.size)
+}
+
 // `queue` has the students to visit, in order, and `others` has everyone else.
 pub data Board { queue: List<Row>, others: List<Row> }
 
-pub fn Board.of(roster: Roster, desk: Desk, now: Moment) -> Board {
+pub fn Board.of(roster: Roster, plan: Plan?, desk: Desk, now: Moment) -> Board {
   // **A student who's being helped isn't offered.**
   claim every row in result.queue { not desk.visits.has(row.student) }
 
@@ -40,14 +52,14 @@ pub fn Board.of(roster: Roster, desk: Desk, now: Moment) -> Board {
   // have left.
   claim every student, _ in desk.hands.raised { result.queue.any(row => row.student == student) }
   claim every student, track in roster.tracks {
-    if diagnosis.condition(track, roster.tests, now).is_stuck
+    if diagnosis.condition(track, tests_to_pass(roster, plan), now).is_stuck
         and is_unattended(desk, student, track, now) {
       result.queue.any(row => row.student == student)
     }
   }
 
   // Nobody else is offered, and nobody twice.
-  claim every row in result.queue { needs_visit(row.student, roster, desk, now) }
+  claim every row in result.queue { needs_visit(row.student, roster, plan, desk, now) }
   claim has_no_repeats(result.queue)
 
   // Every student has a row, which says what their results and the desk do.
@@ -56,9 +68,9 @@ pub fn Board.of(roster: Roster, desk: Desk, now: Moment) -> Board {
       or result.others.any(row => row.student == student)
   }
 
-  claim every row in result.queue { is_faithful(row, roster, desk, now) }
+  claim every row in result.queue { is_faithful(row, roster, plan, desk, now) }
   claim every row in result.others {
-    is_faithful(row, roster, desk, now) and row.standing is not :waiting
+    is_faithful(row, roster, plan, desk, now) and row.standing is not :waiting
   }
 
   // The queue is in order of need, apart from the hands that are due.
@@ -72,17 +84,23 @@ pub fn Board.of(roster: Roster, desk: Desk, now: Moment) -> Board {
   // The first offer never passes over a hand once too often.
   claim if result.queue.size > 0 { keeps_turns(desk.hands, [result.queue[0].student]) }
 
-  rows = all_rows(roster, desk, now)
+  rows = all_rows(roster, plan, desk, now)
   queue = queue_from(rows)
   var others = rows.filter(row => row.standing is not :waiting)
   others.sort_by(row => (place_among_others(row), row.student[..]))
   Board { queue, others }
 }
 
-pub spec fn needs_visit(student: Name, roster: Roster, desk: Desk, now: Moment) -> Bool {
+pub spec fn needs_visit(
+  student: Name,
+  roster: Roster,
+  plan: Plan?,
+  desk: Desk,
+  now: Moment,
+) -> Bool {
   desk.hands.raised.has(student)
     or (roster.tracks.get(student) is some(track)
-      and diagnosis.condition(track, roster.tests, now).is_stuck
+      and diagnosis.condition(track, tests_to_pass(roster, plan), now).is_stuck
       and is_unattended(desk, student, track, now))
 }
 
@@ -166,9 +184,9 @@ fn place_among_others(row: Row) -> Int {
 }
 
 // Whether the row has its student's status, obstacle and hand, and the standing that they give.
-spec fn is_faithful(row: Row, roster: Roster, desk: Desk, now: Moment) -> Bool {
+spec fn is_faithful(row: Row, roster: Roster, plan: Plan?, desk: Desk, now: Moment) -> Bool {
   has_findings = if roster.tracks.get(row.student) is some(track) {
-    row.condition == diagnosis.condition(track, roster.tests, now)
+    row.condition == diagnosis.condition(track, tests_to_pass(roster, plan), now)
       and row.obstacle == diagnosis.obstacle(track)
   } else {
     row.condition is none and row.obstacle is none
@@ -188,11 +206,11 @@ spec fn is_faithful(row: Row, roster: Roster, desk: Desk, now: Moment) -> Bool {
     and has_standing
     and (row.standing is :being_helped(_)) == desk.visits.has(row.student)
     and row.hand == desk.hands.raised.get(row.student)
-    and (row.standing is :waiting) == needs_visit(row.student, roster, desk, now)
+    and (row.standing is :waiting) == needs_visit(row.student, roster, plan, desk, now)
 }
 
-fn all_rows(roster: Roster, desk: Desk, now: Moment) -> List<Row> {
-  claim every row in result { is_faithful(row, roster, desk, now) }
+fn all_rows(roster: Roster, plan: Plan?, desk: Desk, now: Moment) -> List<Row> {
+  claim every row in result { is_faithful(row, roster, plan, desk, now) }
   claim every row in result { counts_the_wait(row, roster, desk, now) }
   claim every student, _ in roster.tracks { result.any(row => row.student == student) }
   claim every student, _ in desk.hands.raised { result.any(row => row.student == student) }
@@ -201,18 +219,18 @@ fn all_rows(roster: Roster, desk: Desk, now: Moment) -> List<Row> {
   var students = Set.of(roster.tracks.keys())
   students.extend(desk.hands.raised.keys())
   students.extend(desk.visits.keys())
-  students.keys().map(student => row_for(student, roster, desk, now))
+  students.keys().map(student => row_for(student, roster, plan, desk, now))
 }
 
-fn row_for(student: Name, roster: Roster, desk: Desk, now: Moment) -> Row {
-  claim result.student == student and is_faithful(result, roster, desk, now)
+fn row_for(student: Name, roster: Roster, plan: Plan?, desk: Desk, now: Moment) -> Row {
+  claim result.student == student and is_faithful(result, roster, plan, desk, now)
   claim counts_the_wait(result, roster, desk, now)
 
   hand = desk.hands.raised.get(student)
   last_helped = desk.last_helped.get(student)
   var row = Row { student, standing: :fine, condition: none, obstacle: none, hand, need: 0s }
   if roster.tracks.get(student) is some(track) {
-    condition = diagnosis.condition(track, roster.tests, now)
+    condition = diagnosis.condition(track, tests_to_pass(roster, plan), now)
     row.condition = condition
     row.obstacle = diagnosis.obstacle(track)
 

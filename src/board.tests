@@ -5,12 +5,12 @@ const circle = "Ab aB Ab aB"
 const stall = "Ab Ab Ab Ab"
 
 fn queue_at(at_minute: Int, roster: Roster, desk: Desk) -> List<Name> {
-  Board.of(roster, desk, minute(at_minute)).queue.map(row => row.student)
+  Board.of(roster, none, desk, minute(at_minute)).queue.map(row => row.student)
 }
 
 test "a circle comes before a stall, and that before a silence, and the rest aren't offered" {
   roster = roster_of([("ann", ""), ("bo", stall), ("cy", circle), ("di", "AB"), ("ed", "a a A")])
-  board = Board.of(roster, Desk.new(), minute(15))
+  board = Board.of(roster, none, Desk.new(), minute(15))
   expect board.queue.map(row => row.student) == ["cy", "bo", "ann"]
   expect board.others.map(row => row.student) == ["ed", "di"]
 }
@@ -97,7 +97,7 @@ test "whatever is done, each student is listed once, and the first can be visite
       continue
     }
 
-    board = Board.of(roster, desk, minute(now))
+    board = Board.of(roster, none, desk, minute(now))
     queue = board.queue.map(row => row.student)
     listed = queue + board.others.map(row => row.student)
     expect listed.filter(student => student != "zoe").sorted() == ["ann", "bo", "cy", "di"]
@@ -111,7 +111,7 @@ test "whatever is done, each student is listed once, and the first can be visite
 }
 
 fn need_at(at_minute: Int, submissions: Str, desk: Desk = Desk.new()) -> Duration {
-  Board.of(roster_of([("ann", submissions)]), desk, minute(at_minute)).queue[0].need
+  Board.of(roster_of([("ann", submissions)]), none, desk, minute(at_minute)).queue[0].need
 }
 
 test "need is the time since progress, plus ten minutes for a circle and five for a stall" {
@@ -146,7 +146,7 @@ test "in an older log, a report that's dated before a student left doesn't bring
     at_minute: 20,
   )
   roster.add([report_of("ann", 1, "a")], minute(30))
-  expect Board.of(roster, desk, minute(30)).others[0].standing == :left
+  expect Board.of(roster, none, desk, minute(30)).others[0].standing == :left
 }
 
 test "those who aren't waiting are listed by how soon they may be" {
@@ -156,7 +156,7 @@ test "those who aren't waiting are listed by how soon they may be" {
   act(edit desk, "kim", :start(["di"]))
   act(edit desk, "kim", :end(desk.visits["di"]), at_minute: 19)
   act(edit desk, "kim", :start(["ed"]), at_minute: 19)
-  expect Board.of(roster, desk, minute(20)).others.map(row => row.student)
+  expect Board.of(roster, none, desk, minute(20)).others.map(row => row.student)
     == ["ed", "di", "cy", "bo", "ann"]
 }
 

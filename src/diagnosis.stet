@@ -19,7 +19,7 @@ claim every each: Condition { each.is_stuck == (each is :circling | :stalled | :
 // Students with equal obstacles have the same difficulty.
 pub type Obstacle = keeps_breaking(Name) | cannot_pass(Name) | cannot_build
 
-// `lab_tests` is every test that anyone in the lab has run.
+// `lab_tests` is the tests that it takes to finish.
 pub fn condition(track: Track, lab_tests: Set<Name>, now: Moment) -> Condition {
   // **Nobody is overlooked** after a quarter of an hour without progress, however they spent it.
   claim if now - track.last_progress >= 15m { result.is_stuck or result is :finished }

@@ -6,6 +6,7 @@ import ./board { Row }
 import ./controls { Cursor }
 import ./desk { Desk }
 import ./marks
+import ./plan { Plan }
 import ./report { Name }
 import ./roster { Roster }
 import ./search
@@ -41,7 +42,7 @@ pub fn find_student(edit cursor: Cursor, rows: [Row], roster: Roster) {
   if is_closing { cursor.query = none }
 }
 
-pub fn details(edit cursor: Cursor, rows: [Row], roster: Roster, now: Moment) {
+pub fn details(edit cursor: Cursor, rows: [Row], roster: Roster, plan: Plan?, now: Moment) {
   row = rows.first_where(each => cursor.inspecting == each.student) else {
     cursor.inspecting = none
     return
@@ -53,7 +54,7 @@ pub fn details(edit cursor: Cursor, rows: [Row], roster: Roster, now: Moment) {
     width: :percent(90),
     gap: 1,
     () => {
-      ui.text(wording.reasons(row, roster, now))
+      ui.text(wording.reasons(row, roster, plan, now))
       if roster.tracks.get(row.student) is some(track) { history(track) }
       if ui.is_pressed(:escape, help: "close") { cursor.inspecting = none }
       ui.key_help()

@@ -3,7 +3,7 @@ import ./desk { Desk }
 import ./samples { act, minute, roster_of }
 
 fn groups_at(at_minute: Int, students: [(Name, Str)], desk: Desk) -> List<Group> {
-  among(Board.of(roster_of(students), desk, minute(at_minute)).queue)
+  among(Board.of(roster_of(students), none, desk, minute(at_minute)).queue)
 }
 
 test "students are grouped by obstacle, with the most pressing first" {

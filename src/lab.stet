@@ -36,7 +36,7 @@ pub fn Lab.perform(edit self, assistant: Name, request: Request) {
   @visits.act(
     @folder,
     assistant,
-    desk => request.action(assistant, @results.roster, desk, Clock.now()),
+    desk => request.action(assistant, @results.roster, @plan_file.plan, desk, Clock.now()),
   )
 }
 

@@ -58,7 +58,7 @@ test "a real mark stands for the reports that it counted, and for no others" {
   var desk = Desk.new(), roster = Roster.new()
   desk.apply(entry)
   roster.add([report.parse(run), report.parse(arrival)], entry.at)
-  expect Board.of(roster, desk, entry.at).others[0].standing == :left
+  expect Board.of(roster, none, desk, entry.at).others[0].standing == :left
   roster.add([report.parse(arrival)], entry.at)
-  expect Board.of(roster, desk, entry.at).queue[0].student == "Ann"
+  expect Board.of(roster, none, desk, entry.at).queue[0].student == "Ann"
 }

@@ -32,6 +32,7 @@ fn show(edit lab: Lab, edit cursor: Cursor, assistant: Name) {
   scene = Scene {
     assistant,
     roster: lab.results.roster,
+    plan: lab.plan_file.plan,
     desk: lab.visits.desk,
     is_desk_current: lab.is_desk_current(),
     warnings: lab.warnings(),

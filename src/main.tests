@@ -521,3 +521,19 @@ test "within a second, the board warns of unlisted tests, or of a plan that it c
     expect not screen(kim).contains("plan")
   })
 }
+
+test "with a plan, a stray test keeps nobody from finishing, and is still progress" with scenarios {
+  in_lab(() => {
+    write_plan()
+    run_tests("Ann", ["push", "pop", "enq", "deq"], ago: 30m)
+    run_tests("Bob", ["push"], ["pop"], ago: 20m)
+    run_tests("Bob", ["scratch"], ["pop"], ago: 2m)
+    kim = open_board()
+    expect lists(kim, "Ann", "finished 4/4 +") and lists(kim, "Bob", "steady 1/4 ++ pop fails")
+    expect shows(kim, "Nobody is waiting") and shows(kim, "1 test isn't in the plan: scratch")
+    kim.type_text("n")
+    expect shows(kim, "There's nobody to visit")
+    kim.type_text("/Ann\ri")
+    expect shows(kim, "Passes every required test.")
+  })
+}

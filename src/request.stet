@@ -1,6 +1,7 @@
 // What an assistant asks for with a key.
 import ./board { Board, needs_visit }
 import ./desk { Action, Desk, Refusal, allows }
+import ./plan { Plan }
 import ./report { Name }
 import ./roster { Roster }
 
@@ -8,14 +9,21 @@ pub type Request = visit_next | finish | act(Action)
 
 // The screen may be a moment behind the other boards, so who's next is settled here, against the
 // desk as it is now.
-pub fn Request.action(self, assistant: Name, roster: Roster, desk: Desk, now: Moment) -> Action {
+pub fn Request.action(
+  self,
+  assistant: Name,
+  roster: Roster,
+  plan: Plan?,
+  desk: Desk,
+  now: Moment,
+) -> Action {
   // **`n` finds somebody whenever anyone is waiting,** and it's the first in the queue.
   claim if self is :visit_next {
-    succeeds == any student: Name { needs_visit(student, roster, desk, now) }
+    succeeds == any student: Name { needs_visit(student, roster, plan, desk, now) }
   }
 
   claim if self is :visit_next and succeeds {
-    Board.of(roster, desk, now).queue.first() is some(first)
+    Board.of(roster, plan, desk, now).queue.first() is some(first)
       and result is :start(students)
       and students == [first.student]
   }
@@ -38,7 +46,7 @@ pub fn Request.action(self, assistant: Name, roster: Roster, desk: Desk, now: Mo
 
   match self {
     :visit_next => {
-      board = Board.of(roster, desk, now)
+      board = Board.of(roster, plan, desk, now)
       next = board.queue.first() else fail Refusal.nobody_to_visit
       :start([next.student])
     }

@@ -4,8 +4,14 @@ test "n and d say why there's nothing to do" {
   roster = roster_of([("ann", "Ab")])
   var desk = Desk.new()
   act(edit desk, "lee", :start(["ann"]))
-  expect Request.visit_next.action("kim", roster, desk, minute(30)) fails Refusal.nobody_to_visit
-  expect Request.finish.action("kim", roster, desk, minute(30)) fails Refusal.visit_is_over
+  expect Request.visit_next.action(
+    "kim",
+    roster,
+    none,
+    desk,
+    minute(30),
+  ) fails Refusal.nobody_to_visit
+  expect Request.finish.action("kim", roster, none, desk, minute(30)) fails Refusal.visit_is_over
 }
 
 type Student = ann | bo | cy | di | ed
@@ -19,9 +25,9 @@ test "pressing n and d reaches everyone who's waiting, once each" (hands: List<S
   }
 
   for _ in waiting {
-    act(edit desk, "kim", Request.visit_next.action("kim", roster, desk, minute(60)), 60)
+    act(edit desk, "kim", Request.visit_next.action("kim", roster, none, desk, minute(60)), 60)
     visited.extend(desk.visits.keys())
-    act(edit desk, "kim", Request.finish.action("kim", roster, desk, minute(60)), 60)
+    act(edit desk, "kim", Request.finish.action("kim", roster, none, desk, minute(60)), 60)
   }
 
   expect visited.sorted() == waiting.keys().sorted()

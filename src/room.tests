@@ -10,7 +10,7 @@ fn topic_at(at_minute: Int, crowds: [(Int, Str)], desk: Desk = Desk.new()) -> Ob
     for _ in 0..count { students.push(("s{students.size}", submissions)) }
   }
 
-  board = Board.of(roster_of(students), desk, minute(at_minute))
+  board = Board.of(roster_of(students), none, desk, minute(at_minute))
   topic(board.queue + board.others, desk.explained, minute(at_minute))?.obstacle
 }
 

@@ -6,7 +6,7 @@ import ./samples { act, minute, report_of, roster_of }
 fn find(query: Str) -> Name? {
   var roster = roster_of([("Joanna", ""), ("anna", ""), ("Ann", ""), ("ann", ""), ("Émile", "")])
   roster.add([Report { ..report_of("bo", 0, ""), seat: "B4" }], minute(0))
-  best_match(query, Board.of(roster, Desk.new(), minute(0)).others, roster)
+  best_match(query, Board.of(roster, none, Desk.new(), minute(0)).others, roster)
 }
 
 test "a name is found by any part, in any case, and the closest wins" {
@@ -23,7 +23,7 @@ test "a seat finds the student who's in it, and not one who has left it" {
   roster.add([Report { ..report_of("ann", 0, ""), seat: "B4" }], minute(0))
   act(edit desk, "kim", :mark_left(Departure { student: "ann", last_seen: minute(0) }))
   roster.add([Report { ..report_of("zoe", 5, ""), seat: "B4" }], minute(5))
-  expect best_match("b4", Board.of(roster, desk, minute(5)).others, roster) == "zoe"
+  expect best_match("b4", Board.of(roster, none, desk, minute(5)).others, roster) == "zoe"
 }
 
 type Student = ann | cy | zoe
@@ -49,7 +49,7 @@ test "a seat finds whoever last used it and hasn't moved or left" (moves: List<M
       }
     }
 
-    rows = Board.of(roster, desk, minute(index)).others
+    rows = Board.of(roster, none, desk, minute(index)).others
     for seat in Seat.all {
       (student, _) = present.last_where(((_, taken)) => taken == seat) else continue
       expect best_match(seat.name, rows, roster) == student.name

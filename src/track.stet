@@ -41,7 +41,7 @@ pub fn Track.is_passing(self, name: Name) -> Bool {
   @ever_passed.has(name) and not @failing.has(name)
 }
 
-pub fn Track.passing_count(self) -> Int { @ever_passed.count(name => not @failing.has(name)) }
+pub fn Track.passing_count(self, tests: Set<Name>) -> Int { tests.count(name => @is_passing(name)) }
 
 pub spec fn passes_something_new(track: Track, report: Report) -> Bool {
   report.kind is :tested and any name in report.passed { not track.ever_passed.has(name) }

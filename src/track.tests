@@ -25,7 +25,8 @@ test "signing in again isn't a submission" {
 
 test "a test that wasn't run keeps its last result" {
   track = track_of(["Abc", "Bd"])
-  expect track.passing_count() == 2 and track.failing.keys() == ["d", "c"]
+  expect track.passing_count(Set.of<Name>(["a", "b", "c", "d"])) == 2
+    and track.failing.keys() == ["d", "c"]
 }
 
 test "breaks are counted from the last progress" {

@@ -8,6 +8,7 @@ import ./desk { Desk, Visit }
 import ./dialogs
 import ./groups
 import ./marks
+import ./plan { Plan }
 import ./report { Name }
 import ./room
 import ./roster { Roster }
@@ -17,6 +18,7 @@ import ./wording
 pub data Scene {
   assistant: Name,
   roster: read Roster,
+  plan: read Plan?,
   desk: read Desk,
   // False while the other assistants' actions can't be read.
   is_desk_current: Bool = true,
@@ -65,7 +67,7 @@ fn seat_width(roster: Roster) -> Size {
 }
 
 pub fn show(edit cursor: Cursor, scene: Scene) {
-  board = Board.of(scene.roster, scene.desk, scene.now)
+  board = Board.of(scene.roster, scene.plan, scene.desk, scene.now)
   rows = board.queue + board.others
   heading(scene, rows)
   room_banner(edit cursor, scene, rows)
@@ -98,7 +100,7 @@ pub fn show(edit cursor: Cursor, scene: Scene) {
   if ui.is_pressed(:char('q'), help: "quit") { ui.quit() }
   ui.key_help()
   dialogs.find_student(edit cursor, rows, scene.roster)
-  dialogs.details(edit cursor, rows, scene.roster, scene.now)
+  dialogs.details(edit cursor, rows, scene.roster, scene.plan, scene.now)
   dialogs.confirm_release(edit cursor, scene.desk)
 }
 
@@ -143,7 +145,7 @@ fn next_visit(scene: Scene, board: Board) {
 
     row = board.queue.first() else return ui.label("Nobody is waiting for a visit.", style: dim)
     ui.label(wording.name_and_seat(scene.roster, row.student), style: bold)
-    ui.label(wording.reasons(row, scene.roster, scene.now))
+    ui.label(wording.reasons(row, scene.roster, scene.plan, scene.now))
   })
 }
 
@@ -162,7 +164,7 @@ fn current_visit(scene: Scene, visit: Visit, rows: [Row]) {
       )
       ui.label(
         if members is [only] {
-          wording.reasons(only, scene.roster, scene.now)
+          wording.reasons(only, scene.roster, scene.plan, scene.now)
         } else {
           wording.difficulties(members)
         }
@@ -220,7 +222,10 @@ fn cell(scene: Scene, row: Row, column: Column) -> List<Run> {
       ""
     }
     :status => wording.status(row)
-    :tests => "{track?.passing_count() else 0}/{scene.roster.tests.size}"
+    :tests => {
+      (passing, total) = board.score(row.student, scene.roster, scene.plan)
+      "{passing}/{total}"
+    }
     :recent => return if track is some(known) {
       marks.of(known.steps.last_items(recent_steps))
     } else {

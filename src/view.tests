@@ -8,6 +8,7 @@ const down = "\x1b[B"
 // Kim's board, 20 minutes into a lab.
 type Rig {
   roster: Roster,
+  plan: Plan? = none,
   desk: Desk = Desk.new(),
   cursor: Cursor = Cursor {},
   session: ui.Session = ui.Session.new((80, 24)),
@@ -18,7 +19,15 @@ fn Rig.new() -> Rig {
 }
 
 fn Rig.press(edit self, keys: Str) -> tui.Frame {
-  scene = Scene { assistant: "kim", roster: @roster, desk: @desk, warnings: [], now: minute(20) }
+  scene = Scene {
+    assistant: "kim",
+    roster: @roster,
+    plan: @plan,
+    desk: @desk,
+    warnings: [],
+    now: minute(20),
+  }
+
   @session.send_keys(keys)
   @session.render((edit provider) => with ui.View = edit provider { show(edit @cursor, scene) })
 }
@@ -203,7 +212,7 @@ table Key | typed: Str {
 fn Rig.perform(edit self, key: Key) {
   _ = @press(key.typed)
   request = @cursor.request.take() else return
-  act(edit @desk, "kim", request.action("kim", @roster, @desk, minute(20)), 20) catch _ {}
+  act(edit @desk, "kim", request.action("kim", @roster, @plan, @desk, minute(20)), 20) catch _ {}
 }
 
 test "whatever keys are pressed, a hand comes down just at l or a visit" (keys: List<Key>) {
@@ -264,7 +273,7 @@ test "whatever came before, r puts its students' rows back as they were, and no 
 }
 
 fn Rig.rows(self) -> Map<Name, Row> {
-  board = Board.of(@roster, @desk, minute(20))
+  board = Board.of(@roster, @plan, @desk, minute(20))
   Map.of(board.queue + board.others, row => (row.student, row))
 }
 

@@ -2,6 +2,7 @@
 import ./board { Row }
 import ./diagnosis { Condition, Obstacle }
 import ./hands { max_passes }
+import ./plan { Plan }
 import ./report { Name }
 import ./roster { Roster }
 import ./track { Track }
@@ -37,7 +38,7 @@ pub fn status(row: Row) -> Text {
 }
 
 // Why this student should have a visit.
-pub fn reasons(row: Row, roster: Roster, now: Moment) -> Text {
+pub fn reasons(row: Row, roster: Roster, plan: Plan?, now: Moment) -> Text {
   var sentences = List<Text>()
   if row.hand is some(hand) {
     passes = if hand.passes > 0 { ", passed over {hand.passes} of {max_passes} times" } else { "" }
@@ -45,18 +46,18 @@ pub fn reasons(row: Row, roster: Roster, now: Moment) -> Text {
   }
 
   if row.condition is some(condition) {
-    sentences.push(finding(condition, roster.tracks[row.student], now))
+    sentences.push(finding(condition, roster.tracks[row.student], plan, now))
   }
 
   if row.obstacle is some(obstacle) { sentences.push("Obstacle: {difficulty(obstacle)}.") }
   sentences.join(" ")
 }
 
-fn finding(condition: Condition, track: Track, now: Moment) -> Text {
+fn finding(condition: Condition, track: Track, plan: Plan?, now: Moment) -> Text {
   effort = "{track.tries.with_noun("try", "tries")} in {minutes(now - track.last_progress)}"
   match condition {
     :steady => "Not stuck so far."
-    :finished => "Passes every test."
+    :finished => if plan is none { "Passes every test." } else { "Passes every required test." }
     :circling => "Going in circles, {effort}."
     :stalled => "Nothing new from {effort}."
     :silent => "Nothing submitted for {minutes(now - track.last_submission)}."
