@@ -187,7 +187,7 @@ fn place_among_others(row: Row) -> Int {
 spec fn is_faithful(row: Row, roster: Roster, plan: Plan?, desk: Desk, now: Moment) -> Bool {
   has_findings = if roster.tracks.get(row.student) is some(track) {
     row.condition == diagnosis.condition(track, tests_to_pass(roster, plan), now)
-      and row.obstacle == diagnosis.obstacle(track)
+      and row.obstacle == diagnosis.obstacle(track, plan)
   } else {
     row.condition is none and row.obstacle is none
   }
@@ -232,7 +232,7 @@ fn row_for(student: Name, roster: Roster, plan: Plan?, desk: Desk, now: Moment) 
   if roster.tracks.get(student) is some(track) {
     condition = diagnosis.condition(track, tests_to_pass(roster, plan), now)
     row.condition = condition
-    row.obstacle = diagnosis.obstacle(track)
+    row.obstacle = diagnosis.obstacle(track, plan)
 
     // Another board's clock may be ahead, and a time that hasn't come yet shortens no wait.
     var since = track.last_progress

@@ -1,4 +1,5 @@
 // Tells steady progress from being stuck, and names what's in the way.
+import ./plan { Plan }
 import ./report { Name }
 import ./track { Track, circling_breaks, times_broken }
 
@@ -17,7 +18,7 @@ pub table Condition | is_stuck: Bool {
 claim every each: Condition { each.is_stuck == (each is :circling | :stalled | :silent) }
 
 // Students with equal obstacles have the same difficulty.
-pub type Obstacle = keeps_breaking(Name) | cannot_pass(Name) | cannot_build
+pub type Obstacle = keeps_breaking(Name) | cannot_pass(Name) | cannot_build | not_tried(Name)
 
 // `lab_tests` is the tests that it takes to finish.
 pub fn condition(track: Track, lab_tests: Set<Name>, now: Moment) -> Condition {
@@ -56,9 +57,21 @@ pub fn condition(track: Track, lab_tests: Set<Name>, now: Moment) -> Condition {
   :steady
 }
 
-pub fn obstacle(track: Track) -> Obstacle? {
+pub fn obstacle(track: Track, plan: Plan?) -> Obstacle? {
   // **Whoever has something wrong has an obstacle,** and it's something that is wrong for them.
-  claim (result is none) == (track.failing.is_empty() and builds(track))
+  claim (result is none)
+    == if plan is some(given) {
+      builds(track) and not is_in_a_circle(track) and next_test(track, given) is none
+    } else {
+      track.failing.is_empty() and builds(track)
+    }
+
+  claim if plan is some(given) and result is none { passes_everything(track, given.required) }
+  claim if result is some(:cannot_pass(name)) { track.failing.has(name) }
+  claim if result is some(:not_tried(name)) {
+    not track.failing.has(name) and not track.ever_passed.has(name)
+  }
+
   claim (result is some(:keeps_breaking(_))) == is_in_a_circle(track)
   claim if result is some(:keeps_breaking(name)) { times_broken(track, name) >= 2 }
 
@@ -68,11 +81,40 @@ pub fn obstacle(track: Track) -> Obstacle? {
   }
 
   claim (result == :cannot_build) == (not builds(track) and not is_in_a_circle(track))
-  claim if result is some(:cannot_pass(name)) { track.failing.keys().first() == name }
+  claim if result is some(:cannot_pass(name) | :not_tried(name)) {
+    name == if plan is some(given) { next_test(track, given) } else { track.failing.keys().first() }
+  }
 
   if test_that_keeps_breaking(track) is some(name) { return :keeps_breaking(name) }
   if cannot_build(track) { return :cannot_build }
+  if plan is some(given) {
+    next = try next_test(track, given)
+    return if track.failing.has(next) { :cannot_pass(next) } else { :not_tried(next) }
+  }
+
   if track.failing.is_empty() { none } else { :cannot_pass(track.failing.key_at(0)) }
+}
+
+// What the student is working on, or else what they should turn to.
+pub fn next_test(track: Track, plan: Plan) -> Name? {
+  // It's the first candidate in the plan's order, and there's one whenever there's a candidate.
+  claim (result is none) == every name in plan.order { not is_candidate(name, track, plan) }
+  claim if result is some(next) {
+    is_candidate(next, track, plan)
+      and plan.order.find(next) is some(place)
+      and every earlier in plan.order[..place] { not is_candidate(earlier, track, plan) }
+  }
+
+  if plan.order.first_where(name => track.last_failed.has(name)) is some(name) { return name }
+  plan.order.first_where(name => plan.required.has(name) and not track.is_passing(name))
+}
+
+spec fn is_candidate(name: Name, track: Track, plan: Plan) -> Bool {
+  if any listed in plan.order { track.last_failed.has(listed) } {
+    track.last_failed.has(name)
+  } else {
+    plan.required.has(name) and (track.failing.has(name) or not track.ever_passed.has(name))
+  }
 }
 
 spec fn builds(track: Track) -> Bool { track.steps.last() is not some(:no_build) }

@@ -1,4 +1,4 @@
-import ./samples { minute, report_of, track_of }
+import ./samples { minute, plan_of, report_of, track_of }
 
 // The lab's tests are a, b and c.
 fn condition_at(at_minute: Int, submissions: [Str]) -> Condition {
@@ -40,18 +40,19 @@ test "a student who passes all of the lab's tests may be silent for as long as t
 }
 
 test "the obstacle is the first test that the latest run failed" {
-  expect obstacle(track_of(["abc", "Abc"])) == :cannot_pass("b")
-  expect obstacle(track_of(["Abc", "!"])) == :cannot_build
-  expect obstacle(track_of([])) is none and obstacle(track_of(["A"])) is none
+  expect obstacle(track_of(["abc", "Abc"]), none) == :cannot_pass("b")
+  expect obstacle(track_of(["Abc", "!"]), none) == :cannot_build
+  expect obstacle(track_of([]), none) is none and obstacle(track_of(["A"]), none) is none
 }
 
 test "students at different points of one circle have the same obstacle" {
   circle = ["Ab", "aB", "Ab", "aB", "Ab", "aB"]
-  expect obstacle(track_of(circle[..each(4..=6)])) == :keeps_breaking("a")
+  expect obstacle(track_of(circle[..each(4..=6)]), none) == :keeps_breaking("a")
 }
 
 test "of two tests that keep breaking, the obstacle is the first by name" {
-  expect obstacle(track_of([each("AB", "BA"), "Ab", "aB", "Ab", "aB"])) == :keeps_breaking("a")
+  expect obstacle(track_of([each("AB", "BA"), "Ab", "aB", "Ab", "aB"]), none)
+    == :keeps_breaking("a")
 }
 
 type Outcome = passes | fails_it | skips
@@ -134,8 +135,61 @@ test "circles begin and end as in the model" (runs: List<Run>, is_a_first: Bool)
     submissions.push(run.results)
     track = track_of(submissions)
     broken = keeps_breaking(submissions.map(results => (0, Text(results))), 1)
-    expect (obstacle(track) is some(:keeps_breaking(_))) == not broken.is_empty()
-    if broken.min() is some(name) { expect obstacle(track) == :keeps_breaking(name) }
+    expect (obstacle(track, none) is some(:keeps_breaking(_))) == not broken.is_empty()
+    if broken.min() is some(name) { expect obstacle(track, none) == :keeps_breaking(name) }
     expect track.last_progress == minute(2) and track.tries == submissions.size - 2
+  }
+}
+
+test "with a plan, the latest run's failures come first, and then what's left to pass" {
+  plan = plan_of("z? ab cd")
+  expect obstacle(track_of(["a", "zdc"]), plan) == :cannot_pass("c")
+  expect obstacle(track_of(["a", "z"]), plan) == :cannot_pass("z")
+  expect obstacle(track_of(["a", "z", "Bx"]), plan) == :cannot_pass("a")
+  expect obstacle(track_of(["d", "A"]), plan) == :not_tried("b")
+  expect obstacle(track_of([]), plan) == :not_tried("a")
+  expect obstacle(track_of(["z", "ABCDx"]), plan) is none
+}
+
+test "a failed build or an arrival leaves the next test as it was" {
+  plan = plan_of("ab")
+  expect next_test(track_of(["b", each("", "!")]), plan) == "b"
+  expect obstacle(track_of(["b", "!"]), plan) == :cannot_build
+}
+
+test "an unlisted test can keep breaking, which comes before the build and the next test" {
+  track = track_of(["X", "x", "X", "xa", each("!", "")])
+  expect obstacle(track, plan_of("ab")) == :keeps_breaking("x")
+}
+
+// What a run did with each of the tests z, c, b, a and x, in that order.
+fn results_of(outcomes: [Outcome]) -> Text {
+  var letters = ""
+  for index, outcome in outcomes {
+    if outcome is :passes { letters.add("ZCBAX"[index..index + 1]) }
+    if outcome is :fails_it { letters.add("zcbax"[index..index + 1]) }
+  }
+
+  letters
+}
+
+test "with a plan, the next test and finishing agree with a model" (runs: List<[Outcome; 5]>) {
+  plan = plan_of("z? ba c")
+  var history = List<Text>()
+  for outcomes in runs.first_items(8) {
+    history.push(results_of(outcomes))
+    track = track_of(history.map(run => run[..]))
+    latest = history.last_where(run => run != "") else ""
+    whole = history.join("")
+    not_passing = ["b", "a", "c"].filter(name => {
+      (whole.find_last(name.upper_ascii()[0]) else -1) <= (whole.find_last(name[0]) else -1)
+    })
+
+    next = (["b", "a", "c", "z"].filter(name => latest.contains(name)) + not_passing).first()
+    expect (next_test(track, plan) else "none") == (next else "none")
+    expect (condition(track, plan.required, minute(99)) is :finished) == not_passing.is_empty()
+    if obstacle(track, plan) is some(:keeps_breaking(_)) { continue }
+    expect (obstacle(track, plan) is some(:not_tried(_)))
+      == (next is some(name) and not whole.contains(name))
   }
 }

@@ -537,3 +537,80 @@ test "with a plan, a stray test keeps nobody from finishing, and is still progre
     expect shows(kim, "Passes every required test.")
   })
 }
+
+test "students who stopped after the first exercise are silent, and one group" with scenarios {
+  in_lab(() => {
+    write_plan()
+    for student in ["Cy", "Di"] { run_tests(student, ["push", "pop"], ago: 20m) }
+    kim = open_board()
+    for student in ["Cy", "Di"] { expect lists(kim, student, "silent 2/4 + enq not tried") }
+    expect shows(kim, "enq not tried (2): Cy, Di")
+    kim.type_text("g")
+    expect is_helping(kim, "Cy, Di")
+  })
+}
+
+test "with a plan, the order of a result's tests doesn't split a group" with scenarios {
+  in_lab(() => {
+    write_plan()
+    run_tests("Ed", [], ["deq", "enq"], ago: 16m)
+    run_tests("Flo", [], ["enq", "deq"], ago: 16m)
+    kim = open_board()
+    for student in ["Ed", "Flo"] { expect lists(kim, student, "silent 0/4 . enq fails") }
+    expect shows(kim, "enq fails (2): Ed, Flo")
+    run_tests("Ed", ["enq", "deq"])
+    expect lists(kim, "Ed", "steady 2/4 .+ push not tried")
+  })
+}
+
+test "an optional test comes last, and keeps nobody from finishing" with scenarios {
+  in_lab(() => {
+    write_plan([bonus, stack, queue])
+    run_tests("Gus", ["push", "pop", "enq", "deq"], ["big"], ago: 20m)
+    run_tests("Hal", ["push"], ["big", "pop"], ago: 2m)
+    kim = open_board()
+    expect lists(kim, "Gus", "finished 4/4 + big fails") and shows(kim, "Nobody is waiting")
+    expect lists(kim, "Hal", "steady 1/4 + pop fails")
+  })
+}
+
+test "a test that fails and one that's not tried are grouped and explained apart" with scenarios {
+  in_lab(() => {
+    write_plan()
+    for number in 0..5 { run_tests("f{number}", ["push", "pop"], ["enq"], ago: 20m) }
+    for number in 0..4 { run_tests("n{number}", ["push", "pop"], ago: 20m) }
+    kim = open_board()
+    expect shows(kim, "enq fails (5)") and shows(kim, "enq not tried (4)")
+    expect shows(kim, "Explain to the room: enq fails for 5 students")
+    kim.type_text("e")
+    expect shows(kim, "Explain to the room: enq not tried for 4 students")
+  })
+}
+
+test "while the plan has a mistake, every board is as with none, and a hand stays up"
+    with scenarios {
+  in_lab(() => {
+    write_plan()
+    for student in ["Cy", "Di"] { run_tests(student, ["push", "pop"], ago: 20m) }
+    kim = open_board("Kim")
+    kim.type_text("h")
+    expect lists(kim, "Cy", "up silent 2/4 + enq not tried")
+
+    write_plan([stack, queue.replace(`"deq"`, `"deq", "pop"`), bonus])
+    wait(1s)
+    boards = [kim, open_board("Lee")]
+    for board in boards {
+      expect screen(board).contains("Ignoring plan.json: the test pop is listed twice")
+      expect row_of(board, "Cy") == "Cy up finished 2/2 +"
+      expect row_of(board, "Di") == "Di finished 2/2 +"
+    }
+
+    write_plan()
+    wait(1s)
+    for board in boards {
+      expect not screen(board).contains("plan")
+      expect row_of(board, "Cy") == "Cy up silent 2/4 + enq not tried"
+      expect row_of(board, "Di") == "Di silent 2/4 + enq not tried"
+    }
+  })
+}

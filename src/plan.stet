@@ -22,6 +22,7 @@ pub type Plan {
   pub readonly starts: Moment?,
   pub readonly students: Map<Name, Student>,
 }
+  claim @required.size > 0 and every name in @required { @order.has(name) }
 
 pub type Mistake =
   | wrong_form(Text)

@@ -1,5 +1,6 @@
 // Short ways to write reports and actions in tests.
 import ./desk { Action, Desk, Entry }
+import ./plan { Draft, Exercise, Plan }
 import ./report { Name, Report }
 import ./roster { Roster }
 import ./track { Track }
@@ -42,4 +43,15 @@ pub fn roster_of(students: [(Name, Str)]) -> Roster {
   }
 
   roster
+}
+
+// Each word is an exercise, and each of its letters a test. One that ends in ? is optional.
+pub fn plan_of(exercises: Str) -> Plan {
+  Plan.of(Draft { exercises: exercises.words().map(word => exercise_of(word)) })
+}
+
+fn exercise_of(word: Str) -> Exercise {
+  letters = word.trim_suffix("?")
+  tests: List<Name> = letters.char_list().map(letter => Name("{letter}"))
+  Exercise { name: letters, tests, optional: word.ends_with("?") }
 }

@@ -18,6 +18,8 @@ pub type Track {
   pub readonly ever_passed: Set<Name> = Set(),
   // The tests that failed when they last ran, with those of the latest run first.
   pub readonly failing: Set<Name> = Set(),
+  // Just those that the latest run failed.
+  pub readonly last_failed: Set<Name> = Set(),
   // How often each test has gone from passing to failing, in and since the last progress, or
   // since a circle ended.
   pub readonly breaks: Map<Name, Int> = Map(),
@@ -28,6 +30,7 @@ pub type Track {
   claim @last_progress <= @last_submission <= @last_seen
   claim every _, count in @breaks { count <= @tries + 1 }
   claim every name, _ in @breaks { @ever_passed.has(name) }
+  claim every name in @last_failed { @failing.has(name) }
 
 pub fn Track.new(at: Moment) -> Track {
   claim result.last_progress == at and result.last_seen == at and result.tries == 0
@@ -89,6 +92,12 @@ pub fn Track.record(edit self, report: Report) {
     @failing.key_at(0) == name
   }
 
+  // A failed build or an arrival isn't a run.
+  claim every name: Name {
+    @last_failed.has(name)
+      == if report.kind is :tested { report.failed.has(name) } else { (old @last_failed).has(name) }
+  }
+
   // Every break is counted, and only progress or the end of a circle clears the count.
   claim every name: Name {
     is_cleared = passes_something_new(old self, report) or ends_a_circle(old self, report, self)
@@ -141,7 +150,8 @@ fn Track.has_regained_all(self) -> Bool {
 }
 
 fn Track.record_run(edit self, passed: [Name], failed: [Name]) {
-  broken = Set.of(failed).filter(name => @is_passing(name))
+  failures = Set.of(failed)
+  broken = failures.filter(name => @is_passing(name))
   step: Step = if passed.any(name => not @ever_passed.has(name)) {
     :progress
   } else if not broken.is_empty() {
@@ -157,7 +167,8 @@ fn Track.record_run(edit self, passed: [Name], failed: [Name]) {
   @ever_passed.extend(passed)
 
   // A test that wasn't run keeps its last result.
-  @failing = Set.of(failed).union(@failing.difference(Set.of(passed)))
+  @failing = failures.union(@failing.difference(Set.of(passed)))
+  @last_failed = failures
 }
 
 fn Track.count_breaks(edit self, broken: Set<Name>) {

@@ -18,6 +18,7 @@ pub fn difficulty(obstacle: Obstacle) -> Text {
   match obstacle {
     :keeps_breaking(name) => "{name} keeps breaking"
     :cannot_pass(name) => "{name} fails"
+    :not_tried(name) => "{name} not tried"
     :cannot_build => "code doesn't build"
   }
 }
