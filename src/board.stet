@@ -13,6 +13,9 @@ const time_to_try = 5m
 // A new hand is as pressing as a silence of this length.
 const hand_head_start = 20m
 
+// A student on the class list gets this long after the start to turn up.
+const time_to_turn_up = 15m
+
 pub type Standing = waiting | being_helped(Visit) | just_helped | fine | left
 
 pub data Row {
@@ -28,6 +31,11 @@ pub data Row {
 
 pub fn Row.is_stuck(self) -> Bool {
   @standing is not :left and @condition is some(condition) and condition.is_stuck
+}
+
+// Whether only the class list says that this student should be here.
+pub fn Row.is_absent(self) -> Bool {
+  @condition is none and @hand is none and @standing is not :being_helped(_)
 }
 
 // With no plan, the board has to guess the lab's tests from what has been run.
@@ -58,6 +66,13 @@ pub fn Board.of(roster: Roster, plan: Plan?, desk: Desk, now: Moment) -> Board {
     }
   }
 
+  // So is a student on the class list who hasn't turned up.
+  claim every student: Name {
+    if is_missed(student, roster, plan, desk, now) {
+      result.queue.any(row => row.student == student)
+    }
+  }
+
   // Nobody else is offered, and nobody twice.
   claim every row in result.queue { needs_visit(row.student, roster, plan, desk, now) }
   claim has_no_repeats(result.queue)
@@ -68,12 +83,25 @@ pub fn Board.of(roster: Roster, plan: Plan?, desk: Desk, now: Moment) -> Board {
       or result.others.any(row => row.student == student)
   }
 
+  // **Everyone on the class list is on the board, exactly once.**
+  claim if plan is some(given) {
+    every student, _ in given.students {
+      result.queue.count(row => row.student == student)
+          + result.others.count(row => row.student == student)
+        == 1
+    }
+  }
+
+  // Nobody has a row without results, a hand, a visit or a place on the class list.
+  claim every row in result.others { is_known(row.student, roster, plan, desk) }
+
   claim every row in result.queue { is_faithful(row, roster, plan, desk, now) }
   claim every row in result.others {
     is_faithful(row, roster, plan, desk, now) and row.standing is not :waiting
   }
 
-  // The queue is in order of need, apart from the hands that are due.
+  // The queue is in order of need, apart from the hands that are due and those who haven't turned
+  // up.
   claim every i in 0..result.queue.size {
     every j in 0..i { is_in_order(result.queue[j], result.queue[i]) }
   }
@@ -102,6 +130,23 @@ pub spec fn needs_visit(
     or (roster.tracks.get(student) is some(track)
       and diagnosis.condition(track, tests_to_pass(roster, plan), now).is_stuck
       and is_unattended(desk, student, track, now))
+    or is_missed(student, roster, plan, desk, now)
+}
+
+spec fn is_missed(student: Name, roster: Roster, plan: Plan?, desk: Desk, now: Moment) -> Bool {
+  plan is some(given)
+    and given.students.has(student)
+    and not roster.tracks.has(student)
+    and given.starts is some(starts)
+    and now - starts >= 15m
+    and is_unattended(desk, student, none, now)
+}
+
+spec fn is_known(student: Name, roster: Roster, plan: Plan?, desk: Desk) -> Bool {
+  roster.tracks.has(student)
+    or desk.hands.raised.has(student)
+    or desk.visits.has(student)
+    or (plan is some(given) and given.students.has(student))
 }
 
 spec fn has_no_repeats(rows: [Row]) -> Bool {
@@ -110,10 +155,15 @@ spec fn has_no_repeats(rows: [Row]) -> Bool {
   }
 }
 
-// Hands that are due go first, as they were raised, and then the greatest need.
+// Hands that are due go first, as they were raised, and then the greatest need. Those with no
+// results and no hand go last, by name.
 spec fn is_in_order(earlier: Row, later: Row) -> Bool {
   if later.hand is some(hand) and hand.passes >= 2 {
     earlier.hand is some(first) and first.passes >= 2 and first.turn <= hand.turn
+  } else if earlier.condition is none and earlier.hand is none {
+    later.condition is none and later.hand is none and earlier.student <= later.student
+  } else if later.condition is none and later.hand is none {
+    true
   } else {
     (earlier.hand is some(first) and first.passes >= 2) or earlier.need >= later.need
   }
@@ -138,19 +188,24 @@ spec fn counts_the_wait(row: Row, roster: Roster, desk: Desk, now: Moment) -> Bo
   counts_hand and counts_being_stuck
 }
 
-spec fn is_unattended(desk: Desk, student: Name, track: Track, now: Moment) -> Bool {
+spec fn is_unattended(desk: Desk, student: Name, track: Track?, now: Moment) -> Bool {
   not desk.visits.has(student)
     and (not desk.last_helped.has(student) or (now - desk.last_helped[student]).abs() >= 5m)
     and (not desk.departures.has(student) or is_back(desk.departures[student], track))
 }
 
 // Some report counts that didn't at the mark. For an older log's mark, it has to be a later one.
-spec fn is_back(departure: Departure, track: Track) -> Bool {
-  before = departure.counted else return track.last_seen > departure.last_seen
-  any print, count in track.counted { count > (before.get(print) else 0) }
+spec fn is_back(departure: Departure, track: Track?) -> Bool {
+  seen = track else return false
+  before = departure.counted else return seen.last_seen > departure.last_seen
+  any print, count in seen.counted { count > (before.get(print) else 0) }
 }
 
 fn queue_from(rows: [Row]) -> List<Row> {
+  proved require every row in rows {
+    row.condition is not none or row.hand is not none or row.need == 0s
+  }
+
   claim every row in result { rows.has(row) and row.standing is :waiting }
   claim every row in rows {
     if row.standing is :waiting { result.has(row) }
@@ -164,7 +219,7 @@ fn queue_from(rows: [Row]) -> List<Row> {
   claim if has_no_repeats(rows) { has_no_repeats(result) }
 
   var queue = rows.filter(row => row.standing is :waiting)
-  queue.sort_by(row => (-row.need, row.student[..]))
+  queue.sort_by(row => (row.is_absent(), -row.need, row.student[..]))
   queue.sort_by(row => due_turn(row))
   queue
 }
@@ -195,8 +250,7 @@ spec fn is_faithful(row: Row, roster: Roster, plan: Plan?, desk: Desk, now: Mome
   has_standing = match row.standing {
     :being_helped(visit) => desk.visits.get(row.student) == visit
     :left => desk.departures.get(row.student) is some(departure)
-      and roster.tracks.get(row.student) is some(track)
-      and not is_back(departure, track)
+      and not is_back(departure, roster.tracks.get(row.student))
     :just_helped => desk.last_helped.get(row.student) is some(at) and (now - at).abs() < 5m
     :fine => row.condition is none or row.condition is some(:steady | :finished)
     :waiting => true
@@ -214,11 +268,17 @@ fn all_rows(roster: Roster, plan: Plan?, desk: Desk, now: Moment) -> List<Row> {
   claim every row in result { counts_the_wait(row, roster, desk, now) }
   claim every student, _ in roster.tracks { result.any(row => row.student == student) }
   claim every student, _ in desk.hands.raised { result.any(row => row.student == student) }
+  claim if plan is some(given) {
+    every student, _ in given.students { result.any(row => row.student == student) }
+  }
+
+  claim every row in result { is_known(row.student, roster, plan, desk) }
   claim has_no_repeats(result)
 
   var students = Set.of(roster.tracks.keys())
   students.extend(desk.hands.raised.keys())
   students.extend(desk.visits.keys())
+  if plan is some(given) { students.extend(given.students.keys()) }
   students.keys().map(student => row_for(student, roster, plan, desk, now))
 }
 
@@ -250,7 +310,7 @@ fn row_for(student: Name, roster: Roster, plan: Plan?, desk: Desk, now: Moment) 
     row.standing = :waiting
   } else if has_left(student, roster, desk) {
     row.standing = :left
-  } else if row.is_stuck() {
+  } else if row.is_stuck() or (row.is_absent() and is_expected(student, plan, now)) {
     is_trying = last_helped is some(at) and (now - at).abs() < time_to_try
     row.standing = if is_trying { :just_helped } else { :waiting }
   }
@@ -258,9 +318,14 @@ fn row_for(student: Name, roster: Roster, plan: Plan?, desk: Desk, now: Moment) 
   row
 }
 
+fn is_expected(student: Name, plan: Plan?, now: Moment) -> Bool {
+  given = plan else return false
+  given.students.has(student) and given.starts is some(starts) and now - starts >= time_to_turn_up
+}
+
 fn has_left(student: Name, roster: Roster, desk: Desk) -> Bool {
   departure = desk.departures.get(student) else return false
-  track = roster.tracks.get(student) else return false
+  track = roster.tracks.get(student) else return true
   counted = departure.counted else return track.last_seen <= departure.last_seen
   track.counted.all((print, count) => count <= (counted.get(print) else 0))
 }

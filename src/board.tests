@@ -1,11 +1,11 @@
 import ./desk { Action, Departure }
-import ./samples { act, minute, report_of, roster_of }
+import ./samples { act, minute, plan_of, report_of, roster_of }
 
 const circle = "Ab aB Ab aB"
 const stall = "Ab Ab Ab Ab"
 
-fn queue_at(at_minute: Int, roster: Roster, desk: Desk) -> List<Name> {
-  Board.of(roster, none, desk, minute(at_minute)).queue.map(row => row.student)
+fn queue_at(at_minute: Int, roster: Roster, desk: Desk, plan: Plan? = none) -> List<Name> {
+  Board.of(roster, plan, desk, minute(at_minute)).queue.map(row => row.student)
 }
 
 test "a circle comes before a stall, and that before a silence, and the rest aren't offered" {
@@ -172,4 +172,40 @@ test "a hand that was raised by a clock that's ahead still counts as twenty minu
   var desk = Desk.new()
   act(edit desk, "kim", :raise_hand("zoe"), at_minute: 75)
   expect queue_at(15, roster_of([("ann", "")]), desk) == ["zoe", "ann"]
+}
+
+test "15 minutes after the start, those with no results are offered last, by name" {
+  roster = roster_of([("zoe", stall)])
+  plan = plan_of("ab", ["bo", "zoe", "ann", "Cy"])
+  expect queue_at(14, roster, Desk.new(), plan) == ["zoe"]
+  expect queue_at(each(15, 1_000_000), roster, Desk.new(), plan) == ["zoe", "Cy", "ann", "bo"]
+  expect queue_at(-20, Roster.new(), Desk.new(), plan).is_empty()
+}
+
+test "a student with no results rests after a visit, and then has their place by name" {
+  plan = plan_of("a", ["ann", "bo"])
+  var desk = Desk.new()
+  act(edit desk, "kim", :start(["ann"]), at_minute: 20)
+  expect queue_at(20, Roster.new(), desk, plan) == ["bo"]
+  act(edit desk, "kim", :end(desk.visits["ann"]), at_minute: 21)
+  expect Board.of(Roster.new(), plan, desk, minute(25)).others[0].standing == :just_helped
+  expect queue_at(26, Roster.new(), desk, plan) == ["ann", "bo"]
+}
+
+test "the hand of a student with no results has its usual place" {
+  roster = roster_of([("cy", "")])
+  plan = plan_of("a", ["ann", "bo"])
+  var desk = Desk.new()
+  act(edit desk, "kim", :raise_hand("bo"), at_minute: 16)
+  expect queue_at(16, roster, desk, plan) == ["bo", "cy", "ann"]
+  act(edit desk, "kim", :lower_hand("bo"))
+  act(edit desk, "kim", :raise_hand("bo"), at_minute: 30)
+  expect queue_at(30, roster, desk, plan) == ["cy", "bo", "ann"]
+}
+
+test "a report that's held back isn't a result" {
+  var roster = Roster.new()
+  roster.add([report_of("ann", 30, "A")], minute(20))
+  row = Board.of(roster, plan_of("a", ["ann"]), Desk.new(), minute(20)).queue[0]
+  expect row.condition is none and row.obstacle is none and not row.is_stuck()
 }

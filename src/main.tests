@@ -499,6 +499,16 @@ fn write_plan(exercises: [Str] = [stack, queue, bonus]) {
   write_file(plan_path, "\{\"exercises\": [{exercises.join(", ")}]}")
 }
 
+// `students` is the JSON of each student on the class list.
+fn write_class_list(students: [Text], started: Duration) {
+  fields = [
+    "\"exercises\": [{stack}, {queue}, {bonus}]",
+    "\"starts\": \"{Clock.now() - started}\"",
+    "\"students\": [{students.join(", ")}]",
+  ]
+  write_file(plan_path, "\{{fields.join(", ")}}")
+}
+
 fn run_tests(student: Name, passed: List<Name>, failed: List<Name> = [], ago: Duration = 0s) {
   add_line(Report { at: Clock.now() - ago, student, passed, failed })
 }
@@ -612,5 +622,58 @@ test "while the plan has a mistake, every board is as with none, and a hand stay
       expect row_of(board, "Cy") == "Cy up silent 2/4 + enq not tried"
       expect row_of(board, "Di") == "Di silent 2/4 + enq not tried"
     }
+  })
+}
+
+const three_students: List<Text> = [`{"name": "Cy"}`, `{"name": "Bob"}`, `{"name": "Ann"}`]
+
+test "students who never signed in are offered last, from 15 minutes after the start"
+    with scenarios {
+  in_lab(() => {
+    started = each(40m, 14m)
+    write_class_list(three_students, started)
+    run_tests("Bob", ["push"], ["pop"], ago: 20m)
+    kim = open_board()
+    expect shows(kim, "3 students · 1 stuck") and lists(kim, "Bob", "silent 1/4 + pop fails")
+    for student in ["Ann", "Cy"] { expect lists(kim, student, "no results 0/4") }
+    kim.type_text("n")
+    expect is_helping(kim, "Bob")
+    kim.type_text("d")
+    if started == 14m {
+      expect shows(kim, "Nobody is waiting")
+      wait(1m)
+    }
+
+    for student in ["Ann", "Cy"] {
+      expect offers(kim, student) and shows(kim, "On the class list, but has no results.")
+      kim.type_text("n")
+      expect is_helping(kim, student)
+      kim.type_text("d")
+    }
+  })
+}
+
+test "those who never signed in don't keep the room from an explanation" with scenarios {
+  in_lab(() => {
+    write_class_list(List.filled_by(30, number => "\{\"name\": \"s{number}\"}"), started: 20m)
+    for number in 0..4 { submit("s{number}", "", ago: 20m) }
+    kim = open_board("Kim")
+    expect shows(kim, "Explain to the room: push not tried for 4 students")
+    kim.type_text("e")
+    expect becomes_true(1s, () => not screen(kim).contains("Explain"))
+    lee = screen(open_board("Lee"))
+    expect lee.contains("4 stuck") and not lee.contains("Explain") and not lee.contains("Skipped")
+  })
+}
+
+test "a visit and a hand outlast their students' places on the class list" with scenarios {
+  in_lab(() => {
+    write_class_list(three_students, started: 40m)
+    kim = open_board()
+    kim.type_text("n/Bob\rh")
+    expect lists(kim, "Bob", "up no results 0/4")
+    remove_file(plan_path)
+    expect lists(kim, "Bob", "up no results 0/0") and is_helping(kim, "Ann")
+    expect row_of(kim, "Cy") == ""
   })
 }

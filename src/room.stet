@@ -29,7 +29,10 @@ pub fn topic(rows: [Row], explained: Map<Obstacle, Moment>, now: Moment) -> Grou
     }
   }
 
-  working = rows.count(row => row.condition != :finished and row.standing is not :left)
+  working = rows.count(row => {
+    row.condition != :finished and row.standing is not :left and not row.is_absent()
+  })
+
   struggling = rows.filter(row => row.is_stuck() or row.hand is not none)
   prove every obstacle: Obstacle {
     groups.how_many(struggling, obstacle) == held_up_by(obstacle, rows)
@@ -56,7 +59,11 @@ spec fn deserves_explaining(
   explained: Map<Obstacle, Moment>,
   now: Moment,
 ) -> Bool {
-  working = rows.count(row => row.condition != :finished and row.standing is not :left)
+  working = rows.count(row => {
+    is_here = row.condition is not none or row.hand is not none or row.standing is :being_helped(_)
+    is_here and row.condition != :finished and row.standing is not :left
+  })
+
   held_up_by(obstacle, rows) >= 4
     and 4 * held_up_by(obstacle, rows) >= working
     and (not explained.has(obstacle) or (now - explained[obstacle]).abs() >= 10m)

@@ -1,7 +1,7 @@
 import ./board { Board }
-import ./desk { Departure, Desk }
+import ./desk { Action, Departure, Desk }
 import ./report { Name }
-import ./samples { act, minute, roster_of }
+import ./samples { act, minute, plan_of, roster_of }
 
 // Each pair is a number of students, and what each of them submitted as the lab began.
 fn topic_at(at_minute: Int, crowds: [(Int, Str)], desk: Desk = Desk.new()) -> Obstacle? {
@@ -44,4 +44,18 @@ test "a student who has left counts neither as stuck nor as working" {
   act(edit desk, "kim", :mark_left(Departure { student: "s0", last_seen: minute(1) }))
   expect topic_at(30, [(4, "Ab")], desk) is none
   expect topic_at(30, [(13, ""), (4, "Ab")], desk) == :cannot_pass("b")
+}
+
+test "students with no results count only while their hands are up or they're being helped" {
+  roster = roster_of([("a", ""), ("b", ""), ("c", ""), ("d", "")])
+  absent = List.filled_by(13, number => Name("s{number}"))
+  var desk = Desk.new()
+  for student in absent[1..] { act(edit desk, "kim", :raise_hand(student)) }
+  for has_topic in [true, false] {
+    board = Board.of(roster, plan_of("x", absent), desk, minute(30))
+    expect (topic(board.queue + board.others, Map(), minute(30)) is not none) == has_topic
+    if has_topic {
+      act(edit desk, "kim", each(Action.raise_hand("s0"), :start(["s0"])))
+    }
+  }
 }

@@ -1,6 +1,6 @@
 // Short ways to write reports and actions in tests.
 import ./desk { Action, Desk, Entry }
-import ./plan { Draft, Exercise, Plan }
+import ./plan { Draft, Exercise, Plan, Student }
 import ./report { Name, Report }
 import ./roster { Roster }
 import ./track { Track }
@@ -46,8 +46,13 @@ pub fn roster_of(students: [(Name, Str)]) -> Roster {
 }
 
 // Each word is an exercise, and each of its letters a test. One that ends in ? is optional.
-pub fn plan_of(exercises: Str) -> Plan {
-  Plan.of(Draft { exercises: exercises.words().map(word => exercise_of(word)) })
+// The lab starts at minute 0.
+pub fn plan_of(exercises: Str, students: [Name] = []) -> Plan {
+  Plan.of(Draft {
+    exercises: exercises.words().map(word => exercise_of(word)),
+    starts: minute(0),
+    students: students.map(name => Student { name }),
+  })
 }
 
 fn exercise_of(word: Str) -> Exercise {

@@ -48,6 +48,8 @@ pub fn reasons(row: Row, roster: Roster, plan: Plan?, now: Moment) -> Text {
 
   if row.condition is some(condition) {
     sentences.push(finding(condition, roster.tracks[row.student], plan, now))
+  } else if plan is some(given) and given.students.has(row.student) {
+    sentences.push("On the class list, but has no results.")
   }
 
   if row.obstacle is some(obstacle) { sentences.push("Obstacle: {difficulty(obstacle)}.") }
