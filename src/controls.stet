@@ -68,7 +68,7 @@ pub fn student_keys(edit cursor: Cursor, row: Row, queue: [Row], is_visiting: Bo
   }
 }
 
-pub fn departure_key(edit cursor: Cursor, row: Row, track: Track) {
+pub fn departure_key(edit cursor: Cursor, row: Row, track: Track?) {
   if row.standing is :being_helped(_) or row.hand is not none { return }
   student = row.student
   has_left = row.standing is :left

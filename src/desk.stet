@@ -12,10 +12,14 @@ pub data Visit { assistant: Name, since: Moment }
 // doesn't have those, and its marks stand until a report that's later than `last_seen`.
 pub data Departure { student: Name, last_seen: Moment, counted: Map<Text, Int>? = none }
 
-pub fn Departure.of(student: Name, track: Track) -> Departure {
-  claim result.student == student and result.counted == track.counted
+// A student who has no track has never been seen, so any report will bring them back.
+pub fn Departure.of(student: Name, track: Track?) -> Departure {
+  claim result.student == student
+  claim result.counted is some(counted)
+    and if track is some(seen) { counted == seen.counted } else { counted.is_empty() }
 
-  Departure { student, last_seen: track.last_seen, counted: track.counted }
+  seen = track else return Departure { student, last_seen: Moment.epoch(), counted: Map() }
+  Departure { student, last_seen: seen.last_seen, counted: seen.counted }
 }
 
 pub type Action =

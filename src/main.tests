@@ -677,3 +677,19 @@ test "a visit and a hand outlast their students' places on the class list" with 
     expect row_of(kim, "Cy") == ""
   })
 }
+
+test "x marks a student who never signed in, on every board, until they do" with scenarios {
+  in_lab(() => {
+    write_class_list(three_students, started: 40m)
+    kim = open_board("Kim")
+    lee = open_board("Lee")
+    kim.type_text("/Cy\rx")
+    for board in [kim, lee] { expect lists(board, "Cy", "left 0/4") }
+    lee.type_text("ndnd")
+    for board in [kim, lee] { expect shows(board, "Nobody is waiting") }
+    submit("Cy", "")
+    for board in [kim, lee, open_board("Max")] {
+      expect lists(board, "Cy", "steady 0/4 push not tried")
+    }
+  })
+}

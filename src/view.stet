@@ -91,9 +91,7 @@ pub fn show(edit cursor: Cursor, scene: Scene) {
   controls.visit_keys(edit cursor, is_visiting)
   if rows.get(selected) is some(row) {
     controls.student_keys(edit cursor, row, board.queue, is_visiting)
-    if scene.roster.tracks.get(row.student) is some(track) {
-      controls.departure_key(edit cursor, row, track)
-    }
+    controls.departure_key(edit cursor, row, scene.roster.tracks.get(row.student))
   }
 
   if ui.is_pressed(:char('/'), help: "find") { cursor.query = "" }

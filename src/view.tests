@@ -1,7 +1,7 @@
 // A Session runs the view with no terminal.
 import ./desk { Action }
 import ./report { Report }
-import ./samples { act, minute, report_of, roster_of }
+import ./samples { act, minute, plan_of, report_of, roster_of }
 
 const down = "\x1b[B"
 
@@ -351,4 +351,32 @@ test "any seat of up to 10 characters is shown whole, however long the other cel
   )
   rig.session.resize((80 + each(0, Int(extra_columns)), 24))
   expect rig.lines().any(line => line.starts_with("cy {seat}"))
+}
+
+test "a second x, or a report of any date, brings back a student who had no results" {
+  var rig = Rig { roster: Roster.new(), plan: plan_of("a", ["ann"]) }
+  rig.perform(:leave)
+  expect rig.rows()["ann"].standing == :left
+  if each(true, false) {
+    rig.perform(:leave)
+  } else {
+    rig.roster.add([report_of("ann", each(-5, 0, 1), each("", "!", "a"))], minute(20))
+  }
+
+  expect rig.rows()["ann"].standing == :waiting
+}
+
+test "whatever keys are pressed, each student on the class list has one row" (
+  keys: List<Key>,
+  listed: Set<Student>,
+) {
+  names = listed.map(student => Name(student.name)) + ["zoe"]
+  var rig = Rig { roster: roster_of([("ann", "Ab"), ("bo", "")]), plan: plan_of("ab", names) }
+  for key in keys.first_items(12) {
+    rig.perform(key)
+    lines = rig.lines()
+    for student in names {
+      expect lines.count(line => line.starts_with("{student} ")) == 1
+    }
+  }
 }
