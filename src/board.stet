@@ -20,6 +20,8 @@ pub type Standing = waiting | being_helped(Visit) | just_helped | fine | left
 
 pub data Row {
   student: Name,
+  // The checker's, or else the class list's.
+  seat: Text?,
   standing: Standing,
   // These two are none for a student whom the checker hasn't seen.
   condition: Condition?,
@@ -288,7 +290,8 @@ fn row_for(student: Name, roster: Roster, plan: Plan?, desk: Desk, now: Moment) 
 
   hand = desk.hands.raised.get(student)
   last_helped = desk.last_helped.get(student)
-  var row = Row { student, standing: :fine, condition: none, obstacle: none, hand, need: 0s }
+  seat = roster.tracks.get(student)?.seat else plan?.students.get(student)?.seat
+  var row = Row { student, seat, standing: :fine, condition: none, obstacle: none, hand, need: 0s }
   if roster.tracks.get(student) is some(track) {
     condition = diagnosis.condition(track, tests_to_pass(roster, plan), now)
     row.condition = condition

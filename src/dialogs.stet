@@ -21,7 +21,8 @@ pub fn find_student(edit cursor: Cursor, rows: [Row], roster: Roster) {
     is_entered = ui.text_input("query", edit query)
     typed = unicode.trim(query)
     found = search.best_match(typed, rows, roster)
-    ui.label(if found is some(student) { wording.name_and_seat(roster, student) } else { "" })
+    shown = rows.first_where(row => found == row.student)
+    ui.label(if shown is some(row) { wording.name_and_seat(row) } else { "" })
     if is_entered and found is not none {
       cursor.selected = found
       is_closing = true
@@ -48,18 +49,12 @@ pub fn details(edit cursor: Cursor, rows: [Row], roster: Roster, plan: Plan?, no
     return
   }
 
-  ui.dialog(
-    "details",
-    wording.name_and_seat(roster, row.student),
-    width: :percent(90),
-    gap: 1,
-    () => {
-      ui.text(wording.reasons(row, roster, plan, now))
-      if roster.tracks.get(row.student) is some(track) { history(track) }
-      if ui.is_pressed(:escape, help: "close") { cursor.inspecting = none }
-      ui.key_help()
-    },
-  )
+  ui.dialog("details", wording.name_and_seat(row), width: :percent(90), gap: 1, () => {
+    ui.text(wording.reasons(row, roster, plan, now))
+    if roster.tracks.get(row.student) is some(track) { history(track) }
+    if ui.is_pressed(:escape, help: "close") { cursor.inspecting = none }
+    ui.key_help()
+  })
 }
 
 fn history(track: Track) {

@@ -625,7 +625,11 @@ test "while the plan has a mistake, every board is as with none, and a hand stay
   })
 }
 
-const three_students: List<Text> = [`{"name": "Cy"}`, `{"name": "Bob"}`, `{"name": "Ann"}`]
+const three_students: List<Text> = [
+  `{"name": "Cy"}`,
+  `{"name": "Bob"}`,
+  `{"name": "Ann", "seat": "B4"}`,
+]
 
 test "students who never signed in are offered last, from 15 minutes after the start"
     with scenarios {
@@ -635,7 +639,7 @@ test "students who never signed in are offered last, from 15 minutes after the s
     run_tests("Bob", ["push"], ["pop"], ago: 20m)
     kim = open_board()
     expect shows(kim, "3 students · 1 stuck") and lists(kim, "Bob", "silent 1/4 + pop fails")
-    for student in ["Ann", "Cy"] { expect lists(kim, student, "no results 0/4") }
+    expect lists(kim, "Ann", "B4 no results 0/4") and lists(kim, "Cy", "no results 0/4")
     kim.type_text("n")
     expect is_helping(kim, "Bob")
     kim.type_text("d")
@@ -691,5 +695,21 @@ test "x marks a student who never signed in, on every board, until they do" with
     for board in [kim, lee, open_board("Max")] {
       expect lists(board, "Cy", "steady 0/4 push not tried")
     }
+  })
+}
+
+test "a listed seat is shown and found until the checker gives one" with scenarios {
+  in_lab(() => {
+    write_class_list(three_students, started: 40m)
+    run_tests("Bob", ["push"], ["pop"], ago: 20m)
+    kim = open_board()
+    kim.type_text("/B4\r\r")
+    expect is_helping(kim, "Ann (B4)")
+    submit("Ann", "")
+    expect lists(kim, "Ann", "B4 with kim 0/4 push not tried")
+    submit("Ann", "", seat: "C1")
+    expect lists(kim, "Ann", "C1 with kim 0/4 push not tried")
+    kim.type_text("/B4")
+    expect shows(kim, "Find a name") and screen(kim).count("Ann (") == 1
   })
 }

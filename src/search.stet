@@ -25,12 +25,12 @@ pub fn best_match(query: Str, rows: [Row], roster: Roster) -> Name? {
 // A student keeps their seat on the board after they've gone, so several may have the same one.
 fn occupant(seat_key: Str, rows: [Row], roster: Roster) -> Name? {
   candidates = rows.filter_map(row => {
-    track = try roster.tracks.get(row.student)
-    if unicode.name_key(try track.seat) != seat_key { return none }
-    (row.standing is not :left, track.last_seen, row.student)
+    if unicode.name_key(try row.seat) != seat_key { return none }
+    seen = roster.tracks.get(row.student)?.last_seen
+    (row.standing is not :left, seen is not none, seen else Moment.epoch(), row.student)
   })
 
-  candidates.max()?.2
+  candidates.max()?.3
 }
 
 pub fn is_new(name: Name, rows: [Row]) -> Bool {

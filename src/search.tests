@@ -1,7 +1,8 @@
 import ./board { Board }
 import ./desk { Departure, Desk }
+import ./plan { Draft, Plan }
 import ./report { Report }
-import ./samples { act, minute, report_of, roster_of }
+import ./samples { act, minute, plan_of, report_of, roster_of }
 
 fn find(query: Str) -> Name? {
   var roster = roster_of([("Joanna", ""), ("anna", ""), ("Ann", ""), ("ann", ""), ("Émile", "")])
@@ -55,4 +56,15 @@ test "a seat finds whoever last used it and hasn't moved or left" (moves: List<M
       expect best_match(seat.name, rows, roster) == student.name
     }
   }
+}
+
+test "a listed seat finds its student, unless somebody has been seen in it" {
+  students = [plan.Student { name: "zoe", seat: "B4" }]
+  listed = Plan.of(Draft { exercises: plan_of("a").exercises, starts: minute(0), students })
+  var roster = Roster.new(), desk = Desk.new()
+  expect best_match("b4", Board.of(roster, listed, desk, minute(0)).others, roster) == "zoe"
+  roster.add([Report { ..report_of("ann", -1, ""), seat: "B4" }], minute(0))
+  expect best_match("b4", Board.of(roster, listed, desk, minute(0)).others, roster) == "ann"
+  act(edit desk, "kim", :mark_left(Departure.of("ann", roster.tracks["ann"])))
+  expect best_match("b4", Board.of(roster, listed, desk, minute(0)).others, roster) == "zoe"
 }

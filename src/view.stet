@@ -43,10 +43,10 @@ table Column | title: Str {
   difficulty | "Obstacle"
 }
 
-fn Column.width(self, roster: Roster) -> ui.Length {
+fn Column.width(self, rows: [Row]) -> ui.Length {
   match self {
     :student => :weighted(2)
-    :seat => :fixed(seat_width(roster))
+    :seat => :fixed(seat_width(rows))
     :hand => :fixed(4)
     :status => :fixed(11)
     :tests => :at_most(9)
@@ -56,10 +56,10 @@ fn Column.width(self, roster: Roster) -> ui.Length {
 }
 
 // It's measured since a character may take two cells, and short seats leave their room to the rest.
-fn seat_width(roster: Roster) -> Size {
+fn seat_width(rows: [Row]) -> Size {
   var width: Size = Column.seat.title.size
-  for _, track in roster.tracks {
-    seat = track.seat else continue
+  for row in rows {
+    seat = row.seat else continue
     width = max(width, tui.display_width(unicode.first_graphemes(seat, seat_characters)))
   }
 
@@ -142,7 +142,7 @@ fn next_visit(scene: Scene, board: Board) {
     }
 
     row = board.queue.first() else return ui.label("Nobody is waiting for a visit.", style: dim)
-    ui.label(wording.name_and_seat(scene.roster, row.student), style: bold)
+    ui.label(wording.name_and_seat(row), style: bold)
     ui.label(wording.reasons(row, scene.roster, scene.plan, scene.now))
   })
 }
@@ -156,10 +156,7 @@ fn current_visit(scene: Scene, visit: Visit, rows: [Row]) {
     padding: (1, 0),
     border_style: Style { color: :green },
     () => {
-      ui.text(
-        members.map(row => wording.name_and_seat(scene.roster, row.student)).join(", "),
-        style: bold,
-      )
+      ui.text(members.map(row => wording.name_and_seat(row)).join(", "), style: bold)
       ui.label(
         if members is [only] {
           wording.reasons(only, scene.roster, scene.plan, scene.now)
@@ -195,10 +192,8 @@ fn group_list(scene: Scene, board: Board) {
 
 // Returns the position of the selected row.
 fn student_table(edit cursor: Cursor, scene: Scene, rows: [Row]) -> Size {
-  columns = Column.all.map(column => ui.TableColumn {
-    title: column.title,
-    width: column.width(scene.roster),
-  })
+  columns =
+    Column.all.map(column => ui.TableColumn { title: column.title, width: column.width(rows) })
 
   shown = rows.find_where(row => cursor.selected == row.student) else 0
   chosen = ui.table_list("students", columns, rows.size, shown, (index, column) => {
@@ -213,7 +208,7 @@ fn cell(scene: Scene, row: Row, column: Column) -> List<Run> {
   track = scene.roster.tracks.get(row.student)
   text: Text = match column {
     :student => row.student
-    :seat => track?.seat else ""
+    :seat => row.seat else ""
     :hand => if row.hand is some(hand) {
       if hand.is_due() { "DUE" } else { "up" }
     } else {

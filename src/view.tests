@@ -1,5 +1,6 @@
 // A Session runs the view with no terminal.
 import ./desk { Action }
+import ./plan { Draft }
 import ./report { Report }
 import ./samples { act, minute, plan_of, report_of, roster_of }
 
@@ -379,4 +380,11 @@ test "whatever keys are pressed, each student on the class list has one row" (
       expect lines.count(line => line.starts_with("{student} ")) == 1
     }
   }
+}
+
+test "a listed seat of 10 characters is shown whole" {
+  students = [plan.Student { name: "zoe", seat: "lab2-row07" }]
+  var rig = Rig.new()
+  rig.plan = Plan.of(Draft { exercises: plan_of("ab").exercises, starts: minute(0), students })
+  expect rig.lines().has("zoe lab2-row07 no results 0/2")
 }

@@ -3,15 +3,14 @@ import ./board { Row }
 import ./diagnosis { Condition, Obstacle }
 import ./hands { max_passes }
 import ./plan { Plan }
-import ./report { Name }
 import ./roster { Roster }
 import ./track { Track }
 
 // A time that another board recorded can be a little ahead of this one's clock.
 pub fn minutes(time: Duration) -> Text { "{max(time, 0s) / 1m} min" }
 
-pub fn name_and_seat(roster: Roster, student: Name) -> Text {
-  if roster.tracks.get(student)?.seat is some(seat) { "{student} ({seat})" } else { student }
+pub fn name_and_seat(row: Row) -> Text {
+  if row.seat is some(seat) { "{row.student} ({seat})" } else { row.student }
 }
 
 pub fn difficulty(obstacle: Obstacle) -> Text {
