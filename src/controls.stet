@@ -17,6 +17,8 @@ pub data Cursor {
   releasing: Visit? = none,
   // The student whose details are open.
   inspecting: Name? = none,
+  // The position of the selected exercise, while the overview is open.
+  overview: Size? = none,
   // Why the last request came to nothing.
   notice: Text? = none,
   // What the last key asked for, until the program takes it.

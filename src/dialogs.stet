@@ -6,6 +6,7 @@ import ./board { Row }
 import ./controls { Cursor }
 import ./desk { Desk }
 import ./marks
+import ./overview { Tally }
 import ./plan { Plan }
 import ./report { Name }
 import ./roster { Roster }
@@ -69,6 +70,36 @@ fn history(track: Track) {
     }
 
     if not track.failing.is_empty() { ui.text("Failing: {track.failing.keys().join(", ")}") }
+  })
+}
+
+pub fn room_overview(edit cursor: Cursor, rows: [Row], roster: Roster, plan: Plan?) {
+  selected = cursor.overview else return
+  height: ui.Length = if plan is none { :fit } else { :percent(90) }
+  ui.dialog("overview", "How far the room has got", width: :percent(90), height: height, () => {
+    if plan is some(given) {
+      cursor.overview = tally_table(overview.tallies(rows, roster, given), selected)
+    } else {
+      ui.text("There's no plan for this lab.")
+    }
+
+    if ui.is_pressed(:escape, help: "close") { cursor.overview = none }
+    ui.key_help()
+  })
+}
+
+// Returns the position of the selected row.
+fn tally_table(tallies: [Tally], selected: Size) -> Size {
+  columns = [
+    ui.TableColumn { title: "Exercise" },
+    ui.TableColumn { title: "Passed", width: :fixed(8) },
+    ui.TableColumn { title: "On it", width: :fixed(8) },
+    ui.TableColumn { title: "Stuck", width: :fixed(8) },
+  ]
+  ui.table_list("exercises", columns, tallies.size, selected, (index, column) => {
+    tally = tallies[index]
+    cells: List<Text> = [tally.exercise, "{tally.passed}", "{tally.on_it}", "{tally.stuck}"]
+    ui.label(cells[column])
   })
 }
 

@@ -713,3 +713,37 @@ test "a listed seat is shown and found until the checker gives one" with scenari
     expect shows(kim, "Find a name") and screen(kim).count("Ann (") == 1
   })
 }
+
+// Whether a line of a dialog has just these words.
+fn has_line(board: HostProcess, words: Str) -> Bool {
+  becomes_true(3s, () => screen(board)
+    .lines()
+    .any(line => { line.words().list().join(" ").contains("│ {words} │") }))
+}
+
+fn half_way_through_the_lab() {
+  write_plan()
+  run_tests("Ann", ["push", "pop", "enq", "deq"], ago: 5m)
+  for student in ["Bob", "Di"] {
+    run_tests(student, ["push", "pop"], ["enq", "deq"], ago: 20m)
+  }
+
+  run_tests("Cy", ["push"], ["pop"], ago: 2m)
+}
+
+test "the overview counts those who haven't left, and stays current until Esc" with scenarios {
+  in_lab(() => {
+    half_way_through_the_lab()
+    kim = open_board()
+    kim.type_text("/Di\rxo")
+    for line in ["stack 2 1 0", "queue 1 1 1", "bonus 0 0 0"] { expect has_line(kim, line) }
+    run_tests("Cy", ["pop"])
+    expect has_line(kim, "stack 3 0 0") and has_line(kim, "queue 1 2 1")
+    remove_file(plan_path)
+    expect has_line(kim, "There's no plan for this lab.")
+    write_plan([queue])
+    expect has_line(kim, "queue 1 2 1")
+    kim.type_text("\x1b")
+    expect becomes_true(1s, () => not screen(kim).contains("How far"))
+  })
+}

@@ -95,10 +95,12 @@ pub fn show(edit cursor: Cursor, scene: Scene) {
   }
 
   if ui.is_pressed(:char('/'), help: "find") { cursor.query = "" }
+  if ui.is_pressed(:char('o'), help: "overview") { cursor.overview = 0 }
   if ui.is_pressed(:char('q'), help: "quit") { ui.quit() }
   ui.key_help()
   dialogs.find_student(edit cursor, rows, scene.roster)
   dialogs.details(edit cursor, rows, scene.roster, scene.plan, scene.now)
+  dialogs.room_overview(edit cursor, rows, scene.roster, scene.plan)
   dialogs.confirm_release(edit cursor, scene.desk)
 }
 

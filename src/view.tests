@@ -388,3 +388,33 @@ test "a listed seat of 10 characters is shown whole" {
   rig.plan = Plan.of(Draft { exercises: plan_of("ab").exercises, starts: minute(0), students })
   expect rig.lines().has("zoe lab2-row07 no results 0/2")
 }
+
+fn thirty_exercises() -> Plan {
+  exercises =
+    List.filled_by(30, number => plan.Exercise { name: "part{number}", tests: ["t{number}"] })
+  Plan.of(Draft { exercises })
+}
+
+test "30 exercises can all be read on 24 rows, even if the plan then shrinks" {
+  var rig = Rig.new(), seen = ""
+  rig.plan = thirty_exercises()
+  _ = rig.press("o")
+  key = each(down, "\x1b[6~")
+  for _ in 0..30 {
+    seen.add(rig.lines().join("\n"))
+    _ = rig.press(key)
+  }
+
+  for number in 1..30 { expect seen.contains("│ part{number} 0 0 0 ") }
+  expect seen.contains("│ part0 0 4 4 ")
+  rig.plan = plan_of("ab")
+  expect rig.lines().any(line => line.contains("│ ab 1 3 3 │"))
+}
+
+test "the overview can be drawn at any size, and takes the board's keys" (columns: u8, rows: u8) {
+  var rig = Rig.new()
+  rig.plan = thirty_exercises()
+  rig.session.resize((Int(columns), Int(rows)))
+  _ = rig.press("o{down}nhx\r")
+  expect rig.cursor.request is none
+}
