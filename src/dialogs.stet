@@ -52,7 +52,9 @@ pub fn details(edit cursor: Cursor, rows: [Row], roster: Roster, plan: Plan?, no
 
   ui.dialog("details", wording.name_and_seat(row), width: :percent(90), gap: 1, () => {
     ui.text(wording.reasons(row, roster, plan, now))
-    if roster.tracks.get(row.student) is some(track) { history(track) }
+    track = roster.tracks.get(row.student)
+    if plan is some(given) { ui.text(wording.exercises(given, track)) }
+    if track is some(known) { history(known) }
     if ui.is_pressed(:escape, help: "close") { cursor.inspecting = none }
     ui.key_help()
   })

@@ -747,3 +747,15 @@ test "the overview counts those who haven't left, and stays current until Esc" w
     expect becomes_true(1s, () => not screen(kim).contains("How far"))
   })
 }
+
+test "i shows how many of each exercise's tests a student is passing" with scenarios {
+  in_lab(() => {
+    half_way_through_the_lab()
+    kim = open_board()
+    kim.type_text("/Bob\ri")
+    expect has_line(kim, "stack 2/2, queue 0/2, bonus 0/1")
+    write_class_list([`{"name": "Bob"}`], started: 0s)
+    write_file(results_path, "")
+    expect has_line(kim, "stack 0/2, queue 0/2, bonus 0/1")
+  })
+}

@@ -37,6 +37,16 @@ pub fn status(row: Row) -> Text {
   }
 }
 
+// How many of each exercise's tests the student is passing.
+pub fn exercises(plan: Plan, track: Track?) -> Text {
+  scores = plan.exercises.map(exercise => {
+    passing = track?.passing_count(Set.of(exercise.tests)) else 0
+    "{exercise.name} {passing}/{exercise.tests.size}"
+  })
+
+  scores.join(", ")
+}
+
 // Why this student should have a visit.
 pub fn reasons(row: Row, roster: Roster, plan: Plan?, now: Moment) -> Text {
   var sentences = List<Text>()
