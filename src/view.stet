@@ -95,8 +95,8 @@ pub fn show(edit cursor: Cursor, scene: Scene) {
   }
 
   if ui.is_pressed(:char('/'), help: "find") { cursor.query = "" }
-  if ui.is_pressed(:char('o'), help: "overview") { cursor.overview = 0 }
   if ui.is_pressed(:char('q'), help: "quit") { ui.quit() }
+  if ui.is_pressed(:char('o'), help: "overview") { cursor.overview = 0 }
   ui.key_help()
   dialogs.find_student(edit cursor, rows, scene.roster)
   dialogs.details(edit cursor, rows, scene.roster, scene.plan, scene.now)

@@ -418,3 +418,11 @@ test "the overview can be drawn at any size, and takes the board's keys" (column
   _ = rig.press("o{down}nhx\r")
   expect rig.cursor.request is none
 }
+
+test "at 80 columns, the fullest help still has q on its first line" {
+  var rig = Rig.new()
+  rig.roster.add([report_of("ed", 1, "Ab")], minute(1))
+  _ = rig.press("/bo\r")
+  expect rig.lines().any(line => line.contains("g group") and line.contains("q quit"))
+  expect rig.lines().join(" ").contains("o overview")
+}
