@@ -9,6 +9,7 @@ import extra/term_ui as ui
 import ./controls { Cursor }
 import ./desk { Refusal }
 import ./lab { Lab }
+import ./plan_file
 import ./report { Name }
 import ./results_file
 import ./sample_lab
@@ -51,15 +52,17 @@ fn show(edit lab: Lab, edit cursor: Cursor, assistant: Name) {
   }
 }
 
-fn open_lab(folder: Path, wants_sample: Bool) -> Lab {
-  if wants_sample {
-    io.make_folders(folder)
-    io.save_new(
-      "{folder}/{results_file.name}",
-      sample_lab.results(Clock.now()),
-    ) catch io.Error { reason: :exists, .. } {}
-  }
+// It stops at a file that's there already, so real results never get the sample's plan.
+fn write_sample(folder: Path, now: Moment) {
+  io.make_folders(folder)
+  {
+    io.save_new("{folder}/{results_file.name}", sample_lab.results(now))
+    io.save_new("{folder}/{plan_file.name}", sample_lab.plan_text(now))
+  } catch io.Error { reason: :exists, .. } {}
+}
 
+fn open_lab(folder: Path, wants_sample: Bool) -> Lab {
+  if wants_sample { write_sample(folder, Clock.now()) }
   Lab.open(folder)
 }
 

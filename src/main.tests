@@ -759,3 +759,21 @@ test "i shows how many of each exercise's tests a student is passing" with scena
     expect has_line(kim, "stack 0/2, queue 0/2, bonus 0/1")
   })
 }
+
+test "--sample writes a plan only along with its results, and never replaces one" with scenarios {
+  in_lab(() => {
+    expect shows(start_command("lab --as kim --sample", has_terminal: true), "0 students")
+    expect read_file(plan_path) is none
+
+    remove_file(results_path)
+    write_plan()
+    before = read_file(plan_path)
+    expect shows(start_command("lab --as kim --sample", has_terminal: true), "24 students")
+    expect read_file(plan_path) == before
+
+    board = start_command("new --as kim --sample", has_terminal: true)
+    expect shows(board, "24 students") and not screen(board).contains("plan")
+    board.type_text("o")
+    expect shows(board, "reversing")
+  })
+}

@@ -1,6 +1,7 @@
 // A made-up class, for trying the board without a checker.
 import json
 import random { Rng }
+import ./plan { Draft, Exercise, Student }
 import ./report { Name, Report }
 
 const time_so_far = 35m
@@ -12,9 +13,13 @@ const students: List<Name> = [
   "Mateo", "Nia", "Omar", "Priya", "Quinn", "Rosa", "Sven", "Tariq", "Uma", "Vik", "Wen", "Yara",
 ]
 
-const tests: List<Name> = [
-  "push", "length", "pop", "reverse", "empty_list", "duplicates", "merge", "large_input",
+const exercises: List<Exercise> = [
+  Exercise { name: "basics", tests: ["push", "length", "pop"] },
+  Exercise { name: "reversing", tests: ["reverse", "empty_list"] },
+  Exercise { name: "merging", tests: ["duplicates", "merge", "large_input"] },
 ]
+
+const tests: List<Name> = exercises.flat_map(exercise => exercise.tests)
 
 // Each student works through the tests in order, and loses a while to their trouble at one of them.
 table Trouble | test: Size {
@@ -44,14 +49,22 @@ const troubles: List<Trouble> = [
 pub fn results(now: Moment) -> Text {
   var rng = random.new(seed), reports = List<Report>()
   for index, student in students {
-    seat = "{"ABCD"[index / 6..index / 6 + 1]}{index % 6 + 1}"
-    arrival = Report { at: now - time_so_far, student, seat, kind: :arrived }
+    arrival = Report { at: now - time_so_far, student, seat: seat_at(index), kind: :arrived }
     reports.append(afternoon(arrival, troubles[index % troubles.size], edit rng))
   }
 
   reports.sort_by(report => report.at)
   reports.map(report => json.encode(report) + "\n").join("")
 }
+
+// The plan that goes with those results.
+pub fn plan_text(now: Moment) -> Text {
+  listed =
+    List.filled_by(students.size, index => Student { name: students[index], seat: seat_at(index) })
+  json.pretty(json.encode(Draft { exercises, starts: now - time_so_far, students: listed })) + "\n"
+}
+
+fn seat_at(index: Int) -> Text { "{"ABCD"[index / 6..index / 6 + 1]}{index % 6 + 1}" }
 
 fn afternoon(arrival: Report, trouble: Trouble, edit rng: Rng) -> List<Report> {
   var reports: List<Report> = [arrival], at = arrival.at, solved = 0, tries_lost = 0
