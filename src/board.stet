@@ -47,6 +47,15 @@ fn tests_to_pass(roster: Roster, plan: Plan?) -> read Set<Name> {
 
 // How many of the tests that it takes to finish the student is passing, and how many there are.
 pub fn score(student: Name, roster: Roster, plan: Plan?) -> (Int, Int) {
+  // With a plan, only the required tests count.
+  claim if plan is some(given) {
+    track = roster.tracks.get(student)
+    result.1 == given.required.size
+      and result.0 == given.required.count(name => {
+        track is some(seen) and seen.ever_passed.has(name) and not seen.failing.has(name)
+      })
+  }
+
   tests = tests_to_pass(roster, plan)
   (roster.tracks.get(student)?.passing_count(tests) else 0, tests.size)
 }
@@ -88,11 +97,12 @@ pub fn Board.of(roster: Roster, plan: Plan?, desk: Desk, now: Moment) -> Board {
   // **Everyone on the class list is on the board, exactly once.**
   claim if plan is some(given) {
     every student, _ in given.students {
-      result.queue.count(row => row.student == student)
-          + result.others.count(row => row.student == student)
-        == 1
+      result.queue.any(row => row.student == student)
+        != result.others.any(row => row.student == student)
     }
   }
+
+  claim has_no_repeats(result.others)
 
   // Nobody has a row without results, a hand, a visit or a place on the class list.
   claim every row in result.others { is_known(row.student, roster, plan, desk) }
@@ -204,6 +214,7 @@ spec fn is_back(departure: Departure, track: Track?) -> Bool {
 }
 
 fn queue_from(rows: [Row]) -> List<Row> {
+  // So those who haven't turned up tie on need, and go by name.
   proved require every row in rows {
     row.condition is not none or row.hand is not none or row.need == 0s
   }
@@ -337,4 +348,19 @@ table head_start(condition: Condition) -> Duration {
   :circling                       => 10m
   :stalled                        => 5m
   :silent or :steady or :finished => 0s
+}
+
+// **With a plan, nothing that another student submits changes my row or my count of tests.**
+pub proof fn others_change_nothing(
+  student: Name,
+  first: Roster,
+  second: Roster,
+  plan: Plan,
+  desk: Desk,
+  now: Moment,
+) {
+  require first.now == second.now, first.histories.get(student) == second.histories.get(student)
+
+  claim row_for(student, first, plan, desk, now) == row_for(student, second, plan, desk, now)
+  claim score(student, first, plan) == score(student, second, plan)
 }

@@ -47,6 +47,15 @@ pub fn among(rows: [Row]) -> List<Group> {
     every j in 0..i { result[j].obstacle != result[i].obstacle }
   }
 
+  shared_obstacles(rows).map(obstacle => sharing(rows, obstacle))
+}
+
+fn shared_obstacles(rows: [Row]) -> List<Obstacle> {
+  claim every obstacle: Obstacle { result.has(obstacle) == (how_many(rows, obstacle) >= 2) }
+  claim every i in 0..result.size {
+    every j in 0..i { result[j] != result[i] }
+  }
+
   obstacles = Set.of(rows.filter_map(row => row.obstacle)).keys()
-  obstacles.map(obstacle => sharing(rows, obstacle)).filter(group => group.students.size >= 2)
+  obstacles.filter(obstacle => rows.count(row => row.obstacle == obstacle) >= 2)
 }

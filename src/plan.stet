@@ -57,6 +57,34 @@ pub fn Plan.parse(contents: [u8]) -> Plan {
 }
 
 pub fn Plan.of(draft: Draft) -> Plan {
+  // **A plan is refused just when it has one of these mistakes.**
+  claim succeeds
+    == (draft.exercises.all(each => each.tests.size > 0)
+      and draft.exercises.any(each => not each.optional)
+      and (draft.students is none or draft.starts is not none)
+      and are_distinct(draft.exercises.map(each => each.name))
+      and are_distinct(tests_of(draft, false) + tests_of(draft, true))
+      and are_distinct((draft.students else []).map(each => each.name)))
+
+  // The required tests are those of the exercises that aren't optional, and they come first.
+  claim if succeeds {
+    every name: Name {
+      result.required.has(name)
+        == any each in draft.exercises { not each.optional and each.tests.has(name) }
+    }
+  }
+
+  claim if succeeds {
+    result.order == tests_of(draft, false) + tests_of(draft, true)
+  }
+
+  // Nobody is lost from the class list, or added to it.
+  claim if succeeds {
+    result.starts == draft.starts and every name: Name {
+      result.students.has(name) == (draft.students else []).any(each => each.name == name)
+    }
+  }
+
   exercises = draft.exercises
   students = draft.students else []
   required = exercises.filter(each => not each.optional).flat_map(each => each.tests)
@@ -81,9 +109,24 @@ pub fn Plan.of(draft: Draft) -> Plan {
   }
 }
 
+spec fn tests_of(draft: Draft, optional: Bool) -> [Name] {
+  draft.exercises.filter(each => each.optional == optional).flat_map(each => each.tests)
+}
+
+spec fn are_distinct(names: [Name]) -> Bool {
+  every i in 0..names.size {
+    every j in 0..i { names[j] != names[i] }
+  }
+}
+
 fn repeated(names: [Name]) -> Name? {
+  claim (result is none) == are_distinct(names)
+
   var seen = Set<Name>()
-  for name in names {
+  for index, name in names {
+    invariant are_distinct(names[..index])
+    invariant every other: Name { seen.has(other) == names[..index].has(other) }
+
     if not seen.add(name) { return name }
   }
 
