@@ -1,5 +1,8 @@
 #!/usr/bin/env python3
-"""Runs six copies of the built program, $PROGRAM, on pseudo-terminals, in a very large lab."""
+"""Runs six copies of the built program, $PROGRAM, on pseudo-terminals, in a very large lab.
+
+It does so with no plan, and then with one.
+"""
 import fcntl
 import json
 import os
@@ -13,6 +16,7 @@ from datetime import datetime, timedelta, timezone
 
 STUDENTS, SUBMISSIONS, TESTS = 1000, 50, 30
 ASSISTANTS, VISITS_EACH = 6, 10
+ABSENT = 100
 
 
 def wait_until(condition, what):
@@ -23,10 +27,10 @@ def wait_until(condition, what):
 
 
 class Board:
-    def __init__(self, assistant):
+    def __init__(self, lab, assistant):
         self.keyboard, terminal = pty.openpty()
         fcntl.ioctl(terminal, termios.TIOCSWINSZ, struct.pack("4H", 24, 100, 0, 0))
-        command = [os.environ["PROGRAM"], "lab", "--as", assistant]
+        command = [os.environ["PROGRAM"], lab, "--as", assistant]
         self.process = subprocess.Popen(command, stdin=terminal, stdout=terminal)
         os.close(terminal)
         self.output = b""
@@ -50,36 +54,60 @@ def result(student, passed, minutes_ago):
     return json.dumps(fields) + "\n"
 
 
-os.mkdir("lab")
-with open("lab/results.jsonl", "w") as results:
-    # Each tenth student's first line has the wrong year, which mustn't hide their later ones.
-    results.writelines(result(f"s{number}", TESTS, -10**6) for number in range(0, STUDENTS, 10))
-    # The newest come first, so every line is dated before its student's one above.
-    for age in range(1, SUBMISSIONS + 1):
-        results.writelines(result(f"s{number}", number % TESTS, age) for number in range(STUDENTS))
+def write_plan(lab):
+    plan = {
+        "exercises": [{"name": f"part_{number}", "tests": [f"test_{number}"]} for number in range(TESTS)],
+        "starts": (datetime.now(timezone.utc) - timedelta(hours=2)).isoformat(),
+        "students": [{"name": f"s{number}", "seat": f"r{number}"} for number in range(STUDENTS + ABSENT)],
+    }
+    with open(f"{lab}/plan.json", "w") as file:
+        json.dump(plan, file)
 
-boards = [Board(f"assistant{number}") for number in range(ASSISTANTS)]
-try:
-    for board in boards:
-        board.wait_for(f"{STUDENTS} stuck")
-        board.wait_for(f"Holding back {STUDENTS // 10} reports")
 
-    with open("lab/results.jsonl", "a") as results:
-        results.write(result("latecomer", 0, 120))
-    for board in boards:
-        board.wait_for("latecomer")
+def run_lab(lab, has_plan):
+    os.mkdir(lab)
+    if has_plan:
+        write_plan(lab)
+    with open(f"{lab}/results.jsonl", "w") as results:
+        # Each tenth student's first line has the wrong year, which mustn't hide their later ones.
+        results.writelines(result(f"s{number}", TESTS, -10**6) for number in range(0, STUDENTS, 10))
+        # The newest come first, so every line is dated before its student's one above.
+        for age in range(1, SUBMISSIONS + 1):
+            results.writelines(result(f"s{number}", number % TESTS, age) for number in range(STUDENTS))
 
-    # Everyone takes the next student and finishes with them, as fast as the boards can go.
-    for board in boards:
-        os.write(board.keyboard, b"nd" * VISITS_EACH + b"q")
-    for board in boards:
-        assert board.process.wait(45) == 0
-finally:
-    for board in boards:
-        board.process.kill()
+    boards = [Board(lab, f"assistant{number}") for number in range(ASSISTANTS)]
+    try:
+        for board in boards:
+            board.wait_for(f"{STUDENTS} stuck")
+            board.wait_for(f"Holding back {STUDENTS // 10} reports")
+            if has_plan:
+                board.wait_for(f"{STUDENTS + ABSENT:,} students")
 
-with open("lab/visits.jsonl") as log:
-    actions = [json.loads(line)["action"] for line in log]
-visited = [student for action in actions for student in action.get("start", [])]
-assert len(visited) == len(set(visited)) == ASSISTANTS * VISITS_EACH, visited
-assert len(actions) == 2 * len(visited) and visited[0] == "latecomer", actions
+        with open(f"{lab}/results.jsonl", "a") as results:
+            results.write(result("latecomer", 0, 120))
+        for board in boards:
+            board.wait_for("latecomer")
+
+        if has_plan:
+            os.write(boards[0].keyboard, b"o")
+            boards[0].wait_for("part_10")
+            os.write(boards[0].keyboard, b"\x1b[27u")  # Escape, in a form that can't be read as Alt
+
+        # Everyone takes the next student and finishes with them, as fast as the boards can go.
+        for board in boards:
+            os.write(board.keyboard, b"nd" * VISITS_EACH + b"q")
+        for board in boards:
+            assert board.process.wait(45) == 0
+    finally:
+        for board in boards:
+            board.process.kill()
+
+    with open(f"{lab}/visits.jsonl") as log:
+        actions = [json.loads(line)["action"] for line in log]
+    visited = [student for action in actions for student in action.get("start", [])]
+    assert len(visited) == len(set(visited)) == ASSISTANTS * VISITS_EACH, visited
+    assert len(actions) == 2 * len(visited) and visited[0] == "latecomer", actions
+
+
+run_lab("lab", has_plan=False)
+run_lab("planned", has_plan=True)
