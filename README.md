@@ -3,7 +3,7 @@ A teaching assistant's board, for the terminal. It follows the results of a cour
 tells steady progress from going in circles, and says whom to visit next, who could be helped
 together, and when to explain something to the whole room.
 
-Build it with `stet build`, and try it on a made-up class:
+Build it with `stet build`, and try it on a made-up class, which comes with a plan:
 
     tmp/main tmp/demo --as kim --sample
 
@@ -26,8 +26,8 @@ The checker adds a line to results.jsonl in that folder whenever a student signs
     {"at":"2027-01-08T10:06:10Z","student":"Ann","passed":["push"],"failed":["pop","merge"]}
 
 Seats and arrivals are optional, but it takes an arrival to notice someone who never submits. End each
-line with a newline, and name all of the lab's tests in each result, always in the same order.
-results.jsonl can't be a link to a file outside the folder.
+line with a newline. With no plan, name all of the lab's tests in each result, always in the same order.
+Neither results.jsonl nor plan.json can be a link to a file outside the folder.
 
 The board believes the checker's dates. A student's reports count in the order of their dates, each at
 its own time, and equal dates go in the order of the file. So keep the checker's clock right:
@@ -37,12 +37,37 @@ its own time, and equal dates go in the order of the file. So keep the checker's
   counts as new. If it's a submission, it replaces the results that really followed it and ends a
   silence, and a first pass can make a stuck student "steady" for 15 minutes. An arrival does neither.
 
+## The lab's plan
+With no plan, the board takes the lab to be every test that anyone has run, and knows only the students
+whom the checker has seen. To tell it more, put a plan.json in the folder:
+
+    {"exercises": [{"name": "stack", "tests": ["push", "pop"]},
+                   {"name": "queue", "tests": ["enq", "deq"]},
+                   {"name": "bonus", "tests": ["big"], "optional": true}],
+     "starts": "2027-01-08T10:00:00Z",
+     "students": [{"name": "Ann", "seat": "B4"}, {"name": "Bob"}]}
+
+Only "exercises" is needed, but "students" needs "starts". Spell tests and students just as the checker
+does. A result may then name any tests, in any order.
+
+- The required tests are those of the exercises that aren't optional. The Tests column counts only those.
+  Progress, breaks and circles go by every test. A warning counts the tests that the plan doesn't list.
+- Write the exercises and their tests in the order that students should take them. A student's obstacle is
+  then such as "enq fails", or "enq not tried" if they've never run their next test.
+- Everyone on the class list has a row, with "no results" until the checker reports on them. If it still
+  hasn't 15 minutes after the start, they're offered for a visit, last. `x` marks one who isn't coming.
+  A listed seat is used until the checker gives one.
+
+You can add, edit or remove the plan during the lab, and open boards follow within a second. It's ignored
+whole, with a warning that says why, if it can't be read, isn't of this form, or has an unknown field, a
+blank name, an exercise with no tests, no required exercise, or the same exercise, test or student twice.
+
 ## What it shows
 Progress is passing a test for the first time. A student's status is the first of these that fits.
 
 | Status | Meaning |
 |-|-|
-| finished | Their code builds, and passes every test that anyone in the lab has run |
+| finished | Their code builds, and passes every required test. With no plan, that's every test that anyone in the lab has run |
 | silent | No submission for 15 minutes |
 | circling | They've broken the same test twice since their last progress or circle, and something still fails |
 | stalled | No progress for 15 minutes, or for 10 minutes and 3 submissions |
@@ -63,14 +88,15 @@ passes it over again.
 | Up, Down, / | Select a student. / finds a name or a seat, and can add a student who has a hand up |
 | Enter, g | Visit the selected student, or everyone who's waiting with their obstacle |
 | h, l | Raise their hand, which changes nothing if it's up. Lower it |
-| i | Show their history, and what the marks under Recent mean |
+| i | Show their history, how many of each exercise's tests they're passing, and what the marks under Recent mean |
 | x | Mark them as having left, or as back |
 | r | Call off their visit, as when its assistant never came. It isn't help, and any hand goes back up |
 | e | Say that you've explained the obstacle in the banner to the room |
+| o | For each exercise, show how many have passed it, how many have their next test in it, and how many of those are stuck. Up and Down scroll, and Escape closes it |
 | q | Quit. Your visit goes on, and is there when you come back |
 
 ## What's proved
-The proofs start at the reports and actions that a board has read, and stop short of its screen and
+The proofs start at the reports, plan and actions that a board has read, and stop short of its screen and
 keys. They don't rule out a crash, such as running out of memory.
 
 **Results**
@@ -84,8 +110,19 @@ keys. They don't rule out a crash, such as running out of memory.
 - A student's status is the one that the table above gives. So after 15 minutes without progress
   they're called stuck, unless they've finished, and they aren't if their latest submission was
   progress and came within that time. Those times are the reports' own.
-- A student has an obstacle just when a test is failing or their code doesn't build. It's the first
-  by name of the tests that keep breaking, or else the build, or else the first failing test.
+- With no plan, a student has an obstacle just when a test is failing or their code doesn't build. It's
+  the first by name of the tests that keep breaking, or else the build, or else the first failing test.
+
+**The plan**
+- Once its JSON has been read, a plan is refused just for an exercise with no tests, no required exercise,
+  a class list with no start, or a name that's listed twice. Its required tests, their order and the names
+  on its class list are the ones that were written.
+- With a plan, nothing that another student submits changes a student's row or their count of tests. That
+  count is of the required tests that they're passing.
+- Their obstacle is a test that keeps breaking, or else the build, or else their next test, as NOTES.md
+  defines it. It "fails" only if it's failing, and is "not tried" only if they've never run it. Everyone
+  with results who hasn't finished has an obstacle.
+- Everyone on the class list has exactly one row.
 
 **Visits and hands**
 - A student stays with one assistant until that visit is finished or called off, and a second can't
@@ -105,12 +142,14 @@ keys. They don't rule out a crash, such as running out of memory.
 
 **Advice**
 - The queue has every raised hand, and every stuck student who isn't being helped, hasn't just been,
-  and hasn't left. It has nobody else, and nobody twice. Hands that are due come first, in the order
-  that they were raised, and then the greatest need.
+  and hasn't left. On the same terms, from 15 minutes after the start, it has every listed student with
+  no results. It has nobody else, and nobody twice. Hands that are due come first, in the order that they
+  were raised, and then the greatest need. Those with no results and no hand come last, by name.
 - In the queue, a hand's need is at least 20 minutes plus the time that it has been up. A stuck
   student's is at least the time since their progress, or since their last visit if that isn't dated
   in the future.
-- Everyone whose results have been recorded has a row, with their own status, obstacle and hand.
+- Everyone whose results have been recorded has a row, with their own status, obstacle and hand. Nobody
+  else has one, unless they have a hand up, a visit or a place on the class list.
 - Whenever somebody is waiting, the request that `n` makes chooses the first in the queue, and no
   rule refuses that visit to an assistant who's free. That of `d` ends the assistant's own visit.
 - Among the students that are being grouped, each obstacle that two or more share has one group, with
@@ -119,13 +158,16 @@ keys. They don't rule out a crash, such as running out of memory.
   the most common one that does.
 
 ## What's only tested
-- Reading the two files and passing their lines on. A board that stays open is compared with a new one
+- Reading the two logs and passing their lines on. A board that stays open is compared with a new one
   while the results grow or are cut and the clock moves, and the log with a desk that has no file.
   A line that isn't counted has a warning.
+- Reading plan.json, refusing one of the wrong form or with a blank name, following its changes, and
+  treating one that's refused as none.
+- The overview's counts, those that `i` shows, and the seats.
 - The locking that has each action judged against the latest log, with several boards at once, and with
   a failure at each call of the disk. It hasn't been tried on a network file system.
 - The exact size of each need, ties in the queue, the order of the groups and of the other rows, and
   the order of failing tests after the latest run's first.
 - The screen, its warnings, the search and the keys. That includes which students it passes on to be
   grouped, that only `l` asks to lower a hand, that `r` calls a visit off, and which reports `x` counts.
-- test/boards.py runs six built boards on 50,000 results from 1,000 students.
+- test/boards.py runs six built boards on 50,000 results from 1,000 students, with and without a plan.
