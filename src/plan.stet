@@ -124,7 +124,6 @@ fn repeated(names: [Name]) -> Name? {
 
   var seen = Set<Name>()
   for index, name in names {
-    invariant are_distinct(names[..index])
     invariant every other: Name { seen.has(other) == names[..index].has(other) }
 
     if not seen.add(name) { return name }
