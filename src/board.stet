@@ -42,6 +42,10 @@ pub fn Row.is_absent(self) -> Bool {
 
 // With no plan, the board has to guess the lab's tests from what has been run.
 fn tests_to_pass(roster: Roster, plan: Plan?) -> read Set<Name> {
+  // The claims below call this, so they rely on it.
+  claim if plan is some(given) { result == given.required }
+  claim if plan is none { result == roster.tests }
+
   if plan is some(given) { given.required } else { roster.tests }
 }
 

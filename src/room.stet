@@ -43,6 +43,9 @@ pub fn topic(rows: [Row], explained: Map<Obstacle, Moment>, now: Moment) -> Grou
     group.students.size >= max(min_students, working.ceil_div(share)) and not is_trying
   })
 
+  // Without this step, the proof takes a long search.
+  prove every group in common { deserves_explaining(group.obstacle, rows, explained, now) }
+
   common.min_by(group => -group.students.size)
 }
 
