@@ -1,7 +1,9 @@
 # Notes
 
 ## Open questions
-None.
+- Should a zone give way to a hand that's DUE elsewhere in the room? The zone's ticket has `n` take the
+  first in my zone, but SPEC.md limits how often a hand is passed over. The board keeps that limit, so
+  such a hand calls an assistant out of their zone.
 
 ## Rules that must always hold
 1. When I pass a test for the first time, that counts as progress, whatever else I broke.
@@ -10,12 +12,15 @@ None.
 4. My hand comes down only when a visit to me starts or somebody lowers it on purpose. If that visit
    is called off, I get it back, and I'm still passed over at most twice in all.
 5. If I'm stuck, the board says so, even if I never ask and never submit again.
-6. Boards that have read the same files at the same time agree, whenever each was opened.
+6. Boards that have read the same files at the same time agree, whenever each was opened. Only Visit
+   next may differ, and only if their zones do.
 7. Where a line stands in the file doesn't change my status, unless it has the same date as another of
    mine.
 8. With a plan, nothing that another student submits changes my status, my count of tests or my obstacle.
 9. If I'm on the class list, I'm on the board, exactly once.
 10. A plan that can't be used changes no row, and nothing in the queue, the groups or the banner.
+11. If anyone in the room is waiting and I'm free, `n` starts a visit, whatever my zone.
+12. My zone changes nobody's status, and no other board's choice until I act.
 
 ## Other rules
 - The checker writes a line of JSON for each result, as README.md shows, so it needs a small hook. With no
@@ -23,8 +28,9 @@ None.
 - A hand may be passed over twice. Waiting for an earlier hand isn't a pass, nor is a visit to that
   hand's whole group.
 - Only assistants record hands, with a key. Students have no way to.
-- Names of students, assistants and tests are compared exactly. Only the search ignores case. So a name
-  that's added by `/`, or is on the class list, is a separate student if the checker spells it another way.
+- Names of students, assistants and tests are compared exactly. Only the search and zones ignore case. So a
+  name that's added by `/`, or is on the class list, is a separate student if the checker spells it another
+  way.
 - Two boards may share a name, and are then one assistant, with one visit.
 - The times and sizes are those in README.md and below. A student who's circling or stalled and then
   falls silent loses their head start in the queue.
@@ -56,6 +62,10 @@ None.
   then, so visits that began meanwhile cost it nothing. The passes that it cost other hands stand.
   An `r` that an older version wrote still counts as help.
 - An assistant makes one visit at a time. A hand can't go up during its student's visit.
+- While a hand is DUE, a zone chooses only among the visits that wouldn't pass it over: to that hand, or to
+  one that was raised before it. If none of those is in the zone, Visit next is the first in the queue.
+- A zone ignores spaces around a seat, as the search does, and takes a blank seat as no seat. Accents count.
+- Two boards that share a name each have their own zone.
 - `n` takes whoever is next when it's pressed, who may not be the one that the screen last showed.
 - A student who was marked as having left is back once any report of theirs counts that the marking
   board hadn't counted, whatever its date. A line that's edited or repeated is a new report, and one
