@@ -6,6 +6,7 @@ import ./plan { Plan }
 import ./report { Name }
 import ./roster { Roster }
 import ./track { Track }
+import ./zone { Zone }
 
 // After a visit, a student gets this long to try the advice.
 const time_to_try = 5m
@@ -39,6 +40,8 @@ pub fn Row.is_stuck(self) -> Bool {
 pub fn Row.is_absent(self) -> Bool {
   @condition is none and @hand is none and @standing is not :being_helped(_)
 }
+
+pub fn Row.is_outside(self, zone: Zone?) -> Bool { zone is some(given) and not given.has(@seat) }
 
 // With no plan, the board has to guess the lab's tests from what has been run.
 fn tests_to_pass(roster: Roster, plan: Plan?) -> read Set<Name> {
@@ -133,6 +136,22 @@ pub fn Board.of(roster: Roster, plan: Plan?, desk: Desk, now: Moment) -> Board {
   var others = rows.filter(row => row.standing is not :waiting)
   others.sort_by(row => (place_among_others(row), row.student[..]))
   Board { queue, others }
+}
+
+// Whom an assistant with this zone should visit next.
+pub fn Board.next(self, zone: Zone?) -> read Row? {
+  first = try @queue.first()
+  @queue.first_where(row => can_go_before(row, first) and not row.is_outside(zone)) else first
+}
+
+// A zone can't put someone who hasn't turned up before someone who has. Nor can it pass over a
+// hand that's due, since the desk would refuse that visit.
+fn can_go_before(row: Row, first: Row) -> Bool {
+  if first.hand is some(due) and due.is_due() {
+    row.hand is some(hand) and hand.turn <= due.turn
+  } else {
+    first.is_absent() or not row.is_absent()
+  }
 }
 
 pub spec fn needs_visit(
