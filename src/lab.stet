@@ -4,6 +4,7 @@ import ./plan_file { PlanFile }
 import ./report { Name }
 import ./request { Request }
 import ./results_file { ResultsFile }
+import ./zone { Zone }
 
 pub type Lab {
   folder: Path,
@@ -32,11 +33,11 @@ pub fn Lab.refresh(edit self) {
 
 pub fn Lab.is_desk_current(self) -> Bool { @visits_error is none }
 
-pub fn Lab.perform(edit self, assistant: Name, request: Request) {
+pub fn Lab.perform(edit self, assistant: Name, zone: Zone?, request: Request) {
   @visits.act(
     @folder,
     assistant,
-    desk => request.action(assistant, @results.roster, @plan_file.plan, desk, Clock.now()),
+    desk => request.action(assistant, zone, @results.roster, @plan_file.plan, desk, Clock.now()),
   )
 }
 

@@ -1,4 +1,4 @@
-// stuck LAB --as NAME [--sample]
+// stuck LAB --as NAME [--zone LIST] [--sample]
 //
 // A teaching assistant's board. LAB is the folder where the practice checker writes its results.
 import cli
@@ -14,24 +14,29 @@ import ./report { Name }
 import ./results_file
 import ./sample_lab
 import ./view { Scene }
+import ./zone { Zone }
 
 // Shows who is stuck in the lab whose results are in the folder LAB.
 data Options {
   folder: cli.File,
   assistant: Name,  // your name, which no other assistant may use
+  zone: Zone?,      // prefer the seats that begin with one of these, as in A,B
   sample: Bool,     // first fill LAB with a made-up class, unless it has results already
 }
 
-Options is cli.Cli { folder as "LAB", assistant as "--as NAME" }
+Options is cli.Cli {
+  folder as "LAB", assistant as "--as NAME", zone as "--zone LIST"
+}
 
 // How long the program has to finish after a signal such as SIGTERM.
 const time_to_stop = 5s
 const refresh_interval = 500ms
 
-fn show(edit lab: Lab, edit cursor: Cursor, assistant: Name) {
+fn show(edit lab: Lab, edit cursor: Cursor, assistant: Name, zone: Zone?) {
   if ui.every("refresh", refresh_interval) { lab.refresh() }
   scene = Scene {
     assistant,
+    zone,
     roster: lab.results.roster,
     plan: lab.plan_file.plan,
     desk: lab.visits.desk,
@@ -44,7 +49,7 @@ fn show(edit lab: Lab, edit cursor: Cursor, assistant: Name) {
 
   request = cursor.request.take() else return
   cursor.notice = none
-  lab.perform(assistant, request) catch e {
+  lab.perform(assistant, zone, request) catch e {
     cursor.notice = match e {
       Refusal(refusal) => "{refusal}"
       io.Error(problem) => "Not saved: {problem.unquoted()}"
@@ -67,11 +72,11 @@ fn open_lab(folder: Path, wants_sample: Bool) -> Lab {
 }
 
 // Takes over the terminal, runs the view until it ends, and then puts the terminal back.
-fn run_on_screen(edit lab: Lab, assistant: Name) -> ui.Ending {
+fn run_on_screen(edit lab: Lab, assistant: Name, zone: Zone?) -> ui.Ending {
   var cursor = Cursor {}
   (ending, received) = terminal.full_screen(time_to_stop, screen => with ScreenIo = screen.io() {
     ui.run_without_undo((edit provider) => with ui.View = edit provider {
-      show(edit lab, edit cursor, assistant)
+      show(edit lab, edit cursor, assistant, zone)
     })
   })
 
@@ -86,7 +91,7 @@ fn main() -> u8 {
     return io.report(1, "stuck: {e}")
   }
 
-  ending = run_on_screen(edit lab, options.assistant) catch e {
+  ending = run_on_screen(edit lab, options.assistant, options.zone) catch e {
     return io.report(1, "stuck: can't use the terminal: {e}")
   }
 

@@ -777,3 +777,151 @@ test "--sample writes a plan only along with its results, and never replaces one
     expect shows(board, "reversing")
   })
 }
+
+fn open_zone(zone: Str, assistant: Str = "Kim") -> HostProcess {
+  open_board("{assistant} --zone '{zone}'")
+}
+
+fn fail_push(student: Name, seat: Text?, ago: Duration) {
+  add_line(Report { at: Clock.now() - ago, student, seat, failed: ["push"] })
+}
+
+// The queue is Ann, Bob and Cy.
+fn in_seated_lab(scene: fn()) {
+  in_lab(() => {
+    fail_push("Ann", "C1", ago: 30m)
+    fail_push("Bob", "A2", ago: 25m)
+    fail_push("Cy", "B3", ago: 20m)
+    fail_push("Di", "A4", ago: 2m)
+    scene()
+  })
+}
+
+fn offers_inside(board: HostProcess, student: Str) -> Bool {
+  offers(board, student) and not screen(board).contains("outside your zone")
+}
+
+fn offers_outside(board: HostProcess, student: Str) -> Bool {
+  offers(board, student) and screen(board).contains("outside your zone")
+}
+
+fn visit_next(board: HostProcess, student: Str) {
+  board.type_text("n")
+  expect is_helping(board, student)
+  board.type_text("d")
+}
+
+test "n takes the students in the zone, and then those outside it" with scenarios {
+  in_seated_lab(() => {
+    kim = open_zone("A,B")
+    lee = open_board("Lee")
+    expect offers_inside(kim, "Bob") and offers_inside(lee, "Ann")
+
+    // Below Visit next, the two screens are the same.
+    expect screen(kim).lines()[5..] == screen(lee).lines()[5..]
+    expect screen(kim).lines()[6..10].map(line => line.words().first() else "")
+      == ["Ann", "Bob", "Cy", "Di"]
+
+    for student in ["Bob", "Cy"] { visit_next(kim, student) }
+    expect offers_outside(kim, "Ann")
+    visit_next(kim, "Ann")
+  })
+}
+
+test "a zone may have spaces, be in any case, or have nobody in it" with scenarios {
+  in_seated_lab(() => {
+    expect offers_inside(open_zone(" b , Z"), "Cy") and offers_outside(open_zone("Z"), "Ann")
+  })
+}
+
+test "a zone with an empty item is a wrong command line" with scenarios {
+  in_lab(() => {
+    result = run_command("new --as Kim --sample --zone '{each("A,,B", "", " ", "A,")}'")
+    expect result.exit_code == 2 and result.stderr.contains("--zone")
+    expect result.stderr.contains("no empty item") and read_file("new/results.jsonl") is none
+  })
+}
+
+test "of two with one zone who are shown one student, the second's n goes outside it"
+    with scenarios {
+  in_seated_lab(() => {
+    kim = open_zone("A", "Kim")
+    lee = open_zone("A", "Lee")
+    expect offers(kim, "Bob") and offers(lee, "Bob")
+    kim.type_text("n")
+    wait(1ms)  // Typing takes no time here, so without this neither would be first.
+    expect screen(lee).contains("Bob (A2)")
+    lee.type_text("n")
+    expect is_helping(kim, "Bob") and is_helping(lee, "Ann")
+  })
+}
+
+test "assistants with one zone who press n at the same instant get different students"
+    with scenarios {
+  in_seated_lab(() => {
+    boards = ["Kim", "Lee"].map(assistant => open_zone("A", assistant))
+    for board in boards { board.type_text("n") }
+    for student in ["Bob", "Ann"] {
+      expect boards.count(board => is_helping(board, student)) == 1
+    }
+  })
+}
+
+test "a student with no seat is in every zone" with scenarios {
+  in_seated_lab(() => {
+    fail_push("Ed", none, ago: 28m)
+    expect offers_inside(open_zone("A,B"), "Ed")
+  })
+}
+
+test "within a second, a student who moves has left the zone" with scenarios {
+  in_seated_lab(() => {
+    kim = open_zone("B")
+    expect offers_inside(kim, "Cy")
+    submit("Cy", "", seat: "D1")
+    wait(1s)
+    expect screen(kim).contains("outside your zone") and offers(kim, "Ann")
+  })
+}
+
+test "those with no results come last wherever they sit, with the zone's first" with scenarios {
+  in_seated_lab(() => {
+    fields = [
+      `"exercises": [{"name": "stack", "tests": ["push"]}]`,
+      "\"starts\": \"{Clock.now() - 40m}\"",
+      `"students": [{"name": "Abe", "seat": "C9"}, {"name": "Flo", "seat": "A9"}]`,
+    ]
+    write_file(plan_path, "\{{fields.join(", ")}}")
+    kim = open_zone("A")
+    for student in ["Bob", "Ann", "Cy", "Flo", "Abe"] { visit_next(kim, student) }
+    expect shows(kim, "Nobody is waiting")
+  })
+}
+
+test "g and Enter reach outside the zone, which ends with its board" with scenarios {
+  in_seated_lab(() => {
+    kim = open_zone("A")
+    kim.type_text("/Bob\rg")
+    expect is_helping(kim, "Ann (C1), Bob (A2), Cy (B3)")
+    kim.type_text("ry/Cy\r\r")
+    expect is_helping(kim, "Cy")
+    kim.type_text("q")
+    expect kim.wait_for_exit(1s) == 0
+
+    again = open_board("Kim")
+    expect is_helping(again, "Cy")
+    again.type_text("d")
+    expect offers_inside(again, "Ann") and not screen(again).contains("zone")
+  })
+}
+
+test "a hand that falls due calls an assistant out of their zone" with scenarios {
+  in_seated_lab(() => {
+    fail_push("Ed", "B5", ago: 16m)
+    kim = open_zone("A,B")
+    kim.type_text("/Ann\rh")
+    for student in ["Bob", "Cy"] { visit_next(kim, student) }
+    expect offers_outside(kim, "Ann") and shows(kim, "passed over 2 of 2 times")
+    for student in ["Ann", "Ed"] { visit_next(kim, student) }
+  })
+}

@@ -4,6 +4,7 @@ import ./desk { Action, Desk, Refusal, allows }
 import ./plan { Plan }
 import ./report { Name }
 import ./roster { Roster }
+import ./zone { Zone }
 
 pub type Request = visit_next | finish | act(Action)
 
@@ -12,17 +13,25 @@ pub type Request = visit_next | finish | act(Action)
 pub fn Request.action(
   self,
   assistant: Name,
+  zone: Zone?,
   roster: Roster,
   plan: Plan?,
   desk: Desk,
   now: Moment,
 ) -> Action {
-  // **`n` finds somebody whenever anyone is waiting,** and it's the first in the queue.
+  // **`n` finds somebody whenever anyone is waiting,** whatever the zone.
   claim if self is :visit_next {
     succeeds == any student: Name { needs_visit(student, roster, plan, desk, now) }
   }
 
+  // It's the one that Visit next would show, who with no zone is the first in the queue.
   claim if self is :visit_next and succeeds {
+    Board.of(roster, plan, desk, now).next(zone) is some(next)
+      and result is :start(students)
+      and students == [next.student]
+  }
+
+  claim if self is :visit_next and succeeds and zone is none {
     Board.of(roster, plan, desk, now).queue.first() is some(first)
       and result is :start(students)
       and students == [first.student]
@@ -47,7 +56,7 @@ pub fn Request.action(
   match self {
     :visit_next => {
       board = Board.of(roster, plan, desk, now)
-      next = board.queue.first() else fail Refusal.nobody_to_visit
+      next = board.next(zone) else fail Refusal.nobody_to_visit
       :start([next.student])
     }
     :finish => :end(desk.visit_by(assistant) else fail Refusal.visit_is_over)

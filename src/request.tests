@@ -6,12 +6,20 @@ test "n and d say why there's nothing to do" {
   act(edit desk, "lee", :start(["ann"]))
   expect Request.visit_next.action(
     "kim",
+    none,
     roster,
     none,
     desk,
     minute(30),
   ) fails Refusal.nobody_to_visit
-  expect Request.finish.action("kim", roster, none, desk, minute(30)) fails Refusal.visit_is_over
+  expect Request.finish.action(
+    "kim",
+    none,
+    roster,
+    none,
+    desk,
+    minute(30),
+  ) fails Refusal.visit_is_over
 }
 
 type Student = ann | bo | cy | di | ed
@@ -25,9 +33,14 @@ test "pressing n and d reaches everyone who's waiting, once each" (hands: List<S
   }
 
   for _ in waiting {
-    act(edit desk, "kim", Request.visit_next.action("kim", roster, none, desk, minute(60)), 60)
+    act(
+      edit desk,
+      "kim",
+      Request.visit_next.action("kim", none, roster, none, desk, minute(60)),
+      60,
+    )
     visited.extend(desk.visits.keys())
-    act(edit desk, "kim", Request.finish.action("kim", roster, none, desk, minute(60)), 60)
+    act(edit desk, "kim", Request.finish.action("kim", none, roster, none, desk, minute(60)), 60)
   }
 
   expect visited.sorted() == waiting.keys().sorted()

@@ -13,10 +13,12 @@ import ./report { Name }
 import ./room
 import ./roster { Roster }
 import ./wording
+import ./zone { Zone }
 
 // All that one assistant's screen is drawn from.
 pub data Scene {
   assistant: Name,
+  zone: Zone? = none,
   roster: read Roster,
   plan: read Plan?,
   desk: read Desk,
@@ -143,8 +145,14 @@ fn next_visit(scene: Scene, board: Board) {
       return ui.label("Can't tell who is being helped.", style: dim)
     }
 
-    row = board.queue.first() else return ui.label("Nobody is waiting for a visit.", style: dim)
-    ui.label(wording.name_and_seat(row), style: bold)
+    row = board.next(scene.zone) else return ui.label("Nobody is waiting for a visit.", style: dim)
+    ui.row(gap: 2, () => {
+      ui.label(wording.name_and_seat(row), style: bold, width: :fill)
+      if row.is_outside(scene.zone) {
+        ui.label("outside your zone", style: Style { color: :yellow })
+      }
+    })
+
     ui.label(wording.reasons(row, scene.roster, scene.plan, scene.now))
   })
 }

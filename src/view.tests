@@ -213,7 +213,12 @@ table Key | typed: Str {
 fn Rig.perform(edit self, key: Key) {
   _ = @press(key.typed)
   request = @cursor.request.take() else return
-  act(edit @desk, "kim", request.action("kim", @roster, @plan, @desk, minute(20)), 20) catch _ {}
+  act(
+    edit @desk,
+    "kim",
+    request.action("kim", none, @roster, @plan, @desk, minute(20)),
+    20,
+  ) catch _ {}
 }
 
 test "whatever keys are pressed, a hand comes down just at l or a visit" (keys: List<Key>) {
