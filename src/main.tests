@@ -815,6 +815,7 @@ test "n takes the students in the zone, and then those outside it" with scenario
   in_seated_lab(() => {
     kim = open_zone("A,B")
     lee = open_board("Lee")
+    expect screen(kim).lines()[0].starts_with("Kim's board · zone A,B ")
     expect offers_inside(kim, "Bob") and offers_inside(lee, "Ann")
 
     // Below Visit next, the two screens are the same.

@@ -33,6 +33,7 @@ const dim = Style { dim: true }
 const recent_steps = 10
 const seat_characters = 10
 const min_height_for_groups = 11
+const heading_gap = 2
 const notice_time = 6s
 
 table Column | title: Str {
@@ -121,9 +122,26 @@ fn heading(scene: Scene, rows: [Row]) {
     scene.desk.hands.raised.size.with_noun("hand", "hands"),
     "{scene.desk.visits.size} being helped",
   ]
-  ui.row(gap: 2, () => {
-    ui.label("{scene.assistant}'s board", style: bold, width: :fill)
-    ui.label(counts.join(" · "))
+  title = "{scene.assistant}'s board"
+  summary = counts.join(" · ")
+  zone = scene.zone else return heading_line(title, summary)
+
+  // The counts leave little room, so a zone that would be cut gets a line of its own.
+  ui.with_size(height: :auto, (width, _) => {
+    with_zone = "{title} · zone {zone}"
+    if tui.display_width(with_zone) + heading_gap + tui.display_width(summary) <= width {
+      heading_line(with_zone, summary)
+    } else {
+      heading_line(title, summary)
+      ui.label("zone {zone}", style: bold)
+    }
+  })
+}
+
+fn heading_line(title: Str, summary: Str) {
+  ui.row(gap: heading_gap, () => {
+    ui.label(title, style: bold, width: :fill)
+    ui.label(summary)
   })
 }
 

@@ -9,6 +9,7 @@ const down = "\x1b[B"
 // Kim's board, 20 minutes into a lab.
 type Rig {
   roster: Roster,
+  zone: Zone? = none,
   plan: Plan? = none,
   desk: Desk = Desk.new(),
   cursor: Cursor = Cursor {},
@@ -22,6 +23,7 @@ fn Rig.new() -> Rig {
 fn Rig.press(edit self, keys: Str) -> tui.Frame {
   scene = Scene {
     assistant: "kim",
+    zone: @zone,
     roster: @roster,
     plan: @plan,
     desk: @desk,
@@ -216,7 +218,7 @@ fn Rig.perform(edit self, key: Key) {
   act(
     edit @desk,
     "kim",
-    request.action("kim", none, @roster, @plan, @desk, minute(20)),
+    request.action("kim", @zone, @roster, @plan, @desk, minute(20)),
     20,
   ) catch _ {}
 }
@@ -430,4 +432,31 @@ test "at 80 columns, the fullest help still has q on its first line" {
   _ = rig.press("/bo\r")
   expect rig.lines().any(line => line.contains("g group") and line.contains("q quit"))
   expect rig.lines().join(" ").contains("o overview")
+}
+
+test "a zone that doesn't fit beside the counts has a line of its own" {
+  var rig = Rig.new()
+  counts = "4 students · 3 stuck · 0 hands · 0 being helped"
+  rig.zone = Zone.read("lab2-0, lab21")
+  expect rig.lines()[0] == "kim's board · zone lab2-0,lab21 {counts}"
+  expect rig.lines()[1].contains("Visit next")
+  rig.zone = Zone.read("lab2-0, lab2-1")
+  expect rig.lines()[0..2] == ["kim's board {counts}", "zone lab2-0,lab2-1"]
+}
+
+test "no zone or name is so long that it hides the students, or the words outside your zone" {
+  var rig = Rig.new()
+  rig.zone = Zone.read("A,".repeat(1000) + "B")
+  rig.roster.add([Report { ..report_of("z{"x".repeat(90)}", -60, ""), seat: "C1" }], minute(20))
+  act(edit rig.desk, "lee", :start(["ann", "bo", "di"]))
+  expect rig.lines()
+    .any(line => line.starts_with("│ zxx") and line.ends_with("outside your zone │"))
+  expect rig.lines().has("cy finished 2/2 +")
+}
+
+test "a screen with a zone can be drawn at any size" (columns: u8, rows: u8) {
+  var rig = Rig.new()
+  rig.zone = Zone.read("A,室")
+  rig.session.resize((Int(columns), Int(rows)))
+  _ = rig.press(down)
 }
