@@ -140,6 +140,11 @@ pub fn Board.of(roster: Roster, plan: Plan?, desk: Desk, now: Moment) -> Board {
 
 // Whom an assistant with this zone should visit next.
 pub fn Board.next(self, zone: Zone?) -> read Row? {
+  // **A zone leaves nobody idle** while anyone is waiting, and offers nobody who isn't.
+  claim (result is none) == @queue.is_empty()
+  claim if result is some(next) { @queue.has(next) }
+  claim if zone is none { result == @queue.first() }
+
   first = try @queue.first()
   @queue.first_where(row => can_go_before(row, first) and not row.is_outside(zone)) else first
 }
@@ -152,6 +157,31 @@ fn can_go_before(row: Row, first: Row) -> Bool {
   } else {
     first.is_absent() or not row.is_absent()
   }
+}
+
+pub proof fn zone_goes_first(roster: Roster, plan: Plan?, desk: Desk, now: Moment, zone: Zone?) {
+  // **No zone passes over a hand once too often.**
+  claim if Board.of(roster, plan, desk, now).next(zone) is some(next) {
+    keeps_turns(desk.hands, [next.student])
+  }
+
+  // Of the visits that wouldn't, none has a better rank, or the same rank and an earlier place.
+  claim {
+    board = Board.of(roster, plan, desk, now)
+    every i, row in board.queue {
+      if board.next(zone) is some(next) and keeps_turns(desk.hands, [row.student]) {
+        rank(next, zone) < rank(row, zone)
+          or (rank(next, zone) == rank(row, zone) and any j in 0..=i { board.queue[j] == next })
+      }
+    }
+  }
+}
+
+// Those with no results and no hand come after everyone else. In each part, the zone goes first.
+spec fn rank(row: Row, zone: Zone?) -> Int {
+  is_last = row.condition is none and row.hand is none
+  is_inside = if zone is some(given) { given.has(row.seat) } else { true }
+  (if is_last { 2 } else { 0 }) + (if is_inside { 0 } else { 1 })
 }
 
 pub spec fn needs_visit(
