@@ -1,7 +1,7 @@
 #!/usr/bin/env python3
 """Runs six copies of the built program, $PROGRAM, on pseudo-terminals, in a very large lab.
 
-It does so with no plan, and then with one.
+It does so with no plan, then with one, and then with zones too.
 """
 import fcntl
 import json
@@ -27,10 +27,10 @@ def wait_until(condition, what):
 
 
 class Board:
-    def __init__(self, lab, assistant):
+    def __init__(self, lab, assistant, zone):
         self.keyboard, terminal = pty.openpty()
         fcntl.ioctl(terminal, termios.TIOCSWINSZ, struct.pack("4H", 24, 100, 0, 0))
-        command = [os.environ["PROGRAM"], lab, "--as", assistant]
+        command = [os.environ["PROGRAM"], lab, "--as", assistant] + (["--zone", zone] if zone else [])
         self.process = subprocess.Popen(command, stdin=terminal, stdout=terminal)
         os.close(terminal)
         self.output = b""
@@ -64,7 +64,7 @@ def write_plan(lab):
         json.dump(plan, file)
 
 
-def run_lab(lab, has_plan):
+def run_lab(lab, has_plan, zones=[None] * ASSISTANTS):
     os.mkdir(lab)
     if has_plan:
         write_plan(lab)
@@ -75,7 +75,7 @@ def run_lab(lab, has_plan):
         for age in range(1, SUBMISSIONS + 1):
             results.writelines(result(f"s{number}", number % TESTS, age) for number in range(STUDENTS))
 
-    boards = [Board(lab, f"assistant{number}") for number in range(ASSISTANTS)]
+    boards = [Board(lab, f"assistant{number}", zone) for number, zone in enumerate(zones)]
     try:
         for board in boards:
             board.wait_for(f"{STUDENTS} stuck")
@@ -103,11 +103,20 @@ def run_lab(lab, has_plan):
             board.process.kill()
 
     with open(f"{lab}/visits.jsonl") as log:
-        actions = [json.loads(line)["action"] for line in log]
+        entries = [json.loads(line) for line in log]
+    actions = [entry["action"] for entry in entries]
     visited = [student for action in actions for student in action.get("start", [])]
     assert len(visited) == len(set(visited)) == ASSISTANTS * VISITS_EACH, visited
     assert len(actions) == 2 * len(visited) and visited[0] == "latecomer", actions
+    return entries
 
 
 run_lab("lab", has_plan=False)
 run_lab("planned", has_plan=True)
+
+# The student s12 sits at r12. Nobody sits in the last zone, so that board looks through the whole queue.
+ZONES = ["R1", "R1", "R2", "R3", "R4", "Z"]
+for entry in run_lab("zoned", has_plan=True, zones=ZONES):
+    zone = ZONES[int(entry["assistant"].removeprefix("assistant"))]
+    for student in entry["action"].get("start", []):
+        assert zone == "Z" or student == "latecomer" or student[1] == zone[1], entry
