@@ -62,6 +62,26 @@ You can add, edit or remove the plan during the lab, and open boards follow with
 whole, with a warning that says why, if it can't be read, isn't of this form, or has an unknown field, a
 blank name, an exercise with no tests, no required exercise, or the same exercise, test or student twice.
 
+## Keeping to one part of the room
+In a large lab, each assistant can take a few rows:
+
+    tmp/main LAB --as kim --zone A,B
+
+A student is in your zone if their seat, from the checker or else the class list, begins with one of the
+items, ignoring case. **So A1 takes in A10 too.** A student with no seat is in every zone. Spaces around an
+item are dropped, and an empty item is a wrong command line.
+
+Visit next shows, and `n` takes, the first in the queue who's in your zone. If none of them is waiting, it's
+the first in the queue, with the words "outside your zone". Two things come before your zone:
+- Those with no results and no hand still come after everyone else, wherever they sit. Among them too,
+  your zone goes first.
+- A hand that's DUE can't be passed over again, so it calls you out of your zone, unless a hand in your
+  zone was raised before it. Visits in your zone count as passes, like any others.
+
+The heading shows the zone, which lasts until you quit and isn't saved. Zones may overlap, and needn't
+cover the room. The table, the counts, the groups, the banner, the overview, Enter and `g` still cover the
+whole room, so the table's top row may not be the student in Visit next.
+
 ## What it shows
 Progress is passing a test for the first time. A student's status is the first of these that fits.
 
@@ -150,8 +170,11 @@ keys. They don't rule out a crash, such as running out of memory.
   in the future.
 - Everyone whose results have been recorded has a row, with their own status, obstacle and hand. Nobody
   else has one, unless they have a hand up, a visit or a place on the class list.
-- Whenever somebody is waiting, the request that `n` makes chooses the first in the queue, and no
+- Whenever somebody is waiting, the request that `n` makes chooses one of them, whatever the zone, and no
   rule refuses that visit to an assistant who's free. That of `d` ends the assistant's own visit.
+- With no zone, `n` chooses the first in the queue. With one, it chooses among the visits that wouldn't pass
+  over a hand that's due. Those with no results and no hand come last, in each part the zone goes first,
+  and otherwise the queue's order holds. Which seats are in a zone is only tested.
 - Among the students that are being grouped, each obstacle that two or more share has one group, with
   all of them and nobody else.
 - An explanation to the room is advised just when an obstacle meets the rule in NOTES.md, and it's for
@@ -163,6 +186,7 @@ keys. They don't rule out a crash, such as running out of memory.
   A line that isn't counted has a warning.
 - Reading plan.json, refusing one of the wrong form or with a blank name, following its changes, and
   treating one that's refused as none.
+- Reading a zone, which seats are in it, and that it changes no row and no other board.
 - The overview's counts, those that `i` shows, and the seats.
 - The locking that has each action judged against the latest log, with several boards at once, and with
   a failure at each call of the disk. It hasn't been tried on a network file system.
@@ -170,4 +194,5 @@ keys. They don't rule out a crash, such as running out of memory.
   the order of failing tests after the latest run's first.
 - The screen, its warnings, the search and the keys. That includes which students it passes on to be
   grouped, that only `l` asks to lower a hand, that `r` calls a visit off, and which reports `x` counts.
-- test/boards.py runs six built boards on 50,000 results from 1,000 students, with and without a plan.
+- test/boards.py runs six built boards on 50,000 results from 1,000 students, with and without a plan,
+  and with zones.
