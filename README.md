@@ -116,29 +116,31 @@ passes it over again.
 | q | Quit. Your visit goes on, and is there when you come back |
 
 ## What's proved
-The proofs start at the reports, plan and actions that a board has read, and stop short of its screen and
-keys. They don't rule out a crash, such as running out of memory.
+The proofs are about what one board makes of the reports, plan and actions that it has read. Reading the files,
+the screen, the keys and the locking between boards are only tested. So the rules for visits and hands hold
+across boards only while the lock works and visits.jsonl is intact. The proofs don't rule out a crash, such as
+running out of memory.
 
 **Results**
-- Each report whose time has come is recorded once, for its own student and no other, in the order of
-  the dates and then of the file. So two boards with the same reports and the same time have the same
-  results, whenever each was opened. Where a line stands changes none of a student's results, unless
-  two different reports of theirs have one date.
-- Recording a first pass always counts as progress. Recording anything else, such as a test that was
-  regained, never does. A test keeps its result until it's run again. Every break is counted, and the
-  counts are cleared just by progress or by the end of a circle.
-- A student's status is the one that the table above gives. So after 15 minutes without progress
-  they're called stuck, unless they've finished, and they aren't if their latest submission was
-  progress and came within that time. Those times are the reports' own.
-- With no plan, a student has an obstacle just when a test is failing or their code doesn't build. It's
-  the first by name of the tests that keep breaking, or else the build, or else the first failing test.
+- Each report whose time has come is taken once, for its own student and no other, in the order of the dates
+  and then of the file. The last step, which adds it to that student's results, is only tested.
+- Two boards with the same reports and the same time have the same results, whenever each was opened. Moving a
+  line changes none of a student's results, unless two different reports of theirs have one date.
+- A first pass always counts as progress. Nothing else does, so regaining a test doesn't.
+- A test keeps its result until it's run again. Every break is counted, and only progress or the end of a
+  circle clears the counts.
+- A student's status is the one that the table above gives, going by the reports' dates. So after 15 minutes
+  without progress they're stuck, unless they've finished. They aren't stuck if their latest submission was
+  progress and came within that time.
+- With no plan, a student has an obstacle just when a test is failing or their code doesn't build. It's a test
+  that keeps breaking (the first by name), or else the build, or else the first failing test.
 
 **The plan**
-- Once its JSON has been read, a plan is refused just for an exercise with no tests, no required exercise,
-  a class list with no start, or a name that's listed twice. Its required tests, their order and the names
-  on its class list are the ones that were written.
-- With a plan, nothing that another student submits changes a student's row or their count of tests. That
-  count is of the required tests that they're passing.
+- A plan of the right form is refused just when it has an exercise with no tests, no required exercise, a class
+  list with no start, or a name that's listed twice. Otherwise the board has its required tests, their order
+  and the names on its class list as they were written.
+- With a plan, nothing that another student submits changes a student's status, obstacle or count of tests.
+  That count is of the required tests that they're passing.
 - Their obstacle is a test that keeps breaking, or else the build, or else their next test, as NOTES.md
   defines it. It "fails" only if it's failing, and is "not tried" only if they've never run it. Everyone
   with results who hasn't finished has an obstacle.
@@ -147,36 +149,36 @@ keys. They don't rule out a crash, such as running out of memory.
 **Visits and hands**
 - A student stays with one assistant until that visit is finished or called off, and a second can't
   take them. An assistant makes one visit at a time.
-- Raising a hand puts it up, unless its student is being helped, and changes nothing about one that's
-  up. It stays up until it's answered or lowered. While it's up, every visit that answers neither it nor
-  an earlier hand is counted against it, and there are never more than two.
-- Calling a visit off gives back just the hands that it took down, with the time, place and passes that
-  they had then. It changes no other hand, and nobody's time of last help.
-- Only starting a visit makes a student count as being helped, only finishing it as just helped, and
-  only marking them as gone as having left. Nobody whose hand is up or who's being helped has that mark.
-- A student is shown as having left only while their mark covers the fingerprint of every report that's
-  been recorded for them, twins included. For a mark that an older version wrote, it's while none is
-  dated after their last. That different reports have different 64-bit fingerprints isn't proved.
-- An action is written to the log only after it's been accepted, and has been synced to the disk
-  before it's called done. Its JSON reads back as the same action.
+- Raising a hand puts it up, unless its student is being helped. Raising it again changes nothing. It stays up
+  until its student is visited or it's lowered.
+- A hand is passed over at most twice. Every visit that starts while it's up counts as a pass, unless the visit
+  includes its student or one whose hand went up earlier.
+- Calling a visit off gives back the hands that it took down, with the time, place and passes that they had
+  then. It changes no other hand, and doesn't count as help.
+- A student is "with" an assistant only after a visit has started, "just helped" only after one was finished,
+  and "left" only after being marked so. Nobody is "left" while their hand is up or they're being helped.
+- A student stops being "left" at any report that the mark hadn't counted. Reports are told apart by a 64-bit
+  checksum, which two could share by rare chance. An older version's mark ends only at a report that's dated
+  after the student's last.
+- An action is saved only if these rules allow it, and is on the disk before it's called done. It reads back
+  as the same action.
 
 **Advice**
-- The queue has every raised hand, and every stuck student who isn't being helped, hasn't just been,
-  and hasn't left. On the same terms, from 15 minutes after the start, it has every listed student with
-  no results. It has nobody else, and nobody twice. Hands that are due come first, in the order that they
-  were raised, and then the greatest need. Those with no results and no hand come last, by name.
-- In the queue, a hand's need is at least 20 minutes plus the time that it has been up. A stuck
-  student's is at least the time since their progress, or since their last visit if that isn't dated
-  in the future.
-- Everyone whose results have been recorded has a row, with their own status, obstacle and hand. Nobody
-  else has one, unless they have a hand up, a visit or a place on the class list.
-- Whenever somebody is waiting, the request that `n` makes chooses one of them, whatever the zone, and no
-  rule refuses that visit to an assistant who's free. That of `d` ends the assistant's own visit.
-- With no zone, `n` chooses the first in the queue. With one, it chooses among the visits that wouldn't pass
-  over a hand that's due. Those with no results and no hand come last, in each part the zone goes first,
-  and otherwise the queue's order holds. Which seats are in a zone is only tested.
-- Among the students that are being grouped, each obstacle that two or more share has one group, with
-  all of them and nobody else.
+- Everyone with results has a row, with their own status, obstacle and hand. Nobody else has one, unless they
+  have a hand up, a visit or a place on the class list.
+- The queue has everyone whose hand is up, everyone who's stuck and, from 15 minutes after the start, everyone
+  on the class list with no results. It leaves out those who are being helped or have left, and those who've
+  just been helped and have no hand up. It has nobody else, and nobody twice.
+- Hands that are DUE come first, in the order that they were raised. Those with no results and no hand come
+  last, by name.
+- The rest go by a score of how long they've waited. A hand scores at least 20 minutes plus the time that it
+  has been up. A stuck student scores at least the time since their progress or their last visit. Nothing
+  proves that a score isn't too high, so who goes first among these is only tested.
+- Whenever somebody is waiting, `n` chooses one of them, whatever the zone, and no rule refuses that visit to an
+  assistant who's free. `d` ends the assistant's own visit.
+- With no zone, `n` chooses the first in the queue. With one, it chooses the first who's in the zone, if there is
+  one. But it never passes over a hand that's DUE, and those with no results and no hand still come last.
+- Each obstacle that two or more waiting students share has one group, with all of them and nobody else.
 - An explanation to the room is advised just when an obstacle meets the rule in NOTES.md, and it's for
   the most common one that does.
 
@@ -190,9 +192,10 @@ keys. They don't rule out a crash, such as running out of memory.
 - The overview's counts, those that `i` shows, and the seats.
 - The locking that has each action judged against the latest log, with several boards at once, and with
   a failure at each call of the disk. It hasn't been tried on a network file system.
-- The exact size of each need, ties in the queue, the order of the groups and of the other rows, and
+- The exact size of each score, ties in the queue, the order of the groups and of the other rows, and
   the order of failing tests after the latest run's first.
-- The screen, its warnings, the search and the keys. That includes which students it passes on to be
-  grouped, that only `l` asks to lower a hand, that `r` calls a visit off, and which reports `x` counts.
+- The screen, its warnings, the search and the keys. That includes which student a key acts on, which students
+  are considered for the groups and the banner, that only `l` lowers a hand, that `r` calls a visit off, and
+  which reports `x` counts.
 - test/boards.py runs six built boards on 50,000 results from 1,000 students, with and without a plan,
   and with zones.
