@@ -1,9 +1,7 @@
 # Notes
 
 ## Open questions
-- Should a zone give way to a hand that's DUE elsewhere in the room? The zone's ticket has `n` take the
-  first in my zone, but SPEC.md limits how often a hand is passed over. The board keeps that limit, so
-  such a hand calls an assistant out of their zone.
+None.
 
 ## Rules that must always hold
 1. When I pass a test for the first time, that counts as progress, whatever else I broke.
@@ -62,8 +60,9 @@
   then, so visits that began meanwhile cost it nothing. The passes that it cost other hands stand.
   An `r` that an older version wrote still counts as help.
 - An assistant makes one visit at a time. A hand can't go up during its student's visit.
-- While a hand is DUE, a zone chooses only among the visits that wouldn't pass it over: to that hand, or to
-  one that was raised before it. If none of those is in the zone, Visit next is the first in the queue.
+- A zone gives way to a hand that's DUE elsewhere. It then chooses only among the visits that wouldn't pass
+  that hand over: to it, or to one that was raised before it. If none of those is in the zone, Visit next is
+  the first in the queue.
 - A zone ignores spaces around a seat, as the search does, and takes a blank seat as no seat. Accents count.
 - Two boards that share a name each have their own zone.
 - `n` takes whoever is next when it's pressed, who may not be the one that the screen last showed.
