@@ -5,6 +5,7 @@ import server/scenarios {
   HostProcess, becomes_true, main_host, move_clock, read_file, remove_file, run_command,
   set_disk_fault, start_command, wait, write_file,
 }
+import ./desk { Entry }
 import ./report { Name, Report }
 import ./samples { report_of }
 
@@ -15,11 +16,13 @@ fn in_lab(scene: fn()) {
   scenarios.run(main, autostart: false, files: [(results_path, "")], scene)
 }
 
-fn screen(board: HostProcess) -> Text {
+fn frame_of(board: HostProcess) -> tui.Frame {
   var pane = tui.Pane.new(80, 24, 0)
   _ = pane.push(board.terminal_output().bytes)
-  pane.frame(0).text()
+  pane.frame(0)
 }
+
+fn screen(board: HostProcess) -> Text { frame_of(board).text() }
 
 fn shows(board: HostProcess, text: Str) -> Bool {
   becomes_true(3s, () => screen(board).contains(text))
@@ -924,5 +927,94 @@ test "a hand that falls due calls an assistant out of their zone" with scenarios
     for student in ["Bob", "Cy"] { visit_next(kim, student) }
     expect offers_outside(kim, "Ann") and shows(kim, "passed over 2 of 2 times")
     for student in ["Ann", "Ed"] { visit_next(kim, student) }
+  })
+}
+
+const home = "\x1b[H"
+const down = "\x1b[B"
+const escape = "\x1b[27u"  // In this form, it can't be read as Alt and the next key.
+
+// The queue is Ann, Bob and Cy.
+fn in_usual_lab(scene: fn()) {
+  in_lab(() => {
+    fail_push("Ann", "C1", ago: 30m)
+    fail_push("Bob", "A2", ago: 25m)
+    fail_push("Cy", "B3", ago: 20m)
+    scene()
+  })
+}
+
+fn highlighted(board: HostProcess) -> Name? {
+  Name.of(try ui.highlighted_text(frame_of(board)).words().first())
+}
+
+fn highlights(board: HostProcess, student: Name?) -> Bool {
+  becomes_true(3s, () => highlighted(board) == student)
+}
+
+fn saved_entries() -> List<Entry> {
+  (read_file("lab/visits.jsonl") else "").lines().map(line => json.decode<Entry>(line))
+}
+
+test "a new board has nobody selected, so the keys for a student do nothing" with scenarios {
+  in_usual_lab(() => {
+    kim = open_board()
+    expect offers(kim, "Ann") and highlighted(kim) is none
+    before = screen(kim)
+    expect before.contains("down select")
+    for key in ["\r", "g", "h", "l", "i", "x", "r"] {
+      kim.type_text(key)
+      wait(100ms)
+      expect screen(kim) == before and saved_entries().is_empty()
+    }
+  })
+}
+
+test "h is for the student whose history was open, though she has left the top row" with scenarios {
+  in_usual_lab(() => {
+    kim = open_board()
+    kim.type_text(home)
+    expect highlights(kim, "Ann")
+    kim.type_text("i")
+    expect shows(kim, "Failing: push")
+    run_tests("Ann", ["push"])
+    expect shows(kim, "Passes every test.")
+    kim.type_text("{escape}h")
+    expect lists(kim, "Ann", "C1 up finished 1/1 .+") and shows(kim, "1 hand ")
+  })
+}
+
+test "x marks the highlighted student, though another has just turned silent" with scenarios {
+  in_lab(() => {
+    fail_push("Ann", none, ago: 2m)
+    fail_push("Bob", none, ago: 14m + 55s)
+    kim = open_board()
+    kim.type_text(down)
+    wait(100ms)
+    expect highlighted(kim) == "Ann"
+    move_clock(6s)
+    if each(true, false) { wait(1s) } else { expect not screen(kim).contains("silent") }
+    kim.type_text("x")
+    expect lists(kim, "Ann", "left 0/1 . push fails")
+    expect lists(kim, "Bob", "silent 0/1 . push fails") and offers(kim, "Bob")
+  })
+}
+
+test "once a student's row has gone, l lowers no other hand, on any board" with scenarios {
+  in_usual_lab(() => {
+    kim = open_board("Kim")
+    lee = open_board("Lee")
+    kim.type_text("/Ann\rh/Bob\r\rd/Cy\r\rd/Zed\t")
+    expect lists(lee, "Zed", "up no results 0/1")
+    lee.type_text("/Zed\r")
+    expect highlights(kim, "Zed") and highlights(lee, "Zed")
+    kim.type_text("ll")
+    wait(1s)
+    lee.type_text("l")
+    wait(1s)
+    for board in [kim, lee] {
+      expect row_of(board, "Ann") == "Ann C1 DUE silent 0/1 . push fails"
+      expect row_of(board, "Zed") == "" and highlighted(board) is none
+    }
   })
 }
