@@ -5,7 +5,7 @@ import server/scenarios {
   HostProcess, becomes_true, main_host, move_clock, read_file, remove_file, run_command,
   set_disk_fault, start_command, wait, write_file,
 }
-import ./desk { Entry }
+import ./desk { Action, Desk, Entry }
 import ./report { Name, Report }
 import ./samples { report_of }
 
@@ -1015,6 +1015,142 @@ test "once a student's row has gone, l lowers no other hand, on any board" with 
     for board in [kim, lee] {
       expect row_of(board, "Ann") == "Ann C1 DUE silent 0/1 . push fails"
       expect row_of(board, "Zed") == "" and highlighted(board) is none
+    }
+  })
+}
+
+// Di is only on the board while her hand is up or she's being helped, until the checker sees her.
+type Student = ann | bo | cy | di
+
+table StudentKey | typed: Str {
+  visit          | "\r"
+  group          | "g"
+  raise          | "h"
+  lower          | "l"
+  leave          | "x"
+  release        | "ry"
+}
+
+table Arrow | typed: Str {
+  up        | "\x1b[A"
+  down      | "\x1b[B"
+  home      | "\x1b[H"
+  end       | "\x1b[F"
+}
+
+type Change =
+  | time_passes
+  | passes(Student)
+  | fails_push(Student)
+  | is_erased(Student)
+  | lee_adds(Student)
+  | lee_presses(Student, StudentKey)
+
+// What Kim does, or what happens around her. In a race, she presses the key before her screen can
+// have shown the change.
+type Step =
+  | arrow(Arrow)
+  | click(Student)
+  | find(Student)
+  | press(StudentKey)
+  | change(Change)
+  | race(Change, StudentKey)
+
+fn Change.make(self, lee: HostProcess) {
+  match self {
+    :time_passes => move_clock(8m)
+    :passes(student) => run_tests(student.name, ["push"])
+    :fails_push(student) => fail_push(student.name, none, ago: 40m)
+    :is_erased(student) => {
+      lines = (read_file(results_path) else "").lines().map(line => "{line}\n")
+      kept = lines.filter(line => not line.contains("\"{student.name}\""))
+      write_file(results_path, kept.join(""))
+    }
+    :lee_adds(student) => lee.type_text("/{student.name}\t{escape}")
+    :lee_presses(student, key) => lee.type_text("d/{student.name}\r{escape}{key.typed}")
+  }
+}
+
+// The students in the table, from the top, each with their line of the screen.
+fn table_of(board: HostProcess) -> Map<Name, Int> {
+  var table = Map<Name, Int>()
+  for number, line in screen(board).lines() {
+    student = Student.from_name(line.words().first() else "") else continue
+    table[student.name] = number
+  }
+
+  table
+}
+
+// Takes the step, and returns whom Kim has then last chosen.
+fn Step.play(self, kim: HostProcess, lee: HostProcess, chosen: Name?) -> Name? {
+  table = table_of(kim)
+  students = table.keys()
+  match self {
+    :arrow(arrow) => {
+      kim.type_text(arrow.typed)
+      place = students.find_where(student => chosen == student)
+      return match (arrow, place) {
+        (:up, some(at)) => students[max(at - 1, 0)]
+        (:down, some(at)) => students[min(at + 1, students.size - 1)]
+        (:end, _) => students.last()
+        else => students.first()
+      }
+    }
+    :click(student) => if table.get(student.name) is some(line) {
+      kim.type_text("\x1b[<0;2;{line + 1}M\x1b[<0;2;{line + 1}m")
+      return student.name
+    }
+    :find(student) => {
+      kim.type_text("/{student.name}{if table.has(student.name) { "\r" } else { "\t" }}")
+      return student.name
+    }
+    :press(key) => kim.type_text(key.typed)
+    :change(change) => change.make(lee)
+    :race(change, key) => {
+      change.make(lee)
+      kim.type_text(key.typed)
+    }
+  }
+
+  chosen
+}
+
+fn is_for(student: Name, action: Action, before: Desk) -> Bool {
+  match action {
+    :start(students) => students.has(student)
+    :call_off(visit) => before.visits.get(student) == visit
+    :raise_hand(named) | :lower_hand(named) | :mark_back(named) => named == student
+    :mark_left(departure) => departure.student == student
+    :end(_) | :explain(_) => false
+  }
+}
+
+test "whatever happens, Kim's highlight and keys are for the student whom she last chose" (
+  steps: List<Step>,
+) with scenarios {
+  in_lab(() => {
+    for (student, ago) in [("ann", 2m), ("bo", 10m), ("cy", 20m)] { fail_push(student, none, ago) }
+    kim = open_board("kim")
+    lee = open_board("lee")
+    var chosen: Name? = none, desk = Desk.new(), checked = 0
+    for step in steps.first_items(12) {
+      chosen = step.play(kim, lee, chosen)
+      wait(600ms)
+      for entry in saved_entries()[checked..] {
+        if entry.assistant == "kim" {
+          expect chosen is some(student) and is_for(student, entry.action, desk)
+        }
+
+        desk.apply(entry)
+        checked += 1
+      }
+
+      if chosen is some(student) and not table_of(kim).has(student) { chosen = none }
+      expect highlighted(kim) == chosen
+      if step == :press(:raise) and chosen is some(student) {
+        expect desk.hands.raised.has(student) or desk.visits.has(student)
+      }
     }
   })
 }
