@@ -19,6 +19,8 @@ None.
 10. A plan that can't be used changes no row, and nothing in the queue, the groups or the banner.
 11. If anyone in the room is waiting and I'm free, `n` starts a visit, whatever my zone.
 12. My zone changes nobody's status, and no other board's choice until I act.
+13. A key for the selected student acts only on the one whom I last chose, whatever the clock, the checker
+    or another board has done since.
 
 ## Other rules
 - The checker writes a line of JSON for each result, as README.md shows, so it needs a small hook. With no
@@ -65,6 +67,8 @@ None.
   the first in the queue.
 - A zone ignores spaces around a seat, as the search does, and takes a blank seat as no seat. Accents count.
 - Two boards that share a name each have their own zone.
+- While nobody is selected, Page Up or the wheel selects the top row, and Page Down the last on the screen.
+  A selection whose row has gone doesn't come back with that row.
 - `n` takes whoever is next when it's pressed, who may not be the one that the screen last showed.
 - A student who was marked as having left is back once any report of theirs counts that the marking
   board hadn't counted, whatever its date. A line that's edited or repeated is a new report, and one

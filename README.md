@@ -105,7 +105,7 @@ passes it over again.
 | Key | What it does |
 |-|-|
 | n, d | Visit the next student. Finish your visit |
-| Up, Down, / | Select a student. / finds a name or a seat, and can add a student who has a hand up |
+| Up, Down, Home, End, / | Select a student, as a click does. / finds a name or a seat, and can add a student who has a hand up |
 | Enter, g | Visit the selected student, or everyone who's waiting with their obstacle |
 | h, l | Raise their hand, which changes nothing if it's up. Lower it |
 | i | Show their history, how many of each exercise's tests they're passing, and what the marks under Recent mean |
@@ -114,6 +114,10 @@ passes it over again.
 | e | Say that you've explained the obstacle in the banner to the room |
 | o | For each exercise, show how many have passed it, how many have their next test in it, and how many of those are stuck. Up and Down scroll, and Escape closes it |
 | q | Quit. Your visit goes on, and is there when you come back |
+
+A new board has nobody selected, and Enter, `g`, `h`, `l`, `i`, `x` and `r` do nothing until somebody is. Up, Down
+or Home then selects the top row. The selection stays with its student as the rows move, until you choose
+another. If their row goes, nobody is selected.
 
 ## What's proved
 The proofs are about what one board makes of the reports, plan and actions that it has read. Reading the files,

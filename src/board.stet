@@ -44,7 +44,7 @@ pub fn Row.is_absent(self) -> Bool {
 pub fn Row.is_outside(self, zone: Zone?) -> Bool { zone is some(given) and not given.has(@seat) }
 
 // With no plan, the board has to guess the lab's tests from what has been run.
-fn tests_to_pass(roster: Roster, plan: Plan?) -> read Set<Name> {
+pub fn tests_to_pass(roster: Roster, plan: Plan?) -> read Set<Name> {
   // The claims below call this, so they rely on it.
   claim if plan is some(given) { result == given.required }
   claim if plan is none { result == roster.tests }

@@ -1,5 +1,6 @@
 // What each key does. Only the keys that make sense now are listened for, or listed in the help.
 import extra/term_ui as ui
+import extra/tui { Key }
 import ./board { Row }
 import ./desk { Departure, Visit }
 import ./diagnosis { Obstacle }
@@ -9,7 +10,7 @@ import ./request { Request }
 import ./track { Track }
 
 pub data Cursor {
-  // A name and not a position, since the rows move. None stays at the top row.
+  // A name and not a position, since the rows move. It's none until somebody is chosen.
   selected: Name? = none,
   // What's typed in the search dialog, while that's open.
   query: Text? = none,
@@ -23,6 +24,34 @@ pub data Cursor {
   notice: Text? = none,
   // What the last key asked for, until the program takes it.
   request: Request? = none,
+}
+
+pub fn Cursor.position(self, rows: [Row]) -> Size? {
+  rows.find_where(row => @selected == row.student)
+}
+
+// The keys that choose one of `count` rows while nobody is selected, and the first `shown` are on
+// the screen.
+pub fn first_choice(count: Size, shown: Size) -> Size? {
+  var chosen: Size? = none
+  for key in [Key.up, :down] {
+    if ui.is_pressed(key, help: "select") { chosen = 0 }
+  }
+
+  if ui.is_pressed(:home) or ui.is_pressed(:page_up) { chosen = 0 }
+  if ui.is_pressed(:page_down) { chosen = Size.of(shown - 1) }
+  if ui.is_pressed(:end) { chosen = Size.of(count - 1) }
+  chosen
+}
+
+pub fn is_wheel_turned() -> Bool {
+  var is_turned = false
+  ui.on_event(event => {
+    is_turned = event is :mouse(mouse) and mouse.act is :scroll_up | :scroll_down
+    is_turned
+  })
+
+  is_turned
 }
 
 pub fn visit_keys(edit cursor: Cursor, is_visiting: Bool) {
@@ -60,12 +89,10 @@ pub fn student_keys(edit cursor: Cursor, row: Row, queue: [Row], is_visiting: Bo
   // Another board may have just lowered a hand that this one shows, so h is always listened for.
   is_up = row.hand is not none
   if ui.is_pressed(:char('h'), help: if is_up { "" } else { "hand up" }) {
-    cursor.selected = student
     cursor.request = :act(:raise_hand(student))
   }
 
   if is_up and ui.is_pressed(:char('l'), help: "hand down") {
-    cursor.selected = student
     cursor.request = :act(:lower_hand(student))
   }
 }
@@ -75,7 +102,6 @@ pub fn departure_key(edit cursor: Cursor, row: Row, track: Track?) {
   student = row.student
   has_left = row.standing is :left
   if ui.is_pressed(:char('x'), help: if has_left { "came back" } else { "left" }) {
-    cursor.selected = student
     cursor.request =
       :act(if has_left { :mark_back(student) } else { :mark_left(Departure.of(student, track)) })
   }

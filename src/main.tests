@@ -11,6 +11,9 @@ import ./samples { report_of }
 
 const results_path = "lab/results.jsonl"
 const plan_path = "lab/plan.json"
+const home = "\x1b[H"
+const down = "\x1b[B"
+const escape = "\x1b[27u"  // In this form, it can't be read as Alt and the next key.
 
 fn in_lab(scene: fn()) {
   scenarios.run(main, autostart: false, files: [(results_path, "")], scene)
@@ -161,7 +164,7 @@ test "of two who choose one student at once, the second is told who has them" wi
   in_lab(() => {
     silent_students(["ann"])
     boards = ["kim", "lee"].map(assistant => open_board(assistant))
-    for board in boards { board.type_text("\r") }
+    for board in boards { board.type_text("{home}\r") }
     expect boards.count(board => is_helping(board, "ann")) == 1
     expect boards.count(board => screen(board).contains("is already helping ann")) == 1
   })
@@ -231,7 +234,7 @@ test "g visits everyone who's waiting with the selected student's obstacle" with
     expect shows(kim, "b fails (3): ann, bo, cy")
     lee.type_text("n")
     expect shows(kim, "b fails (2): bo, cy")
-    kim.type_text("g")
+    kim.type_text("{home}g")
     expect is_helping(kim, "bo, cy")
     lee.type_text("d")
     expect offers(lee, "di") and not screen(lee).contains("Help together")
@@ -254,7 +257,7 @@ test "x marks a student as having left, and again as back" with scenarios {
   in_lab(() => {
     silent_students(["ann", "bo"])
     kim = open_board()
-    kim.type_text("x")
+    kim.type_text("{home}x")
     expect offers(kim, "bo") and shows(kim, "1 student · 1 stuck")
     kim.type_text("x")
     expect offers(kim, "ann")
@@ -327,7 +330,7 @@ test "a student who was marked as having left is back at their next report" with
     submit("ann", "Ab", ago: 1h)
     submit("ann", "Ab", ago: 20m)
     kim = open_board()
-    kim.type_text("x")
+    kim.type_text("{home}x")
     expect shows(kim, "Nobody is waiting")
     submit("ann", "Ab", ago: 19m)
     expect offers(kim, "ann")
@@ -359,8 +362,8 @@ test "x on a board that hasn't seen a hand go up doesn't hide its student" with 
     silent_students(["ann"])
     kim = open_board("kim")
     lee = open_board("lee")
-    lee.type_text("h")
-    kim.type_text("x")
+    lee.type_text("{home}h")
+    kim.type_text("{home}x")
     expect shows(kim, "1 hand")
     lee.type_text("nd")
     expect shows(kim, "just helped")
@@ -384,9 +387,9 @@ test "a hand that two assistants raise is up since the first, until l lowers it"
     submit("Ann", "Abc", ago: 2m)
     kim = open_board("Kim")
     lee = open_board("Lee")
-    kim.type_text("h")
+    kim.type_text("{home}h")
     wait(1s)
-    lee.type_text("h")
+    lee.type_text("{home}h")
     wait(59.7s)  // That's over a minute since Kim's press, but not since Lee's.
     for board in [kim, lee] {
       expect lists(board, "Ann", "up steady 1/3 + b fails")
@@ -485,7 +488,7 @@ test "a report that's dated before a student's last brings them back" with scena
   in_lab(() => {
     submit("Ann", "Abc", ago: 20m, seat: "lab2-07")
     kim = open_board("Kim")
-    kim.type_text("x")
+    kim.type_text("{home}x")
     expect lists(kim, "Ann", "lab2-07 left 1/3 + b fails")
     submit("Ann", "Abc", ago: 21m)
     for board in [kim, open_board("Lee")] {
@@ -558,7 +561,7 @@ test "students who stopped after the first exercise are silent, and one group" w
     kim = open_board()
     for student in ["Cy", "Di"] { expect lists(kim, student, "silent 2/4 + enq not tried") }
     expect shows(kim, "enq not tried (2): Cy, Di")
-    kim.type_text("g")
+    kim.type_text("{home}g")
     expect is_helping(kim, "Cy, Di")
   })
 }
@@ -606,7 +609,7 @@ test "while the plan has a mistake, every board is as with none, and a hand stay
     write_plan()
     for student in ["Cy", "Di"] { run_tests(student, ["push", "pop"], ago: 20m) }
     kim = open_board("Kim")
-    kim.type_text("h")
+    kim.type_text("{home}h")
     expect lists(kim, "Cy", "up silent 2/4 + enq not tried")
 
     write_plan([stack, queue.replace(`"deq"`, `"deq", "pop"`), bonus])
@@ -929,10 +932,6 @@ test "a hand that falls due calls an assistant out of their zone" with scenarios
     for student in ["Ann", "Ed"] { visit_next(kim, student) }
   })
 }
-
-const home = "\x1b[H"
-const down = "\x1b[B"
-const escape = "\x1b[27u"  // In this form, it can't be read as Alt and the next key.
 
 // The queue is Ann, Bob and Cy.
 fn in_usual_lab(scene: fn()) {

@@ -46,13 +46,13 @@ table Column | title: Str {
   difficulty | "Obstacle"
 }
 
-fn Column.width(self, rows: [Row]) -> ui.Length {
+fn Column.width(self, scene: Scene, rows: [Row]) -> ui.Length {
   match self {
     :student => :weighted(2)
     :seat => :fixed(seat_width(rows))
     :hand => :fixed(4)
     :status => :fixed(11)
-    :tests => :at_most(9)
+    :tests => :fixed(tests_width(scene))
     :recent => :fixed(recent_steps)
     :difficulty => :weighted(4)
   }
@@ -69,6 +69,11 @@ fn seat_width(rows: [Row]) -> Size {
   width
 }
 
+fn tests_width(scene: Scene) -> Size {
+  total = board.tests_to_pass(scene.roster, scene.plan).size
+  max(Column.tests.title.size, "{total}/{total}".size)
+}
+
 pub fn show(edit cursor: Cursor, scene: Scene) {
   board = Board.of(scene.roster, scene.plan, scene.desk, scene.now)
   rows = board.queue + board.others
@@ -81,9 +86,10 @@ pub fn show(edit cursor: Cursor, scene: Scene) {
     next_visit(scene, board)
   }
 
-  var selected: Size = 0
+  // A selection ends with its row, and doesn't come back with it.
+  if cursor.position(rows) is none { cursor.selected = none }
   ui.with_size((_, height) => {
-    selected = student_table(edit cursor, scene, rows)
+    student_table(edit cursor, scene, rows)
     if height >= min_height_for_groups { group_list(scene, board) }
   })
 
@@ -92,7 +98,8 @@ pub fn show(edit cursor: Cursor, scene: Scene) {
 
   is_visiting = own_visit is not none
   controls.visit_keys(edit cursor, is_visiting)
-  if rows.get(selected) is some(row) {
+  if cursor.position(rows) is some(position) {
+    row = rows[position]
     controls.student_keys(edit cursor, row, board.queue, is_visiting)
     controls.departure_key(edit cursor, row, scene.roster.tracks.get(row.student))
   }
@@ -218,17 +225,49 @@ fn group_list(scene: Scene, board: Board) {
   )
 }
 
-// Returns the position of the selected row.
-fn student_table(edit cursor: Cursor, scene: Scene, rows: [Row]) -> Size {
-  columns =
-    Column.all.map(column => ui.TableColumn { title: column.title, width: column.width(rows) })
-
-  shown = rows.find_where(row => cursor.selected == row.student) else 0
-  chosen = ui.table_list("students", columns, rows.size, shown, (index, column) => {
-    ui.styled_text(cell(scene, rows[index], Column.all[column]), wraps: false)
+fn student_table(edit cursor: Cursor, scene: Scene, rows: [Row]) {
+  columns = Column.all.map(column => ui.TableColumn {
+    title: column.title,
+    width: column.width(scene, rows),
   })
 
-  if chosen != shown { cursor.selected = rows[chosen].student }
+  chosen = if cursor.position(rows) is some(shown) {
+    ui.table_list("students", columns, rows.size, shown, (index, column) => {
+      ui.styled_text(cell(scene, rows[index], Column.all[column]), wraps: false)
+    })
+  } else {
+    unselected_table(scene, rows, columns) else return
+  }
+
+  cursor.selected = rows.get(chosen)?.student
+}
+
+// A `table_list` always highlights a row, so this draws the top of the same table with none. It
+// returns the position that has just been chosen, if one has.
+fn unselected_table(scene: Scene, rows: [Row], columns: [ui.TableColumn]) -> Size? {
+  name = "unselected"
+  (first, end) = ui.visible_items(name)
+  if first > 0 { ui.scroll_to(name, 0) }  // The wheel was turned on its scrollbar.
+  var chosen = controls.first_choice(rows.size, shown: end)
+  ui.row(
+    gap: 1,
+    style: bold,
+    () => for column in columns { ui.label(column.title, width: column.width) },
+  )
+
+  ui.scroll_list(name, rows.size, takes_focus: false, index => {
+    row = rows[index]
+    ui.row(
+      gap: 1,
+      () => for place, column in columns {
+        ui.styled_text(cell(scene, row, Column.all[place]), wraps: false, width: column.width)
+      },
+    )
+
+    if ui.is_clicked() { chosen = index }
+    if controls.is_wheel_turned() { chosen = 0 }
+  })
+
   chosen
 }
 

@@ -5,6 +5,7 @@ import ./report { Report }
 import ./samples { act, minute, plan_of, report_of, roster_of }
 
 const down = "\x1b[B"
+const home = "\x1b[H"
 
 // Kim's board, 20 minutes into a lab.
 type Rig {
@@ -67,7 +68,7 @@ test "a hand shows how often it has been passed over" {
 
 test "the selection stays on its student when the rows move" {
   var rig = Rig.new()
-  _ = rig.press(down)
+  _ = rig.press(home + down)
   expect rig.selected() == "di"
   rig.roster.add([report_of("di", 20, "Ab")], minute(20))
   expect rig.selected() == "di" and rig.lines()[8].starts_with("di")
@@ -117,7 +118,7 @@ test "no key asks for a student who's being helped" (choices: List<u8>) {
 
 test "i shows a student's history until Esc" {
   var rig = Rig.new()
-  text = rig.press("i").text()
+  text = rig.press(home + "i").text()
   for part in ["a broke 2 times lately.", "b broke 1 time lately.", "Failing: a", "+ first pass"] {
     expect text.contains(part)
   }
@@ -229,6 +230,7 @@ test "whatever keys are pressed, a hand comes down just at l or a visit" (keys: 
     act(edit rig.desk, "lee", :raise_hand(student), at_minute: 19)
   }
 
+  _ = rig.press(home)
   for key in keys.first_items(12) {
     selected = rig.selected()
     before = rig.desk.hands.raised
@@ -306,6 +308,7 @@ test "after x, a student is back just while a report counts that didn't then" (
   var file = [Line { at: 0, passes: true }] + lines.first_items(6), now = marked_at
   var rig = Rig { roster: anns_roster(file, now) }
   counted = file.filter(line => line.at <= now)
+  _ = rig.press(home)
   rig.perform(:leave)
   expect rig.rows()["ann"].standing == :left
   for change in changes.first_items(12) {
@@ -363,6 +366,7 @@ test "any seat of up to 10 characters is shown whole, however long the other cel
 
 test "a second x, or a report of any date, brings back a student who had no results" {
   var rig = Rig { roster: Roster.new(), plan: plan_of("a", ["ann"]) }
+  _ = rig.press(home)
   rig.perform(:leave)
   expect rig.rows()["ann"].standing == :left
   if each(true, false) {
@@ -380,6 +384,7 @@ test "whatever keys are pressed, each student on the class list has one row" (
 ) {
   names = listed.map(student => Name(student.name)) + ["zoe"]
   var rig = Rig { roster: roster_of([("ann", "Ab"), ("bo", "")]), plan: plan_of("ab", names) }
+  _ = rig.press(home)
   for key in keys.first_items(12) {
     rig.perform(key)
     lines = rig.lines()
@@ -422,7 +427,7 @@ test "the overview can be drawn at any size, and takes the board's keys" (column
   var rig = Rig.new()
   rig.plan = thirty_exercises()
   rig.session.resize((Int(columns), Int(rows)))
-  _ = rig.press("o{down}nhx\r")
+  _ = rig.press("{home}o{down}nhx\r")
   expect rig.cursor.request is none
 }
 
@@ -459,4 +464,60 @@ test "a screen with a zone can be drawn at any size" (columns: u8, rows: u8) {
   rig.zone = Zone.read("A,室")
   rig.session.resize((Int(columns), Int(rows)))
   _ = rig.press(down)
+}
+
+fn crowded_rig(students: Int) -> Rig {
+  Rig {
+    roster: roster_of(List.filled_by(students, number => (Name("s{number.zero_pad(2)}"), "A"))),
+  }
+}
+
+test "until somebody is selected the table is the same, at any size, but for the highlight" (
+  columns: u8,
+  rows: u8,
+  students: u8,
+) {
+  var rig = crowded_rig(students)
+  rig.roster.add([Report { ..report_of("z{"x".repeat(90)}", 1, "aBc"), seat: "室7" }], minute(1))
+  rig.session.resize((80 + Int(columns), 12 + Int(rows)))
+  expect rig.selected() == ""
+  before = rig.press("").text()
+  expect rig.press(home).text().lines()[..10] == before.lines()[..10] and rig.selected() != ""
+}
+
+test "with nobody selected, the arrows, Home and the wheel choose the top row, and others theirs" {
+  var rig = crowded_rig(40)
+  (keys, student) = each(
+    (down, "s00"),
+    ("\x1b[A", "s00"),
+    (home, "s00"),
+    ("\x1b[F", "s39"),
+    ("\x1b[5~", "s00"),        // Page Up
+    ("\x1b[6~", "s16"),        // Page Down, to the last row on the screen
+    ("\x1b[<65;2;9M", "s00"),  // the wheel
+    ("\x1b[<0;2;7M", "s00"),   // a click
+    ("\x1b[<0;70;9M", "s02"),
+  )
+  expect rig.selected() == ""
+  _ = rig.press(keys)
+  expect rig.selected() == student
+}
+
+test "once the selected row has gone, the table keeps to its top, even if that row comes back" {
+  var rig = crowded_rig(40)
+  _ = rig.press("/s39\r")
+  expect rig.selected() == "s39" and not rig.lines()[6].starts_with("s00")
+  for students in [39, 40] {
+    rig.roster = crowded_rig(students).roster
+    expect rig.selected() == "" and rig.lines()[6].starts_with("s00")
+  }
+
+  _ = rig.press("\x1b[<65;80;9M")  // the wheel, on the scrollbar
+  expect rig.lines()[6].starts_with("s00")
+}
+
+test "a new board draws its top row like any other, under a dialog too" {
+  var rig = crowded_rig(3)
+  lines = rig.press(each("", "/")).runs()
+  expect lines[6].map(run => run.style) == lines[7].map(run => run.style)
 }
