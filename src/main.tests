@@ -1018,6 +1018,43 @@ test "once a student's row has gone, l lowers no other hand, on any board" with 
   })
 }
 
+test "after n and d, x marks the student who was visited" with scenarios {
+  in_usual_lab(() => {
+    kim = open_board()
+    kim.type_text("/Cy\r")
+    expect highlights(kim, "Cy")
+    kim.type_text("n")
+    expect is_helping(kim, "Ann") and highlighted(kim) == "Ann"
+    kim.type_text("dx")
+    expect lists(kim, "Ann", "C1 left 0/1 . push fails")
+    kim.type_text("ndx")
+    expect lists(kim, "Bob", "A2 left 0/1 . push fails")
+    expect lists(kim, "Ann", "C1 left 0/1 . push fails") and offers(kim, "Cy")
+  })
+}
+
+test "n selects the student whom it takes, and not the one that the screen showed" with scenarios {
+  in_usual_lab(() => {
+    kim = open_board("Kim")
+    lee = open_board("Lee")
+    kim.type_text("n")
+    wait(1ms)
+    expect screen(lee).contains("Ann (C1)")
+    lee.type_text("n")
+    expect highlights(kim, "Ann") and highlights(lee, "Bob")
+  })
+}
+
+test "an n that can't be saved leaves the selection alone" with scenarios {
+  in_usual_lab(() => {
+    kim = open_board()
+    kim.type_text("/Cy\r")
+    set_disk_fault(:error)
+    kim.type_text("n")
+    expect shows(kim, "Not saved") and highlighted(kim) == "Cy"
+  })
+}
+
 // Di is only on the board while her hand is up or she's being helped, until the checker sees her.
 type Student = ann | bo | cy | di
 
