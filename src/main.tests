@@ -1082,13 +1082,15 @@ type Change =
   | lee_adds(Student)
   | lee_presses(Student, StudentKey)
 
-// What Kim does, or what happens around her. In a race, she presses the key before her screen can
-// have shown the change.
+// What Kim does, or what happens around her. In a race, or an n with a change, she presses the key
+// before her screen can have shown that change.
 type Step =
   | arrow(Arrow)
   | click(Student)
   | find(Student)
   | press(StudentKey)
+  | next(Change?)
+  | done
   | change(Change)
   | race(Change, StudentKey)
 
@@ -1118,7 +1120,7 @@ fn table_of(board: HostProcess) -> Map<Name, Int> {
   table
 }
 
-// Takes the step, and returns whom Kim has then last chosen.
+// Takes the step, and returns whom Kim has then last chosen. Only the log can say whom an n took.
 fn Step.play(self, kim: HostProcess, lee: HostProcess, chosen: Name?) -> Name? {
   table = table_of(kim)
   students = table.keys()
@@ -1142,6 +1144,11 @@ fn Step.play(self, kim: HostProcess, lee: HostProcess, chosen: Name?) -> Name? {
       return student.name
     }
     :press(key) => kim.type_text(key.typed)
+    :next(change) => {
+      if change is some(first) { first.make(lee) }
+      kim.type_text("n")
+    }
+    :done => kim.type_text("d")
     :change(change) => change.make(lee)
     :race(change, key) => {
       change.make(lee)
@@ -1162,7 +1169,7 @@ fn is_for(student: Name, action: Action, before: Desk) -> Bool {
   }
 }
 
-test "whatever happens, Kim's highlight and keys are for the student whom she last chose" (
+test "whatever happens, Kim's highlight and keys are for whom she last chose or took" (
   steps: List<Step>,
 ) with scenarios {
   in_lab(() => {
@@ -1174,7 +1181,8 @@ test "whatever happens, Kim's highlight and keys are for the student whom she la
       chosen = step.play(kim, lee, chosen)
       wait(600ms)
       for entry in saved_entries()[checked..] {
-        if entry.assistant == "kim" {
+        if entry.assistant == "kim" and step is not :done {
+          if step is :next(_) and entry.action is :start([taken]) { chosen = taken }
           expect chosen is some(student) and is_for(student, entry.action, desk)
         }
 
