@@ -19,8 +19,8 @@ None.
 10. A plan that can't be used changes no row, and nothing in the queue, the groups or the banner.
 11. If anyone in the room is waiting and I'm free, `n` starts a visit, whatever my zone.
 12. My zone changes nobody's status, and no other board's choice until I act.
-13. A key for the selected student acts only on the one whom I last chose, whatever the clock, the checker
-    or another board has done since.
+13. A key for the selected student acts only on the one whom I last chose, or took by `n`, whatever the
+    clock, the checker or another board has done since.
 
 ## Other rules
 - The checker writes a line of JSON for each result, as README.md shows, so it needs a small hook. With no

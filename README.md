@@ -104,7 +104,7 @@ passes it over again.
 
 | Key | What it does |
 |-|-|
-| n, d | Visit the next student. Finish your visit |
+| n, d | Visit the next student, and select them. Finish your visit |
 | Up, Down, Home, End, / | Select a student, as a click does. / finds a name or a seat, and can add a student who has a hand up |
 | Enter, g | Visit the selected student, or everyone who's waiting with their obstacle |
 | h, l | Raise their hand, which changes nothing if it's up. Lower it |
@@ -117,7 +117,7 @@ passes it over again.
 
 A new board has nobody selected, and Enter, `g`, `h`, `l`, `i`, `x` and `r` do nothing until somebody is. Up, Down
 or Home then selects the top row. The selection stays with its student as the rows move, until you choose
-another. If their row goes, nobody is selected.
+another, or `n` takes one. If their row goes, nobody is selected.
 
 ## What's proved
 The proofs are about what one board makes of the reports, plan and actions that it has read. Reading the files,

@@ -54,6 +54,14 @@ fn show(edit lab: Lab, edit cursor: Cursor, assistant: Name, zone: Zone?) {
       Refusal(refusal) => "{refusal}"
       io.Error(problem) => "Not saved: {problem.unquoted()}"
     }
+
+    return
+  }
+
+  // The screen may have shown somebody else, so only the desk can say whom n took.
+  desk = lab.visits.desk
+  if request is :visit_next and desk.visit_by(assistant) is some(visit) {
+    cursor.selected = desk.students_in(visit).first()
   }
 }
 
