@@ -62,3 +62,14 @@ test "a real mark stands for the reports that it counted, and for no others" {
   roster.add([report.parse(arrival)], entry.at)
   expect Board.of(roster, none, desk, entry.at).queue[0].student == "Ann"
 }
+
+test "a real mark that counted reports with blank seats stands" {
+  arrival = `{"at":"2027-01-08T10:00:00Z","student":"Ann","seat":"","kind":"arrived"}`
+  run = `{"at":"2027-01-08T10:06:10Z","student":"Ann","seat":" ","failed":["push"]}`
+  mark = `{"at":"2027-01-09T07:53:23.321491Z","assistant":"kim","action":{"mark_left":{"student":"Ann","last_seen":"2027-01-08T10:06:10.000Z","counted":{"69de5c6f4cb311ad":1,"2cdf163492bc3b11":1}}}}`
+  entry = json.decode<Entry>(mark)
+  var desk = Desk.new(), roster = Roster.new()
+  desk.apply(entry)
+  roster.add([report.parse(arrival), report.parse(run)], entry.at)
+  expect Board.of(roster, none, desk, entry.at).others[0].standing == :left
+}

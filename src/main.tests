@@ -792,6 +792,15 @@ fn fail_push(student: Name, seat: Text?, ago: Duration) {
   add_line(Report { at: Clock.now() - ago, student, seat, failed: ["push"] })
 }
 
+fn write_push_plan(started: Duration, students: [Str] = []) {
+  fields = [
+    `"exercises": [{"name": "stack", "tests": ["push"]}]`,
+    "\"starts\": \"{Clock.now() - started}\"",
+    "\"students\": [{students.join(", ")}]",
+  ]
+  write_file(plan_path, "\{{fields.join(", ")}}")
+}
+
 // The queue is Ann, Bob and Cy.
 fn in_seated_lab(scene: fn()) {
   in_lab(() => {
@@ -893,12 +902,10 @@ test "within a second, a student who moves has left the zone" with scenarios {
 
 test "those with no results come last wherever they sit, with the zone's first" with scenarios {
   in_seated_lab(() => {
-    fields = [
-      `"exercises": [{"name": "stack", "tests": ["push"]}]`,
-      "\"starts\": \"{Clock.now() - 40m}\"",
-      `"students": [{"name": "Abe", "seat": "C9"}, {"name": "Flo", "seat": "A9"}]`,
-    ]
-    write_file(plan_path, "\{{fields.join(", ")}}")
+    write_push_plan(started: 40m, students: [
+      `{"name": "Abe", "seat": "C9"}`,
+      `{"name": "Flo", "seat": "A9"}`,
+    ])
     kim = open_zone("A")
     for student in ["Bob", "Ann", "Cy", "Flo", "Abe"] { visit_next(kim, student) }
     expect shows(kim, "Nobody is waiting")
@@ -930,6 +937,31 @@ test "a hand that falls due calls an assistant out of their zone" with scenarios
     for student in ["Bob", "Cy"] { visit_next(kim, student) }
     expect offers_outside(kim, "Ann") and shows(kim, "passed over 2 of 2 times")
     for student in ["Ann", "Ed"] { visit_next(kim, student) }
+  })
+}
+
+test "a blank seat is as if it were left out" with scenarios {
+  in_lab(() => {
+    write_push_plan(started: 40m, students: [
+      `{"name": "Ann", "seat": "C1"}`,
+      `{"name": "Bob", "seat": "A2"}`,
+      `{"name": "Di", "seat": ""}`,
+    ])
+    fail_push("Ann", "", ago: 30m)
+    fail_push("Bob", none, ago: 25m)
+    fail_push("Di", none, ago: 18m)
+    submit("Cy", "", ago: 21m, seat: "B3")
+    fail_push("Cy", " ", ago: 20m)
+    kim = open_zone("A")
+    expect offers_inside(kim, "Bob") and lists(kim, "Di", "silent 0/1 . push fails")
+    for (student, seat) in [("Ann", "C1"), ("Bob", "A2"), ("Cy", "B3")] {
+      expect lists(kim, student, "{seat} silent 0/1 . push fails")
+      kim.type_text("/{seat}\r")
+      expect highlights(kim, Name(student))
+    }
+
+    lee = open_zone("Z", "Lee")
+    expect offers_inside(lee, "Di") and has_line(lee, "Di")
   })
 }
 
