@@ -304,7 +304,8 @@ fn place_among_others(row: Row) -> Int {
   }
 }
 
-// Whether the row has its student's status, obstacle and hand, and the standing that they give.
+// Whether the row has its student's seat, status, obstacle and hand, and the standing that they
+// give.
 spec fn is_faithful(row: Row, roster: Roster, plan: Plan?, desk: Desk, now: Moment) -> Bool {
   has_findings = if roster.tracks.get(row.student) is some(track) {
     row.condition == diagnosis.condition(track, tests_to_pass(roster, plan), now)
@@ -322,7 +323,17 @@ spec fn is_faithful(row: Row, roster: Roster, plan: Plan?, desk: Desk, now: Mome
     :waiting => true
   }
 
+  // It's the checker's, or else the class list's if that isn't blank.
+  has_seat = if roster.tracks.get(row.student)?.seat is some(reported) {
+    row.seat == reported
+  } else if plan?.students.get(row.student)?.seat is some(listed) and not listed.is_blank() {
+    row.seat is some(seat) and seat == listed
+  } else {
+    row.seat is none
+  }
+
   has_findings
+    and has_seat
     and has_standing
     and (row.standing is :being_helped(_)) == desk.visits.has(row.student)
     and row.hand == desk.hands.raised.get(row.student)

@@ -323,3 +323,36 @@ fn can_visit(take desk: Desk, student: Name) -> Bool {
   act(edit desk, "ned", :start([student])) catch _ { return false }
   true
 }
+
+table Given | seat: Text?  | is_real: Bool {
+  nothing   | none         | false
+  empty     | ""           | false
+  spaces    | "  "         | false
+  wide      | "\t\u{3000}" | false
+  a1        | "A1"         | true
+  padded    | " B2 "       | true
+}
+
+type Results = arrival | no_build | failure
+
+test "a student sits in the last real seat that was given, and is in just that seat's zones" (
+  listed: Given,
+  reports: List<(Given, Results)>,
+) {
+  students = [plan.Student { name: "ann", seat: listed.seat }]
+  given = Plan.of(plan.Draft { exercises: plan_of("a").exercises, starts: minute(0), students })
+  var roster = Roster.new(), real = if listed.is_real { listed } else { Given.nothing }
+  for index in 0..=min(reports.size, 8) {
+    if index > 0 {
+      (seat, results) = reports[index - 1]
+      report = report_of("ann", index, ["", "!", "a"][Int(results)])
+      roster.add([Report { ..report, seat: seat.seat }], minute(index))
+      if seat.is_real { real = seat }
+    }
+
+    row = Board.of(roster, given, Desk.new(), minute(60)).queue[0]
+    expect row.seat == real.seat
+    expect row.is_outside(Zone.read("A")) == (real is :padded)
+    expect row.is_outside(Zone.read("B")) == (real is :a1)
+  }
+}

@@ -120,6 +120,13 @@ pub fn Track.record(edit self, report: Report) {
 
   claim @last_seen == report.at
 
+  // **Only a report that gives a real seat moves its student.**
+  claim if report.seat is some(given) and not given.is_blank() {
+    @seat is some(seat) and seat == given
+  } else {
+    @seat == old @seat
+  }
+
   // Every report is counted, even an arrival or the twin of another.
   claim every print: Text {
     (@counted.get(print) else 0)
