@@ -21,6 +21,7 @@ None.
 12. My zone changes nobody's status, and no other board's choice until I act.
 13. A key for the selected student acts only on the one whom I last chose, or took by `n`, whatever the
     clock, the checker or another board has done since.
+14. A report that gives no seat, or a blank one, never changes where I sit or which zones I'm in.
 
 ## Other rules
 - The checker writes a line of JSON for each result, as README.md shows, so it needs a small hook. With no
@@ -65,7 +66,8 @@ None.
 - A zone gives way to a hand that's DUE elsewhere. It then chooses only among the visits that wouldn't pass
   that hand over: to it, or to one that was raised before it. If none of those is in the zone, Visit next is
   the first in the queue.
-- A zone ignores spaces around a seat, as the search does, and takes a blank seat as no seat. Accents count.
+- A zone ignores spaces around a seat, as the search does. Accents count.
+- Tabs, and spaces that are wide or have no width, make a seat blank too.
 - Two boards that share a name each have their own zone.
 - While nobody is selected, Page Up or the wheel selects the top row, and Page Down the last on the screen.
   A selection whose row has gone doesn't come back with that row.

@@ -25,8 +25,9 @@ The checker adds a line to results.jsonl in that folder whenever a student signs
     {"at":"2027-01-08T10:04:30Z","student":"Ann","kind":"no_build"}
     {"at":"2027-01-08T10:06:10Z","student":"Ann","passed":["push"],"failed":["pop","merge"]}
 
-Seats and arrivals are optional, but it takes an arrival to notice someone who never submits. End each
-line with a newline. With no plan, name all of the lab's tests in each result, always in the same order.
+Seats and arrivals are optional, but it takes an arrival to notice someone who never submits. A seat
+that's empty or only spaces, here or on the class list, is as if it were left out. End each line with a
+newline. With no plan, name all of the lab's tests in each result, always in the same order.
 Neither results.jsonl nor plan.json can be a link to a file outside the folder.
 
 The board believes the checker's dates. A student's reports count in the order of their dates, each at

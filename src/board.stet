@@ -3,7 +3,7 @@ import ./desk { Departure, Desk, Visit }
 import ./diagnosis { Condition, Obstacle }
 import ./hands { Hand, keeps_turns }
 import ./plan { Plan }
-import ./report { Name }
+import ./report { Name, Seat }
 import ./roster { Roster }
 import ./track { Track }
 import ./zone { Zone }
@@ -22,7 +22,7 @@ pub type Standing = waiting | being_helped(Visit) | just_helped | fine | left
 pub data Row {
   student: Name,
   // The checker's, or else the class list's.
-  seat: Text?,
+  seat: Seat?,
   standing: Standing,
   // These two are none for a student whom the checker hasn't seen.
   condition: Condition?,
@@ -365,7 +365,7 @@ fn row_for(student: Name, roster: Roster, plan: Plan?, desk: Desk, now: Moment) 
 
   hand = desk.hands.raised.get(student)
   last_helped = desk.last_helped.get(student)
-  seat = roster.tracks.get(student)?.seat else plan?.students.get(student)?.seat
+  seat = roster.tracks.get(student)?.seat else plan?.seat_of(student)
   var row = Row { student, seat, standing: :fine, condition: none, obstacle: none, hand, need: 0s }
   if roster.tracks.get(student) is some(track) {
     condition = diagnosis.condition(track, tests_to_pass(roster, plan), now)

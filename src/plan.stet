@@ -1,6 +1,6 @@
 // What the instructor says the lab is: its exercises, and who should be there.
 import json { Json }
-import ./report { Name }
+import ./report { Name, Seat }
 
 pub data Exercise { name: Name, tests: List<Name>, optional: Bool = false }
 pub data Student { name: Name, seat: Text? = none }
@@ -23,6 +23,8 @@ pub type Plan {
   pub readonly students: Map<Name, Student>,
 }
   claim @required.size > 0 and every name in @required { @order.has(name) }
+
+pub fn Plan.seat_of(self, student: Name) -> Seat? { Seat.of(try @students.get(student)?.seat) }
 
 pub type Mistake =
   | wrong_form(Text)

@@ -5,6 +5,9 @@ import xxh
 // A student, an assistant or a test.
 pub type Name = Text where not it.is_blank(), "can't be blank"
 
+// In a report or on the class list, a seat that's blank is as if it were left out.
+pub type Seat = Text where not it.is_blank()
+
 pub type Kind =
   | arrived   // They signed in, and haven't necessarily submitted anything.
   | tested    // Their code ran against some of the tests.
@@ -13,6 +16,7 @@ pub type Kind =
 pub data Report {
   at: Moment,
   student: Name,
+  // As it was written, even if it's blank, since it's part of the fingerprint.
   seat: Text? = none,
   kind: Kind = :tested,
   passed: List<Name> = [],

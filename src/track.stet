@@ -1,5 +1,5 @@
 // One student's results over time.
-import ./report { Name, Report }
+import ./report { Name, Report, Seat }
 
 // A test that has been broken this often keeps breaking.
 pub const circling_breaks = 2
@@ -8,7 +8,7 @@ pub const circling_breaks = 2
 pub type Step = progress | broke | regained | no_build | unchanged
 
 pub type Track {
-  pub readonly seat: Text? = none,
+  pub readonly seat: Seat? = none,
   // Each of these times starts at the student's first report, and never goes back.
   pub readonly last_seen: Moment,
   pub readonly last_submission: Moment,
@@ -135,7 +135,7 @@ pub fn Track.record(edit self, report: Report) {
 
   @counted.get_or_insert(report.fingerprint(), 0) += 1
   @last_seen = report.at
-  if report.seat is not none { @seat = report.seat }
+  if report.seat is some(given) and Seat.of(given) is some(seat) { @seat = seat }
   match report.kind {
     :arrived => {}
     :no_build => @add_step(:no_build)

@@ -1,5 +1,6 @@
 // The part of the room that one assistant would like to keep to.
 import unicode
+import ./report { Seat }
 
 pub type Zone {
   // As they were typed, without the spaces around them.
@@ -23,7 +24,7 @@ pub Zone is FromText {
 }
 
 // A student with no seat could be anywhere, so they're in every zone.
-pub fn Zone.has(self, seat: Text?) -> Bool {
+pub fn Zone.has(self, seat: Seat?) -> Bool {
   key = unicode.name_key(seat else return true)
-  key.is_empty() or @keys.any(start => key.starts_with(start))
+  @keys.any(start => key.starts_with(start))
 }

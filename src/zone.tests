@@ -1,4 +1,4 @@
-fn covers(text: Str, seat: Text?) -> Bool { (Zone.read(text) else panic("not a zone")).has(seat) }
+fn covers(text: Str, seat: Seat?) -> Bool { (Zone.read(text) else panic("not a zone")).has(seat) }
 
 test "spaces around an item are dropped, and those inside it are kept" {
   expect Zone.read(" b , Z,\trow 2\u{a0}")?.text() == "b,Z,row 2"
@@ -22,11 +22,11 @@ test "case is ignored in any alphabet, and accents count however they're typed" 
 }
 
 test "a student with no seat, or a blank one, is in every zone" {
-  expect covers("Z", none) and covers("Z", each("", " "))
+  expect covers("Z", none) and covers("Z", Seat.of(each("", " ")))
 }
 
 test "whatever is typed, a zone has the seats that its own items name" (text: Text) {
   zone = Zone.read(text) else return
   expect Zone.read(zone.text()) == zone
-  for item in text.split(',') { expect zone.has("{item}") }
+  for item in text.split(',') { expect zone.has(Seat.of(item)) }
 }
