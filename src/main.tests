@@ -965,6 +965,52 @@ test "a blank seat is as if it were left out" with scenarios {
   })
 }
 
+test "students who signed in early aren't silent until 15 minutes after the start" with scenarios {
+  in_lab(() => {
+    students: List<Name> = ["Ann", "Bob", "Cy", "Di"]
+    for student in students { submit(student, "", ago: 30m) }
+    write_push_plan(started: -5m)
+    kim = open_board()
+    for started in [-5m, 14m] {
+      write_push_plan(started)
+      wait(1s)
+      for student in students { expect lists(kim, student, "steady 0/1 push not tried") }
+      expect shows(kim, "Nobody is waiting") and not screen(kim).contains("Explain")
+    }
+
+    write_push_plan(started: 16m)
+    for student in students { expect lists(kim, student, "silent 0/1 push not tried") }
+    expect offers(kim, "Ann") and shows(kim, "Nothing submitted for 16 min")
+    expect shows(kim, "Explain to the room: push not tried for 4 students")
+    remove_file(plan_path)
+    expect shows(kim, "Nothing submitted for 30 min") and offers(kim, "Ann")
+  })
+}
+
+test "a student who signed in early begins at the start, or at an earlier submission"
+    with scenarios {
+  in_lab(() => {
+    write_push_plan(started: 12m)
+    for student in ["Ann", "Bob", "Cy", "Di"] { submit(student, "", ago: 40m) }
+    fail_push("Ann", none, ago: 1m)
+    for ago in [20m, 3m] { fail_push("Bob", none, ago) }
+    for ago in [6m, 4m, 2m] { fail_push("Cy", none, ago) }
+    fail_push("Di", none, ago: 22m)
+    kim = open_board()
+    expect lists(kim, "Ann", "steady 0/1 . push fails")
+    for (student, status, reason) in [
+      ("Bob", "stalled", "Nothing new from 2 tries in 20 min"),
+      ("Di", "silent", "Nothing submitted for 22 min"),
+      ("Cy", "stalled", "Nothing new from 3 tries in 12 min"),
+    ] {
+      expect offers(kim, student) and shows(kim, reason) and row_of(kim, student).contains(status)
+      visit_next(kim, student)
+    }
+
+    expect shows(kim, "Nobody is waiting")
+  })
+}
+
 // The queue is Ann, Bob and Cy.
 fn in_usual_lab(scene: fn()) {
   in_lab(() => {
