@@ -428,3 +428,20 @@ pub proof fn others_change_nothing(
   claim row_for(student, first, plan, desk, now) == row_for(student, second, plan, desk, now)
   claim score(student, first, plan) == score(student, second, plan)
 }
+
+// **If I've only signed in, I'm stuck just from 15 minutes after the later of that and the start.**
+pub proof fn signing_in_early_is_harmless(
+  student: Name,
+  roster: Roster,
+  plan: Plan,
+  desk: Desk,
+  now: Moment,
+) {
+  claim if roster.tracks.get(student) is some(track) and track.steps.is_empty() {
+    // With no submission, this is still the time of their first report.
+    signed_in = track.last_progress
+    is_late = now - signed_in >= 15m and now - (plan.starts else signed_in) >= 15m
+    row_for(student, roster, plan, desk, now).condition
+      == if is_late { Condition.silent } else { :steady }
+  }
+}

@@ -1,6 +1,7 @@
 import ./desk { Action, Departure }
 import ./report { Report }
 import ./samples { act, minute, plan_of, report_of, roster_of }
+import ./wording
 
 const circle = "Ab aB Ab aB"
 const stall = "Ab Ab Ab Ab"
@@ -354,5 +355,47 @@ test "a student sits in the last real seat that was given, and is in just that s
     expect row.seat == real.seat
     expect row.is_outside(Zone.read("A")) == (real is :padded)
     expect row.is_outside(Zone.read("B")) == (real is :a1)
+  }
+}
+
+type Gap = Int where 0 <= it <= 20
+type Start = Int where -5 <= it <= 50
+
+table Sent | results: Str {
+  arrival  | ""
+  no_build | "!"
+  neither  | "abc"
+  only_a   | "Abc"
+  only_b   | "aBc"
+}
+
+// All that the board makes of Ann's reports.
+fn verdict(reports: [Report], starts: Moment?, desk: Desk, now: Moment) -> (Row, Text) {
+  given = Plan.of(plan.Draft { exercises: plan_of("abc").exercises, starts })
+  var roster = Roster.new()
+  roster.add(reports, now)
+  board = Board.of(roster, given, desk, now)
+  row = (board.queue + board.others)[0]
+  (row, wording.reasons(row, roster, given, now))
+}
+
+test "signing in early is the same as signing in at the start, or at an earlier submission" (
+  sent: List<(Gap, Sent)>,
+  start: Start,
+  wait: Gap,
+  has_hand: Bool,
+) {
+  var reports = List<Report>(), desk = Desk.new(), at = 0
+  if has_hand { act(edit desk, "kim", :raise_hand("ann")) }
+  for (gap, each) in sent.first_items(6) {
+    at += gap
+    reports.push(report_of("ann", at, each.results))
+    now = minute(at + wait)
+    first_submission = reports.first_where(report => report.kind is not :arrived)?.at
+    begins = min(minute(start), first_submission else minute(start))
+
+    // Until she begins, it's as if she had only just signed in.
+    on_time = reports.map(report => Report { ..report, at: max(report.at, min(begins, now)) })
+    expect verdict(reports, minute(start), desk, now) == verdict(on_time, none, desk, now)
   }
 }

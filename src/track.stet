@@ -31,6 +31,7 @@ pub type Track {
   claim every _, count in @breaks { count <= @tries + 1 }
   claim every name, _ in @breaks { @ever_passed.has(name) }
   claim every name in @last_failed { @failing.has(name) }
+  claim if @steps.is_empty() { @last_submission == @last_progress and @ever_passed.is_empty() and @tries == 0 }
 
 pub fn Track.new(at: Moment) -> Track {
   claim result.last_progress == at and result.last_seen == at and result.tries == 0
