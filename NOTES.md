@@ -22,6 +22,8 @@ None.
 13. A key for the selected student acts only on the one whom I last chose, or took by `n`, whatever the
     clock, the checker or another board has done since.
 14. A report that gives no seat, or a blank one, never changes where I sit or which zones I'm in.
+15. If I've only signed in, I'm not stuck until 15 minutes after the later of my first sign-in and the plan's
+    start, and then the board says so.
 
 ## Other rules
 - The checker writes a line of JSON for each result, as README.md shows, so it needs a small hook. With no
@@ -51,7 +53,7 @@ None.
   required one that isn't passing. "First" is in the plan's order: the required tests as written, and then
   the optional ones. A failed build or an arrival isn't a run. "enq fails" and "enq not tried" are
   different obstacles, and a student who has finished can still have one.
-- The queue goes by the time since progress or the last visit, plus 10 minutes for circling and 5 for
+- The queue goes by the time without progress or a visit, plus 10 minutes for circling and 5 for
   a stall. A hand counts as at least 20 minutes, plus the time that it has been up. Ties go by name.
   A visit or a hand that's dated in the future, by another board's clock, takes nothing off that.
 - A listed student with no counted report isn't stuck, and has no next test or obstacle. From 15 minutes

@@ -58,6 +58,9 @@ does. A result may then name any tests, in any order.
 - Everyone on the class list has a row, with "no results" until the checker reports on them. If it still
   hasn't 15 minutes after the start, they're offered for a visit, last. `x` marks one who isn't coming.
   A listed seat is used until the checker gives one.
+- A student who signed in before the start begins at the start, or at their first submission if that's earlier.
+  Until then they're "steady", and their silence and their time without progress count from no earlier than
+  that. **So a start that's set too late delays noticing those who've only signed in.**
 
 You can add, edit or remove the plan during the lab, and open boards follow within a second. It's ignored
 whole, with a warning that says why, if it can't be read, isn't of this form, or has an unknown field, a
@@ -137,6 +140,10 @@ running out of memory.
 - A student's status is the one that the table above gives, going by the reports' dates. So after 15 minutes
   without progress they're stuck, unless they've finished. They aren't stuck if their latest submission was
   progress and came within that time.
+- Their silence and their time without progress count from no earlier than the plan's start, or their first
+  submission if that's earlier, and are shortened by nothing else. With a plan, one who has only signed in is
+  "steady" until 15 minutes after the later of their first sign-in and the start, and then "silent".
+- A report with a seat moves its student to it, and one with none, or a blank one, leaves their seat as it was.
 - With no plan, a student has an obstacle just when a test is failing or their code doesn't build. It's a test
   that keeps breaking (the first by name), or else the build, or else the first failing test.
 
@@ -171,14 +178,15 @@ running out of memory.
 **Advice**
 - Everyone with results has a row, with their own status, obstacle and hand. Nobody else has one, unless they
   have a hand up, a visit or a place on the class list.
+- A row's seat is the checker's, or else the class list's, and is never blank.
 - The queue has everyone whose hand is up, everyone who's stuck and, from 15 minutes after the start, everyone
   on the class list with no results. It leaves out those who are being helped or have left, and those who've
   just been helped and have no hand up. It has nobody else, and nobody twice.
 - Hands that are DUE come first, in the order that they were raised. Those with no results and no hand come
   last, by name.
 - The rest go by a score of how long they've waited. A hand scores at least 20 minutes plus the time that it
-  has been up. A stuck student scores at least the time since their progress or their last visit. Nothing
-  proves that a score isn't too high, so who goes first among these is only tested.
+  has been up. A stuck student scores at least their time without progress, or the time since their last
+  visit. Nothing proves that a score isn't too high, so who goes first among these is only tested.
 - Whenever somebody is waiting, `n` chooses one of them, whatever the zone, and no rule refuses that visit to an
   assistant who's free. `d` ends the assistant's own visit.
 - With no zone, `n` chooses the first in the queue. With one, it chooses the first who's in the zone, if there is
@@ -194,7 +202,8 @@ running out of memory.
 - Reading plan.json, refusing one of the wrong form or with a blank name, following its changes, and
   treating one that's refused as none.
 - Reading a zone, which seats are in it, and that it changes no row and no other board.
-- The overview's counts, those that `i` shows, and the seats.
+- The overview's counts, those that `i` shows, the minutes in a student's reasons, and reading the class
+  list's seats.
 - The locking that has each action judged against the latest log, with several boards at once, and with
   a failure at each call of the disk. It hasn't been tried on a network file system.
 - The exact size of each score, ties in the queue, the order of the groups and of the other rows, and
@@ -202,5 +211,7 @@ running out of memory.
 - The screen, its warnings, the search and the keys. That includes which student a key acts on, which students
   are considered for the groups and the banner, that only `l` lowers a hand, that `r` calls a visit off, and
   which reports `x` counts.
+- The selection. A board is given random keys and clicks while the clock, the checker and a second board act,
+  and its highlight and all that it saves are compared with whom it last chose.
 - test/boards.py runs six built boards on 50,000 results from 1,000 students, with and without a plan,
   and with zones.

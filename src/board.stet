@@ -78,7 +78,7 @@ pub fn Board.of(roster: Roster, plan: Plan?, desk: Desk, now: Moment) -> Board {
   // have left.
   claim every student, _ in desk.hands.raised { result.queue.any(row => row.student == student) }
   claim every student, track in roster.tracks {
-    if diagnosis.condition(track, tests_to_pass(roster, plan), now).is_stuck
+    if diagnosis.condition(track, tests_to_pass(roster, plan), plan?.starts, now).is_stuck
         and is_unattended(desk, student, track, now) {
       result.queue.any(row => row.student == student)
     }
@@ -126,7 +126,7 @@ pub fn Board.of(roster: Roster, plan: Plan?, desk: Desk, now: Moment) -> Board {
   }
 
   // **Nobody's wait is made light of,** whatever the other boards' clocks said.
-  claim every row in result.queue { counts_the_wait(row, roster, desk, now) }
+  claim every row in result.queue { counts_the_wait(row, roster, plan, desk, now) }
 
   // The first offer never passes over a hand once too often.
   claim if result.queue.size > 0 { keeps_turns(desk.hands, [result.queue[0].student]) }
@@ -193,7 +193,7 @@ pub spec fn needs_visit(
 ) -> Bool {
   desk.hands.raised.has(student)
     or (roster.tracks.get(student) is some(track)
-      and diagnosis.condition(track, tests_to_pass(roster, plan), now).is_stuck
+      and diagnosis.condition(track, tests_to_pass(roster, plan), plan?.starts, now).is_stuck
       and is_unattended(desk, student, track, now))
     or is_missed(student, roster, plan, desk, now)
 }
@@ -235,8 +235,8 @@ spec fn is_in_order(earlier: Row, later: Row) -> Bool {
 }
 
 // A hand's need is at least 20 minutes more than it has been up. A stuck student's is at least the
-// time since their progress, or since a visit that's really in the past.
-spec fn counts_the_wait(row: Row, roster: Roster, desk: Desk, now: Moment) -> Bool {
+// time that they've gone without progress, or the time since a visit that's really in the past.
+spec fn counts_the_wait(row: Row, roster: Roster, plan: Plan?, desk: Desk, now: Moment) -> Bool {
   counts_hand = if row.hand is some(hand) {
     row.need >= 20m and row.need >= 20m + (now - hand.raised_at)
   } else {
@@ -244,7 +244,8 @@ spec fn counts_the_wait(row: Row, roster: Roster, desk: Desk, now: Moment) -> Bo
   }
 
   counts_being_stuck = if row.condition is some(:circling | :stalled | :silent) {
-    (roster.tracks.get(row.student) is some(track) and row.need >= now - track.last_progress)
+    (roster.tracks.get(row.student) is some(track)
+        and row.need >= now - track.without_progress_since(plan?.starts))
       or (desk.last_helped.get(row.student) is some(at) and at <= now and row.need >= now - at)
   } else {
     true
@@ -308,7 +309,7 @@ fn place_among_others(row: Row) -> Int {
 // give.
 spec fn is_faithful(row: Row, roster: Roster, plan: Plan?, desk: Desk, now: Moment) -> Bool {
   has_findings = if roster.tracks.get(row.student) is some(track) {
-    row.condition == diagnosis.condition(track, tests_to_pass(roster, plan), now)
+    row.condition == diagnosis.condition(track, tests_to_pass(roster, plan), plan?.starts, now)
       and row.obstacle == diagnosis.obstacle(track, plan)
   } else {
     row.condition is none and row.obstacle is none
@@ -342,7 +343,7 @@ spec fn is_faithful(row: Row, roster: Roster, plan: Plan?, desk: Desk, now: Mome
 
 fn all_rows(roster: Roster, plan: Plan?, desk: Desk, now: Moment) -> List<Row> {
   claim every row in result { is_faithful(row, roster, plan, desk, now) }
-  claim every row in result { counts_the_wait(row, roster, desk, now) }
+  claim every row in result { counts_the_wait(row, roster, plan, desk, now) }
   claim every student, _ in roster.tracks { result.any(row => row.student == student) }
   claim every student, _ in desk.hands.raised { result.any(row => row.student == student) }
   claim if plan is some(given) {
@@ -361,19 +362,19 @@ fn all_rows(roster: Roster, plan: Plan?, desk: Desk, now: Moment) -> List<Row> {
 
 fn row_for(student: Name, roster: Roster, plan: Plan?, desk: Desk, now: Moment) -> Row {
   claim result.student == student and is_faithful(result, roster, plan, desk, now)
-  claim counts_the_wait(result, roster, desk, now)
+  claim counts_the_wait(result, roster, plan, desk, now)
 
   hand = desk.hands.raised.get(student)
   last_helped = desk.last_helped.get(student)
   seat = roster.tracks.get(student)?.seat else plan?.seat_of(student)
   var row = Row { student, seat, standing: :fine, condition: none, obstacle: none, hand, need: 0s }
   if roster.tracks.get(student) is some(track) {
-    condition = diagnosis.condition(track, tests_to_pass(roster, plan), now)
+    condition = diagnosis.condition(track, tests_to_pass(roster, plan), plan?.starts, now)
     row.condition = condition
     row.obstacle = diagnosis.obstacle(track, plan)
 
     // Another board's clock may be ahead, and a time that hasn't come yet shortens no wait.
-    var since = track.last_progress
+    var since = track.without_progress_since(plan?.starts)
     if last_helped is some(at) and since < at <= now { since = at }
     if condition.is_stuck { row.need = now - since + head_start(condition) }
   }

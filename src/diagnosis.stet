@@ -20,10 +20,13 @@ claim every each: Condition { each.is_stuck == (each is :circling | :stalled | :
 // Students with equal obstacles have the same difficulty.
 pub type Obstacle = keeps_breaking(Name) | cannot_pass(Name) | cannot_build | not_tried(Name)
 
-// `lab_tests` is the tests that it takes to finish.
-pub fn condition(track: Track, lab_tests: Set<Name>, now: Moment) -> Condition {
+// `lab_tests` is the tests that it takes to finish, and `starts` is the plan's start.
+pub fn condition(track: Track, lab_tests: Set<Name>, starts: Moment?, now: Moment) -> Condition {
   // **Nobody is overlooked** after a quarter of an hour without progress, however they spent it.
-  claim if now - track.last_progress >= 15m { result.is_stuck or result is :finished }
+  claim if now - track.without_progress_since(starts) >= 15m {
+    result.is_stuck or result is :finished
+  }
+
   claim if result is :finished {
     lab_tests.size > 0
       and every name in lab_tests { track.ever_passed.has(name) and not track.failing.has(name) }
@@ -35,9 +38,9 @@ pub fn condition(track: Track, lab_tests: Set<Name>, now: Moment) -> Condition {
   // The status is the first that fits, as in README.md's table.
   claim (result is :finished) == passes_everything(track, lab_tests)
   claim if not passes_everything(track, lab_tests) {
-    waited = now - track.last_progress
+    waited = now - track.without_progress_since(starts)
     result
-      == if now - track.last_submission >= 15m {
+      == if now - track.silent_since(starts) >= 15m {
         Condition.silent
       } else if is_in_a_circle(track) {
         :circling
@@ -48,9 +51,9 @@ pub fn condition(track: Track, lab_tests: Set<Name>, now: Moment) -> Condition {
       }
   }
 
-  without_progress = now - track.last_progress
+  without_progress = now - track.without_progress_since(starts)
   if has_finished(track, lab_tests) { return :finished }
-  if now - track.last_submission >= patience { return :silent }
+  if now - track.silent_since(starts) >= patience { return :silent }
   if test_that_keeps_breaking(track) is not none { return :circling }
   if track.tries >= stall_tries and without_progress >= stall_time { return :stalled }
   if without_progress >= patience { return :stalled }

@@ -2,7 +2,7 @@ import ./samples { minute, plan_of, report_of, track_of }
 
 // The lab's tests are a, b and c.
 fn condition_at(at_minute: Int, submissions: [Str]) -> Condition {
-  condition(track_of(submissions), Set.of<Name>(["a", "b", "c"]), minute(at_minute))
+  condition(track_of(submissions), Set.of<Name>(["a", "b", "c"]), none, minute(at_minute))
 }
 
 test "three tries and ten minutes without progress are a stall" {
@@ -36,7 +36,7 @@ test "a student who passes all of the lab's tests may be silent for as long as t
   expect condition_at(500, ["ABC"]) == :finished
   expect condition_at(500, ["AB"]) == :silent
   expect condition_at(500, ["ABC", "!"]) == :silent
-  expect condition(track_of([]), Set(), minute(500)) == :silent
+  expect condition(track_of([]), Set(), none, minute(500)) == :silent
 }
 
 test "the obstacle is the first test that the latest run failed" {
@@ -57,6 +57,7 @@ test "of two tests that keep breaking, the obstacle is the first by name" {
 
 type Outcome = passes | fails_it | skips
 type Gap = Int where 0 <= it <= 16
+type Start = Int where -5 <= it <= 40
 data Submission { minutes_later: Gap, a: Outcome, b: Outcome, builds: Bool }
 
 fn Submission.results(self) -> Text {
@@ -89,33 +90,44 @@ fn keeps_breaking(history: [(Int, Text)], progress: Int) -> List<Name> {
   breaks.filter((_, count) => count >= 2).keys()
 }
 
-// Works the condition out from the whole history, in a lab whose tests are a and b.
-fn model(history: [(Int, Text)], now: Int) -> Condition {
+// Works the condition out from the whole history, in a lab whose tests are a and b. The student
+// signed in at minute 0.
+fn model(history: [(Int, Text)], start: Start?, now: Int) -> Condition {
+  var begins = 0
+  if start is some(at) and at > 0 {
+    begins = if history.is_empty() { at } else { min(at, history[0].0) }
+  }
+
+  if now < begins { return :steady }
+
   latest_pass = [("A", "a"), ("B", "b")].map(((pass, failure)) => {
     history.last_where(((_, run)) => run.contains(pass) or run.contains(failure))?.1.contains(pass)
   })
 
   progress =
     ["A", "B"].filter_map(pass => history.find_where(((_, run)) => run.contains(pass))).max()
-  progress_at = if progress is some(index) { history[index].0 } else { 0 }
+  progress_at = if progress is some(index) { history[index].0 } else { begins }
   tries = history.size - 1 - (progress else -1)
 
   is_circling = latest_pass.has(false) and not keeps_breaking(history, progress else 0).is_empty()
-  (last_at, last_run) = history.last() else (0, "")
+  (last_at, last_run) = history.last() else (begins, "")
   if latest_pass == [true, true] and last_run != "!" { return :finished }
   if now - last_at >= 15 { return :silent }
   if is_circling { return :circling }
   if now - progress_at >= if tries >= 3 { 10 } else { 15 } { :stalled } else { :steady }
 }
 
-test "the condition agrees with a model" (submissions: List<Submission>, wait: Gap) {
+test "the condition agrees with a model" (submissions: List<Submission>, start: Start?, wait: Gap) {
   var track = Track.new(minute(0)), history = List<(Int, Text)>(), now = 0
+  starts = start.map(at => minute(at))
+  expect condition(track, Set.of<Name>(["a", "b"]), starts, minute(3 * wait))
+    == model(history, start, 3 * wait)
   for submission in submissions {
     now += submission.minutes_later
     track.record(report_of("ann", now, submission.results()))
     history.push((now, submission.results()))
-    expect condition(track, Set.of<Name>(["a", "b"]), minute(now + wait))
-      == model(history, now + wait)
+    expect condition(track, Set.of<Name>(["a", "b"]), starts, minute(now + wait))
+      == model(history, start, now + wait)
   }
 }
 
@@ -187,7 +199,8 @@ test "with a plan, the next test and finishing agree with a model" (runs: List<[
 
     next = (["b", "a", "c", "z"].filter(name => latest.contains(name)) + not_passing).first()
     expect (next_test(track, plan) else "none") == (next else "none")
-    expect (condition(track, plan.required, minute(99)) is :finished) == not_passing.is_empty()
+    expect (condition(track, plan.required, none, minute(99)) is :finished)
+      == not_passing.is_empty()
     if obstacle(track, plan) is some(:keeps_breaking(_)) { continue }
     expect (obstacle(track, plan) is some(:not_tried(_)))
       == (next is some(name) and not whole.contains(name))

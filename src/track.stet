@@ -13,6 +13,7 @@ pub type Track {
   pub readonly last_seen: Moment,
   pub readonly last_submission: Moment,
   pub readonly last_progress: Moment,
+  pub readonly first_submission: Moment? = none,
   // The submissions since the last progress.
   pub readonly tries: Size = 0,
   pub readonly ever_passed: Set<Name> = Set(),
@@ -31,14 +32,48 @@ pub type Track {
   claim every _, count in @breaks { count <= @tries + 1 }
   claim every name, _ in @breaks { @ever_passed.has(name) }
   claim every name in @last_failed { @failing.has(name) }
-  claim if @steps.is_empty() { @last_submission == @last_progress and @ever_passed.is_empty() and @tries == 0 }
+  claim @steps.is_empty() == (@first_submission is none)
+  claim if @steps.is_empty() {
+    @last_submission == @last_progress and @ever_passed.is_empty() and @tries == 0
+  }
 
 pub fn Track.new(at: Moment) -> Track {
   claim result.last_progress == at and result.last_seen == at and result.tries == 0
   claim result.ever_passed.is_empty() and result.failing.is_empty() and result.breaks.is_empty()
-  claim result.counted.is_empty()
+  claim result.counted.is_empty() and result.steps.is_empty()
 
   Track { last_seen: at, last_submission: at, last_progress: at }
+}
+
+// `starts` is the lab's start, if it has one.
+pub fn Track.silent_since(self, starts: Moment?) -> Moment {
+  claim counts_from(result, @last_submission, self, starts)
+
+  @once_begun(@last_submission, starts)
+}
+
+pub fn Track.without_progress_since(self, starts: Moment?) -> Moment {
+  claim counts_from(result, @last_progress, self, starts)
+
+  @once_begun(@last_progress, starts)
+}
+
+// A student who signed in early begins at the start, or at their first submission if that's
+// earlier.
+fn Track.once_begun(self, time: Moment, starts: Moment?) -> Moment {
+  start = starts else return time
+  max(time, min(start, @first_submission else start))
+}
+
+// **Time counts from the first moment, at or after `event`, by which the student had begun.**
+spec fn counts_from(since: Moment, event: Moment, track: Track, starts: Moment?) -> Bool {
+  since >= event and has_begun(track, starts, since) and every earlier: Moment {
+    if event <= earlier < since { not has_begun(track, starts, earlier) }
+  }
+}
+
+spec fn has_begun(track: Track, starts: Moment?, at: Moment) -> Bool {
+  at >= (starts else at) or (track.first_submission is some(first) and at >= first)
 }
 
 pub fn Track.is_passing(self, name: Name) -> Bool {
@@ -118,6 +153,13 @@ pub fn Track.record(edit self, report: Report) {
       and (step is :progress) == passes_something_new(old self, report)
       and (step is :no_build) == (report.kind is :no_build)
   }
+
+  claim @first_submission
+    == if (old @steps).is_empty() and report.kind is not :arrived {
+      report.at
+    } else {
+      old @first_submission
+    }
 
   claim @last_seen == report.at
 
@@ -206,6 +248,7 @@ fn Track.add_step(edit self, step: Step) {
 
   @steps.push(step)
   @last_submission = @last_seen
+  if @first_submission is none { @first_submission = @last_seen }
   if step is :progress {
     @last_progress = @last_seen
     @tries = 0

@@ -66,12 +66,13 @@ pub fn reasons(row: Row, roster: Roster, plan: Plan?, now: Moment) -> Text {
 }
 
 fn finding(condition: Condition, track: Track, plan: Plan?, now: Moment) -> Text {
-  effort = "{track.tries.with_noun("try", "tries")} in {minutes(now - track.last_progress)}"
+  without_progress = now - track.without_progress_since(plan?.starts)
+  effort = "{track.tries.with_noun("try", "tries")} in {minutes(without_progress)}"
   match condition {
     :steady => "Not stuck so far."
     :finished => if plan is none { "Passes every test." } else { "Passes every required test." }
     :circling => "Going in circles, {effort}."
     :stalled => "Nothing new from {effort}."
-    :silent => "Nothing submitted for {minutes(now - track.last_submission)}."
+    :silent => "Nothing submitted for {minutes(now - track.silent_since(plan?.starts))}."
   }
 }
