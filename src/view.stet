@@ -249,11 +249,10 @@ fn unselected_table(scene: Scene, rows: [Row], columns: [ui.TableColumn]) -> Siz
   (first, end) = ui.visible_items(name)
   if first > 0 { ui.scroll_to(name, 0) }  // The wheel was turned on its scrollbar.
   var chosen = controls.first_choice(rows.size, shown: end)
-  ui.row(
-    gap: 1,
-    style: bold,
-    () => for column in columns { ui.label(column.title, width: column.width) },
-  )
+  ui.row(gap: 1, style: bold, () => {
+    for column in columns { ui.label(column.title, width: column.width) }
+    ui.label("")  // The gap before this is over the list's scrollbar.
+  })
 
   ui.scroll_list(name, rows.size, takes_focus: false, index => {
     row = rows[index]

@@ -485,6 +485,13 @@ test "until somebody is selected the table is the same, at any size, but for the
   expect rig.press(home).text().lines()[..10] == before.lines()[..10] and rig.selected() != ""
 }
 
+test "the titles don't move when somebody is selected, however the width is shared out" {
+  var rig = Rig.new()
+  rig.session.resize((each(80..86), 24))
+  before = rig.press("").text()
+  expect rig.press(home).text().lines()[5] == before.lines()[5]
+}
+
 test "with nobody selected, the arrows, Home and the wheel choose the top row, and others theirs" {
   var rig = crowded_rig(40)
   (keys, student) = each(
