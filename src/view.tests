@@ -528,3 +528,11 @@ test "a new board draws its top row like any other, under a dialog too" {
   lines = rig.press(each("", "/")).runs()
   expect lines[6].map(run => run.style) == lines[7].map(run => run.style)
 }
+
+test "no key, click or turn of the wheel selects a student behind a dialog" {
+  var rig = crowded_rig(40)
+  rig.plan = thirty_exercises()
+  _ = rig.press(each("/", "o"))
+  _ = rig.press(each(down, home, "\x1b[F", "\x1b[6~", "\x1b[<0;2;8M", "\x1b[<65;2;8M"))
+  expect rig.cursor.selected is none
+}
