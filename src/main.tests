@@ -13,6 +13,7 @@ const results_path = "lab/results.jsonl"
 const plan_path = "lab/plan.json"
 const home = "\x1b[H"
 const down = "\x1b[B"
+const frame_end = "\x1b[?2026l"
 const escape = "\x1b[27u"  // In this form, it can't be read as Alt and the next key.
 
 fn in_lab(scene: fn()) {
@@ -1133,6 +1134,17 @@ test "an n that can't be saved leaves the selection alone" with scenarios {
   })
 }
 
+test "a row that goes for only a moment still ends its selection" with scenarios {
+  in_usual_lab(() => {
+    kim = open_board()
+    kim.type_text("/Zed\t")
+    wait(600ms)
+    run_tests("Zed", ["push"])
+    kim.type_text("l")  // Her board hasn't yet read that result.
+    expect lists(kim, "Zed", "finished 1/1 +") and highlighted(kim) is none
+  })
+}
+
 // Di is only on the board while her hand is up or she's being helped, until the checker sees her.
 type Student = ann | bo | cy | di
 
@@ -1198,6 +1210,19 @@ fn table_of(board: HostProcess) -> Map<Name, Int> {
   table
 }
 
+// Whether any frame after the first `seen` bytes of the board's output has no row for the student.
+fn has_lost_row(board: HostProcess, student: Name, seen: Size) -> Bool {
+  output = board.terminal_output()
+  var pane = tui.Pane.new(80, 24, 0)
+  _ = pane.push(output.bytes[..seen])
+  for frame in output[seen..].split_text(frame_end) {
+    _ = pane.push(concat([frame, frame_end]))
+    if not pane.frame(0).text().contains("\n{student} ") { return true }
+  }
+
+  false
+}
+
 // Takes the step, and returns whom Kim has then last chosen. Only the log can say whom an n took.
 fn Step.play(self, kim: HostProcess, lee: HostProcess, chosen: Name?) -> Name? {
   table = table_of(kim)
@@ -1256,6 +1281,7 @@ test "whatever happens, Kim's highlight and keys are for whom she last chose or 
     lee = open_board("lee")
     var chosen: Name? = none, desk = Desk.new(), checked = 0
     for step in steps.first_items(12) {
+      (before, seen) = (chosen, kim.terminal_output().size)
       chosen = step.play(kim, lee, chosen)
       wait(600ms)
       for entry in saved_entries()[checked..] {
@@ -1268,7 +1294,10 @@ test "whatever happens, Kim's highlight and keys are for whom she last chose or 
         checked += 1
       }
 
-      if chosen is some(student) and not table_of(kim).has(student) { chosen = none }
+      // A row can go and come back within a step. A new choice only needs its row from then on.
+      is_new = chosen != before or step is :next(_)
+      since = if is_new { kim.terminal_output().size } else { seen }
+      if chosen is some(student) and has_lost_row(kim, student, since) { chosen = none }
       expect highlighted(kim) == chosen
       if step == :press(:raise) and chosen is some(student) {
         expect desk.hands.raised.has(student) or desk.visits.has(student)
