@@ -4,82 +4,44 @@
 None.
 
 ## Rules that must always hold
-1. When I pass a test for the first time, that counts as progress, whatever else I broke.
-2. When I only get back a test that I've passed before, that doesn't count as progress.
-3. While an assistant is helping me, no other assistant is offered me, or can take me.
-4. My hand comes down only when a visit to me starts or somebody lowers it on purpose. If that visit
+1. When I pass a test for the first time, that counts as progress, whatever else I broke. Getting back
+   a test that I've passed before doesn't.
+2. While an assistant is helping me, no other assistant is offered me, or can take me.
+3. My hand comes down only when a visit to me starts or somebody lowers it on purpose. If that visit
    is called off, I get it back, and I'm still passed over at most twice in all.
-5. If I'm stuck, the board says so, even if I never ask and never submit again.
-6. Boards that have read the same files at the same time agree, whenever each was opened. Only Visit
-   next may differ, and only if their zones do.
-7. Where a line stands in the file doesn't change my status, unless it has the same date as another of
+4. If I'm stuck, the board says so, even if I never ask and never submit again. If I've only signed in,
+   I'm stuck from 15 minutes after the later of my first sign-in and the plan's start, and not before.
+5. Boards that have read the same files at the same time agree, whenever each was opened. A zone changes
+   only its own board's Visit next, and so changes nobody's status and no other board's choice.
+6. Where a line stands in the file doesn't change my status, unless it has the same date as another of
    mine.
-8. With a plan, nothing that another student submits changes my status, my count of tests or my obstacle.
-9. If I'm on the class list, I'm on the board, exactly once.
-10. A plan that can't be used changes no row, and nothing in the queue, the groups or the banner.
-11. If anyone in the room is waiting and I'm free, `n` starts a visit, whatever my zone.
-12. My zone changes nobody's status, and no other board's choice until I act.
-13. A key for the selected student acts only on the one whom I last chose, or took by `n`, whatever the
+7. With a plan, nothing that another student submits changes my status, my count of tests or my obstacle.
+8. If I'm on the class list, I'm on the board, exactly once.
+9. While a plan can't be used, the rows, the queue, the groups and the banner are as with no plan.
+10. If anyone in the room is waiting and I'm free, `n` starts a visit, whatever my zone.
+11. A key for the selected student acts only on the one whom I last chose, or took by `n`, whatever the
     clock, the checker or another board has done since.
-14. A report that gives no seat, or a blank one, never changes where I sit or which zones I'm in.
-15. If I've only signed in, I'm not stuck until 15 minutes after the later of my first sign-in and the plan's
-    start, and then the board says so.
+12. A report that gives no seat, or a blank one, never changes where I sit or which zones I'm in.
 
 ## Other rules
-- The checker writes a line of JSON for each result, as README.md shows, so it needs a small hook. With no
-  plan, each result names every test of the lab, in one order, and the board has no other list of them.
-- A hand may be passed over twice. Waiting for an earlier hand isn't a pass, nor is a visit to that
-  hand's whole group.
-- Only assistants record hands, with a key. Students have no way to.
-- Names of students, assistants and tests are compared exactly. Only the search and zones ignore case. So a
-  name that's added by `/`, or is on the class list, is a separate student if the checker spells it another
-  way.
-- Two boards may share a name, and are then one assistant, with one visit.
-- The times and sizes are those in README.md and below. A student who's circling or stalled and then
-  falls silent loses their head start in the queue.
-- A search for a seat that several students have used finds the one who was seen last, and one who has
-  left only if they all have. A listed seat counts as used, and a student with no results comes after
-  those who've been seen.
+
+### Results
+- Names of students, assistants and tests are compared exactly, and only the search and zones ignore case.
+  Names are ordered by code point, so Z is before a, and t10 before t2.
 - A test that a submission doesn't name keeps its last result. A failed build breaks no test.
 - A test that's broken by the submission that made progress counts toward the next circle.
-- A report that's dated in the future is held back until then, with a warning. The student's others
-  count meanwhile. If the board's clock is set back, those that are then in the future are held back
-  again.
+- A student's other reports count while one is held back. If the board's clock is set back, those that
+  are then in the future are held back again.
+- Tabs, and spaces that are wide or have no width, make a seat blank too.
+
+### Obstacles and the room
 - A student's obstacle is a test that keeps breaking, or else a failed build, or else their next
-  test. With no plan, that's the first test that's still failing, taking the latest run first. Of several
-  that keep breaking, it's the first by name. Names of tests and of students are ordered by code point,
-  so Z is before a, and t10 before t2.
+  test. Of several that keep breaking, it's the first by name.
+- With no plan, the next test is the first that's still failing, taking the latest run first.
 - With a plan, the next test is the first listed test that the latest run failed, or else the first
   required one that isn't passing. "First" is in the plan's order: the required tests as written, and then
   the optional ones. A failed build or an arrival isn't a run. "enq fails" and "enq not tried" are
   different obstacles, and a student who has finished can still have one.
-- The queue goes by the time without progress or a visit, plus 10 minutes for circling and 5 for
-  a stall. A hand counts as at least 20 minutes, plus the time that it has been up. Ties go by name.
-  A visit or a hand that's dated in the future, by another board's clock, takes nothing off that.
-- A listed student with no counted report isn't stuck, and has no next test or obstacle. From 15 minutes
-  after the start they're offered after everyone else, by name, even once they've had a visit. A hand
-  gives them its usual place.
-- After a visit, a student isn't offered for 5 minutes, unless their hand goes up.
-- A visit that's ended by `r`, even one's own, is called off. Its students' wait and rest are as if it
-  had never started. A hand that it took down goes back up, with the time, place and passes that it had
-  then, so visits that began meanwhile cost it nothing. The passes that it cost other hands stand.
-  An `r` that an older version wrote still counts as help.
-- An assistant makes one visit at a time. A hand can't go up during its student's visit.
-- A zone gives way to a hand that's DUE elsewhere. It then chooses only among the visits that wouldn't pass
-  that hand over: to it, or to one that was raised before it. If none of those is in the zone, Visit next is
-  the first in the queue.
-- A zone ignores spaces around a seat, as the search does. Accents count.
-- Tabs, and spaces that are wide or have no width, make a seat blank too.
-- Two boards that share a name each have their own zone.
-- While nobody is selected, Page Up or the wheel selects the top row, and Page Down the last on the screen.
-  A selection whose row has gone doesn't come back with that row.
-- `n` takes whoever is next when it's pressed, who may not be the one that the screen last showed.
-- A student who was marked as having left is back once any report of theirs counts that the marking
-  board hadn't counted, whatever its date. A line that's edited or repeated is a new report, and one
-  that's only moved or removed isn't. A mark that an older version wrote stands until a report that's
-  dated after their last.
-- They're also back at a raised hand or a visit, even one that's called off. Nobody can be marked as
-  having left while their hand is up or they're being helped.
 - The room is owed an explanation when at least 4 students, and a quarter of those who haven't
   finished or left, are stuck or have a hand up with one obstacle. Once it's explained, that obstacle
   isn't brought up for 10 minutes. An explanation isn't a visit, so it changes no hand and no queue.
@@ -87,19 +49,55 @@ None.
 - The overview leaves out anyone who has left. It counts a student as stuck just when the heading does,
   so during a visit too. A student who has finished is on an optional exercise if their latest run failed
   one of its tests.
+
+### The queue
+- A student's need is their time without progress or a visit, plus 10 minutes for circling and 5 for a
+  stall, which they lose if they then fall silent. A hand counts as at least 20 minutes, plus the time that
+  it has been up. Ties go by name. A visit or a hand that's dated in the future, by another board's clock,
+  takes nothing off a need.
+- After a visit, a student isn't offered for 5 minutes, unless their hand goes up.
+- A listed student with no counted report isn't stuck, and has no next test or obstacle. Such students
+  are offered by name, and stay last even once they've had a visit. A hand gives them its usual place.
+- A zone that gives way to a DUE hand chooses only among the visits to that hand or to an earlier one. If
+  none of those is in the zone, Visit next is the first in the queue.
+- A zone ignores spaces around a seat, as the search does. Accents count.
+
+### Visits, hands and leaving
+- An assistant makes one visit at a time. Two boards that share a name are one assistant, though each has
+  its own zone and selection.
+- `n` takes whoever is next when it's pressed, who may not be the one that the screen last showed.
+- Only assistants record hands, and a hand can't go up during its student's visit.
+- Waiting for an earlier hand isn't a pass, nor is a visit to that hand's whole group.
+- After `r`, even of one's own visit, its students' wait and rest are as if it had never started. A hand
+  that it took down has the time, place and passes that it had then, so visits that began meanwhile cost
+  it nothing. The passes that it cost other hands stand. An `r` that an older version wrote counts as help.
+- A student who was marked as having left is back once any report of theirs counts that the marking
+  board hadn't counted, whatever its date. A line that's edited or repeated is a new report, and one
+  that's only moved or removed isn't. A mark that an older version wrote stands until a report that's
+  dated after their last.
+- They're also back at a raised hand or a visit, even one that's called off. Nobody can be marked as
+  having left while their hand is up or they're being helped.
+
+### The screen
+- While nobody is selected, Page Up or the wheel selects the top row, and Page Down the last on the screen.
+  A selection whose row has gone doesn't come back with that row.
+- A search for a seat that several students have used finds the one who was seen last, and one who has
+  left only if they all have. A listed seat counts as used, and a student with no results comes after
+  those who've been seen.
 - The table shows a seat of up to 10 characters whole, at 80 columns too, and may cut a longer one.
+
+### Files
 - The board rereads its files twice a second. It skips a line that it can't use, with a warning.
 - A last line with no newline counts only if it's a whole report. Otherwise there's a warning, until
   the checker ends it or, in visits.jsonl, the next action removes it.
 - While results.jsonl can't be read, a board keeps what it last read, with a warning. If either file
   is emptied, or visits.jsonl is removed, the boards forget what was in it.
-- A plan that's missing is no plan, and has no warning. One that can't be read or has a mistake is
-  ignored whole, with a warning, and the board doesn't keep the one before. No change to the plan changes
-  a hand, a visit or a "left" mark.
-- In a plan, a null "starts", "students" or "seat" is as if it were left out. Even an empty "students"
-  needs "starts". Students may share a seat.
-- `--sample` writes a plan only along with its results, and never replaces one.
 - While visits.jsonl can't be read, the board names nobody to visit next, and no groups. An action
   that can't be saved doesn't happen.
+- A plan that's missing has no warning. When one can't be used, the board doesn't keep the one before.
+  Hands, visits and "left" marks outlast any change to the plan.
+- In a plan, a null "starts", "students" or "seat" is as if it were left out. Even an empty "students"
+  needs "starts". Students may share a seat.
+- `--sample` writes a plan only along with its results, and never replaces either.
 - The exit code is 0 after `q`, 130 after Ctrl-C, 2 for a wrong command line, and 1 if the folder or
-  the terminal can't be used.
+  the terminal can't be used. At SIGTERM, a board puts the terminal back and ends by that signal.
