@@ -1,6 +1,6 @@
 import ./desk { Action, Departure }
 import ./report { Report }
-import ./samples { act, minute, plan_of, report_of, roster_of }
+import ./testing/samples { act, minute, plan_of, report_of, roster_of }
 import ./wording
 
 const circle = "Ab aB Ab aB"

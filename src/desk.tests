@@ -1,4 +1,4 @@
-import ./samples { act, minute }
+import ./testing/samples { act, minute }
 
 const kims_visit = Visit { assistant: "kim", since: Moment.epoch() }
 

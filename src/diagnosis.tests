@@ -1,4 +1,4 @@
-import ./samples { minute, plan_of, report_of, track_of }
+import ./testing/samples { minute, plan_of, report_of, track_of }
 
 // The lab's tests are a, b and c.
 fn condition_at(at_minute: Int, submissions: [Str]) -> Condition {

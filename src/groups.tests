@@ -1,6 +1,6 @@
 import ./board { Board }
 import ./desk { Desk }
-import ./samples { act, minute, roster_of }
+import ./testing/samples { act, minute, roster_of }
 
 fn groups_at(at_minute: Int, students: [(Name, Str)], desk: Desk) -> List<Group> {
   among(Board.of(roster_of(students), none, desk, minute(at_minute)).queue)

@@ -3,7 +3,7 @@ import system { FakeDisk }
 import ./board { Board }
 import ./desk { Desk, Entry }
 import ./roster { Roster }
-import ./samples { minute, report_of }
+import ./testing/samples { minute, report_of }
 
 with Fs, Disk, FileInfo, FileControl = FakeDisk.new()
 

@@ -7,14 +7,14 @@ import server/scenarios {
 }
 import ./desk { Action, Desk, Entry }
 import ./report { Name, Report }
-import ./samples { report_of }
+import ./testing/keys {
+  Arrow, StudentKey, ctrl_c, down, end, enter, escape, home, long_escape, mouse_down, mouse_up, tab,
+}
+import ./testing/samples { report_of }
 
 const results_path = "lab/results.jsonl"
 const plan_path = "lab/plan.json"
-const home = "\x1b[H"
-const down = "\x1b[B"
 const frame_end = "\x1b[?2026l"
-const escape = "\x1b[27u"  // In this form, it can't be read as Alt and the next key.
 
 fn in_lab(scene: fn()) {
   scenarios.run(main, autostart: false, files: [(results_path, "")], scene)
@@ -98,7 +98,7 @@ test "a board whose clock is set back says that it's holding reports back" with 
 test "Ctrl-C isn't a success" with scenarios {
   in_lab(() => {
     board = open_board()
-    board.type_text("\x03")
+    board.type_text(ctrl_c)
     expect board.wait_for_exit(1s) == 130
   })
 }
@@ -165,7 +165,7 @@ test "of two who choose one student at once, the second is told who has them" wi
   in_lab(() => {
     silent_students(["ann"])
     boards = ["kim", "lee"].map(assistant => open_board(assistant))
-    for board in boards { board.type_text("{home}\r") }
+    for board in boards { board.type_text("{home}{enter}") }
     expect boards.count(board => is_helping(board, "ann")) == 1
     expect boards.count(board => screen(board).contains("is already helping ann")) == 1
   })
@@ -176,9 +176,9 @@ test "after two passes, nobody can be visited before the hand" with scenarios {
     silent_students(["ann", "bo", "cy"])
     submit("zoe", "Ab")
     kim = open_board()
-    kim.type_text("\x1b[Fhndnd")
+    kim.type_text("{end}hndnd")
     expect offers(kim, "zoe")
-    kim.type_text("\x1b[B\r")
+    kim.type_text("{down}{enter}")
     expect shows(kim, "zoe's hand has been passed over 2 times")
     kim.type_text("n")
     expect is_helping(kim, "zoe")
@@ -314,7 +314,7 @@ test "a hand's passes add up across boards, and outlast them" with scenarios {
   in_lab(() => {
     silent_students(["ann", "bo", "cy"])
     first = open_board("kim")
-    first.type_text("/zoe\tn")
+    first.type_text("/zoe{tab}n")
     expect is_helping(first, "ann")
     first.signal(:kill)
 
@@ -410,7 +410,7 @@ test "a visit that's ended by r isn't help, even if it's one's own" with scenari
     lee = open_board("Lee")
     kim.type_text("n")
     expect is_helping(kim, "Ann") and shows(lee, "with Kim")
-    [lee, kim][each(0, 1)].type_text("/Ann\rry")
+    [lee, kim][each(0, 1)].type_text("/Ann{enter}ry")
     for board in [kim, lee, open_board("Max")] {
       expect lists(board, "Ann", "silent 1/3 + b fails") and offers(board, "Ann")
     }
@@ -421,12 +421,12 @@ test "r gives a hand back, in its place and with its passes" with scenarios {
   in_lab(() => {
     for student in ["Ann", "Bob", "Cy"] { submit(student, "Abc", ago: 2m) }
     kim = open_board("Kim")
-    kim.type_text("/Ann\rh/Bob\rh/Cy\r\rd/Ann\r\r")
+    kim.type_text("/Ann{enter}h/Bob{enter}h/Cy{enter}{enter}d/Ann{enter}{enter}")
     expect is_helping(kim, "Ann")
     kim.type_text("ry")
     expect offers(kim, "Ann") and shows(kim, "passed over 1 of 2 times")
     expect lists(kim, "Bob", "up steady 1/3 + b fails")
-    kim.type_text("/Cy\r\rd")
+    kim.type_text("/Cy{enter}{enter}d")
     for student in ["Ann", "Bob"] { expect lists(kim, student, "DUE steady 1/3 + b fails") }
     expect offers(kim, "Ann")
   })
@@ -550,7 +550,7 @@ test "with a plan, a stray test keeps nobody from finishing, and is still progre
     expect shows(kim, "Nobody is waiting") and shows(kim, "1 test isn't in the plan: scratch")
     kim.type_text("n")
     expect shows(kim, "There's nobody to visit")
-    kim.type_text("/Ann\ri")
+    kim.type_text("/Ann{enter}i")
     expect shows(kim, "Passes every required test.")
   })
 }
@@ -681,7 +681,7 @@ test "a visit and a hand outlast their students' places on the class list" with 
   in_lab(() => {
     write_class_list(three_students, started: 40m)
     kim = open_board()
-    kim.type_text("n/Bob\rh")
+    kim.type_text("n/Bob{enter}h")
     expect lists(kim, "Bob", "up no results 0/4")
     remove_file(plan_path)
     expect lists(kim, "Bob", "up no results 0/0") and is_helping(kim, "Ann")
@@ -694,7 +694,7 @@ test "x marks a student who never signed in, on every board, until they do" with
     write_class_list(three_students, started: 40m)
     kim = open_board("Kim")
     lee = open_board("Lee")
-    kim.type_text("/Cy\rx")
+    kim.type_text("/Cy{enter}x")
     for board in [kim, lee] { expect lists(board, "Cy", "left 0/4") }
     lee.type_text("ndnd")
     for board in [kim, lee] { expect shows(board, "Nobody is waiting") }
@@ -710,7 +710,7 @@ test "a listed seat is shown and found until the checker gives one" with scenari
     write_class_list(three_students, started: 40m)
     run_tests("Bob", ["push"], ["pop"], ago: 20m)
     kim = open_board()
-    kim.type_text("/B4\r\r")
+    kim.type_text("/B4{enter}{enter}")
     expect is_helping(kim, "Ann (B4)")
     submit("Ann", "")
     expect lists(kim, "Ann", "B4 with kim 0/4 push not tried")
@@ -742,7 +742,7 @@ test "the overview counts those who haven't left, and stays current until Esc" w
   in_lab(() => {
     half_way_through_the_lab()
     kim = open_board()
-    kim.type_text("/Di\rxo")
+    kim.type_text("/Di{enter}xo")
     for line in ["stack 2 1 0", "queue 1 1 1", "bonus 0 0 0"] { expect has_line(kim, line) }
     run_tests("Cy", ["pop"])
     expect has_line(kim, "stack 3 0 0") and has_line(kim, "queue 1 2 1")
@@ -750,7 +750,7 @@ test "the overview counts those who haven't left, and stays current until Esc" w
     expect has_line(kim, "There's no plan for this lab.")
     write_plan([queue])
     expect has_line(kim, "queue 1 2 1")
-    kim.type_text("\x1b")
+    kim.type_text(escape)
     expect becomes_true(1s, () => not screen(kim).contains("How far"))
   })
 }
@@ -759,7 +759,7 @@ test "i shows how many of each exercise's tests a student is passing" with scena
   in_lab(() => {
     half_way_through_the_lab()
     kim = open_board()
-    kim.type_text("/Bob\ri")
+    kim.type_text("/Bob{enter}i")
     expect has_line(kim, "stack 2/2, queue 0/2, bonus 0/1")
     write_class_list([`{"name": "Bob"}`], started: 0s)
     write_file(results_path, "")
@@ -916,9 +916,9 @@ test "those with no results come last wherever they sit, with the zone's first" 
 test "g and Enter reach outside the zone, which ends with its board" with scenarios {
   in_seated_lab(() => {
     kim = open_zone("A")
-    kim.type_text("/Bob\rg")
+    kim.type_text("/Bob{enter}g")
     expect is_helping(kim, "Ann (C1), Bob (A2), Cy (B3)")
-    kim.type_text("ry/Cy\r\r")
+    kim.type_text("ry/Cy{enter}{enter}")
     expect is_helping(kim, "Cy")
     kim.type_text("q")
     expect kim.wait_for_exit(1s) == 0
@@ -934,7 +934,7 @@ test "a hand that falls due calls an assistant out of their zone" with scenarios
   in_seated_lab(() => {
     fail_push("Ed", "B5", ago: 16m)
     kim = open_zone("A,B")
-    kim.type_text("/Ann\rh")
+    kim.type_text("/Ann{enter}h")
     for student in ["Bob", "Cy"] { visit_next(kim, student) }
     expect offers_outside(kim, "Ann") and shows(kim, "passed over 2 of 2 times")
     for student in ["Ann", "Ed"] { visit_next(kim, student) }
@@ -957,7 +957,7 @@ test "a blank seat is as if it were left out" with scenarios {
     expect offers_inside(kim, "Bob") and lists(kim, "Di", "silent 0/1 . push fails")
     for (student, seat) in [("Ann", "C1"), ("Bob", "A2"), ("Cy", "B3")] {
       expect lists(kim, student, "{seat} silent 0/1 . push fails")
-      kim.type_text("/{seat}\r")
+      kim.type_text("/{seat}{enter}")
       expect highlights(kim, Name(student))
     }
 
@@ -1040,7 +1040,7 @@ test "a new board has nobody selected, so the keys for a student do nothing" wit
     expect offers(kim, "Ann") and highlighted(kim) is none
     before = screen(kim)
     expect before.contains("down select")
-    for key in ["\r", "g", "h", "l", "i", "x", "r"] {
+    for key in [enter, "g", "h", "l", "i", "x", "r"] {
       kim.type_text(key)
       wait(100ms)
       expect screen(kim) == before and saved_entries().is_empty()
@@ -1057,7 +1057,7 @@ test "h is for the student whose history was open, though she has left the top r
     expect shows(kim, "Failing: push")
     run_tests("Ann", ["push"])
     expect shows(kim, "Passes every test.")
-    kim.type_text("{escape}h")
+    kim.type_text("{long_escape}h")
     expect lists(kim, "Ann", "C1 up finished 1/1 .+") and shows(kim, "1 hand ")
   })
 }
@@ -1082,9 +1082,9 @@ test "once a student's row has gone, l lowers no other hand, on any board" with 
   in_usual_lab(() => {
     kim = open_board("Kim")
     lee = open_board("Lee")
-    kim.type_text("/Ann\rh/Bob\r\rd/Cy\r\rd/Zed\t")
+    kim.type_text("/Ann{enter}h/Bob{enter}{enter}d/Cy{enter}{enter}d/Zed{tab}")
     expect lists(lee, "Zed", "up no results 0/1")
-    lee.type_text("/Zed\r")
+    lee.type_text("/Zed{enter}")
     expect highlights(kim, "Zed") and highlights(lee, "Zed")
     kim.type_text("ll")
     wait(1s)
@@ -1100,7 +1100,7 @@ test "once a student's row has gone, l lowers no other hand, on any board" with 
 test "after n and d, x marks the student who was visited" with scenarios {
   in_usual_lab(() => {
     kim = open_board()
-    kim.type_text("/Cy\r")
+    kim.type_text("/Cy{enter}")
     expect highlights(kim, "Cy")
     kim.type_text("n")
     expect is_helping(kim, "Ann") and highlighted(kim) == "Ann"
@@ -1127,7 +1127,7 @@ test "n selects the student whom it takes, and not the one that the screen showe
 test "an n that can't be saved leaves the selection alone" with scenarios {
   in_usual_lab(() => {
     kim = open_board()
-    kim.type_text("/Cy\r")
+    kim.type_text("/Cy{enter}")
     set_disk_fault(:error)
     kim.type_text("n")
     expect shows(kim, "Not saved") and highlighted(kim) == "Cy"
@@ -1137,7 +1137,7 @@ test "an n that can't be saved leaves the selection alone" with scenarios {
 test "a row that goes for only a moment still ends its selection" with scenarios {
   in_usual_lab(() => {
     kim = open_board()
-    kim.type_text("/Zed\t")
+    kim.type_text("/Zed{tab}")
     wait(600ms)
     run_tests("Zed", ["push"])
     kim.type_text("l")  // Her board hasn't yet read that result.
@@ -1147,22 +1147,6 @@ test "a row that goes for only a moment still ends its selection" with scenarios
 
 // Di is only on the board while her hand is up or she's being helped, until the checker sees her.
 type Student = ann | bo | cy | di
-
-table StudentKey | typed: Str {
-  visit          | "\r"
-  group          | "g"
-  raise          | "h"
-  lower          | "l"
-  leave          | "x"
-  release        | "ry"
-}
-
-table Arrow | typed: Str {
-  up        | "\x1b[A"
-  down      | "\x1b[B"
-  home      | "\x1b[H"
-  end       | "\x1b[F"
-}
 
 type Change =
   | time_passes
@@ -1194,8 +1178,8 @@ fn Change.make(self, lee: HostProcess) {
       kept = lines.filter(line => not line.contains("\"{student.name}\""))
       write_file(results_path, kept.join(""))
     }
-    :lee_adds(student) => lee.type_text("/{student.name}\t{escape}")
-    :lee_presses(student, key) => lee.type_text("d/{student.name}\r{escape}{key.typed}")
+    :lee_adds(student) => lee.type_text("/{student.name}{tab}{long_escape}")
+    :lee_presses(student, key) => lee.type_text("d/{student.name}{enter}{long_escape}{key.typed}")
   }
 }
 
@@ -1239,11 +1223,11 @@ fn Step.play(self, kim: HostProcess, lee: HostProcess, chosen: Name?) -> Name? {
       }
     }
     :click(student) => if table.get(student.name) is some(line) {
-      kim.type_text("\x1b[<0;2;{line + 1}M\x1b[<0;2;{line + 1}m")
+      kim.type_text(mouse_down(1, line) + mouse_up(1, line))
       return student.name
     }
     :find(student) => {
-      kim.type_text("/{student.name}{if table.has(student.name) { "\r" } else { "\t" }}")
+      kim.type_text("/{student.name}{if table.has(student.name) { enter } else { tab }}")
       return student.name
     }
     :press(key) => kim.type_text(key.typed)

@@ -1,6 +1,6 @@
 import ./board { Board }
 import ./desk { Departure, Desk }
-import ./samples { act, minute, plan_of, roster_of }
+import ./testing/samples { act, minute, plan_of, roster_of }
 
 // For z, ab and c, in that order: who has passed it, who's on it, and who's stuck on it.
 fn counts(students: [(Name, Str)], desk: Desk = Desk.new()) -> List<(Int, Int, Int)> {

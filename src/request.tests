@@ -1,4 +1,4 @@
-import ./samples { act, minute, roster_of }
+import ./testing/samples { act, minute, roster_of }
 
 test "n and d say why there's nothing to do" {
   roster = roster_of([("ann", "Ab")])

@@ -1,5 +1,5 @@
 import json
-import ./samples { minute, report_of }
+import ./testing/samples { minute, report_of }
 
 fn line(student: report.Name, results: Str) -> Text {
   json.encode(report_of(student, 1, results)) + "\n"

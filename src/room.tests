@@ -1,7 +1,7 @@
 import ./board { Board }
 import ./desk { Action, Departure, Desk }
 import ./report { Name }
-import ./samples { act, minute, plan_of, roster_of }
+import ./testing/samples { act, minute, plan_of, roster_of }
 
 // Each pair is a number of students, and what each of them submitted as the lab began.
 fn topic_at(at_minute: Int, crowds: [(Int, Str)], desk: Desk = Desk.new()) -> Obstacle? {

@@ -1,5 +1,5 @@
 import random
-import ./samples { minute, report_of, roster_of }
+import ./testing/samples { minute, report_of, roster_of }
 
 test "each student has a track, and the lab's tests are all that anyone ran" {
   var roster = Roster.new()

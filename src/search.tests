@@ -2,7 +2,7 @@ import ./board { Board }
 import ./desk { Departure, Desk }
 import ./plan { Draft, Plan }
 import ./report { Report }
-import ./samples { act, minute, plan_of, report_of, roster_of }
+import ./testing/samples { act, minute, plan_of, report_of, roster_of }
 
 fn find(query: Str) -> Name? {
   var roster = roster_of([("Joanna", ""), ("anna", ""), ("Ann", ""), ("ann", ""), ("Émile", "")])

@@ -1,4 +1,4 @@
-import ./samples { minute, report_of, track_of }
+import ./testing/samples { minute, report_of, track_of }
 
 test "a first pass is progress, even if it breaks everything else" {
   track = track_of(["ABc", "ABc", "abC"])

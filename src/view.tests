@@ -2,10 +2,10 @@
 import ./desk { Action }
 import ./plan { Draft }
 import ./report { Report }
-import ./samples { act, minute, plan_of, report_of, roster_of }
-
-const down = "\x1b[B"
-const home = "\x1b[H"
+import ./testing/keys {
+  Key, down, end, enter, escape, home, mouse_down, page_down, page_up, tab, up, wheel_down,
+}
+import ./testing/samples { act, minute, plan_of, report_of, roster_of }
 
 // Kim's board, 20 minutes into a lab.
 type Rig {
@@ -82,22 +82,22 @@ test "a screen of any size can be drawn" (columns: u8, rows: u8, is_empty: Bool)
 
 test "a search selects its student, and its letters aren't taken as keys" {
   var rig = Rig.new()
-  _ = rig.press("/di\r")
+  _ = rig.press("/di{enter}")
   expect rig.selected() == "di" and rig.cursor.query is none and rig.cursor.request is none
 }
 
 test "Tab gives a hand to a new name, but makes no twin of a known one" {
   var rig = Rig.new()
-  _ = rig.press("/ANN\t")
+  _ = rig.press("/ANN{tab}")
   expect rig.cursor.request is none
-  _ = rig.press("e \t")
+  _ = rig.press("e {tab}")
   expect rig.cursor.request == :act(:raise_hand("ANNe"))
 }
 
 test "another assistant's student can only be released, and only after y" {
   var rig = Rig.new()
   act(edit rig.desk, "lee", :start(["ann"]))
-  _ = rig.press("/ann\r\rghxr")
+  _ = rig.press("/ann{enter}{enter}ghxr")
   expect rig.cursor.request is none and rig.press("").text().contains("End lee's visit?")
   _ = rig.press("y")
   expect rig.cursor.request == :act(:call_off(rig.desk.visits["ann"]))
@@ -123,7 +123,7 @@ test "i shows a student's history until Esc" {
     expect text.contains(part)
   }
 
-  expect not rig.press("\x1b").text().contains("Failing")
+  expect not rig.press(escape).text().contains("Failing")
 }
 
 test "a group's visit shows what they have in common" {
@@ -144,7 +144,7 @@ test "on a short screen, the groups give way to the students" {
 
 test "h only raises the selected student's hand, and l lowers it" {
   var rig = Rig.new()
-  _ = rig.press("/cy\rh")
+  _ = rig.press("/cy{enter}h")
   expect rig.cursor.request == :act(:raise_hand("cy"))
   act(edit rig.desk, "kim", :raise_hand("cy"), at_minute: 20)
   expect rig.press("h").text().contains("l hand down")
@@ -169,9 +169,9 @@ test "a stall is named on the screen, with its reason" {
 test "a release is dropped at Esc, or once its visit is over" {
   var rig = Rig.new()
   act(edit rig.desk, "lee", :start(["ann"]))
-  expect rig.press("/ann\rr").text().contains("End lee's visit?")
+  expect rig.press("/ann{enter}r").text().contains("End lee's visit?")
   if each(true, false) {
-    _ = rig.press("\x1b")
+    _ = rig.press(escape)
   } else {
     act(edit rig.desk, "lee", :end(rig.desk.visits["ann"]), at_minute: 19)
     act(edit rig.desk, "lee", :start(["ann"]), at_minute: 19)
@@ -185,7 +185,7 @@ test "a release is dropped at Esc, or once its visit is over" {
 test "x can't mark a student as gone while their hand is up" {
   var rig = Rig.new()
   act(edit rig.desk, "lee", :raise_hand("bo"), at_minute: 20)
-  _ = rig.press("/bo\rx")
+  _ = rig.press("/bo{enter}x")
   expect rig.cursor.request is none
 }
 
@@ -194,22 +194,6 @@ test "the banner counts the students who are being helped" {
   for student in ["ed", "flo", "gus"] { rig.roster.add([report_of(student, 1, "Ab")], minute(1)) }
   act(edit rig.desk, "lee", :start(["bo"]))
   expect rig.press("").text().contains("Explain to the room: b fails for 4 students")
-}
-
-table Key | typed: Str {
-  raise   | "h"
-  lower   | "l"
-  next    | "n"
-  done    | "d"
-  visit   | "\r"
-  group   | "g"
-  leave   | "x"
-  release | "ry"
-  explain | "e"
-  find    | "/bo\r"
-  add     | "/zoe\t\x1b"
-  up      | "\x1b[A"
-  down    | "\x1b[B"
 }
 
 // Presses the key, and does what it asks for, unless that's refused.
@@ -277,8 +261,8 @@ test "whatever came before, r puts its students' rows back as they were, and no 
   visit = rig.desk.visit_by(each("kim", "lee")) else return
   students = rig.desk.students_in(visit)
   for student in students { expected[student] = before_visit[student] }
-  _ = rig.press("/{students[0]}\r")
-  rig.perform(:release)
+  _ = rig.press("/{students[0]}{enter}")
+  rig.perform(:call_off)
   expect rig.rows() == expected
 }
 
@@ -411,7 +395,7 @@ test "30 exercises can all be read on 24 rows, even if the plan then shrinks" {
   var rig = Rig.new(), seen = ""
   rig.plan = thirty_exercises()
   _ = rig.press("o")
-  key = each(down, "\x1b[6~")
+  key = each(down, page_down)
   for _ in 0..30 {
     seen.add(rig.lines().join("\n"))
     _ = rig.press(key)
@@ -427,14 +411,14 @@ test "the overview can be drawn at any size, and takes the board's keys" (column
   var rig = Rig.new()
   rig.plan = thirty_exercises()
   rig.session.resize((Int(columns), Int(rows)))
-  _ = rig.press("{home}o{down}nhx\r")
+  _ = rig.press("{home}o{down}nhx{enter}")
   expect rig.cursor.request is none
 }
 
 test "at 80 columns, the fullest help still has q on its first line" {
   var rig = Rig.new()
   rig.roster.add([report_of("ed", 1, "Ab")], minute(1))
-  _ = rig.press("/bo\r")
+  _ = rig.press("/bo{enter}")
   expect rig.lines().any(line => line.contains("g group") and line.contains("q quit"))
   expect rig.lines().join(" ").contains("o overview")
 }
@@ -496,14 +480,14 @@ test "with nobody selected, the arrows, Home and the wheel choose the top row, a
   var rig = crowded_rig(40)
   (keys, student) = each(
     (down, "s00"),
-    ("\x1b[A", "s00"),
+    (up, "s00"),
     (home, "s00"),
-    ("\x1b[F", "s39"),
-    ("\x1b[5~", "s00"),        // Page Up
-    ("\x1b[6~", "s16"),        // Page Down, to the last row on the screen
-    ("\x1b[<65;2;9M", "s00"),  // the wheel
-    ("\x1b[<0;2;7M", "s00"),   // a click
-    ("\x1b[<0;70;9M", "s02"),
+    (end, "s39"),
+    (page_up, "s00"),
+    (page_down, "s16"),  // This is the last row on the screen.
+    (wheel_down(1, 8), "s00"),
+    (mouse_down(1, 6), "s00"),
+    (mouse_down(69, 8), "s02"),
   )
   expect rig.selected() == ""
   _ = rig.press(keys)
@@ -512,14 +496,14 @@ test "with nobody selected, the arrows, Home and the wheel choose the top row, a
 
 test "once the selected row has gone, the table keeps to its top, even if that row comes back" {
   var rig = crowded_rig(40)
-  _ = rig.press("/s39\r")
+  _ = rig.press("/s39{enter}")
   expect rig.selected() == "s39" and not rig.lines()[6].starts_with("s00")
   for students in [39, 40] {
     rig.roster = crowded_rig(students).roster
     expect rig.selected() == "" and rig.lines()[6].starts_with("s00")
   }
 
-  _ = rig.press("\x1b[<65;80;9M")  // the wheel, on the scrollbar
+  _ = rig.press(wheel_down(79, 8))  // This is on the scrollbar.
   expect rig.lines()[6].starts_with("s00")
 }
 
@@ -533,6 +517,6 @@ test "no key, click or turn of the wheel selects a student behind a dialog" {
   var rig = crowded_rig(40)
   rig.plan = thirty_exercises()
   _ = rig.press(each("/", "o"))
-  _ = rig.press(each(down, home, "\x1b[F", "\x1b[6~", "\x1b[<0;2;8M", "\x1b[<65;2;8M"))
+  _ = rig.press(each(down, home, end, page_down, mouse_down(1, 7), wheel_down(1, 7)))
   expect rig.cursor.selected is none
 }

@@ -1,9 +1,9 @@
 // Short ways to write reports and actions in tests.
-import ./desk { Action, Desk, Entry }
-import ./plan { Draft, Exercise, Plan, Student }
-import ./report { Name, Report }
-import ./roster { Roster }
-import ./track { Track }
+import ../desk { Action, Desk, Entry }
+import ../plan { Draft, Exercise, Plan, Student }
+import ../report { Name, Report }
+import ../roster { Roster }
+import ../track { Track }
 
 pub fn minute(number: Int) -> Moment { Moment.epoch() + 1m * number }
 
