@@ -1,23 +1,33 @@
 // These tests run the real main on a simulated machine, where waiting takes no time.
-import json
 import extra/tui
 import server/scenarios {
   HostProcess, becomes_true, main_host, move_clock, read_file, remove_file, run_command,
   set_disk_fault, start_command, wait, write_file,
 }
-import ./desk { Action, Desk, Entry }
-import ./report { Name, Report }
+import ./desk { Action, Desk }
+import ./report { Name }
+import ./testing/folder {
+  bonus, fail_to_build, just_push, plan_path, queue, results_path, saved_entries, sign_in,
+  silent_students, stack, submit, visits_path, write_plan,
+}
 import ./testing/keys {
   Arrow, StudentKey, ctrl_c, down, end, enter, escape, home, long_escape, mouse_down, mouse_up, tab,
 }
-import ./testing/samples { report_of }
 
-const results_path = "lab/results.jsonl"
-const plan_path = "lab/plan.json"
 const frame_end = "\x1b[?2026l"
 
 fn in_lab(scene: fn()) {
   scenarios.run(main, autostart: false, files: [(results_path, "")], scene)
+}
+
+// The queue is Ann, Bob and Cy.
+fn in_usual_lab(scene: fn()) {
+  in_lab(() => {
+    submit("Ann", "-push", ago: 30m, seat: "C1")
+    submit("Bob", "-push", ago: 25m, seat: "A2")
+    submit("Cy", "-push", ago: 20m, seat: "B3")
+    scene()
+  })
 }
 
 fn frame_of(board: HostProcess) -> tui.Frame {
@@ -32,25 +42,17 @@ fn shows(board: HostProcess, text: Str) -> Bool {
   becomes_true(3s, () => screen(board).contains(text))
 }
 
-fn open_board(assistant: Str = "kim") -> HostProcess {
-  board = start_command("lab --as {assistant}", has_terminal: true)
+fn open_board(assistant: Str = "kim", zone: Str? = none) -> HostProcess {
+  option = if zone is some(items) { " --zone '{items}'" } else { "" }
+  board = start_command("lab --as {assistant}{option}", has_terminal: true)
   expect shows(board, "quit")
   board
-}
-
-// Acts as the checker does.
-fn submit(student: Name, results: Str, ago: Duration = 0s, seat: Text? = none) {
-  add_line(Report { ..report_of(student, 0, results), at: Clock.now() - ago, seat })
-}
-
-fn add_line(report: Report) {
-  write_file(results_path, ((read_file(results_path) else "").bytes) + json.encode(report) + "\n")
 }
 
 test "the board follows the checker and the clock until q is pressed" with scenarios {
   in_lab(() => {
     board = open_board()
-    submit("ann", "Ab", ago: 14m)
+    submit("ann", "+a -b", ago: 14m)
     expect shows(board, "steady")
     wait(1m)
     expect shows(board, "Nothing submitted for 15 min")
@@ -65,7 +67,7 @@ test "the board says what's wrong with the results, until it's put right" with s
     board = open_board()
     expect shows(board, "Can't read lab/results.jsonl: no such file")
     write_file(results_path, "oops\n")
-    submit("ann", "A", ago: -1h)
+    submit("ann", "+a", ago: -1h)
     expect shows(board, "Skipped 1 line") and shows(board, "Holding back 1 report")
     expect not screen(board).contains("Can't read")
   })
@@ -73,8 +75,8 @@ test "the board says what's wrong with the results, until it's put right" with s
 
 test "a board that held a report back agrees with one that opened later" with scenarios {
   in_lab(() => {
-    submit("ann", "Ab", ago: -2s)
-    submit("ann", "aB", ago: 1m)
+    submit("ann", "+a -b", ago: -2s)
+    submit("ann", "-a +b", ago: 1m)
     kim = open_board("kim")
     expect shows(kim, "Holding back 1 report")
     wait(3s)
@@ -87,7 +89,7 @@ test "a board that held a report back agrees with one that opened later" with sc
 
 test "a board whose clock is set back says that it's holding reports back" with scenarios {
   in_lab(() => {
-    submit("ann", "Ab")
+    submit("ann", "+a -b")
     kim = open_board()
     expect shows(kim, "steady")
     move_clock(-1h)
@@ -131,11 +133,6 @@ fn features(board: HostProcess, title: Str, student: Str) -> Bool {
 fn offers(board: HostProcess, student: Str) -> Bool { features(board, "Visit next", student) }
 fn is_helping(board: HostProcess, student: Str) -> Bool { features(board, "been helping", student) }
 
-// The first of these has been silent for longest.
-fn silent_students(students: [Name]) {
-  for index, student in students { submit(student, "", ago: 2h - 1m * index) }
-}
-
 test "a student whom one assistant takes is no longer offered to the other" with scenarios {
   in_lab(() => {
     silent_students(["ann", "bo"])
@@ -174,7 +171,7 @@ test "of two who choose one student at once, the second is told who has them" wi
 test "after two passes, nobody can be visited before the hand" with scenarios {
   in_lab(() => {
     silent_students(["ann", "bo", "cy"])
-    submit("zoe", "Ab")
+    submit("zoe", "+a -b")
     kim = open_board()
     kim.type_text("{end}hndnd")
     expect offers(kim, "zoe")
@@ -216,7 +213,7 @@ test "while another program keeps the log locked, the board offers nobody, and c
     kim = open_board("kim")
     lee = open_board("lee")
     main_host().run_function(() => {
-      _lock = io.lock("lab/visits.jsonl")
+      _lock = io.lock(visits_path)
       expect shows(kim, "Can't tell who is being helped")
       lee.type_text("q")
       expect lee.wait_for_exit(5s) == 0
@@ -228,8 +225,8 @@ test "while another program keeps the log locked, the board offers nobody, and c
 
 test "g visits everyone who's waiting with the selected student's obstacle" with scenarios {
   in_lab(() => {
-    for student in ["ann", "bo", "cy"] { submit(student, "Ab", ago: 1h) }
-    submit("di", "ab", ago: 20m)
+    for student in ["ann", "bo", "cy"] { submit(student, "+a -b", ago: 1h) }
+    submit("di", "-a -b", ago: 20m)
     kim = open_board("kim")
     lee = open_board("lee")
     expect shows(kim, "b fails (3): ann, bo, cy")
@@ -244,7 +241,7 @@ test "g visits everyone who's waiting with the selected student's obstacle" with
 
 test "once one assistant has explained an obstacle, no board asks for it" with scenarios {
   in_lab(() => {
-    for student in ["ann", "bo", "cy", "di"] { submit(student, "!", ago: 1h) }
+    for student in ["ann", "bo", "cy", "di"] { fail_to_build(student, ago: 1h) }
     kim = open_board("kim")
     lee = open_board("lee")
     expect shows(lee, "Explain to the room: code doesn't build for 4 students")
@@ -275,11 +272,11 @@ test "--sample makes a lab, but never replaces results" with scenarios {
 
 test "while the log can't be read, the board names no groups" with scenarios {
   in_lab(() => {
-    for student in ["ann", "bo"] { submit(student, "Ab", ago: 1h) }
+    for student in ["ann", "bo"] { submit(student, "+a -b", ago: 1h) }
     kim = open_board()
     expect shows(kim, "Help together")
     main_host().run_function(() => {
-      _lock = io.lock("lab/visits.jsonl")
+      _lock = io.lock(visits_path)
       expect shows(kim, "Can't tell who is being helped")
       expect not screen(kim).contains("Help together")
     })
@@ -290,12 +287,12 @@ test "while the log can't be read, the board names no groups" with scenarios {
 
 test "on the screen, a first pass ends a stall, and a regained test doesn't" with scenarios {
   in_lab(() => {
-    submit("ann", "Abc", ago: 20m)
-    submit("ann", "abc", ago: 10m)
+    submit("ann", "+a -b -c", ago: 20m)
+    submit("ann", "-a -b -c", ago: 10m)
     kim = open_board()
-    submit("ann", "Abc")
+    submit("ann", "+a -b -c")
     expect shows(kim, "+xo") and shows(kim, "stalled") and offers(kim, "ann")
-    submit("ann", "aBc")
+    submit("ann", "-a +b -c")
     expect shows(kim, "+xo+") and shows(kim, "steady") and shows(kim, "Nobody is waiting")
   })
 }
@@ -328,23 +325,23 @@ test "a hand's passes add up across boards, and outlast them" with scenarios {
 
 test "a student who was marked as having left is back at their next report" with scenarios {
   in_lab(() => {
-    submit("ann", "Ab", ago: 1h)
-    submit("ann", "Ab", ago: 20m)
+    submit("ann", "+a -b", ago: 1h)
+    submit("ann", "+a -b", ago: 20m)
     kim = open_board()
     kim.type_text("{home}x")
     expect shows(kim, "Nobody is waiting")
-    submit("ann", "Ab", ago: 19m)
+    submit("ann", "+a -b", ago: 19m)
     expect offers(kim, "ann")
   })
 }
 
 test "the board says what's wrong with the log of visits" with scenarios {
   in_lab(() => {
-    write_file("lab/visits.jsonl", "oops\n")
+    write_file(visits_path, "oops\n")
     kim = open_board()
     expect shows(kim, "Skipped 1 line of visits.jsonl")
     main_host().run_function(() => {
-      _lock = io.lock("lab/visits.jsonl")
+      _lock = io.lock(visits_path)
       expect shows(kim, "Can't read lab/visits.jsonl")
     })
   })
@@ -385,7 +382,7 @@ fn lists(board: HostProcess, student: Str, cells: Str) -> Bool {
 
 test "a hand that two assistants raise is up since the first, until l lowers it" with scenarios {
   in_lab(() => {
-    submit("Ann", "Abc", ago: 2m)
+    submit("Ann", "+a -b -c", ago: 2m)
     kim = open_board("Kim")
     lee = open_board("Lee")
     kim.type_text("{home}h")
@@ -404,8 +401,8 @@ test "a hand that two assistants raise is up since the first, until l lowers it"
 
 test "a visit that's ended by r isn't help, even if it's one's own" with scenarios {
   in_lab(() => {
-    submit("Ann", "Abc", ago: 40m)
-    submit("Bob", "Abc", ago: 20m)
+    submit("Ann", "+a -b -c", ago: 40m)
+    submit("Bob", "+a -b -c", ago: 20m)
     kim = open_board("Kim")
     lee = open_board("Lee")
     kim.type_text("n")
@@ -419,7 +416,7 @@ test "a visit that's ended by r isn't help, even if it's one's own" with scenari
 
 test "r gives a hand back, in its place and with its passes" with scenarios {
   in_lab(() => {
-    for student in ["Ann", "Bob", "Cy"] { submit(student, "Abc", ago: 2m) }
+    for student in ["Ann", "Bob", "Cy"] { submit(student, "+a -b -c", ago: 2m) }
     kim = open_board("Kim")
     kim.type_text("/Ann{enter}h/Bob{enter}h/Cy{enter}{enter}d/Ann{enter}{enter}")
     expect is_helping(kim, "Ann")
@@ -434,16 +431,16 @@ test "r gives a hand back, in its place and with its passes" with scenarios {
 
 test "two runs that regain everything end a circle, which isn't progress" with scenarios {
   in_lab(() => {
-    for index, results in ["Abc", "aBc", "Abc", "aBc", "ABc"] {
+    for index, results in ["+a -b -c", "-a +b -c", "+a -b -c", "-a +b -c", "+a +b -c"] {
       submit("Ann", results, ago: 9m - 1m * index)
     }
 
     kim = open_board()
     expect lists(kim, "Ann", "circling 2/3 ++xxo a keeps breaking")
-    submit("Ann", "!", ago: 4m)
-    submit("Ann", "ABc", ago: 3m)
+    fail_to_build("Ann", ago: 4m)
+    submit("Ann", "+a +b -c", ago: 3m)
     expect lists(kim, "Ann", "steady 2/3 ++xxo!. c fails")
-    submit("Ann", "aBc", ago: 2m)
+    submit("Ann", "-a +b -c", ago: 2m)
     expect lists(kim, "Ann", "steady 1/3 ++xxo!.x a fails")
     wait(2m)
     expect shows(kim, "Nothing new from 6 tries in 10 min")
@@ -453,8 +450,8 @@ test "two runs that regain everything end a circle, which isn't progress" with s
 test "students who began one circle with different tests are grouped" with scenarios {
   in_lab(() => {
     for index in 0..5 {
-      submit("Bob", ["Abc", "aBc"][index % 2], ago: 7m - 1m * index)
-      submit("Cy", ["aBc", "Abc"][index % 2], ago: 7m - 1m * index)
+      submit("Bob", ["+a -b -c", "-a +b -c"][index % 2], ago: 7m - 1m * index)
+      submit("Cy", ["-a +b -c", "+a -b -c"][index % 2], ago: 7m - 1m * index)
     }
 
     expect shows(open_board(), "a keeps breaking (2): Bob, Cy")
@@ -463,9 +460,9 @@ test "students who began one circle with different tests are grouped" with scena
 
 test "a misdated arrival that comes due doesn't hide a silence" with scenarios {
   in_lab(() => {
-    submit("Ann", "", ago: 50m)
-    submit("Ann", "", ago: -5s)
-    submit("Ann", "Abc", ago: 40m)
+    sign_in("Ann", ago: 50m)
+    sign_in("Ann", ago: -5s)
+    submit("Ann", "+a -b -c", ago: 40m)
     kim = open_board("Kim")
     expect shows(kim, "Holding back 1 report") and shows(kim, "Nothing submitted for 40 min")
     wait(6s)
@@ -478,53 +475,31 @@ test "a misdated arrival that comes due doesn't hide a silence" with scenarios {
 
 test "a report that's written late counts before those that are dated after it" with scenarios {
   in_lab(() => {
-    submit("Ann", "ABc", ago: 2m)
+    submit("Ann", "+a +b -c", ago: 2m)
     kim = open_board("Kim")
-    submit("Ann", "Abc", ago: 3m)
+    submit("Ann", "+a -b -c", ago: 3m)
     for board in [kim, open_board("Lee")] { expect lists(board, "Ann", "steady 2/3 ++ c fails") }
   })
 }
 
 test "a report that's dated before a student's last brings them back" with scenarios {
   in_lab(() => {
-    submit("Ann", "Abc", ago: 20m, seat: "lab2-07")
+    submit("Ann", "+a -b -c", ago: 20m, seat: "lab2-07")
     kim = open_board("Kim")
     kim.type_text("{home}x")
     expect lists(kim, "Ann", "lab2-07 left 1/3 + b fails")
-    submit("Ann", "Abc", ago: 21m)
+    submit("Ann", "+a -b -c", ago: 21m)
     for board in [kim, open_board("Lee")] {
       expect lists(board, "Ann", "lab2-07 silent 1/3 +. b fails") and offers(board, "Ann")
     }
   })
 }
 
-const stack = `{"name": "stack", "tests": ["push", "pop"]}`
-const queue = `{"name": "queue", "tests": ["enq", "deq"]}`
-const bonus = `{"name": "bonus", "tests": ["big"], "optional": true}`
-
-fn write_plan(exercises: [Str] = [stack, queue, bonus]) {
-  write_file(plan_path, "\{\"exercises\": [{exercises.join(", ")}]}")
-}
-
-// `students` is the JSON of each student on the class list.
-fn write_class_list(students: [Text], started: Duration) {
-  fields = [
-    "\"exercises\": [{stack}, {queue}, {bonus}]",
-    "\"starts\": \"{Clock.now() - started}\"",
-    "\"students\": [{students.join(", ")}]",
-  ]
-  write_file(plan_path, "\{{fields.join(", ")}}")
-}
-
-fn run_tests(student: Name, passed: List<Name>, failed: List<Name> = [], ago: Duration = 0s) {
-  add_line(Report { at: Clock.now() - ago, student, passed, failed })
-}
-
 test "within a second, the board warns of unlisted tests, or of a plan that it can't use"
     with scenarios {
   in_lab(() => {
-    run_tests("Ann", ["push", "scratch"])
-    run_tests("Ann", ["held_back"], ago: -1h)
+    submit("Ann", "+push +scratch")
+    submit("Ann", "+held_back", ago: -1h)
     kim = open_board()
     expect not screen(kim).contains("plan")
     write_plan()
@@ -542,9 +517,9 @@ test "within a second, the board warns of unlisted tests, or of a plan that it c
 test "with a plan, a stray test keeps nobody from finishing, and is still progress" with scenarios {
   in_lab(() => {
     write_plan()
-    run_tests("Ann", ["push", "pop", "enq", "deq"], ago: 30m)
-    run_tests("Bob", ["push"], ["pop"], ago: 20m)
-    run_tests("Bob", ["scratch"], ["pop"], ago: 2m)
+    submit("Ann", "+push +pop +enq +deq", ago: 30m)
+    submit("Bob", "+push -pop", ago: 20m)
+    submit("Bob", "+scratch -pop", ago: 2m)
     kim = open_board()
     expect lists(kim, "Ann", "finished 4/4 +") and lists(kim, "Bob", "steady 1/4 ++ pop fails")
     expect shows(kim, "Nobody is waiting") and shows(kim, "1 test isn't in the plan: scratch")
@@ -558,7 +533,7 @@ test "with a plan, a stray test keeps nobody from finishing, and is still progre
 test "students who stopped after the first exercise are silent, and one group" with scenarios {
   in_lab(() => {
     write_plan()
-    for student in ["Cy", "Di"] { run_tests(student, ["push", "pop"], ago: 20m) }
+    for student in ["Cy", "Di"] { submit(student, "+push +pop", ago: 20m) }
     kim = open_board()
     for student in ["Cy", "Di"] { expect lists(kim, student, "silent 2/4 + enq not tried") }
     expect shows(kim, "enq not tried (2): Cy, Di")
@@ -570,12 +545,12 @@ test "students who stopped after the first exercise are silent, and one group" w
 test "with a plan, the order of a result's tests doesn't split a group" with scenarios {
   in_lab(() => {
     write_plan()
-    run_tests("Ed", [], ["deq", "enq"], ago: 16m)
-    run_tests("Flo", [], ["enq", "deq"], ago: 16m)
+    submit("Ed", "-deq -enq", ago: 16m)
+    submit("Flo", "-enq -deq", ago: 16m)
     kim = open_board()
     for student in ["Ed", "Flo"] { expect lists(kim, student, "silent 0/4 . enq fails") }
     expect shows(kim, "enq fails (2): Ed, Flo")
-    run_tests("Ed", ["enq", "deq"])
+    submit("Ed", "+enq +deq")
     expect lists(kim, "Ed", "steady 2/4 .+ push not tried")
   })
 }
@@ -583,8 +558,8 @@ test "with a plan, the order of a result's tests doesn't split a group" with sce
 test "an optional test comes last, and keeps nobody from finishing" with scenarios {
   in_lab(() => {
     write_plan([bonus, stack, queue])
-    run_tests("Gus", ["push", "pop", "enq", "deq"], ["big"], ago: 20m)
-    run_tests("Hal", ["push"], ["big", "pop"], ago: 2m)
+    submit("Gus", "+push +pop +enq +deq -big", ago: 20m)
+    submit("Hal", "+push -big -pop", ago: 2m)
     kim = open_board()
     expect lists(kim, "Gus", "finished 4/4 + big fails") and shows(kim, "Nobody is waiting")
     expect lists(kim, "Hal", "steady 1/4 + pop fails")
@@ -594,8 +569,8 @@ test "an optional test comes last, and keeps nobody from finishing" with scenari
 test "a test that fails and one that's not tried are grouped and explained apart" with scenarios {
   in_lab(() => {
     write_plan()
-    for number in 0..5 { run_tests("f{number}", ["push", "pop"], ["enq"], ago: 20m) }
-    for number in 0..4 { run_tests("n{number}", ["push", "pop"], ago: 20m) }
+    for number in 0..5 { submit("f{number}", "+push +pop -enq", ago: 20m) }
+    for number in 0..4 { submit("n{number}", "+push +pop", ago: 20m) }
     kim = open_board()
     expect shows(kim, "enq fails (5)") and shows(kim, "enq not tried (4)")
     expect shows(kim, "Explain to the room: enq fails for 5 students")
@@ -608,7 +583,7 @@ test "while the plan has a mistake, every board is as with none, and a hand stay
     with scenarios {
   in_lab(() => {
     write_plan()
-    for student in ["Cy", "Di"] { run_tests(student, ["push", "pop"], ago: 20m) }
+    for student in ["Cy", "Di"] { submit(student, "+push +pop", ago: 20m) }
     kim = open_board("Kim")
     kim.type_text("{home}h")
     expect lists(kim, "Cy", "up silent 2/4 + enq not tried")
@@ -642,8 +617,8 @@ test "students who never signed in are offered last, from 15 minutes after the s
     with scenarios {
   in_lab(() => {
     started = each(40m, 14m)
-    write_class_list(three_students, started)
-    run_tests("Bob", ["push"], ["pop"], ago: 20m)
+    write_plan(started: started, students: three_students)
+    submit("Bob", "+push -pop", ago: 20m)
     kim = open_board()
     expect shows(kim, "3 students · 1 stuck") and lists(kim, "Bob", "silent 1/4 + pop fails")
     expect lists(kim, "Ann", "B4 no results 0/4") and lists(kim, "Cy", "no results 0/4")
@@ -666,8 +641,8 @@ test "students who never signed in are offered last, from 15 minutes after the s
 
 test "those who never signed in don't keep the room from an explanation" with scenarios {
   in_lab(() => {
-    write_class_list(List.filled_by(30, number => "\{\"name\": \"s{number}\"}"), started: 20m)
-    for number in 0..4 { submit("s{number}", "", ago: 20m) }
+    write_plan(started: 20m, students: List.filled_by(30, number => "\{\"name\": \"s{number}\"}"))
+    for number in 0..4 { sign_in("s{number}", ago: 20m) }
     kim = open_board("Kim")
     expect shows(kim, "Explain to the room: push not tried for 4 students")
     kim.type_text("e")
@@ -679,7 +654,7 @@ test "those who never signed in don't keep the room from an explanation" with sc
 
 test "a visit and a hand outlast their students' places on the class list" with scenarios {
   in_lab(() => {
-    write_class_list(three_students, started: 40m)
+    write_plan(started: 40m, students: three_students)
     kim = open_board()
     kim.type_text("n/Bob{enter}h")
     expect lists(kim, "Bob", "up no results 0/4")
@@ -691,14 +666,14 @@ test "a visit and a hand outlast their students' places on the class list" with 
 
 test "x marks a student who never signed in, on every board, until they do" with scenarios {
   in_lab(() => {
-    write_class_list(three_students, started: 40m)
+    write_plan(started: 40m, students: three_students)
     kim = open_board("Kim")
     lee = open_board("Lee")
     kim.type_text("/Cy{enter}x")
     for board in [kim, lee] { expect lists(board, "Cy", "left 0/4") }
     lee.type_text("ndnd")
     for board in [kim, lee] { expect shows(board, "Nobody is waiting") }
-    submit("Cy", "")
+    sign_in("Cy")
     for board in [kim, lee, open_board("Max")] {
       expect lists(board, "Cy", "steady 0/4 push not tried")
     }
@@ -707,14 +682,14 @@ test "x marks a student who never signed in, on every board, until they do" with
 
 test "a listed seat is shown and found until the checker gives one" with scenarios {
   in_lab(() => {
-    write_class_list(three_students, started: 40m)
-    run_tests("Bob", ["push"], ["pop"], ago: 20m)
+    write_plan(started: 40m, students: three_students)
+    submit("Bob", "+push -pop", ago: 20m)
     kim = open_board()
     kim.type_text("/B4{enter}{enter}")
     expect is_helping(kim, "Ann (B4)")
-    submit("Ann", "")
+    sign_in("Ann")
     expect lists(kim, "Ann", "B4 with kim 0/4 push not tried")
-    submit("Ann", "", seat: "C1")
+    sign_in("Ann", seat: "C1")
     expect lists(kim, "Ann", "C1 with kim 0/4 push not tried")
     kim.type_text("/B4")
     expect shows(kim, "Find a name") and screen(kim).count("Ann (") == 1
@@ -730,12 +705,10 @@ fn has_line(board: HostProcess, words: Str) -> Bool {
 
 fn half_way_through_the_lab() {
   write_plan()
-  run_tests("Ann", ["push", "pop", "enq", "deq"], ago: 5m)
-  for student in ["Bob", "Di"] {
-    run_tests(student, ["push", "pop"], ["enq", "deq"], ago: 20m)
-  }
+  submit("Ann", "+push +pop +enq +deq", ago: 5m)
+  for student in ["Bob", "Di"] { submit(student, "+push +pop -enq -deq", ago: 20m) }
 
-  run_tests("Cy", ["push"], ["pop"], ago: 2m)
+  submit("Cy", "+push -pop", ago: 2m)
 }
 
 test "the overview counts those who haven't left, and stays current until Esc" with scenarios {
@@ -744,7 +717,7 @@ test "the overview counts those who haven't left, and stays current until Esc" w
     kim = open_board()
     kim.type_text("/Di{enter}xo")
     for line in ["stack 2 1 0", "queue 1 1 1", "bonus 0 0 0"] { expect has_line(kim, line) }
-    run_tests("Cy", ["pop"])
+    submit("Cy", "+pop")
     expect has_line(kim, "stack 3 0 0") and has_line(kim, "queue 1 2 1")
     remove_file(plan_path)
     expect has_line(kim, "There's no plan for this lab.")
@@ -761,7 +734,7 @@ test "i shows how many of each exercise's tests a student is passing" with scena
     kim = open_board()
     kim.type_text("/Bob{enter}i")
     expect has_line(kim, "stack 2/2, queue 0/2, bonus 0/1")
-    write_class_list([`{"name": "Bob"}`], started: 0s)
+    write_plan(started: 0s, students: [`{"name": "Bob"}`])
     write_file(results_path, "")
     expect has_line(kim, "stack 0/2, queue 0/2, bonus 0/1")
   })
@@ -785,33 +758,8 @@ test "--sample writes a plan only along with its results, and never replaces one
   })
 }
 
-fn open_zone(zone: Str, assistant: Str = "Kim") -> HostProcess {
-  open_board("{assistant} --zone '{zone}'")
-}
-
-fn fail_push(student: Name, seat: Text?, ago: Duration) {
-  add_line(Report { at: Clock.now() - ago, student, seat, failed: ["push"] })
-}
-
-fn write_push_plan(started: Duration, students: [Str] = []) {
-  fields = [
-    `"exercises": [{"name": "stack", "tests": ["push"]}]`,
-    "\"starts\": \"{Clock.now() - started}\"",
-    "\"students\": [{students.join(", ")}]",
-  ]
-  write_file(plan_path, "\{{fields.join(", ")}}")
-}
-
-// The queue is Ann, Bob and Cy.
-fn in_seated_lab(scene: fn()) {
-  in_lab(() => {
-    fail_push("Ann", "C1", ago: 30m)
-    fail_push("Bob", "A2", ago: 25m)
-    fail_push("Cy", "B3", ago: 20m)
-    fail_push("Di", "A4", ago: 2m)
-    scene()
-  })
-}
+// Di sits in zone A, but isn't waiting, so no zone should be offered her.
+fn add_steady_di() { submit("Di", "-push", ago: 2m, seat: "A4") }
 
 fn offers_inside(board: HostProcess, student: Str) -> Bool {
   offers(board, student) and not screen(board).contains("outside your zone")
@@ -828,8 +776,9 @@ fn visit_next(board: HostProcess, student: Str) {
 }
 
 test "n takes the students in the zone, and then those outside it" with scenarios {
-  in_seated_lab(() => {
-    kim = open_zone("A,B")
+  in_usual_lab(() => {
+    add_steady_di()
+    kim = open_board("Kim", zone: "A,B")
     lee = open_board("Lee")
     expect screen(kim).lines()[0].starts_with("Kim's board · zone A,B ")
     expect offers_inside(kim, "Bob") and offers_inside(lee, "Ann")
@@ -846,8 +795,10 @@ test "n takes the students in the zone, and then those outside it" with scenario
 }
 
 test "a zone may have spaces, be in any case, or have nobody in it" with scenarios {
-  in_seated_lab(() => {
-    expect offers_inside(open_zone(" b , Z"), "Cy") and offers_outside(open_zone("Z"), "Ann")
+  in_usual_lab(() => {
+    add_steady_di()
+    expect offers_inside(open_board("Kim", zone: " b , Z"), "Cy")
+      and offers_outside(open_board("Kim", zone: "Z"), "Ann")
   })
 }
 
@@ -861,9 +812,10 @@ test "a zone with an empty item is a wrong command line" with scenarios {
 
 test "of two with one zone who are shown one student, the second's n goes outside it"
     with scenarios {
-  in_seated_lab(() => {
-    kim = open_zone("A", "Kim")
-    lee = open_zone("A", "Lee")
+  in_usual_lab(() => {
+    add_steady_di()
+    kim = open_board("Kim", zone: "A")
+    lee = open_board("Lee", zone: "A")
     expect offers(kim, "Bob") and offers(lee, "Bob")
     kim.type_text("n")
     wait(1ms)  // Typing takes no time here, so without this neither would be first.
@@ -875,8 +827,9 @@ test "of two with one zone who are shown one student, the second's n goes outsid
 
 test "assistants with one zone who press n at the same instant get different students"
     with scenarios {
-  in_seated_lab(() => {
-    boards = ["Kim", "Lee"].map(assistant => open_zone("A", assistant))
+  in_usual_lab(() => {
+    add_steady_di()
+    boards = ["Kim", "Lee"].map(assistant => open_board(assistant, zone: "A"))
     for board in boards { board.type_text("n") }
     for student in ["Bob", "Ann"] {
       expect boards.count(board => is_helping(board, student)) == 1
@@ -885,37 +838,41 @@ test "assistants with one zone who press n at the same instant get different stu
 }
 
 test "a student with no seat is in every zone" with scenarios {
-  in_seated_lab(() => {
-    fail_push("Ed", none, ago: 28m)
-    expect offers_inside(open_zone("A,B"), "Ed")
+  in_usual_lab(() => {
+    add_steady_di()
+    submit("Ed", "-push", ago: 28m)
+    expect offers_inside(open_board("Kim", zone: "A,B"), "Ed")
   })
 }
 
 test "within a second, a student who moves has left the zone" with scenarios {
-  in_seated_lab(() => {
-    kim = open_zone("B")
+  in_usual_lab(() => {
+    add_steady_di()
+    kim = open_board("Kim", zone: "B")
     expect offers_inside(kim, "Cy")
-    submit("Cy", "", seat: "D1")
+    sign_in("Cy", seat: "D1")
     wait(1s)
     expect screen(kim).contains("outside your zone") and offers(kim, "Ann")
   })
 }
 
 test "those with no results come last wherever they sit, with the zone's first" with scenarios {
-  in_seated_lab(() => {
-    write_push_plan(started: 40m, students: [
+  in_usual_lab(() => {
+    add_steady_di()
+    write_plan([just_push], started: 40m, students: [
       `{"name": "Abe", "seat": "C9"}`,
       `{"name": "Flo", "seat": "A9"}`,
     ])
-    kim = open_zone("A")
+    kim = open_board("Kim", zone: "A")
     for student in ["Bob", "Ann", "Cy", "Flo", "Abe"] { visit_next(kim, student) }
     expect shows(kim, "Nobody is waiting")
   })
 }
 
 test "g and Enter reach outside the zone, which ends with its board" with scenarios {
-  in_seated_lab(() => {
-    kim = open_zone("A")
+  in_usual_lab(() => {
+    add_steady_di()
+    kim = open_board("Kim", zone: "A")
     kim.type_text("/Bob{enter}g")
     expect is_helping(kim, "Ann (C1), Bob (A2), Cy (B3)")
     kim.type_text("ry/Cy{enter}{enter}")
@@ -931,9 +888,10 @@ test "g and Enter reach outside the zone, which ends with its board" with scenar
 }
 
 test "a hand that falls due calls an assistant out of their zone" with scenarios {
-  in_seated_lab(() => {
-    fail_push("Ed", "B5", ago: 16m)
-    kim = open_zone("A,B")
+  in_usual_lab(() => {
+    add_steady_di()
+    submit("Ed", "-push", ago: 16m, seat: "B5")
+    kim = open_board("Kim", zone: "A,B")
     kim.type_text("/Ann{enter}h")
     for student in ["Bob", "Cy"] { visit_next(kim, student) }
     expect offers_outside(kim, "Ann") and shows(kim, "passed over 2 of 2 times")
@@ -943,17 +901,17 @@ test "a hand that falls due calls an assistant out of their zone" with scenarios
 
 test "a blank seat is as if it were left out" with scenarios {
   in_lab(() => {
-    write_push_plan(started: 40m, students: [
+    write_plan([just_push], started: 40m, students: [
       `{"name": "Ann", "seat": "C1"}`,
       `{"name": "Bob", "seat": "A2"}`,
       `{"name": "Di", "seat": ""}`,
     ])
-    fail_push("Ann", "", ago: 30m)
-    fail_push("Bob", none, ago: 25m)
-    fail_push("Di", none, ago: 18m)
-    submit("Cy", "", ago: 21m, seat: "B3")
-    fail_push("Cy", " ", ago: 20m)
-    kim = open_zone("A")
+    submit("Ann", "-push", ago: 30m, seat: "")
+    submit("Bob", "-push", ago: 25m)
+    submit("Di", "-push", ago: 18m)
+    sign_in("Cy", ago: 21m, seat: "B3")
+    submit("Cy", "-push", ago: 20m, seat: " ")
+    kim = open_board("Kim", zone: "A")
     expect offers_inside(kim, "Bob") and lists(kim, "Di", "silent 0/1 . push fails")
     for (student, seat) in [("Ann", "C1"), ("Bob", "A2"), ("Cy", "B3")] {
       expect lists(kim, student, "{seat} silent 0/1 . push fails")
@@ -961,7 +919,7 @@ test "a blank seat is as if it were left out" with scenarios {
       expect highlights(kim, Name(student))
     }
 
-    lee = open_zone("Z", "Lee")
+    lee = open_board("Lee", zone: "Z")
     expect offers_inside(lee, "Di") and has_line(lee, "Di")
   })
 }
@@ -969,17 +927,17 @@ test "a blank seat is as if it were left out" with scenarios {
 test "students who signed in early aren't silent until 15 minutes after the start" with scenarios {
   in_lab(() => {
     students: List<Name> = ["Ann", "Bob", "Cy", "Di"]
-    for student in students { submit(student, "", ago: 30m) }
-    write_push_plan(started: -5m)
+    for student in students { sign_in(student, ago: 30m) }
+    write_plan([just_push], started: -5m)
     kim = open_board()
     for started in [-5m, 14m] {
-      write_push_plan(started)
+      write_plan([just_push], started)
       wait(1s)
       for student in students { expect lists(kim, student, "steady 0/1 push not tried") }
       expect shows(kim, "Nobody is waiting") and not screen(kim).contains("Explain")
     }
 
-    write_push_plan(started: 16m)
+    write_plan([just_push], started: 16m)
     for student in students { expect lists(kim, student, "silent 0/1 push not tried") }
     expect offers(kim, "Ann") and shows(kim, "Nothing submitted for 16 min")
     expect shows(kim, "Explain to the room: push not tried for 4 students")
@@ -991,12 +949,12 @@ test "students who signed in early aren't silent until 15 minutes after the star
 test "a student who signed in early begins at the start, or at an earlier submission"
     with scenarios {
   in_lab(() => {
-    write_push_plan(started: 12m)
-    for student in ["Ann", "Bob", "Cy", "Di"] { submit(student, "", ago: 40m) }
-    fail_push("Ann", none, ago: 1m)
-    for ago in [20m, 3m] { fail_push("Bob", none, ago) }
-    for ago in [6m, 4m, 2m] { fail_push("Cy", none, ago) }
-    fail_push("Di", none, ago: 22m)
+    write_plan([just_push], started: 12m)
+    for student in ["Ann", "Bob", "Cy", "Di"] { sign_in(student, ago: 40m) }
+    submit("Ann", "-push", ago: 1m)
+    for ago in [20m, 3m] { submit("Bob", "-push", ago) }
+    for ago in [6m, 4m, 2m] { submit("Cy", "-push", ago) }
+    submit("Di", "-push", ago: 22m)
     kim = open_board()
     expect lists(kim, "Ann", "steady 0/1 . push fails")
     for (student, status, reason) in [
@@ -1012,26 +970,12 @@ test "a student who signed in early begins at the start, or at an earlier submis
   })
 }
 
-// The queue is Ann, Bob and Cy.
-fn in_usual_lab(scene: fn()) {
-  in_lab(() => {
-    fail_push("Ann", "C1", ago: 30m)
-    fail_push("Bob", "A2", ago: 25m)
-    fail_push("Cy", "B3", ago: 20m)
-    scene()
-  })
-}
-
 fn highlighted(board: HostProcess) -> Name? {
   Name.of(try ui.highlighted_text(frame_of(board)).words().first())
 }
 
 fn highlights(board: HostProcess, student: Name?) -> Bool {
   becomes_true(3s, () => highlighted(board) == student)
-}
-
-fn saved_entries() -> List<Entry> {
-  (read_file("lab/visits.jsonl") else "").lines().map(line => json.decode<Entry>(line))
 }
 
 test "a new board has nobody selected, so the keys for a student do nothing" with scenarios {
@@ -1055,7 +999,7 @@ test "h is for the student whose history was open, though she has left the top r
     expect highlights(kim, "Ann")
     kim.type_text("i")
     expect shows(kim, "Failing: push")
-    run_tests("Ann", ["push"])
+    submit("Ann", "+push")
     expect shows(kim, "Passes every test.")
     kim.type_text("{long_escape}h")
     expect lists(kim, "Ann", "C1 up finished 1/1 .+") and shows(kim, "1 hand ")
@@ -1064,8 +1008,8 @@ test "h is for the student whose history was open, though she has left the top r
 
 test "x marks the highlighted student, though another has just turned silent" with scenarios {
   in_lab(() => {
-    fail_push("Ann", none, ago: 2m)
-    fail_push("Bob", none, ago: 14m + 55s)
+    submit("Ann", "-push", ago: 2m)
+    submit("Bob", "-push", ago: 14m + 55s)
     kim = open_board()
     kim.type_text(down)
     wait(100ms)
@@ -1139,7 +1083,7 @@ test "a row that goes for only a moment still ends its selection" with scenarios
     kim = open_board()
     kim.type_text("/Zed{tab}")
     wait(600ms)
-    run_tests("Zed", ["push"])
+    submit("Zed", "+push")
     kim.type_text("l")  // Her board hasn't yet read that result.
     expect lists(kim, "Zed", "finished 1/1 +") and highlighted(kim) is none
   })
@@ -1171,8 +1115,8 @@ type Step =
 fn Change.make(self, lee: HostProcess) {
   match self {
     :time_passes => move_clock(8m)
-    :passes(student) => run_tests(student.name, ["push"])
-    :fails_push(student) => fail_push(student.name, none, ago: 40m)
+    :passes(student) => submit(student.name, "+push")
+    :fails_push(student) => submit(student.name, "-push", ago: 40m)
     :is_erased(student) => {
       lines = (read_file(results_path) else "").lines().map(line => "{line}\n")
       kept = lines.filter(line => not line.contains("\"{student.name}\""))
@@ -1260,7 +1204,7 @@ test "whatever happens, Kim's highlight and keys are for whom she last chose or 
   steps: List<Step>,
 ) with scenarios {
   in_lab(() => {
-    for (student, ago) in [("ann", 2m), ("bo", 10m), ("cy", 20m)] { fail_push(student, none, ago) }
+    for (student, ago) in [("ann", 2m), ("bo", 10m), ("cy", 20m)] { submit(student, "-push", ago) }
     kim = open_board("kim")
     lee = open_board("lee")
     var chosen: Name? = none, desk = Desk.new(), checked = 0
