@@ -1,11 +1,14 @@
 // These tests run the real main on a simulated machine, where waiting takes no time.
-import extra/tui
 import server/scenarios {
   HostProcess, becomes_true, main_host, move_clock, read_file, remove_file, run_command,
   set_disk_fault, start_command, wait, write_file,
 }
 import ./desk { Action, Desk }
 import ./report { Name }
+import ./testing/boards {
+  has_line, has_lost_row, highlighted, highlights, is_helping, lists, offers, offers_inside,
+  offers_outside, open_board, row_of, screen, shows, visit_next,
+}
 import ./testing/folder {
   bonus, fail_to_build, just_push, plan_path, queue, results_path, saved_entries, sign_in,
   silent_students, stack, submit, visits_path, write_plan,
@@ -13,8 +16,6 @@ import ./testing/folder {
 import ./testing/keys {
   Arrow, StudentKey, ctrl_c, down, end, enter, escape, home, long_escape, mouse_down, mouse_up, tab,
 }
-
-const frame_end = "\x1b[?2026l"
 
 fn in_lab(scene: fn()) {
   scenarios.run(main, autostart: false, files: [(results_path, "")], scene)
@@ -28,25 +29,6 @@ fn in_usual_lab(scene: fn()) {
     submit("Cy", "-push", ago: 20m, seat: "B3")
     scene()
   })
-}
-
-fn frame_of(board: HostProcess) -> tui.Frame {
-  var pane = tui.Pane.new(80, 24, 0)
-  _ = pane.push(board.terminal_output().bytes)
-  pane.frame(0)
-}
-
-fn screen(board: HostProcess) -> Text { frame_of(board).text() }
-
-fn shows(board: HostProcess, text: Str) -> Bool {
-  becomes_true(3s, () => screen(board).contains(text))
-}
-
-fn open_board(assistant: Str = "kim", zone: Str? = none) -> HostProcess {
-  option = if zone is some(items) { " --zone '{items}'" } else { "" }
-  board = start_command("lab --as {assistant}{option}", has_terminal: true)
-  expect shows(board, "quit")
-  board
 }
 
 test "the board follows the checker and the clock until q is pressed" with scenarios {
@@ -119,19 +101,6 @@ test "it needs a name, and a folder that exists" with scenarios {
     expect result.exit_code == 1 and result.stderr.contains("no such file or folder")
   })
 }
-
-// Waits for the first line in the panel at the top, which is the offer or the assistant's own
-// visit.
-fn features(board: HostProcess, title: Str, student: Str) -> Bool {
-  becomes_true(3s, () => {
-    lines = screen(board).lines().map(line => line.trim())
-    lines.find_where(line => line.contains(title)) is some(at)
-      and lines[at + 1].starts_with("│ {student} ")
-  })
-}
-
-fn offers(board: HostProcess, student: Str) -> Bool { features(board, "Visit next", student) }
-fn is_helping(board: HostProcess, student: Str) -> Bool { features(board, "been helping", student) }
 
 test "a student whom one assistant takes is no longer offered to the other" with scenarios {
   in_lab(() => {
@@ -368,16 +337,6 @@ test "x on a board that hasn't seen a hand go up doesn't hide its student" with 
     wait(5m)
     expect offers(kim, "ann")
   })
-}
-
-// The student's line in the table, with single spaces between its words.
-fn row_of(board: HostProcess, student: Str) -> Text {
-  lines = screen(board).lines().map(line => line.words().list().join(" "))
-  lines.first_where(line => line.starts_with("{student} ")) else ""
-}
-
-fn lists(board: HostProcess, student: Str, cells: Str) -> Bool {
-  becomes_true(3s, () => row_of(board, student) == "{student} {cells}")
 }
 
 test "a hand that two assistants raise is up since the first, until l lowers it" with scenarios {
@@ -696,13 +655,6 @@ test "a listed seat is shown and found until the checker gives one" with scenari
   })
 }
 
-// Whether a line of a dialog has just these words.
-fn has_line(board: HostProcess, words: Str) -> Bool {
-  becomes_true(3s, () => screen(board)
-    .lines()
-    .any(line => { line.words().list().join(" ").contains("│ {words} │") }))
-}
-
 fn half_way_through_the_lab() {
   write_plan()
   submit("Ann", "+push +pop +enq +deq", ago: 5m)
@@ -760,20 +712,6 @@ test "--sample writes a plan only along with its results, and never replaces one
 
 // Di sits in zone A, but isn't waiting, so no zone should be offered her.
 fn add_steady_di() { submit("Di", "-push", ago: 2m, seat: "A4") }
-
-fn offers_inside(board: HostProcess, student: Str) -> Bool {
-  offers(board, student) and not screen(board).contains("outside your zone")
-}
-
-fn offers_outside(board: HostProcess, student: Str) -> Bool {
-  offers(board, student) and screen(board).contains("outside your zone")
-}
-
-fn visit_next(board: HostProcess, student: Str) {
-  board.type_text("n")
-  expect is_helping(board, student)
-  board.type_text("d")
-}
 
 test "n takes the students in the zone, and then those outside it" with scenarios {
   in_usual_lab(() => {
@@ -970,14 +908,6 @@ test "a student who signed in early begins at the start, or at an earlier submis
   })
 }
 
-fn highlighted(board: HostProcess) -> Name? {
-  Name.of(try ui.highlighted_text(frame_of(board)).words().first())
-}
-
-fn highlights(board: HostProcess, student: Name?) -> Bool {
-  becomes_true(3s, () => highlighted(board) == student)
-}
-
 test "a new board has nobody selected, so the keys for a student do nothing" with scenarios {
   in_usual_lab(() => {
     kim = open_board()
@@ -1136,19 +1066,6 @@ fn table_of(board: HostProcess) -> Map<Name, Int> {
   }
 
   table
-}
-
-// Whether any frame after the first `seen` bytes of the board's output has no row for the student.
-fn has_lost_row(board: HostProcess, student: Name, seen: Size) -> Bool {
-  output = board.terminal_output()
-  var pane = tui.Pane.new(80, 24, 0)
-  _ = pane.push(output.bytes[..seen])
-  for frame in output[seen..].split_text(frame_end) {
-    _ = pane.push(concat([frame, frame_end]))
-    if not pane.frame(0).text().contains("\n{student} ") { return true }
-  }
-
-  false
 }
 
 // Takes the step, and returns whom Kim has then last chosen. Only the log can say whom an n took.
