@@ -1,7 +1,7 @@
 // These tests run the real main on a simulated machine, where waiting takes no time.
 import server/scenarios {
-  HostProcess, becomes_true, main_host, move_clock, read_file, remove_file, run_command,
-  set_disk_fault, start_command, wait, write_file,
+  HostProcess, becomes_true, move_clock, read_file, remove_file, run_command, set_disk_fault,
+  start_command, wait, write_file,
 }
 import ./desk { Action, Desk }
 import ./report { Name }
@@ -11,18 +11,18 @@ import ./testing/boards {
 }
 import ./testing/folder {
   bonus, fail_to_build, just_push, plan_path, queue, results_path, saved_entries, sign_in,
-  silent_students, stack, submit, visits_path, write_plan,
+  silent_students, stack, submit, write_plan,
 }
 import ./testing/keys {
   Arrow, StudentKey, ctrl_c, down, end, enter, escape, home, long_escape, mouse_down, mouse_up, tab,
 }
 
-fn in_lab(scene: fn()) {
+pub fn in_lab(scene: fn()) {
   scenarios.run(main, autostart: false, files: [(results_path, "")], scene)
 }
 
 // The queue is Ann, Bob and Cy.
-fn in_usual_lab(scene: fn()) {
+pub fn in_usual_lab(scene: fn()) {
   in_lab(() => {
     submit("Ann", "-push", ago: 30m, seat: "C1")
     submit("Bob", "-push", ago: 25m, seat: "A2")
@@ -40,42 +40,6 @@ test "the board follows the checker and the clock until q is pressed" with scena
     expect shows(board, "Nothing submitted for 15 min")
     board.type_text("q")
     expect board.wait_for_exit(1s) == 0
-  })
-}
-
-test "the board says what's wrong with the results, until it's put right" with scenarios {
-  in_lab(() => {
-    remove_file(results_path)
-    board = open_board()
-    expect shows(board, "Can't read lab/results.jsonl: no such file")
-    write_file(results_path, "oops\n")
-    submit("ann", "+a", ago: -1h)
-    expect shows(board, "Skipped 1 line") and shows(board, "Holding back 1 report")
-    expect not screen(board).contains("Can't read")
-  })
-}
-
-test "a board that held a report back agrees with one that opened later" with scenarios {
-  in_lab(() => {
-    submit("ann", "+a -b", ago: -2s)
-    submit("ann", "-a +b", ago: 1m)
-    kim = open_board("kim")
-    expect shows(kim, "Holding back 1 report")
-    wait(3s)
-    for board in [kim, open_board("lee")] {
-      expect shows(board, "++") and shows(board, "b fails")
-      expect not screen(board).contains("Holding back")
-    }
-  })
-}
-
-test "a board whose clock is set back says that it's holding reports back" with scenarios {
-  in_lab(() => {
-    submit("ann", "+a -b")
-    kim = open_board()
-    expect shows(kim, "steady")
-    move_clock(-1h)
-    expect shows(kim, "Holding back 1 report") and not screen(kim).contains("steady")
   })
 }
 
@@ -162,36 +126,6 @@ test "a visit outlasts its board" with scenarios {
   })
 }
 
-test "a visit that can't be saved doesn't start, and the board says so" with scenarios {
-  in_lab(() => {
-    silent_students(["ann"])
-    kim = open_board()
-    set_disk_fault(:error)
-    kim.type_text("n")
-    expect shows(kim, "Not saved") and offers(kim, "ann")
-    set_disk_fault(:ok)
-    kim.type_text("n")
-    expect is_helping(kim, "ann")
-  })
-}
-
-test "while another program keeps the log locked, the board offers nobody, and can quit"
-    with scenarios {
-  in_lab(() => {
-    silent_students(["ann"])
-    kim = open_board("kim")
-    lee = open_board("lee")
-    main_host().run_function(() => {
-      _lock = io.lock(visits_path)
-      expect shows(kim, "Can't tell who is being helped")
-      lee.type_text("q")
-      expect lee.wait_for_exit(5s) == 0
-    })
-
-    expect offers(kim, "ann")
-  })
-}
-
 test "g visits everyone who's waiting with the selected student's obstacle" with scenarios {
   in_lab(() => {
     for student in ["ann", "bo", "cy"] { submit(student, "+a -b", ago: 1h) }
@@ -239,33 +173,6 @@ test "--sample makes a lab, but never replaces results" with scenarios {
   })
 }
 
-test "while the log can't be read, the board names no groups" with scenarios {
-  in_lab(() => {
-    for student in ["ann", "bo"] { submit(student, "+a -b", ago: 1h) }
-    kim = open_board()
-    expect shows(kim, "Help together")
-    main_host().run_function(() => {
-      _lock = io.lock(visits_path)
-      expect shows(kim, "Can't tell who is being helped")
-      expect not screen(kim).contains("Help together")
-    })
-
-    expect shows(kim, "Help together")
-  })
-}
-
-test "on the screen, a first pass ends a stall, and a regained test doesn't" with scenarios {
-  in_lab(() => {
-    submit("ann", "+a -b -c", ago: 20m)
-    submit("ann", "-a -b -c", ago: 10m)
-    kim = open_board()
-    submit("ann", "+a -b -c")
-    expect shows(kim, "+xo") and shows(kim, "stalled") and offers(kim, "ann")
-    submit("ann", "-a +b -c")
-    expect shows(kim, "+xo+") and shows(kim, "steady") and shows(kim, "Nobody is waiting")
-  })
-}
-
 test "n says for a few seconds that nobody is waiting" with scenarios {
   in_lab(() => {
     kim = open_board()
@@ -301,26 +208,6 @@ test "a student who was marked as having left is back at their next report" with
     expect shows(kim, "Nobody is waiting")
     submit("ann", "+a -b", ago: 19m)
     expect offers(kim, "ann")
-  })
-}
-
-test "the board says what's wrong with the log of visits" with scenarios {
-  in_lab(() => {
-    write_file(visits_path, "oops\n")
-    kim = open_board()
-    expect shows(kim, "Skipped 1 line of visits.jsonl")
-    main_host().run_function(() => {
-      _lock = io.lock(visits_path)
-      expect shows(kim, "Can't read lab/visits.jsonl")
-    })
-  })
-}
-
-test "a checker that leaves out its newlines doesn't look like an empty lab" with scenarios {
-  in_lab(() => {
-    silent_students(["ann", "bo"])
-    write_file(results_path, (read_file(results_path) else "").replace("\n", ""))
-    expect shows(open_board(), "The last line of results.jsonl has no newline")
   })
 }
 
@@ -388,24 +275,6 @@ test "r gives a hand back, in its place and with its passes" with scenarios {
   })
 }
 
-test "two runs that regain everything end a circle, which isn't progress" with scenarios {
-  in_lab(() => {
-    for index, results in ["+a -b -c", "-a +b -c", "+a -b -c", "-a +b -c", "+a +b -c"] {
-      submit("Ann", results, ago: 9m - 1m * index)
-    }
-
-    kim = open_board()
-    expect lists(kim, "Ann", "circling 2/3 ++xxo a keeps breaking")
-    fail_to_build("Ann", ago: 4m)
-    submit("Ann", "+a +b -c", ago: 3m)
-    expect lists(kim, "Ann", "steady 2/3 ++xxo!. c fails")
-    submit("Ann", "-a +b -c", ago: 2m)
-    expect lists(kim, "Ann", "steady 1/3 ++xxo!.x a fails")
-    wait(2m)
-    expect shows(kim, "Nothing new from 6 tries in 10 min")
-  })
-}
-
 test "students who began one circle with different tests are grouped" with scenarios {
   in_lab(() => {
     for index in 0..5 {
@@ -414,30 +283,6 @@ test "students who began one circle with different tests are grouped" with scena
     }
 
     expect shows(open_board(), "a keeps breaking (2): Bob, Cy")
-  })
-}
-
-test "a misdated arrival that comes due doesn't hide a silence" with scenarios {
-  in_lab(() => {
-    sign_in("Ann", ago: 50m)
-    sign_in("Ann", ago: -5s)
-    submit("Ann", "+a -b -c", ago: 40m)
-    kim = open_board("Kim")
-    expect shows(kim, "Holding back 1 report") and shows(kim, "Nothing submitted for 40 min")
-    wait(6s)
-    for board in [kim, open_board("Lee")] {
-      expect lists(board, "Ann", "silent 1/3 + b fails")
-      expect shows(board, "Nothing submitted for 40 min") and not screen(board).contains("Holding")
-    }
-  })
-}
-
-test "a report that's written late counts before those that are dated after it" with scenarios {
-  in_lab(() => {
-    submit("Ann", "+a +b -c", ago: 2m)
-    kim = open_board("Kim")
-    submit("Ann", "+a -b -c", ago: 3m)
-    for board in [kim, open_board("Lee")] { expect lists(board, "Ann", "steady 2/3 ++ c fails") }
   })
 }
 
@@ -859,52 +704,6 @@ test "a blank seat is as if it were left out" with scenarios {
 
     lee = open_board("Lee", zone: "Z")
     expect offers_inside(lee, "Di") and has_line(lee, "Di")
-  })
-}
-
-test "students who signed in early aren't silent until 15 minutes after the start" with scenarios {
-  in_lab(() => {
-    students: List<Name> = ["Ann", "Bob", "Cy", "Di"]
-    for student in students { sign_in(student, ago: 30m) }
-    write_plan([just_push], started: -5m)
-    kim = open_board()
-    for started in [-5m, 14m] {
-      write_plan([just_push], started)
-      wait(1s)
-      for student in students { expect lists(kim, student, "steady 0/1 push not tried") }
-      expect shows(kim, "Nobody is waiting") and not screen(kim).contains("Explain")
-    }
-
-    write_plan([just_push], started: 16m)
-    for student in students { expect lists(kim, student, "silent 0/1 push not tried") }
-    expect offers(kim, "Ann") and shows(kim, "Nothing submitted for 16 min")
-    expect shows(kim, "Explain to the room: push not tried for 4 students")
-    remove_file(plan_path)
-    expect shows(kim, "Nothing submitted for 30 min") and offers(kim, "Ann")
-  })
-}
-
-test "a student who signed in early begins at the start, or at an earlier submission"
-    with scenarios {
-  in_lab(() => {
-    write_plan([just_push], started: 12m)
-    for student in ["Ann", "Bob", "Cy", "Di"] { sign_in(student, ago: 40m) }
-    submit("Ann", "-push", ago: 1m)
-    for ago in [20m, 3m] { submit("Bob", "-push", ago) }
-    for ago in [6m, 4m, 2m] { submit("Cy", "-push", ago) }
-    submit("Di", "-push", ago: 22m)
-    kim = open_board()
-    expect lists(kim, "Ann", "steady 0/1 . push fails")
-    for (student, status, reason) in [
-      ("Bob", "stalled", "Nothing new from 2 tries in 20 min"),
-      ("Di", "silent", "Nothing submitted for 22 min"),
-      ("Cy", "stalled", "Nothing new from 3 tries in 12 min"),
-    ] {
-      expect offers(kim, student) and shows(kim, reason) and row_of(kim, student).contains(status)
-      visit_next(kim, student)
-    }
-
-    expect shows(kim, "Nobody is waiting")
   })
 }
 
