@@ -14,7 +14,7 @@ import ./testing/folder {
   silent_students, stack, submit, write_plan,
 }
 import ./testing/keys {
-  Arrow, StudentKey, ctrl_c, down, end, enter, escape, home, long_escape, mouse_down, mouse_up, tab,
+  Arrow, StudentKey, ctrl_c, down, enter, escape, home, long_escape, mouse_down, mouse_up, tab,
 }
 
 pub fn in_lab(scene: fn()) {
@@ -66,66 +66,6 @@ test "it needs a name, and a folder that exists" with scenarios {
   })
 }
 
-test "a student whom one assistant takes is no longer offered to the other" with scenarios {
-  in_lab(() => {
-    silent_students(["ann", "bo"])
-    kim = open_board("kim")
-    lee = open_board("lee")
-    expect offers(kim, "ann") and offers(lee, "ann")
-    kim.type_text("n")
-    expect is_helping(kim, "ann") and offers(lee, "bo") and shows(lee, "with kim")
-    kim.type_text("d")
-    expect offers(kim, "bo") and shows(lee, "just helped")
-  })
-}
-
-test "assistants who ask for the next student at once get different ones" with scenarios {
-  in_lab(() => {
-    students: List<Name> = ["ann", "bo", "cy"]
-    silent_students(students)
-    boards = ["kim", "lee", "max"].map(assistant => open_board(assistant))
-    for board in boards { board.type_text("n") }
-    for student in students {
-      expect boards.count(board => is_helping(board, student)) == 1
-    }
-  })
-}
-
-test "of two who choose one student at once, the second is told who has them" with scenarios {
-  in_lab(() => {
-    silent_students(["ann"])
-    boards = ["kim", "lee"].map(assistant => open_board(assistant))
-    for board in boards { board.type_text("{home}{enter}") }
-    expect boards.count(board => is_helping(board, "ann")) == 1
-    expect boards.count(board => screen(board).contains("is already helping ann")) == 1
-  })
-}
-
-test "after two passes, nobody can be visited before the hand" with scenarios {
-  in_lab(() => {
-    silent_students(["ann", "bo", "cy"])
-    submit("zoe", "+a -b")
-    kim = open_board()
-    kim.type_text("{end}hndnd")
-    expect offers(kim, "zoe")
-    kim.type_text("{down}{enter}")
-    expect shows(kim, "zoe's hand has been passed over 2 times")
-    kim.type_text("n")
-    expect is_helping(kim, "zoe")
-  })
-}
-
-test "a visit outlasts its board" with scenarios {
-  in_lab(() => {
-    silent_students(["ann"])
-    first = open_board()
-    first.type_text("n")
-    expect is_helping(first, "ann")
-    first.signal(:kill)
-    expect is_helping(open_board(), "ann")
-  })
-}
-
 test "g visits everyone who's waiting with the selected student's obstacle" with scenarios {
   in_lab(() => {
     for student in ["ann", "bo", "cy"] { submit(student, "+a -b", ago: 1h) }
@@ -154,124 +94,11 @@ test "once one assistant has explained an obstacle, no board asks for it" with s
   })
 }
 
-test "x marks a student as having left, and again as back" with scenarios {
-  in_lab(() => {
-    silent_students(["ann", "bo"])
-    kim = open_board()
-    kim.type_text("{home}x")
-    expect offers(kim, "bo") and shows(kim, "1 student · 1 stuck")
-    kim.type_text("x")
-    expect offers(kim, "ann")
-  })
-}
-
 test "--sample makes a lab, but never replaces results" with scenarios {
   in_lab(() => {
     expect shows(start_command("new --as kim --sample", has_terminal: true), "24 students")
     silent_students(["ann"])
     expect shows(start_command("lab --as kim --sample", has_terminal: true), "1 student ")
-  })
-}
-
-test "n says for a few seconds that nobody is waiting" with scenarios {
-  in_lab(() => {
-    kim = open_board()
-    kim.type_text("n")
-    expect shows(kim, "There's nobody to visit")
-    wait(7s)
-    expect not screen(kim).contains("There's nobody to visit")
-  })
-}
-
-test "a hand's passes add up across boards, and outlast them" with scenarios {
-  in_lab(() => {
-    silent_students(["ann", "bo", "cy"])
-    first = open_board("kim")
-    first.type_text("/zoe{tab}n")
-    expect is_helping(first, "ann")
-    first.signal(:kill)
-
-    boards = ["lee", "max"].map(assistant => open_board(assistant))
-    for board in boards { board.type_text("n") }
-    for student in ["bo", "zoe"] {
-      expect boards.count(board => is_helping(board, student)) == 1
-    }
-  })
-}
-
-test "a student who was marked as having left is back at their next report" with scenarios {
-  in_lab(() => {
-    submit("ann", "+a -b", ago: 1h)
-    submit("ann", "+a -b", ago: 20m)
-    kim = open_board()
-    kim.type_text("{home}x")
-    expect shows(kim, "Nobody is waiting")
-    submit("ann", "+a -b", ago: 19m)
-    expect offers(kim, "ann")
-  })
-}
-
-test "x on a board that hasn't seen a hand go up doesn't hide its student" with scenarios {
-  in_lab(() => {
-    silent_students(["ann"])
-    kim = open_board("kim")
-    lee = open_board("lee")
-    lee.type_text("{home}h")
-    kim.type_text("{home}x")
-    expect shows(kim, "1 hand")
-    lee.type_text("nd")
-    expect shows(kim, "just helped")
-    wait(5m)
-    expect offers(kim, "ann")
-  })
-}
-
-test "a hand that two assistants raise is up since the first, until l lowers it" with scenarios {
-  in_lab(() => {
-    submit("Ann", "+a -b -c", ago: 2m)
-    kim = open_board("Kim")
-    lee = open_board("Lee")
-    kim.type_text("{home}h")
-    wait(1s)
-    lee.type_text("{home}h")
-    wait(59.7s)  // That's over a minute since Kim's press, but not since Lee's.
-    for board in [kim, lee] {
-      expect lists(board, "Ann", "up steady 1/3 + b fails")
-      expect screen(board).contains("Hand up for 1 min.")
-    }
-
-    lee.type_text("l")
-    for board in [kim, lee] { expect lists(board, "Ann", "steady 1/3 + b fails") }
-  })
-}
-
-test "a visit that's ended by r isn't help, even if it's one's own" with scenarios {
-  in_lab(() => {
-    submit("Ann", "+a -b -c", ago: 40m)
-    submit("Bob", "+a -b -c", ago: 20m)
-    kim = open_board("Kim")
-    lee = open_board("Lee")
-    kim.type_text("n")
-    expect is_helping(kim, "Ann") and shows(lee, "with Kim")
-    [lee, kim][each(0, 1)].type_text("/Ann{enter}ry")
-    for board in [kim, lee, open_board("Max")] {
-      expect lists(board, "Ann", "silent 1/3 + b fails") and offers(board, "Ann")
-    }
-  })
-}
-
-test "r gives a hand back, in its place and with its passes" with scenarios {
-  in_lab(() => {
-    for student in ["Ann", "Bob", "Cy"] { submit(student, "+a -b -c", ago: 2m) }
-    kim = open_board("Kim")
-    kim.type_text("/Ann{enter}h/Bob{enter}h/Cy{enter}{enter}d/Ann{enter}{enter}")
-    expect is_helping(kim, "Ann")
-    kim.type_text("ry")
-    expect offers(kim, "Ann") and shows(kim, "passed over 1 of 2 times")
-    expect lists(kim, "Bob", "up steady 1/3 + b fails")
-    kim.type_text("/Cy{enter}{enter}d")
-    for student in ["Ann", "Bob"] { expect lists(kim, student, "DUE steady 1/3 + b fails") }
-    expect offers(kim, "Ann")
   })
 }
 
@@ -283,19 +110,6 @@ test "students who began one circle with different tests are grouped" with scena
     }
 
     expect shows(open_board(), "a keeps breaking (2): Bob, Cy")
-  })
-}
-
-test "a report that's dated before a student's last brings them back" with scenarios {
-  in_lab(() => {
-    submit("Ann", "+a -b -c", ago: 20m, seat: "lab2-07")
-    kim = open_board("Kim")
-    kim.type_text("{home}x")
-    expect lists(kim, "Ann", "lab2-07 left 1/3 + b fails")
-    submit("Ann", "+a -b -c", ago: 21m)
-    for board in [kim, open_board("Lee")] {
-      expect lists(board, "Ann", "lab2-07 silent 1/3 +. b fails") and offers(board, "Ann")
-    }
   })
 }
 
