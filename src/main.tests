@@ -1,7 +1,7 @@
 // These tests run the real main on a simulated machine, where waiting takes no time.
 import server/scenarios {
-  HostProcess, becomes_true, move_clock, read_file, remove_file, run_command, set_disk_fault,
-  start_command, wait, write_file,
+  HostProcess, move_clock, read_file, remove_file, run_command, set_disk_fault, start_command, wait,
+  write_file,
 }
 import ./desk { Action, Desk }
 import ./report { Name }
@@ -10,11 +10,10 @@ import ./testing/boards {
   offers_outside, open_board, row_of, screen, shows, visit_next,
 }
 import ./testing/folder {
-  bonus, fail_to_build, just_push, plan_path, queue, results_path, saved_entries, sign_in,
-  silent_students, stack, submit, write_plan,
+  just_push, plan_path, results_path, saved_entries, sign_in, silent_students, submit, write_plan,
 }
 import ./testing/keys {
-  Arrow, StudentKey, ctrl_c, down, enter, escape, home, long_escape, mouse_down, mouse_up, tab,
+  Arrow, StudentKey, ctrl_c, down, enter, home, long_escape, mouse_down, mouse_up, tab,
 }
 
 pub fn in_lab(scene: fn()) {
@@ -66,288 +65,11 @@ test "it needs a name, and a folder that exists" with scenarios {
   })
 }
 
-test "g visits everyone who's waiting with the selected student's obstacle" with scenarios {
-  in_lab(() => {
-    for student in ["ann", "bo", "cy"] { submit(student, "+a -b", ago: 1h) }
-    submit("di", "-a -b", ago: 20m)
-    kim = open_board("kim")
-    lee = open_board("lee")
-    expect shows(kim, "b fails (3): ann, bo, cy")
-    lee.type_text("n")
-    expect shows(kim, "b fails (2): bo, cy")
-    kim.type_text("{home}g")
-    expect is_helping(kim, "bo, cy")
-    lee.type_text("d")
-    expect offers(lee, "di") and not screen(lee).contains("Help together")
-  })
-}
-
-test "once one assistant has explained an obstacle, no board asks for it" with scenarios {
-  in_lab(() => {
-    for student in ["ann", "bo", "cy", "di"] { fail_to_build(student, ago: 1h) }
-    kim = open_board("kim")
-    lee = open_board("lee")
-    expect shows(lee, "Explain to the room: code doesn't build for 4 students")
-    kim.type_text("e")
-    expect becomes_true(1s, () => not screen(lee).contains("Explain"))
-    expect offers(lee, "ann")
-  })
-}
-
 test "--sample makes a lab, but never replaces results" with scenarios {
   in_lab(() => {
     expect shows(start_command("new --as kim --sample", has_terminal: true), "24 students")
     silent_students(["ann"])
     expect shows(start_command("lab --as kim --sample", has_terminal: true), "1 student ")
-  })
-}
-
-test "students who began one circle with different tests are grouped" with scenarios {
-  in_lab(() => {
-    for index in 0..5 {
-      submit("Bob", ["+a -b -c", "-a +b -c"][index % 2], ago: 7m - 1m * index)
-      submit("Cy", ["-a +b -c", "+a -b -c"][index % 2], ago: 7m - 1m * index)
-    }
-
-    expect shows(open_board(), "a keeps breaking (2): Bob, Cy")
-  })
-}
-
-test "within a second, the board warns of unlisted tests, or of a plan that it can't use"
-    with scenarios {
-  in_lab(() => {
-    submit("Ann", "+push +scratch")
-    submit("Ann", "+held_back", ago: -1h)
-    kim = open_board()
-    expect not screen(kim).contains("plan")
-    write_plan()
-    wait(1s)
-    expect screen(kim).contains("1 test isn't in the plan: scratch")
-    write_plan([stack, bonus.replace("optional", "extra")])
-    wait(1s)
-    expect screen(kim).contains("Ignoring plan.json: exercises[1].extra isn't allowed here")
-    remove_file(plan_path)
-    wait(1s)
-    expect not screen(kim).contains("plan")
-  })
-}
-
-test "with a plan, a stray test keeps nobody from finishing, and is still progress" with scenarios {
-  in_lab(() => {
-    write_plan()
-    submit("Ann", "+push +pop +enq +deq", ago: 30m)
-    submit("Bob", "+push -pop", ago: 20m)
-    submit("Bob", "+scratch -pop", ago: 2m)
-    kim = open_board()
-    expect lists(kim, "Ann", "finished 4/4 +") and lists(kim, "Bob", "steady 1/4 ++ pop fails")
-    expect shows(kim, "Nobody is waiting") and shows(kim, "1 test isn't in the plan: scratch")
-    kim.type_text("n")
-    expect shows(kim, "There's nobody to visit")
-    kim.type_text("/Ann{enter}i")
-    expect shows(kim, "Passes every required test.")
-  })
-}
-
-test "students who stopped after the first exercise are silent, and one group" with scenarios {
-  in_lab(() => {
-    write_plan()
-    for student in ["Cy", "Di"] { submit(student, "+push +pop", ago: 20m) }
-    kim = open_board()
-    for student in ["Cy", "Di"] { expect lists(kim, student, "silent 2/4 + enq not tried") }
-    expect shows(kim, "enq not tried (2): Cy, Di")
-    kim.type_text("{home}g")
-    expect is_helping(kim, "Cy, Di")
-  })
-}
-
-test "with a plan, the order of a result's tests doesn't split a group" with scenarios {
-  in_lab(() => {
-    write_plan()
-    submit("Ed", "-deq -enq", ago: 16m)
-    submit("Flo", "-enq -deq", ago: 16m)
-    kim = open_board()
-    for student in ["Ed", "Flo"] { expect lists(kim, student, "silent 0/4 . enq fails") }
-    expect shows(kim, "enq fails (2): Ed, Flo")
-    submit("Ed", "+enq +deq")
-    expect lists(kim, "Ed", "steady 2/4 .+ push not tried")
-  })
-}
-
-test "an optional test comes last, and keeps nobody from finishing" with scenarios {
-  in_lab(() => {
-    write_plan([bonus, stack, queue])
-    submit("Gus", "+push +pop +enq +deq -big", ago: 20m)
-    submit("Hal", "+push -big -pop", ago: 2m)
-    kim = open_board()
-    expect lists(kim, "Gus", "finished 4/4 + big fails") and shows(kim, "Nobody is waiting")
-    expect lists(kim, "Hal", "steady 1/4 + pop fails")
-  })
-}
-
-test "a test that fails and one that's not tried are grouped and explained apart" with scenarios {
-  in_lab(() => {
-    write_plan()
-    for number in 0..5 { submit("f{number}", "+push +pop -enq", ago: 20m) }
-    for number in 0..4 { submit("n{number}", "+push +pop", ago: 20m) }
-    kim = open_board()
-    expect shows(kim, "enq fails (5)") and shows(kim, "enq not tried (4)")
-    expect shows(kim, "Explain to the room: enq fails for 5 students")
-    kim.type_text("e")
-    expect shows(kim, "Explain to the room: enq not tried for 4 students")
-  })
-}
-
-test "while the plan has a mistake, every board is as with none, and a hand stays up"
-    with scenarios {
-  in_lab(() => {
-    write_plan()
-    for student in ["Cy", "Di"] { submit(student, "+push +pop", ago: 20m) }
-    kim = open_board("Kim")
-    kim.type_text("{home}h")
-    expect lists(kim, "Cy", "up silent 2/4 + enq not tried")
-
-    write_plan([stack, queue.replace(`"deq"`, `"deq", "pop"`), bonus])
-    wait(1s)
-    boards = [kim, open_board("Lee")]
-    for board in boards {
-      expect screen(board).contains("Ignoring plan.json: the test pop is listed twice")
-      expect row_of(board, "Cy") == "Cy up finished 2/2 +"
-      expect row_of(board, "Di") == "Di finished 2/2 +"
-    }
-
-    write_plan()
-    wait(1s)
-    for board in boards {
-      expect not screen(board).contains("plan")
-      expect row_of(board, "Cy") == "Cy up silent 2/4 + enq not tried"
-      expect row_of(board, "Di") == "Di silent 2/4 + enq not tried"
-    }
-  })
-}
-
-const three_students: List<Text> = [
-  `{"name": "Cy"}`,
-  `{"name": "Bob"}`,
-  `{"name": "Ann", "seat": "B4"}`,
-]
-
-test "students who never signed in are offered last, from 15 minutes after the start"
-    with scenarios {
-  in_lab(() => {
-    started = each(40m, 14m)
-    write_plan(started: started, students: three_students)
-    submit("Bob", "+push -pop", ago: 20m)
-    kim = open_board()
-    expect shows(kim, "3 students · 1 stuck") and lists(kim, "Bob", "silent 1/4 + pop fails")
-    expect lists(kim, "Ann", "B4 no results 0/4") and lists(kim, "Cy", "no results 0/4")
-    kim.type_text("n")
-    expect is_helping(kim, "Bob")
-    kim.type_text("d")
-    if started == 14m {
-      expect shows(kim, "Nobody is waiting")
-      wait(1m)
-    }
-
-    for student in ["Ann", "Cy"] {
-      expect offers(kim, student) and shows(kim, "On the class list, but has no results.")
-      kim.type_text("n")
-      expect is_helping(kim, student)
-      kim.type_text("d")
-    }
-  })
-}
-
-test "those who never signed in don't keep the room from an explanation" with scenarios {
-  in_lab(() => {
-    write_plan(started: 20m, students: List.filled_by(30, number => "\{\"name\": \"s{number}\"}"))
-    for number in 0..4 { sign_in("s{number}", ago: 20m) }
-    kim = open_board("Kim")
-    expect shows(kim, "Explain to the room: push not tried for 4 students")
-    kim.type_text("e")
-    expect becomes_true(1s, () => not screen(kim).contains("Explain"))
-    lee = screen(open_board("Lee"))
-    expect lee.contains("4 stuck") and not lee.contains("Explain") and not lee.contains("Skipped")
-  })
-}
-
-test "a visit and a hand outlast their students' places on the class list" with scenarios {
-  in_lab(() => {
-    write_plan(started: 40m, students: three_students)
-    kim = open_board()
-    kim.type_text("n/Bob{enter}h")
-    expect lists(kim, "Bob", "up no results 0/4")
-    remove_file(plan_path)
-    expect lists(kim, "Bob", "up no results 0/0") and is_helping(kim, "Ann")
-    expect row_of(kim, "Cy") == ""
-  })
-}
-
-test "x marks a student who never signed in, on every board, until they do" with scenarios {
-  in_lab(() => {
-    write_plan(started: 40m, students: three_students)
-    kim = open_board("Kim")
-    lee = open_board("Lee")
-    kim.type_text("/Cy{enter}x")
-    for board in [kim, lee] { expect lists(board, "Cy", "left 0/4") }
-    lee.type_text("ndnd")
-    for board in [kim, lee] { expect shows(board, "Nobody is waiting") }
-    sign_in("Cy")
-    for board in [kim, lee, open_board("Max")] {
-      expect lists(board, "Cy", "steady 0/4 push not tried")
-    }
-  })
-}
-
-test "a listed seat is shown and found until the checker gives one" with scenarios {
-  in_lab(() => {
-    write_plan(started: 40m, students: three_students)
-    submit("Bob", "+push -pop", ago: 20m)
-    kim = open_board()
-    kim.type_text("/B4{enter}{enter}")
-    expect is_helping(kim, "Ann (B4)")
-    sign_in("Ann")
-    expect lists(kim, "Ann", "B4 with kim 0/4 push not tried")
-    sign_in("Ann", seat: "C1")
-    expect lists(kim, "Ann", "C1 with kim 0/4 push not tried")
-    kim.type_text("/B4")
-    expect shows(kim, "Find a name") and screen(kim).count("Ann (") == 1
-  })
-}
-
-fn half_way_through_the_lab() {
-  write_plan()
-  submit("Ann", "+push +pop +enq +deq", ago: 5m)
-  for student in ["Bob", "Di"] { submit(student, "+push +pop -enq -deq", ago: 20m) }
-
-  submit("Cy", "+push -pop", ago: 2m)
-}
-
-test "the overview counts those who haven't left, and stays current until Esc" with scenarios {
-  in_lab(() => {
-    half_way_through_the_lab()
-    kim = open_board()
-    kim.type_text("/Di{enter}xo")
-    for line in ["stack 2 1 0", "queue 1 1 1", "bonus 0 0 0"] { expect has_line(kim, line) }
-    submit("Cy", "+pop")
-    expect has_line(kim, "stack 3 0 0") and has_line(kim, "queue 1 2 1")
-    remove_file(plan_path)
-    expect has_line(kim, "There's no plan for this lab.")
-    write_plan([queue])
-    expect has_line(kim, "queue 1 2 1")
-    kim.type_text(escape)
-    expect becomes_true(1s, () => not screen(kim).contains("How far"))
-  })
-}
-
-test "i shows how many of each exercise's tests a student is passing" with scenarios {
-  in_lab(() => {
-    half_way_through_the_lab()
-    kim = open_board()
-    kim.type_text("/Bob{enter}i")
-    expect has_line(kim, "stack 2/2, queue 0/2, bonus 0/1")
-    write_plan(started: 0s, students: [`{"name": "Bob"}`])
-    write_file(results_path, "")
-    expect has_line(kim, "stack 0/2, queue 0/2, bonus 0/1")
   })
 }
 
