@@ -1,9 +1,12 @@
 // These tests run the real main on a simulated machine, where waiting takes no time. They are about
 // starting and stopping, and end_to_end/ has a file for each other subject.
 import server/scenarios { read_file, remove_file, run_command, start_command, wait }
-import ./testing/boards { open_board, screen, shows }
+import ./testing/boards { highlighted, is_helping, open_board, screen, shows }
 import ./testing/folder { plan_path, results_path, silent_students, submit, write_plan }
 import ./testing/keys { ctrl_c }
+
+const show_cursor = "\x1b[?25h"
+const leave_full_screen = "\x1b[?1049l"
 
 pub fn in_lab(scene: fn()) {
   scenarios.run(main, autostart: false, files: [(results_path, "")], scene)
@@ -36,6 +39,22 @@ test "Ctrl-C isn't a success" with scenarios {
     board = open_board()
     board.type_text(ctrl_c)
     expect board.wait_for_exit(1s) == 130
+  })
+}
+
+test "SIGTERM puts the terminal back, and the visit goes on" with scenarios {
+  in_usual_lab(() => {
+    first = open_board("Kim")
+    first.type_text("n")
+    expect is_helping(first, "Ann")
+    seen = first.terminal_output().size
+    first.signal(:term)
+    expect first.wait_for_exit(5s) == 143
+    farewell = first.terminal_output()[seen..]
+    expect farewell.contains(show_cursor) and farewell.ends_with(leave_full_screen)
+
+    again = open_board("Kim")
+    expect is_helping(again, "Ann") and highlighted(again) is none
   })
 }
 

@@ -1,8 +1,10 @@
 // Students who are on the class list, but have no results.
 import server/scenarios { remove_file, wait }
 import /src/main { in_lab }
-import /src/testing/boards { is_helping, lists, offers, open_board, row_of, screen, shows }
-import /src/testing/folder { plan_path, sign_in, submit, write_plan }
+import /src/testing/boards {
+  is_helping, lists, offers, open_board, row_of, screen, shows, visit_next,
+}
+import /src/testing/folder { just_push, plan_path, sign_in, submit, write_plan }
 import /src/testing/keys { enter }
 
 const three_students: List<Text> = [
@@ -78,5 +80,17 @@ test "a listed seat is shown and found until the checker gives one" with scenari
     expect lists(kim, "Ann", "C1 with kim 0/4 push not tried")
     kim.type_text("/B4")
     expect shows(kim, "Find a name") and screen(kim).count("Ann (") == 1
+  })
+}
+
+test "a name that the checker spells another way is a second student" with scenarios {
+  in_lab(() => {
+    write_plan([just_push], started: 40m, students: [`{"name": "Ann", "seat": "C1"}`])
+    submit("ann", "-push", ago: 30m, seat: "C1")
+    kim = open_board()
+    expect shows(kim, "2 students · 1 stuck")
+    expect offers(kim, "ann") and lists(kim, "ann", "C1 silent 0/1 . push fails")
+    visit_next(kim, "ann")
+    expect offers(kim, "Ann") and shows(kim, "On the class list, but has no results.")
   })
 }

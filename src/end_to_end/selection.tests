@@ -1,11 +1,17 @@
 // Which student is highlighted, and so which one a key acts on.
-import server/scenarios { move_clock, set_disk_fault, wait }
+import server/scenarios { HostProcess, move_clock, set_disk_fault, wait }
 import /src/main { in_lab, in_usual_lab }
 import /src/testing/boards {
   highlighted, highlights, is_helping, lists, offers, open_board, row_of, screen, shows,
 }
 import /src/testing/folder { saved_entries, submit }
 import /src/testing/keys { down, enter, home, long_escape, tab }
+
+// Those of the students s00 to s99 whose rows are on the screen, from the top.
+fn names_shown(board: HostProcess) -> List<Text> {
+  names: List<Text> = screen(board).lines().filter_map(line => line.words().first())
+  names.filter(name => name.strip_prefix("s")?.to_int() is not none)
+}
 
 test "a new board has nobody selected, so the keys for a student do nothing" with scenarios {
   in_usual_lab(() => {
@@ -115,5 +121,21 @@ test "a row that goes for only a moment still ends its selection" with scenarios
     submit("Zed", "+push")
     kim.type_text("l")  // Her board hasn't yet read that result.
     expect lists(kim, "Zed", "finished 1/1 +") and highlighted(kim) is none
+  })
+}
+
+test "a long table scrolls to the student whom n took, and Home goes back to its top"
+    with scenarios {
+  in_lab(() => {
+    for number in 0..40 {
+      submit("s{number.zero_pad(2)}", "-push", ago: 80m - 1m * number)
+    }
+
+    kim = open_board("Kim")
+    kim.type_text("n")
+    expect is_helping(kim, "s00") and highlights(kim, "s00")
+    expect names_shown(kim).last() == "s00" and not names_shown(kim).has("s01")
+    kim.type_text("d{home}")
+    expect highlights(kim, "s01") and names_shown(kim).first() == "s01"
   })
 }

@@ -35,6 +35,28 @@ test "two runs that regain everything end a circle, which isn't progress" with s
   })
 }
 
+test "a circle that falls silent keeps its obstacle, and loses its head start" with scenarios {
+  in_lab(() => {
+    for ago in [17m, 15m] { submit("Ann", "+a -b", ago) }
+    for ago in [16m, 14m] { submit("Ann", "-a +b", ago) }
+    submit("Bob", "-a -b", ago: 20m)
+    kim = open_board()
+    expect lists(kim, "Ann", "circling 1/2 ++xx a keeps breaking") and offers(kim, "Ann")
+    wait(1m)
+    expect lists(kim, "Ann", "silent 1/2 ++xx a keeps breaking") and offers(kim, "Bob")
+  })
+}
+
+test "passing a test whose name changes on each run is always progress" with scenarios {
+  in_lab(() => {
+    write_plan([just_push])
+    for index, ago in [30m, 20m, 10m, 1m] { submit("Ann", "+fuzz{index + 1} -push", ago) }
+    kim = open_board()
+    expect lists(kim, "Ann", "steady 0/1 ++++ push fails") and shows(kim, "Nobody is waiting")
+    expect shows(kim, "4 tests aren't in the plan; the first is fuzz1")
+  })
+}
+
 test "students who signed in early aren't silent until 15 minutes after the start" with scenarios {
   in_lab(() => {
     students: List<Name> = ["Ann", "Bob", "Cy", "Di"]

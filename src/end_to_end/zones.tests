@@ -4,8 +4,8 @@ import server/scenarios { read_file, run_command, wait }
 import /src/main { in_lab, in_usual_lab }
 import /src/report { Name }
 import /src/testing/boards {
-  has_line, highlights, is_helping, lists, offers, offers_inside, offers_outside, open_board,
-  screen, shows, visit_next,
+  has_line, highlighted, highlights, is_helping, lists, offers, offers_inside, offers_outside,
+  open_board, screen, shows, visit_next,
 }
 import /src/testing/folder { just_push, sign_in, submit, write_plan }
 import /src/testing/keys { enter }
@@ -158,5 +158,22 @@ test "a blank seat is as if it were left out" with scenarios {
 
     lee = open_board("Lee", zone: "Z")
     expect offers_inside(lee, "Di") and has_line(lee, "Di")
+  })
+}
+
+test "two boards with one name share a visit, but not a zone or a selection" with scenarios {
+  in_usual_lab(() => {
+    first = open_board("Kim", zone: "A")
+    second = open_board("Kim", zone: "B")
+    expect offers_inside(first, "Bob") and offers_inside(second, "Cy")
+    first.type_text("n")
+    expect is_helping(first, "Bob") and is_helping(second, "Bob")
+    expect highlighted(first) == "Bob" and highlighted(second) is none
+    second.type_text("d")
+    for board in [first, second] {
+      expect lists(board, "Bob", "A2 just helped 0/1 . push fails")
+    }
+
+    expect offers_outside(first, "Ann") and offers_inside(second, "Cy")
   })
 }
