@@ -1,6 +1,6 @@
 import ./desk { Action, Departure }
 import ./report { Report }
-import ./testing/samples { act, minute, plan_of, report_of, roster_of }
+import ./testing/samples { act, mark_left, minute, plan_of, plan_with_seats, report_of, roster_of }
 import ./wording
 
 const circle = "Ab aB Ab aB"
@@ -59,11 +59,19 @@ test "greater needs go ahead of a hand twice, and no more" {
   expect visited == ["bo", "cy", "ann", "di"]
 }
 
-test "a student who has left isn't offered until there's a sign of them" {
+// The mark that x wrote before marks counted a student's reports.
+fn mark_as_in_an_older_log(edit desk: Desk, student: Name, last_seen: Moment) {
+  act(edit desk, "kim", :mark_left(Departure { student, last_seen }), at_minute: 20)
+}
+
+test "in a new log or an older one, a student who has left isn't offered until there's a sign of them" {
   var roster = roster_of([("ann", "a")]), desk = Desk.new()
-  older = Departure { student: "ann", last_seen: minute(1) }
-  departure = each(older, Departure.of("ann", roster.tracks["ann"]))
-  act(edit desk, "kim", :mark_left(departure), at_minute: 20)
+  if each(true, false) {
+    mark_left(edit desk, "ann", roster, at_minute: 20)
+  } else {
+    mark_as_in_an_older_log(edit desk, "ann", last_seen: minute(1))
+  }
+
   expect queue_at(30, roster, desk).is_empty()
   match each("report", "key", "hand") {
     "report" => roster.add([report_of("ann", 30, "a")], minute(30))
@@ -74,6 +82,13 @@ test "a student who has left isn't offered until there's a sign of them" {
   }
 
   expect queue_at(30, roster, desk) == ["ann"]
+}
+
+test "in an older log, a report that's dated before a student left doesn't bring them back" {
+  var roster = roster_of([("ann", "a a")]), desk = Desk.new()
+  mark_as_in_an_older_log(edit desk, "ann", last_seen: minute(2))
+  roster.add([report_of("ann", 1, "a")], minute(30))
+  expect Board.of(roster, none, desk, minute(30)).others[0].standing == :left
 }
 
 type Student = ann | bo | cy | di | zoe
@@ -139,22 +154,10 @@ test "equal needs go by name, whoever came first" {
     == ["ann", "bo", "cy"]
 }
 
-test "in an older log, a report that's dated before a student left doesn't bring them back" {
-  var roster = roster_of([("ann", "a a")]), desk = Desk.new()
-  act(
-    edit desk,
-    "kim",
-    :mark_left(Departure { student: "ann", last_seen: minute(2) }),
-    at_minute: 20,
-  )
-  roster.add([report_of("ann", 1, "a")], minute(30))
-  expect Board.of(roster, none, desk, minute(30)).others[0].standing == :left
-}
-
 test "those who aren't waiting are listed by how soon they may be" {
   roster = roster_of([("ann", ""), ("bo", "AB"), ("cy", "a a a a a a A"), ("di", ""), ("ed", "")])
   var desk = Desk.new()
-  act(edit desk, "kim", :mark_left(Departure { student: "ann", last_seen: minute(0) }))
+  mark_left(edit desk, "ann", roster)
   act(edit desk, "kim", :start(["di"]))
   act(edit desk, "kim", :end(desk.visits["di"]), at_minute: 19)
   act(edit desk, "kim", :start(["ed"]), at_minute: 19)
@@ -216,7 +219,7 @@ test "a report that's held back isn't a result" {
 fn seated(students: [(Name, Text?)]) -> Roster {
   var roster = Roster.new()
   for index, (student, seat) in students {
-    roster.add([Report { ..report_of(student, index, ""), seat }], minute(index))
+    roster.add([report_of(student, index, "", seat)], minute(index))
   }
 
   roster
@@ -286,8 +289,7 @@ test "whatever is done, the next is the best of the visits that the desk would a
 ) {
   seats = Map.of_pairs([("ann", "c"), ("bo", "a"), ("cy", "b"), ("di", "c"), ("zoe", "a")])
   roster = seated([("ann", "c1"), ("bo", "a1"), ("cy", "b1")])
-  students = [plan.Student { name: "di", seat: "c2" }, plan.Student { name: "zoe", seat: "a2" }]
-  listed = Plan.of(plan.Draft { exercises: plan_of("a").exercises, starts: minute(0), students })
+  listed = plan_with_seats("a", [("di", "c2"), ("zoe", "a2")])
   var desk = Desk.new(), now = 20
   for step in steps.first_items(25) {
     {
@@ -340,14 +342,13 @@ test "a student sits in the last real seat that was given, and is in just that s
   listed: Given,
   reports: List<(Given, Results)>,
 ) {
-  students = [plan.Student { name: "ann", seat: listed.seat }]
-  given = Plan.of(plan.Draft { exercises: plan_of("a").exercises, starts: minute(0), students })
+  given = plan_with_seats("a", [("ann", listed.seat)])
   var roster = Roster.new(), real = if listed.is_real { listed } else { Given.nothing }
   for index in 0..=min(reports.size, 8) {
     if index > 0 {
       (seat, results) = reports[index - 1]
-      report = report_of("ann", index, ["", "!", "a"][Int(results)])
-      roster.add([Report { ..report, seat: seat.seat }], minute(index))
+      report = report_of("ann", index, ["", "!", "a"][Int(results)], seat.seat)
+      roster.add([report], minute(index))
       if seat.is_real { real = seat }
     }
 

@@ -1,4 +1,4 @@
-import ./testing/samples { act, minute }
+import ./testing/samples { act, minute, track_of }
 
 const kims_visit = Visit { assistant: "kim", since: Moment.epoch() }
 
@@ -85,7 +85,7 @@ test "a visit lowers the hand, which can't go up again until the visit is over" 
 
 test "a student can't be marked as gone with a hand up or in a visit, and a visit brings them back" {
   var desk = Desk.new()
-  has_gone = Action.mark_left(Departure { student: "ann", last_seen: minute(0) })
+  has_gone = Action.mark_left(Departure.of("ann", track_of([])))
   act(edit desk, "kim", :raise_hand("ann"))
   expect act(edit desk, "lee", has_gone) fails Refusal.hand_is_up("ann")
   act(edit desk, "kim", :start(["ann"]))

@@ -1,6 +1,6 @@
 import ./board { Board }
-import ./desk { Departure, Desk }
-import ./testing/samples { act, minute, plan_of, roster_of }
+import ./desk { Desk }
+import ./testing/samples { act, mark_left, minute, plan_of, roster_of }
 
 // For z, ab and c, in that order: who has passed it, who's on it, and who's stuck on it.
 fn counts(students: [(Name, Str)], desk: Desk = Desk.new()) -> List<(Int, Int, Int)> {
@@ -29,8 +29,9 @@ test "a student who has finished can be on an optional exercise, but isn't stuck
 }
 
 test "a student who's being helped is counted, and one who has left isn't" {
+  students: List<(Name, Str)> = [("ann", "AB"), ("bo", "AB")]
   var desk = Desk.new()
   act(edit desk, "kim", :start(["ann"]))
-  act(edit desk, "kim", :mark_left(Departure { student: "bo", last_seen: minute(1) }))
-  expect counts([("ann", "AB"), ("bo", "AB")], desk) == [(0, 0, 0), (1, 0, 0), (0, 1, 1)]
+  mark_left(edit desk, "bo", roster_of(students))
+  expect counts(students, desk) == [(0, 0, 0), (1, 0, 0), (0, 1, 1)]
 }

@@ -1,16 +1,21 @@
 import ./board { Board }
-import ./desk { Action, Departure, Desk }
+import ./desk { Action, Desk }
 import ./report { Name }
-import ./testing/samples { act, minute, plan_of, roster_of }
+import ./roster { Roster }
+import ./testing/samples { act, mark_left, minute, plan_of, roster_of }
 
 // Each pair is a number of students, and what each of them submitted as the lab began.
-fn topic_at(at_minute: Int, crowds: [(Int, Str)], desk: Desk = Desk.new()) -> Obstacle? {
+fn roster_with(crowds: [(Int, Str)]) -> Roster {
   var students = List<(Name, Str)>()
   for (count, submissions) in crowds {
     for _ in 0..count { students.push(("s{students.size}", submissions)) }
   }
 
-  board = Board.of(roster_of(students), none, desk, minute(at_minute))
+  roster_of(students)
+}
+
+fn topic_at(at_minute: Int, crowds: [(Int, Str)], desk: Desk = Desk.new()) -> Obstacle? {
+  board = Board.of(roster_with(crowds), none, desk, minute(at_minute))
   topic(board.queue + board.others, desk.explained, minute(at_minute))?.obstacle
 }
 
@@ -39,11 +44,15 @@ test "visiting some of them doesn't make the obstacle less common" {
   expect topic_at(30, [(4, "Ab")], desk) == :cannot_pass("b")
 }
 
-test "a student who has left counts neither as stuck nor as working" {
+fn topic_once_s0_has_left(crowds: [(Int, Str)]) -> Obstacle? {
   var desk = Desk.new()
-  act(edit desk, "kim", :mark_left(Departure { student: "s0", last_seen: minute(1) }))
-  expect topic_at(30, [(4, "Ab")], desk) is none
-  expect topic_at(30, [(13, ""), (4, "Ab")], desk) == :cannot_pass("b")
+  mark_left(edit desk, "s0", roster_with(crowds))
+  topic_at(30, crowds, desk)
+}
+
+test "a student who has left counts neither as stuck nor as working" {
+  expect topic_once_s0_has_left([(4, "Ab")]) is none
+  expect topic_once_s0_has_left([(13, ""), (4, "Ab")]) == :cannot_pass("b")
 }
 
 test "students with no results count only while their hands are up or they're being helped" {

@@ -1,12 +1,10 @@
 import ./board { Board }
-import ./desk { Departure, Desk }
-import ./plan { Draft, Plan }
-import ./report { Report }
-import ./testing/samples { act, minute, plan_of, report_of, roster_of }
+import ./desk { Desk }
+import ./testing/samples { mark_left, minute, plan_with_seats, report_of, roster_of }
 
 fn find(query: Str) -> Name? {
   var roster = roster_of([("Joanna", ""), ("anna", ""), ("Ann", ""), ("ann", ""), ("Émile", "")])
-  roster.add([Report { ..report_of("bo", 0, ""), seat: "B4" }], minute(0))
+  roster.add([report_of("bo", 0, "", seat: "B4")], minute(0))
   best_match(query, Board.of(roster, none, Desk.new(), minute(0)).others, roster)
 }
 
@@ -21,9 +19,9 @@ test "nothing else finds anyone" { expect find("zoe") is none and find("") is no
 
 test "a seat finds the student who's in it, and not one who has left it" {
   var roster = Roster.new(), desk = Desk.new()
-  roster.add([Report { ..report_of("ann", 0, ""), seat: "B4" }], minute(0))
-  act(edit desk, "kim", :mark_left(Departure { student: "ann", last_seen: minute(0) }))
-  roster.add([Report { ..report_of("zoe", 5, ""), seat: "B4" }], minute(5))
+  roster.add([report_of("ann", 0, "", seat: "B4")], minute(0))
+  mark_left(edit desk, "ann", roster)
+  roster.add([report_of("zoe", 5, "", seat: "B4")], minute(5))
   expect best_match("b4", Board.of(roster, none, desk, minute(5)).others, roster) == "zoe"
 }
 
@@ -36,16 +34,12 @@ test "a seat finds whoever last used it and hasn't moved or left" (moves: List<M
   for index, move in moves.first_items(12) {
     match move {
       :sit(student, seat) => {
-        roster.add(
-          [Report { ..report_of(student.name, index, ""), seat: seat.name }],
-          minute(index),
-        )
+        roster.add([report_of(student.name, index, "", seat: seat.name)], minute(index))
         present.retain(((other, _)) => other != student)
         present.push((student, seat))
       }
       :leave(student) => {
-        last_seen = roster.tracks.get(student.name)?.last_seen else continue
-        act(edit desk, "kim", :mark_left(Departure { student: student.name, last_seen }))
+        mark_left(edit desk, student.name, roster)
         present.retain(((other, _)) => other != student)
       }
     }
@@ -59,12 +53,11 @@ test "a seat finds whoever last used it and hasn't moved or left" (moves: List<M
 }
 
 test "a listed seat finds its student, unless somebody has been seen in it" {
-  students = [plan.Student { name: "zoe", seat: "B4" }]
-  listed = Plan.of(Draft { exercises: plan_of("a").exercises, starts: minute(0), students })
+  listed = plan_with_seats("a", [("zoe", "B4")])
   var roster = Roster.new(), desk = Desk.new()
   expect best_match("b4", Board.of(roster, listed, desk, minute(0)).others, roster) == "zoe"
-  roster.add([Report { ..report_of("ann", -1, ""), seat: "B4" }], minute(0))
+  roster.add([report_of("ann", -1, "", seat: "B4")], minute(0))
   expect best_match("b4", Board.of(roster, listed, desk, minute(0)).others, roster) == "ann"
-  act(edit desk, "kim", :mark_left(Departure.of("ann", roster.tracks["ann"])))
+  mark_left(edit desk, "ann", roster)
   expect best_match("b4", Board.of(roster, listed, desk, minute(0)).others, roster) == "zoe"
 }

@@ -42,9 +42,9 @@ test "two runs that leave everything passing clear a circle's breaks, but not a 
 
 test "a seat is kept until another is given" {
   var track = Track.new(minute(0))
-  track.record(Report { ..report_of("ann", 0, ""), seat: "B4" })
+  track.record(report_of("ann", 0, "", seat: "B4"))
   track.record(report_of("ann", 1, "a"))
   expect track.seat == "B4"
-  track.record(Report { ..report_of("ann", 2, "a"), seat: "C1" })
+  track.record(report_of("ann", 2, "a", seat: "C1"))
   expect track.seat == "C1"
 }

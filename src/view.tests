@@ -5,7 +5,7 @@ import ./report { Report }
 import ./testing/keys {
   Key, down, end, enter, escape, home, mouse_down, page_down, page_up, tab, up, wheel_down,
 }
-import ./testing/samples { act, minute, plan_of, report_of, roster_of }
+import ./testing/samples { act, minute, plan_of, plan_with_seats, report_of, roster_of }
 
 // Kim's board, 20 minutes into a lab.
 type Rig {
@@ -316,7 +316,7 @@ test "after x, a student is back just while a report counts that didn't then" (
 test "at 80 columns, two seats in one room can be told apart" {
   var rig = Rig.new()
   for (student, seat) in [("ann", "lab2-07"), ("bo", "lab2-31")] {
-    rig.roster.add([Report { ..report_of(student, 10, ""), seat }], minute(10))
+    rig.roster.add([report_of(student, 10, "", seat)], minute(10))
   }
 
   expect rig.lines().has("ann lab2-07 circling 1/2 ++xx.. a keeps breaking")
@@ -339,8 +339,8 @@ test "any seat of up to 10 characters is shown whole, however long the other cel
   long: Name = "z{"x".repeat(90)}"
   rig.roster.add(
     [
-      Report { ..report_of("cy", 10, ""), seat },
-      Report { ..report_of(long, 10, "a"), seat: long, failed: [long] },
+      report_of("cy", 10, "", seat),
+      Report { ..report_of(long, 10, "a", seat: long), failed: [long] },
     ],
     minute(10),
   )
@@ -379,9 +379,8 @@ test "whatever keys are pressed, each student on the class list has one row" (
 }
 
 test "a listed seat of 10 characters is shown whole" {
-  students = [plan.Student { name: "zoe", seat: "lab2-row07" }]
   var rig = Rig.new()
-  rig.plan = Plan.of(Draft { exercises: plan_of("ab").exercises, starts: minute(0), students })
+  rig.plan = plan_with_seats("ab", [("zoe", "lab2-row07")])
   expect rig.lines().has("zoe lab2-row07 no results 0/2")
 }
 
@@ -436,7 +435,7 @@ test "a zone that doesn't fit beside the counts has a line of its own" {
 test "no zone or name is so long that it hides the students, or the words outside your zone" {
   var rig = Rig.new()
   rig.zone = Zone.read("A,".repeat(1000) + "B")
-  rig.roster.add([Report { ..report_of("z{"x".repeat(90)}", -60, ""), seat: "C1" }], minute(20))
+  rig.roster.add([report_of("z{"x".repeat(90)}", -60, "", seat: "C1")], minute(20))
   act(edit rig.desk, "lee", :start(["ann", "bo", "di"]))
   expect rig.lines()
     .any(line => line.starts_with("│ zxx") and line.ends_with("outside your zone │"))
@@ -462,7 +461,7 @@ test "until somebody is selected the table is the same, at any size, but for the
   students: u8,
 ) {
   var rig = crowded_rig(students)
-  rig.roster.add([Report { ..report_of("z{"x".repeat(90)}", 1, "aBc"), seat: "室7" }], minute(1))
+  rig.roster.add([report_of("z{"x".repeat(90)}", 1, "aBc", seat: "室7")], minute(1))
   rig.session.resize((80 + Int(columns), 12 + Int(rows)))
   expect rig.selected() == ""
   before = rig.press("").text()
