@@ -1,5 +1,6 @@
 import ./desk { Action, Departure }
 import ./report { Report }
+import ./testing/moves { Move, pay_a_visit }
 import ./testing/samples { act, mark_left, minute, plan_of, plan_with_seats, report_of, roster_of }
 import ./wording
 
@@ -91,29 +92,14 @@ test "in an older log, a report that's dated before a student left doesn't bring
   expect Board.of(roster, none, desk, minute(30)).others[0].standing == :left
 }
 
-type Student = ann | bo | cy | di | zoe
-type Assistant = kim | lee | max
-type Move = raise(Student) | visit(Assistant, Student) | finish(Assistant) | wait
-
 test "whatever is done, each student is listed once, and the first can be visited" (
   moves: List<Move>,
 ) {
   roster = roster_of([("ann", ""), ("bo", stall), ("cy", circle), ("di", "AB")])
   var desk = Desk.new(), now = 10
   for move in moves {
-    {
-      match move {
-        :raise(student) => act(edit desk, "kim", :raise_hand(student.name), now)
-        :visit(assistant, student) => act(edit desk, assistant.name, :start([student.name]), now)
-        :finish(assistant) => if desk.visit_by(assistant.name) is some(visit) {
-          act(edit desk, assistant.name, :end(visit), now)
-        }
-        :wait => now += 4
-      }
-    } catch _ {
-      continue
-    }
-
+    move.make(edit desk, now)
+    if move is :wait { now += 4 }
     board = Board.of(roster, none, desk, minute(now))
     queue = board.queue.map(row => row.student)
     listed = queue + board.others.map(row => row.student)
@@ -244,11 +230,6 @@ test "in a zone, a student with no results is after the whole room, unless their
   expect next_in("A", roster, desk, plan) == "bo"
 }
 
-fn pay_a_visit(edit desk: Desk, student: Name) {
-  act(edit desk, "max", :start([student]))
-  act(edit desk, "max", :end(desk.visits[student]))
-}
-
 test "a zone passes over a hand elsewhere twice, and no more" {
   roster = seated([("ann", "C1"), ("bo", "A1"), ("cy", "A2"), ("di", "A3")])
   var desk = Desk.new(), visited = List<Name>()
@@ -281,34 +262,18 @@ test "an earlier hand in the zone goes before one that's due, since that isn't a
 }
 
 type Area = a | b | c
-type Step = raise(Student) | visit(Student) | start(Student) | call_off | wait
 
 test "whatever is done, the next is the best of the visits that the desk would allow" (
-  steps: List<Step>,
+  moves: List<Move>,
   area: Area,
 ) {
   seats = Map.of_pairs([("ann", "c"), ("bo", "a"), ("cy", "b"), ("di", "c"), ("zoe", "a")])
   roster = seated([("ann", "c1"), ("bo", "a1"), ("cy", "b1")])
   listed = plan_with_seats("a", [("di", "c2"), ("zoe", "a2")])
   var desk = Desk.new(), now = 20
-  for step in steps.first_items(25) {
-    {
-      match step {
-        :raise(student) => act(edit desk, "kim", :raise_hand(student.name), now)
-        :visit(student) => {
-          act(edit desk, "max", :start([student.name]), now)
-          act(edit desk, "max", :end(desk.visits[student.name]), now)
-        }
-        :start(student) => act(edit desk, "lee", :start([student.name]), now)
-        :call_off => if desk.visit_by("lee") is some(visit) {
-          act(edit desk, "lee", :call_off(visit), now)
-        }
-        :wait => now += 4
-      }
-    } catch _ {
-      continue
-    }
-
+  for move in moves.first_items(35) {
+    move.make(edit desk, now)
+    if move is :wait { now += 4 }
     board = Board.of(roster, listed, desk, minute(now))
     var allowed = board.queue.map(row => row.student).filter(student => can_visit(desk, student))
     allowed.sort_by(student => {

@@ -1,10 +1,10 @@
 // A Session runs the view with no terminal.
-import ./desk { Action }
 import ./plan { Draft }
 import ./report { Report }
 import ./testing/keys {
   Key, down, end, enter, escape, home, mouse_down, page_down, page_up, tab, up, wheel_down,
 }
+import ./testing/moves { Assistant, Move, Student }
 import ./testing/samples { act, minute, plan_of, plan_with_seats, report_of, roster_of }
 
 // Kim's board, 20 minutes into a lab.
@@ -230,35 +230,21 @@ test "whatever keys are pressed, a hand comes down just at l or a visit" (keys: 
   }
 }
 
-type Student = ann | bo | cy | di
-type Assistant = kim | lee
-type Move = raise(Student) | lower(Student) | visit(Assistant, Student, Student) | finish(Assistant)
-
-fn Desk.make(edit self, move: Move, at_minute: Int) {
-  (assistant, action) = match move {
-    :raise(student) => (Assistant.kim, Action.raise_hand(student.name))
-    :lower(student) => (Assistant.kim, Action.lower_hand(student.name))
-    :visit(assistant, first, second) => (assistant, Action.start([first.name, second.name]))
-    :finish(assistant) => (assistant, Action.end(@visit_by(assistant.name) else return))
-  }
-
-  act(edit self, assistant.name, action, at_minute) catch _ {}
-}
-
 test "whatever came before, r puts its students' rows back as they were, and no other" (
   moves: List<Move>,
 ) {
   var rig = Rig.new(), before_visit = Map<Name, Row>()
+  rig.roster.add([report_of("zoe", 0, "")], minute(0))
   for index, move in moves.first_items(18) {
     for student, row in rig.rows() {
       if not rig.desk.visits.has(student) { before_visit[student] = row }
     }
 
-    rig.desk.make(move, at_minute: index)
+    move.make(edit rig.desk, at_minute: index)
   }
 
   var expected = rig.rows()
-  visit = rig.desk.visit_by(each("kim", "lee")) else return
+  visit = rig.desk.visit_by(each(Assistant.all).name) else return
   students = rig.desk.students_in(visit)
   for student in students { expected[student] = before_visit[student] }
   _ = rig.press("/{students[0]}{enter}")
@@ -366,7 +352,7 @@ test "whatever keys are pressed, each student on the class list has one row" (
   keys: List<Key>,
   listed: Set<Student>,
 ) {
-  names = listed.map(student => Name(student.name)) + ["zoe"]
+  names = listed.union(Set.of([Student.zoe])).map(student => Name(student.name))
   var rig = Rig { roster: roster_of([("ann", "Ab"), ("bo", "")]), plan: plan_of("ab", names) }
   _ = rig.press(home)
   for key in keys.first_items(12) {
