@@ -184,9 +184,9 @@ running out of memory.
   just been helped and have no hand up. It has nobody else, and nobody twice.
 - Hands that are DUE come first, in the order that they were raised. Those with no results and no hand come
   last, by name.
-- The rest go by a score of how long they've waited. A hand scores at least 20 minutes plus the time that it
-  has been up. A stuck student scores at least their time without progress, or the time since their last
-  visit. Nothing proves that a score isn't too high, so who goes first among these is only tested.
+- The rest go by their need, a measure of how long they've waited. A hand counts as at least 20 minutes plus the time that it
+  has been up. A stuck student's need is at least their time without progress, or the time since their last
+  visit. Nothing proves that a need isn't too high, so who goes first among these is only tested.
 - Whenever somebody is waiting, `n` chooses one of them, whatever the zone, and no rule refuses that visit to an
   assistant who's free. `d` ends the assistant's own visit.
 - With no zone, `n` chooses the first in the queue. With one, it chooses the first who's in the zone, if there is
@@ -206,7 +206,7 @@ running out of memory.
   list's seats.
 - The locking that has each action judged against the latest log, with several boards at once, and with
   a failure at each call of the disk. It hasn't been tried on a network file system.
-- The exact size of each score, ties in the queue, the order of the groups and of the other rows, and
+- The exact size of each need, ties in the queue, the order of the groups and of the other rows, and
   the order of failing tests after the latest run's first.
 - The screen, its warnings, the search and the keys. That includes which student a key acts on, which students
   are considered for the groups and the banner, that only `l` lowers a hand, that `r` calls a visit off, and

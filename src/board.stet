@@ -53,7 +53,7 @@ pub fn tests_to_pass(roster: Roster, plan: Plan?) -> read Set<Name> {
 }
 
 // How many of the tests that it takes to finish the student is passing, and how many there are.
-pub fn score(student: Name, roster: Roster, plan: Plan?) -> (Int, Int) {
+pub fn count_tests(student: Name, roster: Roster, plan: Plan?) -> (Int, Int) {
   // With a plan, only the required tests count.
   claim if plan is some(given) {
     track = roster.tracks.get(student)
@@ -427,7 +427,7 @@ pub proof fn others_change_nothing(
   require first.now == second.now, first.histories.get(student) == second.histories.get(student)
 
   claim row_for(student, first, plan, desk, now) == row_for(student, second, plan, desk, now)
-  claim score(student, first, plan) == score(student, second, plan)
+  claim count_tests(student, first, plan) == count_tests(student, second, plan)
 }
 
 // **If I've only signed in, I'm stuck just from 15 minutes after the later of that and the start.**

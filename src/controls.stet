@@ -14,8 +14,8 @@ pub data Cursor {
   selected: Name? = none,
   // What's typed in the search dialog, while that's open.
   query: Text? = none,
-  // The visit that the assistant is being asked whether to end.
-  releasing: Visit? = none,
+  // The visit that the assistant is being asked whether to call off.
+  calling_off: Visit? = none,
   // The student whose details are open.
   inspecting: Name? = none,
   // The position of the selected exercise, while the overview is open.
@@ -70,7 +70,7 @@ pub fn room_key(edit cursor: Cursor, topic: Obstacle) {
 pub fn student_keys(edit cursor: Cursor, row: Row, queue: [Row], is_visiting: Bool) {
   if ui.is_pressed(:char('i'), help: "info") { cursor.inspecting = row.student }
   if row.standing is :being_helped(visit) {
-    if ui.is_pressed(:char('r'), help: "release") { cursor.releasing = visit }
+    if ui.is_pressed(:char('r'), help: "release") { cursor.calling_off = visit }
     return
   }
 

@@ -17,27 +17,33 @@ pub table Condition | is_stuck: Bool {
 
 claim every each: Condition { each.is_stuck == (each is :circling | :stalled | :silent) }
 
-// Students with equal obstacles have the same difficulty.
+// What's in a student's way. Those with equal obstacles can be helped together.
 pub type Obstacle = keeps_breaking(Name) | cannot_pass(Name) | cannot_build | not_tried(Name)
 
-// `lab_tests` is the tests that it takes to finish, and `starts` is the plan's start.
-pub fn condition(track: Track, lab_tests: Set<Name>, starts: Moment?, now: Moment) -> Condition {
+// `starts` is the plan's start.
+pub fn condition(
+  track: Track,
+  tests_to_pass: Set<Name>,
+  starts: Moment?,
+  now: Moment,
+) -> Condition {
   // **Nobody is overlooked** after a quarter of an hour without progress, however they spent it.
   claim if now - track.without_progress_since(starts) >= 15m {
     result.is_stuck or result is :finished
   }
 
   claim if result is :finished {
-    lab_tests.size > 0
-      and every name in lab_tests { track.ever_passed.has(name) and not track.failing.has(name) }
+    tests_to_pass.size > 0 and every name in tests_to_pass {
+      track.ever_passed.has(name) and not track.failing.has(name)
+    }
   }
 
   // Nobody is called stuck while their latest submission is recent progress.
   claim if track.tries == 0 and now - track.last_progress < 15m { not result.is_stuck }
 
   // The status is the first that fits, as in README.md's table.
-  claim (result is :finished) == passes_everything(track, lab_tests)
-  claim if not passes_everything(track, lab_tests) {
+  claim (result is :finished) == passes_everything(track, tests_to_pass)
+  claim if not passes_everything(track, tests_to_pass) {
     waited = now - track.without_progress_since(starts)
     result
       == if now - track.silent_since(starts) >= 15m {
@@ -52,7 +58,7 @@ pub fn condition(track: Track, lab_tests: Set<Name>, starts: Moment?, now: Momen
   }
 
   without_progress = now - track.without_progress_since(starts)
-  if has_finished(track, lab_tests) { return :finished }
+  if has_finished(track, tests_to_pass) { return :finished }
   if now - track.silent_since(starts) >= patience { return :silent }
   if test_that_keeps_breaking(track) is not none { return :circling }
   if track.tries >= stall_tries and without_progress >= stall_time { return :stalled }
@@ -122,20 +128,20 @@ spec fn is_candidate(name: Name, track: Track, plan: Plan) -> Bool {
 
 spec fn builds(track: Track) -> Bool { track.steps.last() is not some(:no_build) }
 
-spec fn passes_everything(track: Track, lab_tests: Set<Name>) -> Bool {
-  lab_tests.size > 0
+spec fn passes_everything(track: Track, tests_to_pass: Set<Name>) -> Bool {
+  tests_to_pass.size > 0
     and builds(track)
-    and every name in lab_tests { track.ever_passed.has(name) and not track.failing.has(name) }
+    and every name in tests_to_pass { track.ever_passed.has(name) and not track.failing.has(name) }
 }
 
 spec fn is_in_a_circle(track: Track) -> Bool {
   track.failing.size > 0 and any _, count in track.breaks { count >= 2 }
 }
 
-fn has_finished(track: Track, lab_tests: Set<Name>) -> Bool {
-  not lab_tests.is_empty()
+fn has_finished(track: Track, tests_to_pass: Set<Name>) -> Bool {
+  not tests_to_pass.is_empty()
     and not cannot_build(track)
-    and lab_tests.all(name => track.is_passing(name))
+    and tests_to_pass.all(name => track.is_passing(name))
 }
 
 fn cannot_build(track: Track) -> Bool { track.steps.last() == :no_build }

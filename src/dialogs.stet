@@ -106,23 +106,23 @@ fn tally_table(tallies: [Tally], selected: Size) -> Size {
 }
 
 // An assistant who goes home without finishing a visit would otherwise keep its students for good.
-pub fn confirm_release(edit cursor: Cursor, desk: Desk) {
-  visit = cursor.releasing else return
+pub fn confirm_call_off(edit cursor: Cursor, desk: Desk) {
+  visit = cursor.calling_off else return
   students = desk.students_in(visit)
   if students.is_empty() {  // It ended while the question was open.
-    cursor.releasing = none
+    cursor.calling_off = none
     return
   }
 
-  ui.dialog("release", "End {visit.assistant}'s visit?", () => {
+  ui.dialog("call_off", "End {visit.assistant}'s visit?", () => {
     ui.text("Do this only if {visit.assistant} is no longer with {students.join(", ")}.")
     ui.text("It won't count as help.")
     if ui.is_pressed(:char('y'), help: "end it") {
       cursor.request = :act(:call_off(visit))
-      cursor.releasing = none
+      cursor.calling_off = none
     }
 
-    if ui.is_pressed(:escape, help: "cancel") { cursor.releasing = none }
+    if ui.is_pressed(:escape, help: "cancel") { cursor.calling_off = none }
     ui.key_help()
   })
 }

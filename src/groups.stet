@@ -1,4 +1,4 @@
-// Finds the students who have the same difficulty.
+// Finds the students who have the same obstacle.
 import ./board { Row }
 import ./diagnosis { Obstacle }
 import ./report { Name }

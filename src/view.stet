@@ -43,7 +43,7 @@ table Column | title: Str {
   status     | "Status"
   tests      | "Tests"
   recent     | "Recent"
-  difficulty | "Obstacle"
+  obstacle   | "Obstacle"
 }
 
 fn Column.width(self, scene: Scene, rows: [Row]) -> ui.Length {
@@ -54,7 +54,7 @@ fn Column.width(self, scene: Scene, rows: [Row]) -> ui.Length {
     :status => :fixed(11)
     :tests => :fixed(tests_width(scene))
     :recent => :fixed(recent_steps)
-    :difficulty => :weighted(4)
+    :obstacle => :weighted(4)
   }
 }
 
@@ -111,7 +111,7 @@ pub fn show(edit cursor: Cursor, scene: Scene) {
   dialogs.find_student(edit cursor, rows, scene.roster)
   dialogs.details(edit cursor, rows, scene.roster, scene.plan, scene.now)
   dialogs.room_overview(edit cursor, rows, scene.roster, scene.plan)
-  dialogs.confirm_release(edit cursor, scene.desk)
+  dialogs.confirm_call_off(edit cursor, scene.desk)
 }
 
 fn notice_line(edit cursor: Cursor) {
@@ -156,7 +156,7 @@ fn room_banner(edit cursor: Cursor, scene: Scene, rows: [Row]) {
   topic = room.topic(rows, scene.desk.explained, scene.now) else return
   ui.row(gap: 1, padding: (1, 0), style: Style { color: :black, background: :yellow }, () => {
     advice =
-      "Explain to the room: {wording.difficulty(topic.obstacle)} for {topic.students.size} students"
+      "Explain to the room: {wording.obstacle(topic.obstacle)} for {topic.students.size} students"
     ui.label(advice, width: :fill)
     ui.label("e explained")
   })
@@ -196,7 +196,7 @@ fn current_visit(scene: Scene, visit: Visit, rows: [Row]) {
         if members is [only] {
           wording.reasons(only, scene.roster, scene.plan, scene.now)
         } else {
-          wording.difficulties(members)
+          wording.obstacles(members)
         }
       )
     },
@@ -213,10 +213,7 @@ fn group_list(scene: Scene, board: Board) {
     () => for group in found {
       ui.styled_text(
         [
-          Run {
-            text: "{wording.difficulty(group.obstacle)} ({group.students.size}): ",
-            style: bold,
-          },
+          Run { text: "{wording.obstacle(group.obstacle)} ({group.students.size}): ", style: bold },
           Run { text: group.students.join(", ") },
         ],
         wraps: false,
@@ -282,7 +279,7 @@ fn cell(scene: Scene, row: Row, column: Column) -> List<Run> {
     }
     :status => wording.status(row)
     :tests => {
-      (passing, total) = board.score(row.student, scene.roster, scene.plan)
+      (passing, total) = board.count_tests(row.student, scene.roster, scene.plan)
       "{passing}/{total}"
     }
     :recent => return if track is some(known) {
@@ -290,7 +287,7 @@ fn cell(scene: Scene, row: Row, column: Column) -> List<Run> {
     } else {
       []
     }
-    :difficulty => row.obstacle.map(obstacle => wording.difficulty(obstacle)) else ""
+    :obstacle => row.obstacle.map(obstacle => wording.obstacle(obstacle)) else ""
   }
 
   [Run { text, style: style_of(row, column) }]

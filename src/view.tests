@@ -94,7 +94,7 @@ test "Tab gives a hand to a new name, but makes no twin of a known one" {
   expect rig.cursor.request == :act(:raise_hand("ANNe"))
 }
 
-test "another assistant's student can only be released, and only after y" {
+test "another assistant's visit can only be called off, and only after y" {
   var rig = Rig.new()
   act(edit rig.desk, "lee", :start(["ann"]))
   _ = rig.press("/ann{enter}{enter}ghxr")
@@ -166,7 +166,7 @@ test "a stall is named on the screen, with its reason" {
   expect rig.lines().has("ann stalled 1/2 +..... b fails")
 }
 
-test "a release is dropped at Esc, or once its visit is over" {
+test "the question after r is dropped at Esc, or once its visit is over" {
   var rig = Rig.new()
   act(edit rig.desk, "lee", :start(["ann"]))
   expect rig.press("/ann{enter}r").text().contains("End lee's visit?")

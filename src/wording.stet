@@ -13,8 +13,8 @@ pub fn name_and_seat(row: Row) -> Text {
   if row.seat is some(seat) { "{row.student} ({seat})" } else { row.student }
 }
 
-pub fn difficulty(obstacle: Obstacle) -> Text {
-  match obstacle {
+pub fn obstacle(found: Obstacle) -> Text {
+  match found {
     :keeps_breaking(name) => "{name} keeps breaking"
     :cannot_pass(name) => "{name} fails"
     :not_tried(name) => "{name} not tried"
@@ -23,9 +23,8 @@ pub fn difficulty(obstacle: Obstacle) -> Text {
 }
 
 // A group's obstacles can drift apart during its visit.
-pub fn difficulties(rows: [Row]) -> Text {
-  obstacles = Set.of(rows.filter_map(row => row.obstacle))
-  obstacles.map(obstacle => difficulty(obstacle)).join(", ")
+pub fn obstacles(rows: [Row]) -> Text {
+  Set.of(rows.filter_map(row => row.obstacle)).map(found => obstacle(found)).join(", ")
 }
 
 pub fn status(row: Row) -> Text {
@@ -39,12 +38,12 @@ pub fn status(row: Row) -> Text {
 
 // How many of each exercise's tests the student is passing.
 pub fn exercises(plan: Plan, track: Track?) -> Text {
-  scores = plan.exercises.map(exercise => {
+  counts = plan.exercises.map(exercise => {
     passing = track?.passing_count(Set.of(exercise.tests)) else 0
     "{exercise.name} {passing}/{exercise.tests.size}"
   })
 
-  scores.join(", ")
+  counts.join(", ")
 }
 
 // Why this student should have a visit.
@@ -61,7 +60,7 @@ pub fn reasons(row: Row, roster: Roster, plan: Plan?, now: Moment) -> Text {
     sentences.push("On the class list, but has no results.")
   }
 
-  if row.obstacle is some(obstacle) { sentences.push("Obstacle: {difficulty(obstacle)}.") }
+  if row.obstacle is some(found) { sentences.push("Obstacle: {obstacle(found)}.") }
   sentences.join(" ")
 }
 
