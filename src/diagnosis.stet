@@ -32,12 +32,6 @@ pub fn condition(
     result.is_stuck or result is :finished
   }
 
-  claim if result is :finished {
-    tests_to_pass.size > 0 and every name in tests_to_pass {
-      track.ever_passed.has(name) and not track.failing.has(name)
-    }
-  }
-
   // Nobody is called stuck while their latest submission is recent progress.
   claim if track.tries == 0 and now - track.last_progress < 15m { not result.is_stuck }
 

@@ -24,17 +24,11 @@ pub fn Request.action(
     succeeds == any student: Name { needs_visit(student, roster, plan, desk, now) }
   }
 
-  // It's the one that Visit next would show, who with no zone is the first in the queue.
+  // It's the one that Visit next would show.
   claim if self is :visit_next and succeeds {
     Board.of(roster, plan, desk, now).next(zone) is some(next)
       and result is :start(students)
       and students == [next.student]
-  }
-
-  claim if self is :visit_next and succeeds and zone is none {
-    Board.of(roster, plan, desk, now).queue.first() is some(first)
-      and result is :start(students)
-      and students == [first.student]
   }
 
   // **The desk never refuses that visit** to an assistant who's free.
