@@ -5,6 +5,7 @@ import ./hands { Hand, keeps_turns }
 import ./plan { Plan }
 import ./report { Name, Seat }
 import ./roster { Roster }
+import ./snapshot { Snapshot }
 import ./track { Track }
 import ./zone { Zone }
 
@@ -43,66 +44,42 @@ pub fn Row.is_absent(self) -> Bool {
 
 pub fn Row.is_outside(self, zone: Zone?) -> Bool { zone is some(given) and not given.has(@seat) }
 
-// With no plan, the board has to guess the lab's tests from what has been run.
-pub fn tests_to_pass(roster: Roster, plan: Plan?) -> read Set<Name> {
-  // The claims below call this, so they rely on it.
-  claim if plan is some(given) { result == given.required }
-  claim if plan is none { result == roster.tests }
-
-  if plan is some(given) { given.required } else { roster.tests }
-}
-
-// How many of the tests that it takes to finish the student is passing, and how many there are.
-pub fn count_tests(student: Name, roster: Roster, plan: Plan?) -> (Int, Int) {
-  // With a plan, only the required tests count.
-  claim if plan is some(given) {
-    track = roster.tracks.get(student)
-    result.1 == given.required.size
-      and result.0 == given.required.count(name => {
-        track is some(seen) and seen.ever_passed.has(name) and not seen.failing.has(name)
-      })
-  }
-
-  tests = tests_to_pass(roster, plan)
-  (roster.tracks.get(student)?.passing_count(tests) else 0, tests.size)
-}
-
 // `queue` has the students to visit, in order, and `others` has everyone else.
 pub data Board { queue: List<Row>, others: List<Row> }
 
-pub fn Board.of(roster: Roster, plan: Plan?, desk: Desk, now: Moment) -> Board {
+pub fn Board.of(snapshot: Snapshot) -> Board {
   // **A student who's being helped isn't offered.**
-  claim every row in result.queue { not desk.visits.has(row.student) }
+  claim every row in result.queue { not snapshot.desk.visits.has(row.student) }
 
   // Every hand is offered, and so is everyone who's stuck, unless they've just had a visit or
   // have left.
-  claim every student, _ in desk.hands.raised { result.queue.any(row => row.student == student) }
-  claim every student, track in roster.tracks {
-    if diagnosis.condition(track, tests_to_pass(roster, plan), plan?.starts, now).is_stuck
-        and is_unattended(desk, student, track, now) {
+  claim every student, _ in snapshot.desk.hands.raised {
+    result.queue.any(row => row.student == student)
+  }
+
+  claim every student, track in snapshot.roster.tracks {
+    if condition_of(track, snapshot).is_stuck and is_unattended(student, snapshot) {
       result.queue.any(row => row.student == student)
     }
   }
 
   // So is a student on the class list who hasn't turned up.
   claim every student: Name {
-    if is_missed(student, roster, plan, desk, now) {
-      result.queue.any(row => row.student == student)
-    }
+    if is_missed(student, snapshot) { result.queue.any(row => row.student == student) }
   }
 
   // Nobody else is offered, and nobody twice.
-  claim every row in result.queue { needs_visit(row.student, roster, plan, desk, now) }
+  claim every row in result.queue { needs_visit(row.student, snapshot) }
   claim has_no_repeats(result.queue)
 
   // Every student has a row, which says what their results and the desk do.
-  claim every student, _ in roster.tracks {
+  claim every student, _ in snapshot.roster.tracks {
     result.queue.any(row => row.student == student)
       or result.others.any(row => row.student == student)
   }
 
   // **Everyone on the class list is on the board, exactly once.**
-  claim if plan is some(given) {
+  claim if snapshot.plan is some(given) {
     every student, _ in given.students {
       result.queue.any(row => row.student == student)
         != result.others.any(row => row.student == student)
@@ -112,12 +89,10 @@ pub fn Board.of(roster: Roster, plan: Plan?, desk: Desk, now: Moment) -> Board {
   claim has_no_repeats(result.others)
 
   // Nobody has a row without results, a hand, a visit or a place on the class list.
-  claim every row in result.others { is_known(row.student, roster, plan, desk) }
+  claim every row in result.others { is_known(row.student, snapshot) }
 
-  claim every row in result.queue { is_faithful(row, roster, plan, desk, now) }
-  claim every row in result.others {
-    is_faithful(row, roster, plan, desk, now) and row.standing is not :waiting
-  }
+  claim every row in result.queue { is_faithful(row, snapshot) }
+  claim every row in result.others { is_faithful(row, snapshot) and row.standing is not :waiting }
 
   // The queue is in order of need, apart from the hands that are due and those who haven't turned
   // up.
@@ -126,12 +101,12 @@ pub fn Board.of(roster: Roster, plan: Plan?, desk: Desk, now: Moment) -> Board {
   }
 
   // **Nobody's wait is made light of,** whatever the other boards' clocks said.
-  claim every row in result.queue { counts_the_wait(row, roster, plan, desk, now) }
+  claim every row in result.queue { counts_the_wait(row, snapshot) }
 
   // The first offer never passes over a hand once too often.
-  claim if result.queue.size > 0 { keeps_turns(desk.hands, [result.queue[0].student]) }
+  claim if result.queue.size > 0 { keeps_turns(snapshot.desk.hands, [result.queue[0].student]) }
 
-  rows = all_rows(roster, plan, desk, now)
+  rows = all_rows(snapshot)
   queue = queue_from(rows)
   var others = rows.filter(row => row.standing is not :waiting)
   others.sort_by(row => (place_among_others(row), row.student[..]))
@@ -159,17 +134,17 @@ fn can_go_before(row: Row, first: Row) -> Bool {
   }
 }
 
-pub proof fn zone_goes_first(roster: Roster, plan: Plan?, desk: Desk, now: Moment, zone: Zone?) {
+pub proof fn zone_goes_first(snapshot: Snapshot, zone: Zone?) {
   // **No zone passes over a hand once too often.**
-  claim if Board.of(roster, plan, desk, now).next(zone) is some(next) {
-    keeps_turns(desk.hands, [next.student])
+  claim if Board.of(snapshot).next(zone) is some(next) {
+    keeps_turns(snapshot.desk.hands, [next.student])
   }
 
   // Of the visits that wouldn't, none has a better rank, or the same rank and an earlier place.
   claim {
-    board = Board.of(roster, plan, desk, now)
+    board = Board.of(snapshot)
     every i, row in board.queue {
-      if board.next(zone) is some(next) and keeps_turns(desk.hands, [row.student]) {
+      if board.next(zone) is some(next) and keeps_turns(snapshot.desk.hands, [row.student]) {
         rank(next, zone) < rank(row, zone)
           or (rank(next, zone) == rank(row, zone) and any j in 0..=i { board.queue[j] == next })
       }
@@ -184,34 +159,32 @@ spec fn rank(row: Row, zone: Zone?) -> Int {
   (if is_last { 2 } else { 0 }) + (if is_inside { 0 } else { 1 })
 }
 
-pub spec fn needs_visit(
-  student: Name,
-  roster: Roster,
-  plan: Plan?,
-  desk: Desk,
-  now: Moment,
-) -> Bool {
-  desk.hands.raised.has(student)
-    or (roster.tracks.get(student) is some(track)
-      and diagnosis.condition(track, tests_to_pass(roster, plan), plan?.starts, now).is_stuck
-      and is_unattended(desk, student, track, now))
-    or is_missed(student, roster, plan, desk, now)
+pub spec fn needs_visit(student: Name, snapshot: Snapshot) -> Bool {
+  snapshot.desk.hands.raised.has(student)
+    or (snapshot.roster.tracks.get(student) is some(track)
+      and condition_of(track, snapshot).is_stuck
+      and is_unattended(student, snapshot))
+    or is_missed(student, snapshot)
 }
 
-spec fn is_missed(student: Name, roster: Roster, plan: Plan?, desk: Desk, now: Moment) -> Bool {
-  plan is some(given)
+spec fn condition_of(track: Track, snapshot: Snapshot) -> Condition {
+  diagnosis.condition(track, snapshot.tests_to_pass(), snapshot.plan?.starts, snapshot.now)
+}
+
+spec fn is_missed(student: Name, snapshot: Snapshot) -> Bool {
+  snapshot.plan is some(given)
     and given.students.has(student)
-    and not roster.tracks.has(student)
+    and not snapshot.roster.tracks.has(student)
     and given.starts is some(starts)
-    and now - starts >= 15m
-    and is_unattended(desk, student, none, now)
+    and snapshot.now - starts >= 15m
+    and is_unattended(student, snapshot)
 }
 
-spec fn is_known(student: Name, roster: Roster, plan: Plan?, desk: Desk) -> Bool {
-  roster.tracks.has(student)
-    or desk.hands.raised.has(student)
-    or desk.visits.has(student)
-    or (plan is some(given) and given.students.has(student))
+spec fn is_known(student: Name, snapshot: Snapshot) -> Bool {
+  snapshot.roster.tracks.has(student)
+    or snapshot.desk.hands.raised.has(student)
+    or snapshot.desk.visits.has(student)
+    or (snapshot.plan is some(given) and given.students.has(student))
 }
 
 spec fn has_no_repeats(rows: [Row]) -> Bool {
@@ -236,17 +209,19 @@ spec fn is_in_order(earlier: Row, later: Row) -> Bool {
 
 // A hand's need is at least 20 minutes more than it has been up. A stuck student's is at least the
 // time that they've gone without progress, or the time since a visit that's really in the past.
-spec fn counts_the_wait(row: Row, roster: Roster, plan: Plan?, desk: Desk, now: Moment) -> Bool {
+spec fn counts_the_wait(row: Row, snapshot: Snapshot) -> Bool {
   counts_hand = if row.hand is some(hand) {
-    row.need >= 20m and row.need >= 20m + (now - hand.raised_at)
+    row.need >= 20m and row.need >= 20m + (snapshot.now - hand.raised_at)
   } else {
     true
   }
 
   counts_being_stuck = if row.condition is some(:circling | :stalled | :silent) {
-    (roster.tracks.get(row.student) is some(track)
-        and row.need >= now - track.without_progress_since(plan?.starts))
-      or (desk.last_helped.get(row.student) is some(at) and at <= now and row.need >= now - at)
+    (snapshot.roster.tracks.get(row.student) is some(track)
+        and row.need >= snapshot.now - track.without_progress_since(snapshot.plan?.starts))
+      or (snapshot.desk.last_helped.get(row.student) is some(at)
+        and at <= snapshot.now
+        and row.need >= snapshot.now - at)
   } else {
     true
   }
@@ -254,10 +229,12 @@ spec fn counts_the_wait(row: Row, roster: Roster, plan: Plan?, desk: Desk, now: 
   counts_hand and counts_being_stuck
 }
 
-spec fn is_unattended(desk: Desk, student: Name, track: Track?, now: Moment) -> Bool {
-  not desk.visits.has(student)
-    and (not desk.last_helped.has(student) or (now - desk.last_helped[student]).abs() >= 5m)
-    and (not desk.departures.has(student) or is_back(desk.departures[student], track))
+spec fn is_unattended(student: Name, snapshot: Snapshot) -> Bool {
+  not snapshot.desk.visits.has(student)
+    and (not snapshot.desk.last_helped.has(student)
+      or (snapshot.now - snapshot.desk.last_helped[student]).abs() >= 5m)
+    and (not snapshot.desk.departures.has(student)
+      or is_back(snapshot.desk.departures[student], snapshot.roster.tracks.get(student)))
 }
 
 // Some report counts that didn't at the mark. For an older log's mark, it has to be a later one.
@@ -307,27 +284,29 @@ fn place_among_others(row: Row) -> Int {
 
 // Whether the row has its student's seat, status, obstacle and hand, and the standing that they
 // give.
-spec fn is_faithful(row: Row, roster: Roster, plan: Plan?, desk: Desk, now: Moment) -> Bool {
-  has_findings = if roster.tracks.get(row.student) is some(track) {
-    row.condition == diagnosis.condition(track, tests_to_pass(roster, plan), plan?.starts, now)
-      and row.obstacle == diagnosis.obstacle(track, plan)
+spec fn is_faithful(row: Row, snapshot: Snapshot) -> Bool {
+  has_findings = if snapshot.roster.tracks.get(row.student) is some(track) {
+    row.condition == condition_of(track, snapshot)
+      and row.obstacle == diagnosis.obstacle(track, snapshot.plan)
   } else {
     row.condition is none and row.obstacle is none
   }
 
   has_standing = match row.standing {
-    :being_helped(visit) => desk.visits.get(row.student) == visit
-    :left => desk.departures.get(row.student) is some(departure)
-      and not is_back(departure, roster.tracks.get(row.student))
-    :just_helped => desk.last_helped.get(row.student) is some(at) and (now - at).abs() < 5m
+    :being_helped(visit) => snapshot.desk.visits.get(row.student) == visit
+    :left => snapshot.desk.departures.get(row.student) is some(departure)
+      and not is_back(departure, snapshot.roster.tracks.get(row.student))
+    :just_helped =>
+      snapshot.desk.last_helped.get(row.student) is some(at) and (snapshot.now - at).abs() < 5m
     :fine => row.condition is none or row.condition is some(:steady | :finished)
     :waiting => true
   }
 
   // It's the checker's, or else the class list's if that isn't blank.
-  has_seat = if roster.tracks.get(row.student)?.seat is some(reported) {
+  has_seat = if snapshot.roster.tracks.get(row.student)?.seat is some(reported) {
     row.seat == reported
-  } else if plan?.students.get(row.student)?.seat is some(listed) and not listed.is_blank() {
+  } else if snapshot.plan?.students.get(row.student)?.seat is some(listed)
+      and not listed.is_blank() {
     row.seat is some(seat) and seat == listed
   } else {
     row.seat is none
@@ -336,75 +315,78 @@ spec fn is_faithful(row: Row, roster: Roster, plan: Plan?, desk: Desk, now: Mome
   has_findings
     and has_seat
     and has_standing
-    and (row.standing is :being_helped(_)) == desk.visits.has(row.student)
-    and row.hand == desk.hands.raised.get(row.student)
-    and (row.standing is :waiting) == needs_visit(row.student, roster, plan, desk, now)
+    and (row.standing is :being_helped(_)) == snapshot.desk.visits.has(row.student)
+    and row.hand == snapshot.desk.hands.raised.get(row.student)
+    and (row.standing is :waiting) == needs_visit(row.student, snapshot)
 }
 
-fn all_rows(roster: Roster, plan: Plan?, desk: Desk, now: Moment) -> List<Row> {
-  claim every row in result { is_faithful(row, roster, plan, desk, now) }
-  claim every row in result { counts_the_wait(row, roster, plan, desk, now) }
-  claim every student, _ in roster.tracks { result.any(row => row.student == student) }
-  claim every student, _ in desk.hands.raised { result.any(row => row.student == student) }
-  claim if plan is some(given) {
+fn all_rows(snapshot: Snapshot) -> List<Row> {
+  claim every row in result { is_faithful(row, snapshot) }
+  claim every row in result { counts_the_wait(row, snapshot) }
+  claim every student, _ in snapshot.roster.tracks { result.any(row => row.student == student) }
+  claim every student, _ in snapshot.desk.hands.raised { result.any(row => row.student == student) }
+  claim if snapshot.plan is some(given) {
     every student, _ in given.students { result.any(row => row.student == student) }
   }
 
-  claim every row in result { is_known(row.student, roster, plan, desk) }
+  claim every row in result { is_known(row.student, snapshot) }
   claim has_no_repeats(result)
 
-  var students = Set.of(roster.tracks.keys())
-  students.extend(desk.hands.raised.keys())
-  students.extend(desk.visits.keys())
-  if plan is some(given) { students.extend(given.students.keys()) }
-  students.keys().map(student => row_for(student, roster, plan, desk, now))
+  var students = Set.of(snapshot.roster.tracks.keys())
+  students.extend(snapshot.desk.hands.raised.keys())
+  students.extend(snapshot.desk.visits.keys())
+  if snapshot.plan is some(given) { students.extend(given.students.keys()) }
+  students.keys().map(student => row_for(student, snapshot))
 }
 
-fn row_for(student: Name, roster: Roster, plan: Plan?, desk: Desk, now: Moment) -> Row {
-  claim result.student == student and is_faithful(result, roster, plan, desk, now)
-  claim counts_the_wait(result, roster, plan, desk, now)
+fn row_for(student: Name, snapshot: Snapshot) -> Row {
+  claim result.student == student and is_faithful(result, snapshot)
+  claim counts_the_wait(result, snapshot)
 
-  hand = desk.hands.raised.get(student)
-  last_helped = desk.last_helped.get(student)
-  seat = roster.tracks.get(student)?.seat else plan?.seat_of(student)
+  hand = snapshot.desk.hands.raised.get(student)
+  last_helped = snapshot.desk.last_helped.get(student)
+  seat = snapshot.roster.tracks.get(student)?.seat else snapshot.plan?.seat_of(student)
   var row = Row { student, seat, standing: :fine, condition: none, obstacle: none, hand, need: 0s }
-  if roster.tracks.get(student) is some(track) {
-    condition = diagnosis.condition(track, tests_to_pass(roster, plan), plan?.starts, now)
+  if snapshot.roster.tracks.get(student) is some(track) {
+    condition =
+      diagnosis.condition(track, snapshot.tests_to_pass(), snapshot.plan?.starts, snapshot.now)
     row.condition = condition
-    row.obstacle = diagnosis.obstacle(track, plan)
+    row.obstacle = diagnosis.obstacle(track, snapshot.plan)
 
     // Another board's clock may be ahead, and a time that hasn't come yet shortens no wait.
-    var since = track.without_progress_since(plan?.starts)
-    if last_helped is some(at) and since < at <= now { since = at }
-    if condition.is_stuck { row.need = now - since + head_start(condition) }
+    var since = track.without_progress_since(snapshot.plan?.starts)
+    if last_helped is some(at) and since < at <= snapshot.now { since = at }
+    if condition.is_stuck { row.need = snapshot.now - since + head_start(condition) }
   }
 
   if hand is some(raised) {
-    row.need = max(row.need, hand_head_start) + max(now - raised.raised_at, 0s)
+    row.need = max(row.need, hand_head_start) + max(snapshot.now - raised.raised_at, 0s)
   }
 
-  if desk.visits.get(student) is some(visit) {
+  if snapshot.desk.visits.get(student) is some(visit) {
     row.standing = :being_helped(visit)
   } else if hand is not none {
     row.standing = :waiting
-  } else if has_left(student, roster, desk) {
+  } else if has_left(student, snapshot) {
     row.standing = :left
-  } else if row.is_stuck() or (row.is_absent() and is_expected(student, plan, now)) {
-    is_trying = last_helped is some(at) and (now - at).abs() < time_to_try
+  } else if row.is_stuck() or (row.is_absent() and is_expected(student, snapshot)) {
+    is_trying = last_helped is some(at) and (snapshot.now - at).abs() < time_to_try
     row.standing = if is_trying { :just_helped } else { :waiting }
   }
 
   row
 }
 
-fn is_expected(student: Name, plan: Plan?, now: Moment) -> Bool {
-  given = plan else return false
-  given.students.has(student) and given.starts is some(starts) and now - starts >= time_to_turn_up
+fn is_expected(student: Name, snapshot: Snapshot) -> Bool {
+  given = snapshot.plan else return false
+  given.students.has(student)
+    and given.starts is some(starts)
+    and snapshot.now - starts >= time_to_turn_up
 }
 
-fn has_left(student: Name, roster: Roster, desk: Desk) -> Bool {
-  departure = desk.departures.get(student) else return false
-  track = roster.tracks.get(student) else return true
+fn has_left(student: Name, snapshot: Snapshot) -> Bool {
+  departure = snapshot.desk.departures.get(student) else return false
+  track = snapshot.roster.tracks.get(student) else return true
   counted = departure.counted else return track.last_seen <= departure.last_seen
   track.counted.all((print, count) => count <= (counted.get(print) else 0))
 }
@@ -426,8 +408,10 @@ pub proof fn others_change_nothing(
 ) {
   require first.now == second.now, first.histories.get(student) == second.histories.get(student)
 
-  claim row_for(student, first, plan, desk, now) == row_for(student, second, plan, desk, now)
-  claim count_tests(student, first, plan) == count_tests(student, second, plan)
+  spec one = Snapshot { roster: first, plan, desk, now }
+  spec other = Snapshot { roster: second, plan, desk, now }
+  claim row_for(student, one) == row_for(student, other)
+  claim one.count_tests(student) == other.count_tests(student)
 }
 
 // **If I've only signed in, I'm stuck just from 15 minutes after the later of that and the start.**
@@ -442,7 +426,7 @@ pub proof fn signing_in_early_is_harmless(
     // With no submission, this is still the time of their first report.
     signed_in = track.last_progress
     is_late = now - signed_in >= 15m and now - (plan.starts else signed_in) >= 15m
-    row_for(student, roster, plan, desk, now).condition
+    row_for(student, Snapshot { roster, plan, desk, now }).condition
       == if is_late { Condition.silent } else { :steady }
   }
 }

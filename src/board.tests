@@ -1,19 +1,21 @@
 import ./desk { Action, Departure }
 import ./report { Report }
 import ./testing/moves { Move, pay_a_visit }
-import ./testing/samples { act, mark_left, minute, plan_of, plan_with_seats, report_of, roster_of }
+import ./testing/samples {
+  act, board_at, mark_left, minute, plan_of, plan_with_seats, report_of, roster_of,
+}
 import ./wording
 
 const circle = "Ab aB Ab aB"
 const stall = "Ab Ab Ab Ab"
 
 fn queue_at(at_minute: Int, roster: Roster, desk: Desk, plan: Plan? = none) -> List<Name> {
-  Board.of(roster, plan, desk, minute(at_minute)).queue.map(row => row.student)
+  board_at(at_minute, roster, desk, plan).queue.map(row => row.student)
 }
 
 test "a circle comes before a stall, and that before a silence, and the rest aren't offered" {
   roster = roster_of([("ann", ""), ("bo", stall), ("cy", circle), ("di", "AB"), ("ed", "a a A")])
-  board = Board.of(roster, none, Desk.new(), minute(15))
+  board = board_at(15, roster)
   expect board.queue.map(row => row.student) == ["cy", "bo", "ann"]
   expect board.others.map(row => row.student) == ["ed", "di"]
 }
@@ -89,7 +91,7 @@ test "in an older log, a report that's dated before a student left doesn't bring
   var roster = roster_of([("ann", "a a")]), desk = Desk.new()
   mark_as_in_an_older_log(edit desk, "ann", last_seen: minute(2))
   roster.add([report_of("ann", 1, "a")], minute(30))
-  expect Board.of(roster, none, desk, minute(30)).others[0].standing == :left
+  expect board_at(30, roster, desk).others[0].standing == :left
 }
 
 test "whatever is done, each student is listed once, and the first can be visited" (
@@ -100,7 +102,7 @@ test "whatever is done, each student is listed once, and the first can be visite
   for move in moves {
     move.make(edit desk, now)
     if move is :wait { now += 4 }
-    board = Board.of(roster, none, desk, minute(now))
+    board = board_at(now, roster, desk)
     queue = board.queue.map(row => row.student)
     listed = queue + board.others.map(row => row.student)
     expect listed.filter(student => student != "zoe").sorted() == ["ann", "bo", "cy", "di"]
@@ -114,7 +116,7 @@ test "whatever is done, each student is listed once, and the first can be visite
 }
 
 fn need_at(at_minute: Int, submissions: Str, desk: Desk = Desk.new()) -> Duration {
-  Board.of(roster_of([("ann", submissions)]), none, desk, minute(at_minute)).queue[0].need
+  board_at(at_minute, roster_of([("ann", submissions)]), desk).queue[0].need
 }
 
 test "need is the time since progress, plus ten minutes for a circle and five for a stall" {
@@ -147,7 +149,7 @@ test "those who aren't waiting are listed by how soon they may be" {
   act(edit desk, "kim", :start(["di"]))
   act(edit desk, "kim", :end(desk.visits["di"]), at_minute: 19)
   act(edit desk, "kim", :start(["ed"]), at_minute: 19)
-  expect Board.of(roster, none, desk, minute(20)).others.map(row => row.student)
+  expect board_at(20, roster, desk).others.map(row => row.student)
     == ["ed", "di", "cy", "bo", "ann"]
 }
 
@@ -179,7 +181,7 @@ test "a student with no results rests after a visit, and then has their place by
   act(edit desk, "kim", :start(["ann"]), at_minute: 20)
   expect queue_at(20, Roster.new(), desk, plan) == ["bo"]
   act(edit desk, "kim", :end(desk.visits["ann"]), at_minute: 21)
-  expect Board.of(Roster.new(), plan, desk, minute(25)).others[0].standing == :just_helped
+  expect board_at(25, Roster.new(), desk, plan).others[0].standing == :just_helped
   expect queue_at(26, Roster.new(), desk, plan) == ["ann", "bo"]
 }
 
@@ -197,7 +199,7 @@ test "the hand of a student with no results has its usual place" {
 test "a report that's held back isn't a result" {
   var roster = Roster.new()
   roster.add([report_of("ann", 30, "A")], minute(20))
-  row = Board.of(roster, plan_of("a", ["ann"]), Desk.new(), minute(20)).queue[0]
+  row = board_at(20, roster, plan: plan_of("a", ["ann"])).queue[0]
   expect row.condition is none and row.obstacle is none and not row.is_stuck()
 }
 
@@ -212,7 +214,7 @@ fn seated(students: [(Name, Text?)]) -> Roster {
 }
 
 fn next_in(zone: Str, roster: Roster, desk: Desk = Desk.new(), plan: Plan? = none) -> Name? {
-  Board.of(roster, plan, desk, minute(60)).next(Zone.read(zone))?.student
+  board_at(60, roster, desk, plan).next(Zone.read(zone))?.student
 }
 
 test "a zone's first student is next, or else the room's" {
@@ -274,7 +276,7 @@ test "whatever is done, the next is the best of the visits that the desk would a
   for move in moves.first_items(35) {
     move.make(edit desk, now)
     if move is :wait { now += 4 }
-    board = Board.of(roster, listed, desk, minute(now))
+    board = board_at(now, roster, desk, listed)
     var allowed = board.queue.map(row => row.student).filter(student => can_visit(desk, student))
     allowed.sort_by(student => {
       has_come = roster.tracks.has(student) or desk.hands.raised.has(student)
@@ -317,7 +319,7 @@ test "a student sits in the last real seat that was given, and is in just that s
       if seat.is_real { real = seat }
     }
 
-    row = Board.of(roster, given, Desk.new(), minute(60)).queue[0]
+    row = board_at(60, roster, plan: given).queue[0]
     expect row.seat == real.seat
     expect row.is_outside(Zone.read("A")) == (real is :padded)
     expect row.is_outside(Zone.read("B")) == (real is :a1)
@@ -340,9 +342,10 @@ fn verdict(reports: [Report], starts: Moment?, desk: Desk, now: Moment) -> (Row,
   given = Plan.of(plan.Draft { exercises: plan_of("abc").exercises, starts })
   var roster = Roster.new()
   roster.add(reports, now)
-  board = Board.of(roster, given, desk, now)
+  snapshot = Snapshot { roster, plan: given, desk, now }
+  board = Board.of(snapshot)
   row = (board.queue + board.others)[0]
-  (row, wording.reasons(row, roster, given, now))
+  (row, wording.reasons(row, snapshot))
 }
 
 test "signing in early is the same as signing in at the start, or at an earlier submission" (

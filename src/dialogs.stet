@@ -7,10 +7,10 @@ import ./controls { Cursor }
 import ./desk { Desk }
 import ./marks
 import ./overview { Tally }
-import ./plan { Plan }
 import ./report { Name }
 import ./roster { Roster }
 import ./search
+import ./snapshot { Snapshot }
 import ./track { Track }
 import ./wording
 
@@ -44,16 +44,16 @@ pub fn find_student(edit cursor: Cursor, rows: [Row], roster: Roster) {
   if is_closing { cursor.query = none }
 }
 
-pub fn details(edit cursor: Cursor, rows: [Row], roster: Roster, plan: Plan?, now: Moment) {
+pub fn details(edit cursor: Cursor, rows: [Row], snapshot: Snapshot) {
   row = rows.first_where(each => cursor.inspecting == each.student) else {
     cursor.inspecting = none
     return
   }
 
   ui.dialog("details", wording.name_and_seat(row), width: :percent(90), gap: 1, () => {
-    ui.text(wording.reasons(row, roster, plan, now))
-    track = roster.tracks.get(row.student)
-    if plan is some(given) { ui.text(wording.exercises(given, track)) }
+    ui.text(wording.reasons(row, snapshot))
+    track = snapshot.roster.tracks.get(row.student)
+    if snapshot.plan is some(given) { ui.text(wording.exercises(given, track)) }
     if track is some(known) { history(known) }
     if ui.is_pressed(:escape, help: "close") { cursor.inspecting = none }
     ui.key_help()
@@ -75,12 +75,12 @@ fn history(track: Track) {
   })
 }
 
-pub fn room_overview(edit cursor: Cursor, rows: [Row], roster: Roster, plan: Plan?) {
+pub fn room_overview(edit cursor: Cursor, rows: [Row], snapshot: Snapshot) {
   selected = cursor.overview else return
-  height: ui.Length = if plan is none { :fit } else { :percent(90) }
+  height: ui.Length = if snapshot.plan is none { :fit } else { :percent(90) }
   ui.dialog("overview", "How far the room has got", width: :percent(90), height: height, () => {
-    if plan is some(given) {
-      cursor.overview = tally_table(overview.tallies(rows, roster, given), selected)
+    if snapshot.plan is some(given) {
+      cursor.overview = tally_table(overview.tallies(rows, snapshot.roster, given), selected)
     } else {
       ui.text("There's no plan for this lab.")
     }

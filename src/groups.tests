@@ -1,9 +1,8 @@
-import ./board { Board }
 import ./desk { Desk }
-import ./testing/samples { act, minute, roster_of }
+import ./testing/samples { act, board_at, roster_of }
 
 fn groups_at(at_minute: Int, students: [(Name, Str)], desk: Desk) -> List<Group> {
-  among(Board.of(roster_of(students), none, desk, minute(at_minute)).queue)
+  among(board_at(at_minute, roster_of(students), desk).queue)
 }
 
 test "students are grouped by obstacle, with the most pressing first" {

@@ -4,6 +4,7 @@ import ./plan_file { PlanFile }
 import ./report { Name }
 import ./request { Request }
 import ./results_file { ResultsFile }
+import ./snapshot { Snapshot }
 import ./zone { Zone }
 
 pub type Lab {
@@ -31,14 +32,17 @@ pub fn Lab.refresh(edit self) {
   @visits.refresh(@folder) catch e { @visits_error = "Can't read {e.unquoted()}" }
 }
 
+pub fn Lab.snapshot(self) -> Snapshot {
+  Snapshot { roster: @results.roster, plan: @plan_file.plan, desk: @visits.desk, now: Clock.now() }
+}
+
 pub fn Lab.is_desk_current(self) -> Bool { @visits_error is none }
 
 pub fn Lab.perform(edit self, assistant: Name, zone: Zone?, request: Request) {
-  @visits.act(
-    @folder,
-    assistant,
-    desk => request.action(assistant, zone, @results.roster, @plan_file.plan, desk, Clock.now()),
-  )
+  @visits.act(@folder, assistant, desk => {
+    snapshot = Snapshot { roster: @results.roster, plan: @plan_file.plan, desk, now: Clock.now() }
+    request.action(assistant, zone, snapshot)
+  })
 }
 
 pub fn Lab.warnings(self) -> List<Text> {

@@ -58,9 +58,9 @@ test "a real mark stands for the reports that it counted, and for no others" {
   var desk = Desk.new(), roster = Roster.new()
   desk.apply(entry)
   roster.add([report.parse(run), report.parse(arrival)], entry.at)
-  expect Board.of(roster, none, desk, entry.at).others[0].standing == :left
+  expect Board.of(Snapshot { roster, plan: none, desk, now: entry.at }).others[0].standing == :left
   roster.add([report.parse(arrival)], entry.at)
-  expect Board.of(roster, none, desk, entry.at).queue[0].student == "Ann"
+  expect Board.of(Snapshot { roster, plan: none, desk, now: entry.at }).queue[0].student == "Ann"
 }
 
 test "a real mark that counted reports with blank seats stands" {
@@ -71,5 +71,5 @@ test "a real mark that counted reports with blank seats stands" {
   var desk = Desk.new(), roster = Roster.new()
   desk.apply(entry)
   roster.add([report.parse(arrival), report.parse(run)], entry.at)
-  expect Board.of(roster, none, desk, entry.at).others[0].standing == :left
+  expect Board.of(Snapshot { roster, plan: none, desk, now: entry.at }).others[0].standing == :left
 }

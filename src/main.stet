@@ -37,12 +37,9 @@ fn show(edit lab: Lab, edit cursor: Cursor, assistant: Name, zone: Zone?) {
   scene = Scene {
     assistant,
     zone,
-    roster: lab.results.roster,
-    plan: lab.plan_file.plan,
-    desk: lab.visits.desk,
+    snapshot: lab.snapshot(),
     is_desk_current: lab.is_desk_current(),
     warnings: lab.warnings(),
-    now: Clock.now(),
   }
 
   view.show(edit cursor, scene)

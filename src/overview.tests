@@ -1,12 +1,11 @@
-import ./board { Board }
 import ./desk { Desk }
-import ./testing/samples { act, mark_left, minute, plan_of, roster_of }
+import ./testing/samples { act, board_at, mark_left, plan_of, roster_of }
 
 // For z, ab and c, in that order: who has passed it, who's on it, and who's stuck on it.
 fn counts(students: [(Name, Str)], desk: Desk = Desk.new()) -> List<(Int, Int, Int)> {
   roster = roster_of(students)
   plan = plan_of("z? ab c", ["absent"])
-  board = Board.of(roster, plan, desk, minute(16))
+  board = board_at(16, roster, desk, plan)
   tallies(board.queue + board.others, roster, plan)
     .map(each => (each.passed, each.on_it, each.stuck))
 }

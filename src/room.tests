@@ -1,8 +1,7 @@
-import ./board { Board }
 import ./desk { Action, Desk }
 import ./report { Name }
 import ./roster { Roster }
-import ./testing/samples { act, mark_left, minute, plan_of, roster_of }
+import ./testing/samples { act, board_at, mark_left, minute, plan_of, roster_of }
 
 // Each pair is a number of students, and what each of them submitted as the lab began.
 fn roster_with(crowds: [(Int, Str)]) -> Roster {
@@ -15,7 +14,7 @@ fn roster_with(crowds: [(Int, Str)]) -> Roster {
 }
 
 fn topic_at(at_minute: Int, crowds: [(Int, Str)], desk: Desk = Desk.new()) -> Obstacle? {
-  board = Board.of(roster_with(crowds), none, desk, minute(at_minute))
+  board = board_at(at_minute, roster_with(crowds), desk)
   topic(board.queue + board.others, desk.explained, minute(at_minute))?.obstacle
 }
 
@@ -61,7 +60,7 @@ test "students with no results count only while their hands are up or they're be
   var desk = Desk.new()
   for student in absent[1..] { act(edit desk, "kim", :raise_hand(student)) }
   for has_topic in [true, false] {
-    board = Board.of(roster, plan_of("x", absent), desk, minute(30))
+    board = board_at(30, roster, desk, plan_of("x", absent))
     expect (topic(board.queue + board.others, Map(), minute(30)) is not none) == has_topic
     if has_topic {
       act(edit desk, "kim", each(Action.raise_hand("s0"), :start(["s0"])))

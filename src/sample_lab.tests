@@ -5,13 +5,14 @@ import ./groups
 import ./plan { Plan }
 import ./room
 import ./roster { Roster }
+import ./snapshot { Snapshot }
 
 test "the sample opens with something of everything" {
   now = Moment.epoch()
   var roster = Roster.new()
   for line in results(now).lines() { roster.add([report.parse(line)], now) }
   given: Plan? = if each(true, false) { Plan.parse(plan_text(now)) } else { none }
-  board = Board.of(roster, given, Desk.new(), now)
+  board = Board.of(Snapshot { roster, plan: given, desk: Desk.new(), now })
   rows = board.queue + board.others
   for condition in Condition.all { expect rows.any(row => row.condition == condition) }
   expect groups.among(board.queue).size >= 2

@@ -1,11 +1,10 @@
-import ./board { Board }
 import ./desk { Desk }
-import ./testing/samples { mark_left, minute, plan_with_seats, report_of, roster_of }
+import ./testing/samples { board_at, mark_left, minute, plan_with_seats, report_of, roster_of }
 
 fn find(query: Str) -> Name? {
   var roster = roster_of([("Joanna", ""), ("anna", ""), ("Ann", ""), ("ann", ""), ("Émile", "")])
   roster.add([report_of("bo", 0, "", seat: "B4")], minute(0))
-  best_match(query, Board.of(roster, none, Desk.new(), minute(0)).others, roster)
+  best_match(query, board_at(0, roster).others, roster)
 }
 
 test "a name is found by any part, in any case, and the closest wins" {
@@ -22,7 +21,7 @@ test "a seat finds the student who's in it, and not one who has left it" {
   roster.add([report_of("ann", 0, "", seat: "B4")], minute(0))
   mark_left(edit desk, "ann", roster)
   roster.add([report_of("zoe", 5, "", seat: "B4")], minute(5))
-  expect best_match("b4", Board.of(roster, none, desk, minute(5)).others, roster) == "zoe"
+  expect best_match("b4", board_at(5, roster, desk).others, roster) == "zoe"
 }
 
 type Student = ann | cy | zoe
@@ -44,7 +43,7 @@ test "a seat finds whoever last used it and hasn't moved or left" (moves: List<M
       }
     }
 
-    rows = Board.of(roster, none, desk, minute(index)).others
+    rows = board_at(index, roster, desk).others
     for seat in Seat.all {
       (student, _) = present.last_where(((_, taken)) => taken == seat) else continue
       expect best_match(seat.name, rows, roster) == student.name
@@ -55,9 +54,9 @@ test "a seat finds whoever last used it and hasn't moved or left" (moves: List<M
 test "a listed seat finds its student, unless somebody has been seen in it" {
   listed = plan_with_seats("a", [("zoe", "B4")])
   var roster = Roster.new(), desk = Desk.new()
-  expect best_match("b4", Board.of(roster, listed, desk, minute(0)).others, roster) == "zoe"
+  expect best_match("b4", board_at(0, roster, desk, listed).others, roster) == "zoe"
   roster.add([report_of("ann", -1, "", seat: "B4")], minute(0))
-  expect best_match("b4", Board.of(roster, listed, desk, minute(0)).others, roster) == "ann"
+  expect best_match("b4", board_at(0, roster, desk, listed).others, roster) == "ann"
   mark_left(edit desk, "ann", roster)
-  expect best_match("b4", Board.of(roster, listed, desk, minute(0)).others, roster) == "zoe"
+  expect best_match("b4", board_at(0, roster, desk, listed).others, roster) == "zoe"
 }

@@ -4,14 +4,13 @@ import extra/term_ui as ui
 import extra/tui { Run, Style }
 import ./board { Board, Row }
 import ./controls { Cursor }
-import ./desk { Desk, Visit }
+import ./desk { Visit }
 import ./dialogs
 import ./groups
 import ./marks
-import ./plan { Plan }
 import ./report { Name }
 import ./room
-import ./roster { Roster }
+import ./snapshot { Snapshot }
 import ./wording
 import ./zone { Zone }
 
@@ -19,13 +18,10 @@ import ./zone { Zone }
 pub data Scene {
   assistant: Name,
   zone: Zone? = none,
-  roster: read Roster,
-  plan: read Plan?,
-  desk: read Desk,
+  snapshot: Snapshot,
   // False while the other assistants' actions can't be read.
   is_desk_current: Bool = true,
   warnings: List<Text>,
-  now: Moment,
 }
 
 const bold = Style { bold: true }
@@ -70,16 +66,16 @@ fn seat_width(rows: [Row]) -> Size {
 }
 
 fn tests_width(scene: Scene) -> Size {
-  total = board.tests_to_pass(scene.roster, scene.plan).size
+  total = scene.snapshot.tests_to_pass().size
   max(Column.tests.title.size, "{total}/{total}".size)
 }
 
 pub fn show(edit cursor: Cursor, scene: Scene) {
-  board = Board.of(scene.roster, scene.plan, scene.desk, scene.now)
+  board = Board.of(scene.snapshot)
   rows = board.queue + board.others
   heading(scene, rows)
   room_banner(edit cursor, scene, rows)
-  own_visit = scene.desk.visit_by(scene.assistant)
+  own_visit = scene.snapshot.desk.visit_by(scene.assistant)
   if own_visit is some(visit) {
     current_visit(scene, visit, rows)
   } else {
@@ -101,17 +97,17 @@ pub fn show(edit cursor: Cursor, scene: Scene) {
   if cursor.position(rows) is some(position) {
     row = rows[position]
     controls.student_keys(edit cursor, row, board.queue, is_visiting)
-    controls.departure_key(edit cursor, row, scene.roster.tracks.get(row.student))
+    controls.departure_key(edit cursor, row, scene.snapshot.roster.tracks.get(row.student))
   }
 
   if ui.is_pressed(:char('/'), help: "find") { cursor.query = "" }
   if ui.is_pressed(:char('q'), help: "quit") { ui.quit() }
   if ui.is_pressed(:char('o'), help: "overview") { cursor.overview = 0 }
   ui.key_help()
-  dialogs.find_student(edit cursor, rows, scene.roster)
-  dialogs.details(edit cursor, rows, scene.roster, scene.plan, scene.now)
-  dialogs.room_overview(edit cursor, rows, scene.roster, scene.plan)
-  dialogs.confirm_call_off(edit cursor, scene.desk)
+  dialogs.find_student(edit cursor, rows, scene.snapshot.roster)
+  dialogs.details(edit cursor, rows, scene.snapshot)
+  dialogs.room_overview(edit cursor, rows, scene.snapshot)
+  dialogs.confirm_call_off(edit cursor, scene.snapshot.desk)
 }
 
 fn notice_line(edit cursor: Cursor) {
@@ -126,8 +122,8 @@ fn heading(scene: Scene, rows: [Row]) {
   counts = [
     rows.count(row => row.standing is not :left).with_noun("student", "students"),
     "{rows.count(row => row.is_stuck())} stuck",
-    scene.desk.hands.raised.size.with_noun("hand", "hands"),
-    "{scene.desk.visits.size} being helped",
+    scene.snapshot.desk.hands.raised.size.with_noun("hand", "hands"),
+    "{scene.snapshot.desk.visits.size} being helped",
   ]
   title = "{scene.assistant}'s board"
   summary = counts.join(" · ")
@@ -153,7 +149,7 @@ fn heading_line(title: Str, summary: Str) {
 }
 
 fn room_banner(edit cursor: Cursor, scene: Scene, rows: [Row]) {
-  topic = room.topic(rows, scene.desk.explained, scene.now) else return
+  topic = room.topic(rows, scene.snapshot.desk.explained, scene.snapshot.now) else return
   ui.row(gap: 1, padding: (1, 0), style: Style { color: :black, background: :yellow }, () => {
     advice =
       "Explain to the room: {wording.obstacle(topic.obstacle)} for {topic.students.size} students"
@@ -178,13 +174,13 @@ fn next_visit(scene: Scene, board: Board) {
       }
     })
 
-    ui.label(wording.reasons(row, scene.roster, scene.plan, scene.now))
+    ui.label(wording.reasons(row, scene.snapshot))
   })
 }
 
 fn current_visit(scene: Scene, visit: Visit, rows: [Row]) {
   members = rows.filter(row => row.standing == :being_helped(visit))
-  title = "You've been helping for {wording.minutes(scene.now - visit.since)}"
+  title = "You've been helping for {wording.minutes(scene.snapshot.now - visit.since)}"
   ui.panel(
     title,
     height: :at_most(8),
@@ -194,7 +190,7 @@ fn current_visit(scene: Scene, visit: Visit, rows: [Row]) {
       ui.text(members.map(row => wording.name_and_seat(row)).join(", "), style: bold)
       ui.label(
         if members is [only] {
-          wording.reasons(only, scene.roster, scene.plan, scene.now)
+          wording.reasons(only, scene.snapshot)
         } else {
           wording.obstacles(members)
         }
@@ -268,7 +264,7 @@ fn unselected_table(scene: Scene, rows: [Row], columns: [ui.TableColumn]) -> Siz
 }
 
 fn cell(scene: Scene, row: Row, column: Column) -> List<Run> {
-  track = scene.roster.tracks.get(row.student)
+  track = scene.snapshot.roster.tracks.get(row.student)
   text: Text = match column {
     :student => row.student
     :seat => row.seat else ""
@@ -279,7 +275,7 @@ fn cell(scene: Scene, row: Row, column: Column) -> List<Run> {
     }
     :status => wording.status(row)
     :tests => {
-      (passing, total) = board.count_tests(row.student, scene.roster, scene.plan)
+      (passing, total) = scene.snapshot.count_tests(row.student)
       "{passing}/{total}"
     }
     :recent => return if track is some(known) {

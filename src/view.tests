@@ -1,6 +1,8 @@
 // A Session runs the view with no terminal.
-import ./plan { Draft }
+import ./desk { Desk }
+import ./plan { Draft, Plan }
 import ./report { Report }
+import ./roster { Roster }
 import ./testing/keys {
   Key, down, end, enter, escape, home, mouse_down, page_down, page_up, tab, up, wheel_down,
 }
@@ -21,15 +23,16 @@ fn Rig.new() -> Rig {
   Rig { roster: roster_of([("ann", "Ab aB Ab aB a a"), ("bo", "Ab"), ("cy", "AB"), ("di", "")]) }
 }
 
+fn Rig.snapshot(self) -> Snapshot {
+  Snapshot { roster: @roster, plan: @plan, desk: @desk, now: minute(20) }
+}
+
 fn Rig.press(edit self, keys: Str) -> tui.Frame {
   scene = Scene {
     assistant: "kim",
     zone: @zone,
-    roster: @roster,
-    plan: @plan,
-    desk: @desk,
+    snapshot: Snapshot { roster: @roster, plan: @plan, desk: @desk, now: minute(20) },
     warnings: [],
-    now: minute(20),
   }
 
   @session.send_keys(keys)
@@ -200,12 +203,8 @@ test "the banner counts the students who are being helped" {
 fn Rig.perform(edit self, key: Key) {
   _ = @press(key.typed)
   request = @cursor.request.take() else return
-  act(
-    edit @desk,
-    "kim",
-    request.action("kim", @zone, @roster, @plan, @desk, minute(20)),
-    20,
-  ) catch _ {}
+  action = request.action("kim", @zone, @snapshot()) catch _ { return }
+  act(edit @desk, "kim", action, at_minute: 20) catch _ {}
 }
 
 test "whatever keys are pressed, a hand comes down just at l or a visit" (keys: List<Key>) {
@@ -253,7 +252,7 @@ test "whatever came before, r puts its students' rows back as they were, and no 
 }
 
 fn Rig.rows(self) -> Map<Name, Row> {
-  board = Board.of(@roster, @plan, @desk, minute(20))
+  board = Board.of(@snapshot())
   Map.of(board.queue + board.others, row => (row.student, row))
 }
 

@@ -3,7 +3,7 @@ import ./board { Row }
 import ./diagnosis { Condition, Obstacle }
 import ./hands { max_passes }
 import ./plan { Plan }
-import ./roster { Roster }
+import ./snapshot { Snapshot }
 import ./track { Track }
 
 // A time that another board recorded can be a little ahead of this one's clock.
@@ -47,7 +47,8 @@ pub fn exercises(plan: Plan, track: Track?) -> Text {
 }
 
 // Why this student should have a visit.
-pub fn reasons(row: Row, roster: Roster, plan: Plan?, now: Moment) -> Text {
+pub fn reasons(row: Row, snapshot: Snapshot) -> Text {
+  Snapshot { roster, plan, now, .. } = snapshot
   var sentences = List<Text>()
   if row.hand is some(hand) {
     passes = if hand.passes > 0 { ", passed over {hand.passes} of {max_passes} times" } else { "" }

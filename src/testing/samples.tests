@@ -1,8 +1,10 @@
 // Short ways to write reports, plans and actions in tests.
+import ../board { Board }
 import ../desk { Action, Departure, Desk, Entry }
 import ../plan { Draft, Exercise, Plan, Student }
 import ../report { Name, Report }
 import ../roster { Roster }
+import ../snapshot { Snapshot }
 import ../track { Track }
 
 pub fn minute(number: Int) -> Moment { Moment.epoch() + 1m * number }
@@ -48,6 +50,15 @@ pub fn roster_of(students: [(Name, Str)]) -> Roster {
   }
 
   roster
+}
+
+pub fn board_at(
+  at_minute: Int,
+  roster: Roster,
+  desk: Desk = Desk.new(),
+  plan: Plan? = none,
+) -> Board {
+  Board.of(Snapshot { roster, plan, desk, now: minute(at_minute) })
 }
 
 // Each word is an exercise, and each of its letters a test. One that ends in ? is optional.
