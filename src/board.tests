@@ -1,5 +1,7 @@
-import ./desk { Action, Departure }
+import ./desk { Action, Departure, Desk }
+import ./plan { Plan }
 import ./report { Report }
+import ./roster { Roster }
 import ./testing/moves { Move, pay_a_visit }
 import ./testing/samples {
   act, board_at, mark_left, minute, plan_of, plan_with_seats, report_of, roster_of,

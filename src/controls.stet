@@ -1,12 +1,12 @@
 // What each key does. Only the keys that make sense now are listened for, or listed in the help.
 import extra/term_ui as ui
 import extra/tui { Key }
-import ./board { Row }
 import ./desk { Departure, Visit }
 import ./diagnosis { Obstacle }
 import ./groups
 import ./report { Name }
 import ./request { Request }
+import ./row { Row }
 import ./track { Track }
 
 pub data Cursor {

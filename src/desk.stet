@@ -8,8 +8,8 @@ import ./track { Track }
 // An assistant's visit to one student or to a group.
 pub data Visit { assistant: Name, since: Moment }
 
-// It stands until a report on the student counts that isn't among those `counted`. An older log
-// doesn't have those, and its marks stand until a report that's later than `last_seen`.
+// A mark that a student has left. `counted` is the fingerprints of their reports at the time, which
+// an older log doesn't have.
 pub data Departure { student: Name, last_seen: Moment, counted: Map<Text, Int>? = none }
 
 // A student who has no track has never been seen, so any report will bring them back.
@@ -20,6 +20,14 @@ pub fn Departure.of(student: Name, track: Track?) -> Departure {
 
   seen = track else return Departure { student, last_seen: Moment.epoch(), counted: Map() }
   Departure { student, last_seen: seen.last_seen, counted: seen.counted }
+}
+
+// A mark stands until a report on the student counts that it hadn't counted. One from an older log
+// stands until a report that's later than `last_seen`.
+pub fn Departure.stands(self, track: Track?) -> Bool {
+  seen = track else return true
+  counted = @counted else return seen.last_seen <= @last_seen
+  seen.counted.all((print, count) => count <= (counted.get(print) else 0))
 }
 
 pub type Action =

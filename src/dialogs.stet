@@ -2,13 +2,13 @@
 import unicode
 import extra/term_ui as ui
 import extra/tui { Style }
-import ./board { Row }
 import ./controls { Cursor }
 import ./desk { Desk }
 import ./marks
 import ./overview { Tally }
 import ./report { Name }
 import ./roster { Roster }
+import ./row { Row }
 import ./search
 import ./snapshot { Snapshot }
 import ./track { Track }

@@ -1,7 +1,7 @@
 // Finds the students who have the same obstacle.
-import ./board { Row }
 import ./diagnosis { Obstacle }
 import ./report { Name }
+import ./row { Row }
 
 pub data Group { obstacle: Obstacle, students: List<Name> }
 

@@ -1,9 +1,9 @@
 // Counts how far the room has got with each exercise.
-import ./board { Row }
 import ./diagnosis
 import ./plan { Plan }
 import ./report { Name }
 import ./roster { Roster }
+import ./row { Row }
 import ./track { Track }
 
 // `stuck` is how many of those who are on the exercise are stuck.

@@ -1,7 +1,8 @@
 // What an assistant asks for with a key.
-import ./board { Board, needs_visit }
+import ./board { Board }
 import ./desk { Action, Refusal, allows }
 import ./report { Name }
+import ./row_spec { needs_visit }
 import ./snapshot { Snapshot }
 import ./zone { Zone }
 

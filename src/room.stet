@@ -1,7 +1,7 @@
 // Decides when one obstacle deserves an explanation to the whole room.
-import ./board { Row }
 import ./diagnosis { Obstacle }
 import ./groups { Group }
+import ./row { Row }
 
 // A group is too large to visit once it has this many students, and one in `share` of those who are
 // still working.

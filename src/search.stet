@@ -1,8 +1,8 @@
 // Finds a student from a few typed letters.
 import unicode
-import ./board { Row }
 import ./report { Name }
 import ./roster { Roster }
+import ./row { Row }
 
 // The best is a whole name, then a seat, then the start of a name, and then the middle of one.
 pub fn best_match(query: Str, rows: [Row], roster: Roster) -> Name? {

@@ -2,7 +2,7 @@
 import unicode
 import extra/term_ui as ui
 import extra/tui { Run, Style }
-import ./board { Board, Row }
+import ./board { Board }
 import ./controls { Cursor }
 import ./desk { Visit }
 import ./dialogs
@@ -10,6 +10,7 @@ import ./groups
 import ./marks
 import ./report { Name }
 import ./room
+import ./row { Row }
 import ./snapshot { Snapshot }
 import ./wording
 import ./zone { Zone }

@@ -1,8 +1,8 @@
 // The board's findings, in words.
-import ./board { Row }
 import ./diagnosis { Condition, Obstacle }
 import ./hands { max_passes }
 import ./plan { Plan }
+import ./row { Row }
 import ./snapshot { Snapshot }
 import ./track { Track }
 
