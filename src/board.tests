@@ -1,3 +1,4 @@
+import ./choice
 import ./desk { Action, Departure, Desk }
 import ./plan { Plan }
 import ./report { Report }
@@ -7,6 +8,7 @@ import ./testing/samples {
   act, board_at, mark_left, minute, plan_of, plan_with_seats, report_of, roster_of,
 }
 import ./wording
+import ./zone { Zone }
 
 const circle = "Ab aB Ab aB"
 const stall = "Ab Ab Ab Ab"
@@ -216,7 +218,7 @@ fn seated(students: [(Name, Text?)]) -> Roster {
 }
 
 fn next_in(zone: Str, roster: Roster, desk: Desk = Desk.new(), plan: Plan? = none) -> Name? {
-  board_at(60, roster, desk, plan).next(Zone.read(zone))?.student
+  choice.next(board_at(60, roster, desk, plan).queue, Zone.read(zone))?.student
 }
 
 test "a zone's first student is next, or else the room's" {
@@ -285,8 +287,8 @@ test "whatever is done, the next is the best of the visits that the desk would a
       (not has_come, seats[student] != area.name)
     })
 
-    expect board.next(Zone.read(area.name))?.student == allowed.first()
-    expect board.next(none)?.student == board.queue.first()?.student
+    expect choice.next(board.queue, Zone.read(area.name))?.student == allowed.first()
+    expect choice.next(board.queue, none)?.student == board.queue.first()?.student
     expect allowed.is_empty() == board.queue.is_empty()
   }
 }

@@ -1,5 +1,6 @@
 // What an assistant asks for with a key.
 import ./board { Board }
+import ./choice
 import ./desk { Action, Refusal, allows }
 import ./report { Name }
 import ./row_spec { needs_visit }
@@ -18,7 +19,7 @@ pub fn Request.action(self, assistant: Name, zone: Zone?, snapshot: Snapshot) ->
 
   // It's the one that Visit next would show.
   claim if self is :visit_next and succeeds {
-    Board.of(snapshot).next(zone) is some(next)
+    choice.next(Board.of(snapshot).queue, zone) is some(next)
       and result is :start(students)
       and students == [next.student]
   }
@@ -44,7 +45,7 @@ pub fn Request.action(self, assistant: Name, zone: Zone?, snapshot: Snapshot) ->
   match self {
     :visit_next => {
       board = Board.of(snapshot)
-      next = board.next(zone) else fail Refusal.nobody_to_visit
+      next = choice.next(board.queue, zone) else fail Refusal.nobody_to_visit
       :start([next.student])
     }
     :finish => :end(snapshot.desk.visit_by(assistant) else fail Refusal.visit_is_over)

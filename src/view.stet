@@ -3,6 +3,7 @@ import unicode
 import extra/term_ui as ui
 import extra/tui { Run, Style }
 import ./board { Board }
+import ./choice
 import ./controls { Cursor }
 import ./desk { Visit }
 import ./dialogs
@@ -167,7 +168,8 @@ fn next_visit(scene: Scene, board: Board) {
       return ui.label("Can't tell who is being helped.", style: dim)
     }
 
-    row = board.next(scene.zone) else return ui.label("Nobody is waiting for a visit.", style: dim)
+    row = choice.next(board.queue, scene.zone)
+      else return ui.label("Nobody is waiting for a visit.", style: dim)
     ui.row(gap: 2, () => {
       ui.label(wording.name_and_seat(row), style: bold, width: :fill)
       if row.is_outside(scene.zone) {
