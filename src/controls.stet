@@ -1,17 +1,16 @@
 // What each key does. Only the keys that make sense now are listened for, or listed in the help.
 import extra/term_ui as ui
-import extra/tui { Key }
 import ./desk { Departure, Visit }
 import ./diagnosis { Obstacle }
 import ./groups
 import ./report { Name }
 import ./request { Request }
 import ./row { Row }
+import ./selection { Selection }
 import ./track { Track }
 
 pub data Cursor {
-  // A name and not a position, since the rows move. It's none until somebody is chosen.
-  selected: Name? = none,
+  selection: Selection = Selection.new(),
   // What's typed in the search dialog, while that's open.
   query: Text? = none,
   // The visit that the assistant is being asked whether to call off.
@@ -24,34 +23,6 @@ pub data Cursor {
   notice: Text? = none,
   // What the last key asked for, until the program takes it.
   request: Request? = none,
-}
-
-pub fn Cursor.position(self, rows: [Row]) -> Size? {
-  rows.find_where(row => @selected == row.student)
-}
-
-// The keys that choose one of `count` rows while nobody is selected, and the first `shown` are on
-// the screen.
-pub fn first_choice(count: Size, shown: Size) -> Size? {
-  var chosen: Size? = none
-  for key in [Key.up, :down] {
-    if ui.is_pressed(key, help: "select") { chosen = 0 }
-  }
-
-  if ui.is_pressed(:home) or ui.is_pressed(:page_up) { chosen = 0 }
-  if ui.is_pressed(:page_down) { chosen = Size.of(shown - 1) }
-  if ui.is_pressed(:end) { chosen = Size.of(count - 1) }
-  chosen
-}
-
-pub fn is_wheel_turned() -> Bool {
-  var is_turned = false
-  ui.on_event(event => {
-    is_turned = event is :mouse(mouse) and mouse.act is :scroll_up | :scroll_down
-    is_turned
-  })
-
-  is_turned
 }
 
 pub fn visit_keys(edit cursor: Cursor, is_visiting: Bool) {

@@ -24,15 +24,15 @@ pub fn find_student(edit cursor: Cursor, rows: [Row], roster: Roster) {
     found = search.best_match(typed, rows, roster)
     shown = rows.first_where(row => found == row.student)
     ui.label(if shown is some(row) { wording.name_and_seat(row) } else { "" })
-    if is_entered and found is not none {
-      cursor.selected = found
+    if is_entered and found is some(student) {
+      cursor.selection.choose(student)
       is_closing = true
     }
 
     if Name.of(typed) is some(student)
         and search.is_new(student, rows)
         and ui.is_pressed(:tab, help: "add with a hand up") {
-      cursor.selected = student
+      cursor.selection.choose(student)
       cursor.request = :act(:raise_hand(student))
       is_closing = true
     }

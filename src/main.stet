@@ -55,11 +55,7 @@ fn show(edit lab: Lab, edit cursor: Cursor, assistant: Name, zone: Zone?) {
     return
   }
 
-  // The screen may have shown somebody else, so only the desk can say whom n took.
-  desk = lab.visits.desk
-  if request is :visit_next and desk.visit_by(assistant) is some(visit) {
-    cursor.selected = desk.students_in(visit).first()
-  }
+  if request is :visit_next { cursor.selection.follow_visit(lab.visits.desk, assistant) }
 }
 
 // It stops at a file that's there already, so real results never get the sample's plan.

@@ -12,6 +12,7 @@ import ./marks
 import ./report { Name }
 import ./room
 import ./row { Row }
+import ./selection { Selection }
 import ./snapshot { Snapshot }
 import ./wording
 import ./zone { Zone }
@@ -84,10 +85,9 @@ pub fn show(edit cursor: Cursor, scene: Scene) {
     next_visit(scene, board)
   }
 
-  // A selection ends with its row, and doesn't come back with it.
-  if cursor.position(rows) is none { cursor.selected = none }
+  cursor.selection.end_if_gone(rows)
   ui.with_size((_, height) => {
-    student_table(edit cursor, scene, rows)
+    student_table(edit cursor.selection, scene, rows)
     if height >= min_height_for_groups { group_list(scene, board) }
   })
 
@@ -96,8 +96,7 @@ pub fn show(edit cursor: Cursor, scene: Scene) {
 
   is_visiting = own_visit is not none
   controls.visit_keys(edit cursor, is_visiting)
-  if cursor.position(rows) is some(position) {
-    row = rows[position]
+  if cursor.selection.row(rows) is some(row) {
     controls.student_keys(edit cursor, row, board.queue, is_visiting)
     controls.departure_key(edit cursor, row, scene.snapshot.roster.tracks.get(row.student))
   }
@@ -221,49 +220,13 @@ fn group_list(scene: Scene, board: Board) {
   )
 }
 
-fn student_table(edit cursor: Cursor, scene: Scene, rows: [Row]) {
+fn student_table(edit selection: Selection, scene: Scene, rows: [Row]) {
   columns = Column.all.map(column => ui.TableColumn {
     title: column.title,
     width: column.width(scene, rows),
   })
 
-  chosen = if cursor.position(rows) is some(shown) {
-    ui.table_list("students", columns, rows.size, shown, (index, column) => {
-      ui.styled_text(cell(scene, rows[index], Column.all[column]), wraps: false)
-    })
-  } else {
-    unselected_table(scene, rows, columns) else return
-  }
-
-  cursor.selected = rows.get(chosen)?.student
-}
-
-// A `table_list` always highlights a row, so this draws the top of the same table with none. It
-// returns the position that has just been chosen, if one has.
-fn unselected_table(scene: Scene, rows: [Row], columns: [ui.TableColumn]) -> Size? {
-  name = "unselected"
-  (first, end) = ui.visible_items(name)
-  if first > 0 { ui.scroll_to(name, 0) }  // The wheel was turned on its scrollbar.
-  var chosen = controls.first_choice(rows.size, shown: end)
-  ui.row(gap: 1, style: bold, () => {
-    for column in columns { ui.label(column.title, width: column.width) }
-    ui.label("")  // The gap before this is over the list's scrollbar.
-  })
-
-  ui.scroll_list(name, rows.size, takes_focus: false, index => {
-    row = rows[index]
-    ui.row(
-      gap: 1,
-      () => for place, column in columns {
-        ui.styled_text(cell(scene, row, Column.all[place]), wraps: false, width: column.width)
-      },
-    )
-
-    if ui.is_clicked() { chosen = index }
-    if controls.is_wheel_turned() { chosen = 0 }
-  })
-
-  chosen
+  selection.table(rows, columns, (row, place) => cell(scene, row, Column.all[place]))
 }
 
 fn cell(scene: Scene, row: Row, column: Column) -> List<Run> {

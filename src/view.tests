@@ -502,5 +502,5 @@ test "no key, click or turn of the wheel selects a student behind a dialog" {
   rig.plan = thirty_exercises()
   _ = rig.press(each("/", "o"))
   _ = rig.press(each(down, home, end, page_down, mouse_down(1, 7), wheel_down(1, 7)))
-  expect rig.cursor.selected is none
+  expect rig.cursor.selection.student is none
 }
