@@ -2,21 +2,21 @@
 import unicode
 import extra/term_ui as ui
 import extra/tui { Style }
-import ./controls { Cursor }
 import ./desk { Desk }
 import ./marks
 import ./overview { Tally }
 import ./report { Name }
 import ./roster { Roster }
 import ./row { Row }
+import ./screen_state { ScreenState }
 import ./search
 import ./snapshot { Snapshot }
 import ./track { Track }
 import ./wording
 
 // A hand can go up before the checker has heard of its student, so any name can be given one.
-pub fn find_student(edit cursor: Cursor, rows: [Row], roster: Roster) {
-  edit query = cursor.query else return
+pub fn find_student(edit state: ScreenState, rows: [Row], roster: Roster) {
+  edit query = state.query else return
   var is_closing = false
   ui.dialog("find", "Find a name or a seat", () => {
     is_entered = ui.text_input("query", edit query)
@@ -25,15 +25,15 @@ pub fn find_student(edit cursor: Cursor, rows: [Row], roster: Roster) {
     shown = rows.first_where(row => found == row.student)
     ui.label(if shown is some(row) { wording.name_and_seat(row) } else { "" })
     if is_entered and found is some(student) {
-      cursor.selection.choose(student)
+      state.selection.choose(student)
       is_closing = true
     }
 
     if Name.of(typed) is some(student)
         and search.is_new(student, rows)
         and ui.is_pressed(:tab, help: "add with a hand up") {
-      cursor.selection.choose(student)
-      cursor.request = :act(:raise_hand(student))
+      state.selection.choose(student)
+      state.request = :act(:raise_hand(student))
       is_closing = true
     }
 
@@ -41,12 +41,12 @@ pub fn find_student(edit cursor: Cursor, rows: [Row], roster: Roster) {
     ui.key_help()
   })
 
-  if is_closing { cursor.query = none }
+  if is_closing { state.query = none }
 }
 
-pub fn details(edit cursor: Cursor, rows: [Row], snapshot: Snapshot) {
-  row = rows.first_where(each => cursor.inspecting == each.student) else {
-    cursor.inspecting = none
+pub fn details(edit state: ScreenState, rows: [Row], snapshot: Snapshot) {
+  row = rows.first_where(each => state.inspecting == each.student) else {
+    state.inspecting = none
     return
   }
 
@@ -55,7 +55,7 @@ pub fn details(edit cursor: Cursor, rows: [Row], snapshot: Snapshot) {
     track = snapshot.roster.tracks.get(row.student)
     if snapshot.plan is some(given) { ui.text(wording.exercises(given, track)) }
     if track is some(known) { history(known) }
-    if ui.is_pressed(:escape, help: "close") { cursor.inspecting = none }
+    if ui.is_pressed(:escape, help: "close") { state.inspecting = none }
     ui.key_help()
   })
 }
@@ -75,17 +75,17 @@ fn history(track: Track) {
   })
 }
 
-pub fn room_overview(edit cursor: Cursor, rows: [Row], snapshot: Snapshot) {
-  selected = cursor.overview else return
+pub fn room_overview(edit state: ScreenState, rows: [Row], snapshot: Snapshot) {
+  selected = state.overview else return
   height: ui.Length = if snapshot.plan is none { :fit } else { :percent(90) }
   ui.dialog("overview", "How far the room has got", width: :percent(90), height: height, () => {
     if snapshot.plan is some(given) {
-      cursor.overview = tally_table(overview.tallies(rows, snapshot.roster, given), selected)
+      state.overview = tally_table(overview.tallies(rows, snapshot.roster, given), selected)
     } else {
       ui.text("There's no plan for this lab.")
     }
 
-    if ui.is_pressed(:escape, help: "close") { cursor.overview = none }
+    if ui.is_pressed(:escape, help: "close") { state.overview = none }
     ui.key_help()
   })
 }
@@ -106,11 +106,11 @@ fn tally_table(tallies: [Tally], selected: Size) -> Size {
 }
 
 // An assistant who goes home without finishing a visit would otherwise keep its students for good.
-pub fn confirm_call_off(edit cursor: Cursor, desk: Desk) {
-  visit = cursor.calling_off else return
+pub fn confirm_call_off(edit state: ScreenState, desk: Desk) {
+  visit = state.calling_off else return
   students = desk.students_in(visit)
   if students.is_empty() {  // It ended while the question was open.
-    cursor.calling_off = none
+    state.calling_off = none
     return
   }
 
@@ -118,11 +118,11 @@ pub fn confirm_call_off(edit cursor: Cursor, desk: Desk) {
     ui.text("Do this only if {visit.assistant} is no longer with {students.join(", ")}.")
     ui.text("It won't count as help.")
     if ui.is_pressed(:char('y'), help: "end it") {
-      cursor.request = :act(:call_off(visit))
-      cursor.calling_off = none
+      state.request = :act(:call_off(visit))
+      state.calling_off = none
     }
 
-    if ui.is_pressed(:escape, help: "cancel") { cursor.calling_off = none }
+    if ui.is_pressed(:escape, help: "cancel") { state.calling_off = none }
     ui.key_help()
   })
 }

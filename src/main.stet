@@ -6,13 +6,13 @@ import io
 import screen_io { ScreenIo }
 import terminal
 import extra/term_ui as ui
-import ./controls { Cursor }
 import ./desk { Refusal }
 import ./lab { Lab }
 import ./plan_file
 import ./report { Name }
 import ./results_file
 import ./sample_lab
+import ./screen_state { ScreenState }
 import ./view { Scene }
 import ./zone { Zone }
 
@@ -32,7 +32,7 @@ Options is cli.Cli {
 const time_to_stop = 5s
 const refresh_interval = 500ms
 
-fn show(edit lab: Lab, edit cursor: Cursor, assistant: Name, zone: Zone?) {
+fn show(edit lab: Lab, edit state: ScreenState, assistant: Name, zone: Zone?) {
   if ui.every("refresh", refresh_interval) { lab.refresh() }
   scene = Scene {
     assistant,
@@ -42,12 +42,12 @@ fn show(edit lab: Lab, edit cursor: Cursor, assistant: Name, zone: Zone?) {
     warnings: lab.warnings(),
   }
 
-  view.show(edit cursor, scene)
+  view.show(edit state, scene)
 
-  request = cursor.request.take() else return
-  cursor.notice = none
+  request = state.request.take() else return
+  state.notice = none
   lab.perform(assistant, zone, request) catch e {
-    cursor.notice = match e {
+    state.notice = match e {
       Refusal(refusal) => "{refusal}"
       io.Error(problem) => "Not saved: {problem.unquoted()}"
     }
@@ -55,7 +55,7 @@ fn show(edit lab: Lab, edit cursor: Cursor, assistant: Name, zone: Zone?) {
     return
   }
 
-  if request is :visit_next { cursor.selection.follow_visit(lab.visits.desk, assistant) }
+  if request is :visit_next { state.selection.follow_visit(lab.visits.desk, assistant) }
 }
 
 // It stops at a file that's there already, so real results never get the sample's plan.
@@ -74,10 +74,10 @@ fn open_lab(folder: Path, wants_sample: Bool) -> Lab {
 
 // Takes over the terminal, runs the view until it ends, and then puts the terminal back.
 fn run_on_screen(edit lab: Lab, assistant: Name, zone: Zone?) -> ui.Ending {
-  var cursor = Cursor {}
+  var state = ScreenState {}
   (ending, received) = terminal.full_screen(time_to_stop, screen => with ScreenIo = screen.io() {
     ui.run_without_undo((edit provider) => with ui.View = edit provider {
-      show(edit lab, edit cursor, assistant, zone)
+      show(edit lab, edit state, assistant, zone)
     })
   })
 

@@ -4,7 +4,7 @@ import extra/term_ui as ui
 import extra/tui { Run, Style }
 import ./board { Board }
 import ./choice
-import ./controls { Cursor }
+import ./controls
 import ./desk { Visit }
 import ./dialogs
 import ./groups
@@ -12,6 +12,7 @@ import ./marks
 import ./report { Name }
 import ./room
 import ./row { Row }
+import ./screen_state { ScreenState }
 import ./selection { Selection }
 import ./snapshot { Snapshot }
 import ./wording
@@ -73,11 +74,11 @@ fn tests_width(scene: Scene) -> Size {
   max(Column.tests.title.size, "{total}/{total}".size)
 }
 
-pub fn show(edit cursor: Cursor, scene: Scene) {
+pub fn show(edit state: ScreenState, scene: Scene) {
   board = Board.of(scene.snapshot)
   rows = board.queue + board.others
   heading(scene, rows)
-  room_banner(edit cursor, scene, rows)
+  room_banner(edit state, scene, rows)
   own_visit = scene.snapshot.desk.visit_by(scene.assistant)
   if own_visit is some(visit) {
     current_visit(scene, visit, rows)
@@ -85,38 +86,38 @@ pub fn show(edit cursor: Cursor, scene: Scene) {
     next_visit(scene, board)
   }
 
-  cursor.selection.end_if_gone(rows)
+  state.selection.end_if_gone(rows)
   ui.with_size((_, height) => {
-    student_table(edit cursor.selection, scene, rows)
+    student_table(edit state.selection, scene, rows)
     if height >= min_height_for_groups { group_list(scene, board) }
   })
 
   for warning in scene.warnings { ui.label(warning, style: Style { color: :yellow }) }
-  notice_line(edit cursor)
+  notice_line(edit state)
 
   is_visiting = own_visit is not none
-  controls.visit_keys(edit cursor, is_visiting)
-  if cursor.selection.row(rows) is some(row) {
-    controls.student_keys(edit cursor, row, board.queue, is_visiting)
-    controls.departure_key(edit cursor, row, scene.snapshot.roster.tracks.get(row.student))
+  controls.visit_keys(edit state, is_visiting)
+  if state.selection.row(rows) is some(row) {
+    controls.student_keys(edit state, row, board.queue, is_visiting)
+    controls.departure_key(edit state, row, scene.snapshot.roster.tracks.get(row.student))
   }
 
-  if ui.is_pressed(:char('/'), help: "find") { cursor.query = "" }
+  if ui.is_pressed(:char('/'), help: "find") { state.query = "" }
   if ui.is_pressed(:char('q'), help: "quit") { ui.quit() }
-  if ui.is_pressed(:char('o'), help: "overview") { cursor.overview = 0 }
+  if ui.is_pressed(:char('o'), help: "overview") { state.overview = 0 }
   ui.key_help()
-  dialogs.find_student(edit cursor, rows, scene.snapshot.roster)
-  dialogs.details(edit cursor, rows, scene.snapshot)
-  dialogs.room_overview(edit cursor, rows, scene.snapshot)
-  dialogs.confirm_call_off(edit cursor, scene.snapshot.desk)
+  dialogs.find_student(edit state, rows, scene.snapshot.roster)
+  dialogs.details(edit state, rows, scene.snapshot)
+  dialogs.room_overview(edit state, rows, scene.snapshot)
+  dialogs.confirm_call_off(edit state, scene.snapshot.desk)
 }
 
-fn notice_line(edit cursor: Cursor) {
-  notice = cursor.notice else return
+fn notice_line(edit state: ScreenState) {
+  notice = state.notice else return
   ui.label(notice, style: Style { color: :red, bold: true })
 
   // The timer is named after the notice, so a new one gets its full time.
-  if ui.after(notice, notice_time) { cursor.notice = none }
+  if ui.after(notice, notice_time) { state.notice = none }
 }
 
 fn heading(scene: Scene, rows: [Row]) {
@@ -149,7 +150,7 @@ fn heading_line(title: Str, summary: Str) {
   })
 }
 
-fn room_banner(edit cursor: Cursor, scene: Scene, rows: [Row]) {
+fn room_banner(edit state: ScreenState, scene: Scene, rows: [Row]) {
   topic = room.topic(rows, scene.snapshot.desk.explained, scene.snapshot.now) else return
   ui.row(gap: 1, padding: (1, 0), style: Style { color: :black, background: :yellow }, () => {
     advice =
@@ -158,7 +159,7 @@ fn room_banner(edit cursor: Cursor, scene: Scene, rows: [Row]) {
     ui.label("e explained")
   })
 
-  controls.room_key(edit cursor, topic.obstacle)
+  controls.room_key(edit state, topic.obstacle)
 }
 
 fn next_visit(scene: Scene, board: Board) {

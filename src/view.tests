@@ -15,7 +15,7 @@ type Rig {
   zone: Zone? = none,
   plan: Plan? = none,
   desk: Desk = Desk.new(),
-  cursor: Cursor = Cursor {},
+  state: ScreenState = ScreenState {},
   session: ui.Session = ui.Session.new((80, 24)),
 }
 
@@ -36,7 +36,7 @@ fn Rig.press(edit self, keys: Str) -> tui.Frame {
   }
 
   @session.send_keys(keys)
-  @session.render((edit provider) => with ui.View = edit provider { show(edit @cursor, scene) })
+  @session.render((edit provider) => with ui.View = edit provider { show(edit @state, scene) })
 }
 
 // The screen's lines, with single spaces between their words.
@@ -86,24 +86,24 @@ test "a screen of any size can be drawn" (columns: u8, rows: u8, is_empty: Bool)
 test "a search selects its student, and its letters aren't taken as keys" {
   var rig = Rig.new()
   _ = rig.press("/di{enter}")
-  expect rig.selected() == "di" and rig.cursor.query is none and rig.cursor.request is none
+  expect rig.selected() == "di" and rig.state.query is none and rig.state.request is none
 }
 
 test "Tab gives a hand to a new name, but makes no twin of a known one" {
   var rig = Rig.new()
   _ = rig.press("/ANN{tab}")
-  expect rig.cursor.request is none
+  expect rig.state.request is none
   _ = rig.press("e {tab}")
-  expect rig.cursor.request == :act(:raise_hand("ANNe"))
+  expect rig.state.request == :act(:raise_hand("ANNe"))
 }
 
 test "another assistant's visit can only be called off, and only after y" {
   var rig = Rig.new()
   act(edit rig.desk, "lee", :start(["ann"]))
   _ = rig.press("/ann{enter}{enter}ghxr")
-  expect rig.cursor.request is none and rig.press("").text().contains("End lee's visit?")
+  expect rig.state.request is none and rig.press("").text().contains("End lee's visit?")
   _ = rig.press("y")
-  expect rig.cursor.request == :act(:call_off(rig.desk.visits["ann"]))
+  expect rig.state.request == :act(:call_off(rig.desk.visits["ann"]))
 }
 
 test "no key asks for a student who's being helped" (choices: List<u8>) {
@@ -115,7 +115,7 @@ test "no key asks for a student who's being helped" (choices: List<u8>) {
     events = rig.session.active_events()
     rig.session.send_event(events[choice % events.size])
     _ = rig.press("")
-    if rig.cursor.request is some(:act(:start(students))) { expect not students.has("bo") }
+    if rig.state.request is some(:act(:start(students))) { expect not students.has("bo") }
   }
 }
 
@@ -148,12 +148,12 @@ test "on a short screen, the groups give way to the students" {
 test "h only raises the selected student's hand, and l lowers it" {
   var rig = Rig.new()
   _ = rig.press("/cy{enter}h")
-  expect rig.cursor.request == :act(:raise_hand("cy"))
+  expect rig.state.request == :act(:raise_hand("cy"))
   act(edit rig.desk, "kim", :raise_hand("cy"), at_minute: 20)
   expect rig.press("h").text().contains("l hand down")
-  expect rig.cursor.request == :act(:raise_hand("cy"))
+  expect rig.state.request == :act(:raise_hand("cy"))
   _ = rig.press("l")
-  expect rig.cursor.request == :act(:lower_hand("cy"))
+  expect rig.state.request == :act(:lower_hand("cy"))
 }
 
 test "a hand is shown and offered before the checker has heard of its student" {
@@ -182,14 +182,14 @@ test "the question after r is dropped at Esc, or once its visit is over" {
 
   expect not rig.press("").text().contains("End lee's visit?")
   _ = rig.press("y")
-  expect rig.cursor.request is none
+  expect rig.state.request is none
 }
 
 test "x can't mark a student as gone while their hand is up" {
   var rig = Rig.new()
   act(edit rig.desk, "lee", :raise_hand("bo"), at_minute: 20)
   _ = rig.press("/bo{enter}x")
-  expect rig.cursor.request is none
+  expect rig.state.request is none
 }
 
 test "the banner counts the students who are being helped" {
@@ -202,7 +202,7 @@ test "the banner counts the students who are being helped" {
 // Presses the key, and does what it asks for, unless that's refused.
 fn Rig.perform(edit self, key: Key) {
   _ = @press(key.typed)
-  request = @cursor.request.take() else return
+  request = @state.request.take() else return
   action = request.action("kim", @zone, @snapshot()) catch _ { return }
   act(edit @desk, "kim", action, at_minute: 20) catch _ {}
 }
@@ -396,7 +396,7 @@ test "the overview can be drawn at any size, and takes the board's keys" (column
   rig.plan = thirty_exercises()
   rig.session.resize((Int(columns), Int(rows)))
   _ = rig.press("{home}o{down}nhx{enter}")
-  expect rig.cursor.request is none
+  expect rig.state.request is none
 }
 
 test "at 80 columns, the fullest help still has q on its first line" {
@@ -502,5 +502,5 @@ test "no key, click or turn of the wheel selects a student behind a dialog" {
   rig.plan = thirty_exercises()
   _ = rig.press(each("/", "o"))
   _ = rig.press(each(down, home, end, page_down, mouse_down(1, 7), wheel_down(1, 7)))
-  expect rig.cursor.selection.student is none
+  expect rig.state.selection.student is none
 }
