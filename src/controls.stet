@@ -1,13 +1,37 @@
-// What each key does. Only the keys that make sense now are listened for, or listed in the help.
+// What each key does, apart from those that choose a row (selection.stet) and those inside a dialog
+// (dialogs.stet). Only the keys that make sense now are listened for, or listed in the help.
 import extra/term_ui as ui
 import ./desk { Departure }
 import ./diagnosis { Obstacle }
 import ./groups
+import ./roster { Roster }
 import ./row { Row }
 import ./screen_state { ScreenState }
-import ./track { Track }
 
-pub fn visit_keys(edit state: ScreenState, is_visiting: Bool) {
+// The help lists the keys in the order that they're listened for.
+pub fn board_keys(
+  edit state: ScreenState,
+  rows: [Row],
+  queue: [Row],
+  roster: Roster,
+  is_visiting: Bool,
+) {
+  visit_keys(edit state, is_visiting)
+  if state.selection.row(rows) is some(row) {
+    student_keys(edit state, row, queue, roster, is_visiting)
+  }
+
+  if ui.is_pressed(:char('/'), help: "find") { state.query = "" }
+  if ui.is_pressed(:char('q'), help: "quit") { ui.quit() }
+  if ui.is_pressed(:char('o'), help: "overview") { state.overview = 0 }
+}
+
+// The banner names this key itself, so it isn't in the help.
+pub fn room_key(edit state: ScreenState, topic: Obstacle) {
+  if ui.is_pressed(:char('e')) { state.request = :act(:explain(topic)) }
+}
+
+fn visit_keys(edit state: ScreenState, is_visiting: Bool) {
   if is_visiting {
     if ui.is_pressed(:char('d'), help: "done") { state.request = :finish }
   } else if ui.is_pressed(:char('n'), help: "visit next") {
@@ -15,12 +39,14 @@ pub fn visit_keys(edit state: ScreenState, is_visiting: Bool) {
   }
 }
 
-pub fn room_key(edit state: ScreenState, topic: Obstacle) {
-  if ui.is_pressed(:char('e')) { state.request = :act(:explain(topic)) }
-}
-
 // The keys that act on the selected student.
-pub fn student_keys(edit state: ScreenState, row: Row, queue: [Row], is_visiting: Bool) {
+fn student_keys(
+  edit state: ScreenState,
+  row: Row,
+  queue: [Row],
+  roster: Roster,
+  is_visiting: Bool,
+) {
   if ui.is_pressed(:char('i'), help: "info") { state.inspecting = row.student }
   if row.standing is :being_helped(visit) {
     if ui.is_pressed(:char('r'), help: "release") { state.calling_off = visit }
@@ -48,13 +74,10 @@ pub fn student_keys(edit state: ScreenState, row: Row, queue: [Row], is_visiting
   if is_up and ui.is_pressed(:char('l'), help: "hand down") {
     state.request = :act(:lower_hand(student))
   }
-}
 
-pub fn departure_key(edit state: ScreenState, row: Row, track: Track?) {
-  if row.standing is :being_helped(_) or row.hand is not none { return }
-  student = row.student
   has_left = row.standing is :left
-  if ui.is_pressed(:char('x'), help: if has_left { "came back" } else { "left" }) {
+  if not is_up and ui.is_pressed(:char('x'), help: if has_left { "came back" } else { "left" }) {
+    track = roster.tracks.get(student)
     state.request =
       :act(if has_left { :mark_back(student) } else { :mark_left(Departure.of(student, track)) })
   }

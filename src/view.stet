@@ -95,16 +95,13 @@ pub fn show(edit state: ScreenState, scene: Scene) {
   for warning in scene.warnings { ui.label(warning, style: Style { color: :yellow }) }
   notice_line(edit state)
 
-  is_visiting = own_visit is not none
-  controls.visit_keys(edit state, is_visiting)
-  if state.selection.row(rows) is some(row) {
-    controls.student_keys(edit state, row, board.queue, is_visiting)
-    controls.departure_key(edit state, row, scene.snapshot.roster.tracks.get(row.student))
-  }
-
-  if ui.is_pressed(:char('/'), help: "find") { state.query = "" }
-  if ui.is_pressed(:char('q'), help: "quit") { ui.quit() }
-  if ui.is_pressed(:char('o'), help: "overview") { state.overview = 0 }
+  controls.board_keys(
+    edit state,
+    rows,
+    board.queue,
+    scene.snapshot.roster,
+    is_visiting: own_visit is not none,
+  )
   ui.key_help()
   dialogs.find_student(edit state, rows, scene.snapshot.roster)
   dialogs.details(edit state, rows, scene.snapshot)
