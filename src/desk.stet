@@ -24,7 +24,7 @@ pub fn Departure.of(student: Name, track: Track?) -> Departure {
 
 // A mark stands until a report on the student counts that it hadn't counted. One from an older log
 // stands until a report that's later than `last_seen`.
-pub fn Departure.stands(self, track: Track?) -> Bool {
+pub fn Departure.stands(self, track: read Track?) -> Bool {
   seen = track else return true
   counted = @counted else return seen.last_seen <= @last_seen
   seen.counted.all((print, count) => count <= (counted.get(print) else 0))

@@ -60,7 +60,7 @@ pub fn condition(
   :steady
 }
 
-pub fn obstacle(track: Track, plan: Plan?) -> Obstacle? {
+pub fn obstacle(track: Track, plan: read Plan?) -> Obstacle? {
   // **Whoever has something wrong has an obstacle,** and it's something that is wrong for them.
   claim (result is none)
     == if plan is some(given) {

@@ -53,16 +53,15 @@ pub fn Row.of(student: Name, snapshot: Snapshot) -> Row {
   claim counts_the_wait(result, snapshot)
 
   Snapshot { roster, plan, desk, now } = snapshot
-  track = roster.tracks.get(student)
   var condition: Condition? = none, obstacle: Obstacle? = none
-  if track is some(seen) {
-    condition = diagnosis.condition(seen, snapshot.tests_to_pass(), plan?.starts, now)
-    obstacle = diagnosis.obstacle(seen, plan)
+  if roster.tracks.get(student) is some(track) {
+    condition = diagnosis.condition(track, snapshot.tests_to_pass(), plan?.starts, now)
+    obstacle = diagnosis.obstacle(track, plan)
   }
 
   Row {
     student,
-    seat: track?.seat else plan?.seat_of(student),
+    seat: roster.tracks.get(student)?.seat else plan?.seat_of(student),
     standing: standing_of(student, condition, snapshot),
     condition,
     obstacle,

@@ -56,7 +56,7 @@ pub fn reasons(row: Row, snapshot: Snapshot) -> Text {
   }
 
   if row.condition is some(condition) {
-    sentences.push(finding(condition, roster.tracks[row.student], plan, now))
+    sentences.push(finding(condition, roster.tracks[row.student], snapshot))
   } else if plan is some(given) and given.students.has(row.student) {
     sentences.push("On the class list, but has no results.")
   }
@@ -65,7 +65,8 @@ pub fn reasons(row: Row, snapshot: Snapshot) -> Text {
   sentences.join(" ")
 }
 
-fn finding(condition: Condition, track: Track, plan: Plan?, now: Moment) -> Text {
+fn finding(condition: Condition, track: Track, snapshot: Snapshot) -> Text {
+  Snapshot { plan, now, .. } = snapshot
   without_progress = now - track.without_progress_since(plan?.starts)
   effort = "{track.tries.with_noun("try", "tries")} in {minutes(without_progress)}"
   match condition {
